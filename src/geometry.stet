@@ -23,9 +23,21 @@ pub table Direction.clockwise(self) -> Direction {
 
 pub fn Direction.opposite(self) -> Direction { @clockwise().clockwise() }
 
+pub fn Direction.anticlockwise(self) -> Direction { @opposite().clockwise() }
+
 pub fn Direction.is_horizontal(self) -> Bool { self is :left | :right }
 
 pub data Point { x: Int, y: Int }
+
+pub Point is Shown {
+  fn text(self) -> Text { "[{@x}, {@y}]" }
+}
+
+// Returns none for the same point, and for one that's off at a slant.
+pub fn Point.direction_to(self, other: Point) -> Direction? {
+  if (@x == other.x) == (@y == other.y) { return none }
+  Direction.all.first_where(direction => @distance_to(other, direction) > 0)
+}
 
 pub fn Point.moved(self, direction: Direction, distance: Int) -> Point {
   match direction {
@@ -64,6 +76,15 @@ pub fn Rect.height(self) -> Int { @top - @bottom }
 
 pub fn Rect.is_empty(self) -> Bool { @left >= @right or @bottom >= @top }
 
+pub fn Rect.including(self, point: Point) -> Rect {
+  Rect {
+    left: min(@left, point.x),
+    bottom: min(@bottom, point.y),
+    right: max(@right, point.x),
+    top: max(@top, point.y),
+  }
+}
+
 pub fn Rect.intersection(self, other: Rect) -> Rect {
   Rect {
     left: max(@left, other.left),
@@ -89,7 +110,7 @@ pub fn Rect.overlaps(self, other: Rect) -> Bool {
 pub data Frame { origin: Point, facing: Direction, is_mirrored: Bool = false }
 
 pub fn Frame.across(self) -> Direction {
-  if @is_mirrored { @facing.clockwise().opposite() } else { @facing.clockwise() }
+  if @is_mirrored { @facing.anticlockwise() } else { @facing.clockwise() }
 }
 
 pub fn Frame.point(self, across: Int, forward: Int) -> Point {

@@ -1,0 +1,163 @@
+// The walls of a room, and what lies inside them.
+import ./geometry { Direction, Frame, Point, Rect }
+
+// The room is on your left as you walk from `start` to `end`.
+pub data Wall { start: Point, end: Point } where (start.x == end.x) != (start.y == end.y)
+
+pub fn Wall.direction(self) -> Direction {
+  if @start.x == @end.x {
+    if @start.y < @end.y { :up } else { :down }
+  } else {
+    if @start.x < @end.x { :right } else { :left }
+  }
+}
+
+pub fn Wall.length(self) -> Int { @start.distance_to(@end, @direction()) }
+
+// This frame runs along the wall from its start, and faces into the room.
+pub fn Wall.frame(self) -> Frame {
+  Frame { origin: @start, facing: @direction().anticlockwise() }
+}
+
+pub fn Wall.has(self, point: Point) -> Bool {
+  line = @line()
+  line.left <= point.x <= line.right and line.bottom <= point.y <= line.top
+}
+
+fn Wall.line(self) -> Rect { Rect.between(@start, @end) }
+
+fn Wall.touches(self, other: Wall) -> Bool {
+  common = @line().intersection(other.line())
+  common.left <= common.right and common.bottom <= common.top
+}
+
+// A wall that only runs along the rectangle's edge doesn't cut it.
+fn Wall.cuts(self, rect: Rect) -> Bool {
+  line = @line()
+  line.left < rect.right
+    and rect.left < line.right
+    and line.bottom < rect.top
+    and rect.bottom < line.top
+}
+
+// Whether you'd cross this wall by going straight left from the square millimetre at x, y.
+fn Wall.is_left_of(self, x: Int, y: Int) -> Bool {
+  @start.x <= x and (@start.y <= y) != (@end.y <= y)
+}
+
+pub type Outline { pub readonly walls: List<Wall> } where is_loop(walls)
+
+fn is_loop(walls: [Wall]) -> Bool {
+  walls.size > 0
+    and walls[walls.size - 1].end == walls[0].start
+    and every i in 1..walls.size { walls[i - 1].end == walls[i].start }
+}
+
+pub type OutlineError = too_few_corners | slanted(Point, Point) | touches_itself(Wall, Wall)
+
+pub OutlineError is Shown {
+  fn text(self) -> Text {
+    match self {
+      :too_few_corners => "the outline needs at least four corners"
+      :slanted(start, end) => "the wall from {start} to {end} is slanted, and must run along x or y"
+      :touches_itself(a, b) =>
+        "the wall from {a.start} to {a.end} runs into the wall from {b.start} to {b.end}"
+    }
+  }
+}
+
+// The corners may go round either way. One that's repeated, or that lies part of the way along a
+// straight wall, is dropped.
+pub fn Outline.new(corners: [Point]) -> Outline {
+  walls = straight_walls(corners)
+  if walls.size < 4 { fail OutlineError.too_few_corners }
+  for i, wall in walls {
+    for j in i + 1..walls.size {
+      are_neighbours = j == i + 1 or (i == 0 and j == walls.size - 1)
+      doubles_back = wall.direction() == walls[j].direction().opposite()
+      if wall.touches(walls[j]) and (doubles_back or not are_neighbours) {
+        fail OutlineError.touches_itself(wall, walls[j])
+      }
+    }
+  }
+
+  if signed_area(walls) > 0 { return Outline { walls } }
+  Outline { walls: walls.reversed().map(wall => Wall { start: wall.end, end: wall.start }) }
+}
+
+fn straight_walls(corners: [Point]) -> List<Wall> {
+  var walls = List<Wall>()
+  for i, start in corners {
+    end = corners[(i + 1) % corners.size]
+    if start == end { continue }
+    direction = start.direction_to(end) else fail OutlineError.slanted(start, end)
+    if walls.last() is some(last) and last.direction() == direction {
+      walls[walls.size - 1] = Wall { start: last.start, end }
+    } else {
+      walls.push(Wall { start, end })
+    }
+  }
+
+  // The list of corners may have begun part of the way along a wall.
+  if walls.last() is some(last) and last.direction() == walls[0].direction() {
+    walls[0] = Wall { start: last.start, end: walls[0].end }
+    walls.truncate(walls.size - 1)
+  }
+
+  walls
+}
+
+// This is positive if the walls go round anticlockwise.
+fn signed_area(walls: [Wall]) -> Int {
+  walls.sum(wall => wall.start.x * (wall.end.y - wall.start.y))
+}
+
+// In square millimetres.
+pub fn Outline.area(self) -> Int { signed_area(@walls) }
+
+pub fn Outline.bounds(self) -> Rect {
+  var bounds = @walls[0].line()
+  for wall in @walls { bounds = bounds.including(wall.end) }
+  bounds
+}
+
+// A square millimetre is inside if the way out to its left crosses an odd number of walls.
+pub fn Outline.covers(self, x: Int, y: Int) -> Bool {
+  @walls.count(wall => wall.is_left_of(x, y)) % 2 == 1
+}
+
+pub fn Outline.contains(self, rect: Rect) -> Bool {
+  claim if result {
+    every x: Int, y: Int {
+      if rect.covers(x, y) { @covers(x, y) }
+    }
+  }
+
+  if rect.is_empty() { return true }
+  if @walls.any(wall => wall.cuts(rect)) { return false }
+  prove every x: Int, y: Int {
+    if rect.covers(x, y) { @covers(x, y) == @covers(rect.left, rect.bottom) }
+  } by {
+    crossings_agree(@walls, rect, x, y, @walls.size)
+  }
+
+  @covers(rect.left, rect.bottom)
+}
+
+// Compares the ways out from two squares of a rectangle that no wall cuts: its first, and the one
+// at x, y. A wall is crossed by just one of them if it enters or leaves the band between them, and
+// a loop leaves that band as often as it enters.
+proof fn crossings_agree(walls: [Wall], rect: Rect, x: Int, y: Int, count: Int) {
+  require 1 <= count <= walls.size, rect.covers(x, y)
+  require every i in 1..walls.size { walls[i - 1].end == walls[i].start }
+  require every wall in walls { not wall.cuts(rect) }
+  claim (walls[..count].count(wall => wall.is_left_of(x, y)) % 2
+      == walls[..count].count(wall => wall.is_left_of(rect.left, rect.bottom)) % 2)
+    == (is_in_band(walls[0].start, rect, y) == is_in_band(walls[count - 1].end, rect, y))
+
+  if count > 1 { crossings_agree(walls, rect, x, y, count - 1) }
+}
+
+spec fn is_in_band(corner: Point, rect: Rect, y: Int) -> Bool {
+  corner.x <= rect.left and rect.bottom < corner.y <= y
+}
