@@ -3,7 +3,8 @@
 // A kilometre is far beyond any room, and keeps areas and squared distances within an Int.
 const max_millimetres = 1_000_000
 
-pub type Coordinate = Int where -max_millimetres <= it <= max_millimetres
+// Any two coordinates are within a Length of each other.
+pub type Coordinate = Int where -max_millimetres / 2 <= it <= max_millimetres / 2
 pub type Length = Int where 1 <= it <= max_millimetres
 pub type Gap = Int where 0 <= it <= max_millimetres
 

@@ -1,0 +1,106 @@
+// A room with its doors, windows and radiators, and the file that lists them.
+import json { Json }
+import ./geometry { Coordinate, Frame, Gap, Length, Point, Rect }
+import ./names { Name }
+import ./outline { Outline }
+
+pub data Room {
+  name: Name,
+  outline: Outline,
+  doors: List<Door>,
+  windows: List<Window>,
+  radiators: List<Radiator>,
+}
+
+// A stretch of wall. Its frame runs along it, and faces into the room.
+pub data Span { frame: Frame, width: Length }
+
+// The floor straight in front of it.
+pub fn Span.strip(self, depth: Length) -> Rect { @frame.rect(0, 0, @width, depth) }
+
+pub fn Span.end(self) -> Point { @frame.point(@width, 0) }
+
+// The span starts at the hinge.
+pub data Door { span: Span, opens: Opening }
+pub type Opening = inward | outward | sliding
+
+// A door that doesn't swing into the room still needs somewhere to step in.
+pub const landing_depth = 600
+
+// An inward door sweeps a quarter circle, so the far corner of its square may be used.
+pub fn Door.is_obstructed_by(self, rect: Rect) -> Bool {
+  if @opens is not :inward { return rect.overlaps(@span.strip(landing_depth)) }
+  common = rect.intersection(@span.strip(@span.width))
+  if common.is_empty() { return false }
+
+  hinge = @span.frame.origin
+  dx = max(common.left - hinge.x, hinge.x - common.right)
+  dy = max(common.bottom - hinge.y, hinge.y - common.top)
+  dx * dx + dy * dy < @span.width * @span.width
+}
+
+// `sill` is a height above the floor, and `clearance` is how far into the room tall items keep off.
+pub data Window { span: Span, sill: Gap, clearance: Length }
+
+pub fn Window.is_blocked_by(self, rect: Rect, height: Length) -> Bool {
+  height > @sill and rect.overlaps(@span.strip(@clearance))
+}
+
+pub data Radiator { span: Span, depth: Length }
+
+pub fn Radiator.body(self) -> Rect { @span.strip(@depth) }
+
+// No list has a default, since a room that was listed without its doors would pass too easily.
+data RoomFile is Json {
+  name: Name,
+  outline: List<Pair>,
+  doors: List<ListedDoor>,
+  windows: List<ListedWindow>,
+  radiators: List<ListedRadiator>,
+}
+
+type Pair = (Coordinate, Coordinate)
+data ListedDoor { hinge: Pair, latch: Pair, opens: Opening }
+data ListedWindow { from: Pair, to: Pair, sill: Gap, clearance: Length = 600 }
+data ListedRadiator { from: Pair, to: Pair, depth: Length }
+
+pub data NotOnAWall { kind: Text, from: Point, to: Point }
+
+pub NotOnAWall is Shown {
+  fn text(self) -> Text { "the {@kind} from {@from} to {@to} doesn't run along a wall" }
+}
+
+pub fn read(source: [u8]) -> Room {
+  file = json.decode_strict<RoomFile>(source)
+  outline = Outline(file.outline.map(pair => point_of(pair)))
+  doors = file.doors.map(door => Door {
+    span: find_span(outline, "door", door.hinge, door.latch),
+    opens: door.opens,
+  })
+
+  windows = file.windows.map(window => Window {
+    span: find_span(outline, "window", window.from, window.to),
+    sill: window.sill,
+    clearance: window.clearance,
+  })
+
+  radiators = file.radiators.map(radiator => Radiator {
+    span: find_span(outline, "radiator", radiator.from, radiator.to),
+    depth: radiator.depth,
+  })
+
+  Room { name: file.name, outline, doors, windows, radiators }
+}
+
+fn point_of(pair: Pair) -> Point { Point { x: pair.0, y: pair.1 } }
+
+fn find_span(outline: Outline, kind: Str, start: Pair, end: Pair) -> Span {
+  from = point_of(start)
+  to = point_of(end)
+  wall = outline.walls.first_where(wall => from != to and wall.has(from) and wall.has(to))
+    else fail NotOnAWall { kind, from, to }
+
+  distance = from.distance_to(to, wall.direction())
+  frame = Frame { origin: from, facing: wall.frame().facing, is_mirrored: distance < 0 }
+  Span { frame, width: distance.abs() }
+}

@@ -1,0 +1,56 @@
+import ./outline { OutlineError }
+
+const listing = """
+  \{
+    "name": "Back room",
+    "outline": [[0, 0], [3000, 0], [3000, 2500], [0, 2500]],
+    "doors": [\{"hinge": [2900, 0], "latch": [1900, 0], "opens": "inward"}],
+    "windows": [\{"from": [1000, 2500], "to": [2000, 2500], "sill": 900}],
+    "radiators": [\{"from": [0, 1000], "to": [0, 1800], "depth": 100}]
+  }
+  """
+
+fn rect(left: Int, bottom: Int, right: Int, top: Int) -> Rect { Rect { left, bottom, right, top } }
+
+test "a radiator stands out from its wall into the room" {
+  expect read(listing).radiators[0].body() == rect(0, 1000, 100, 1800)
+}
+
+test "an inward door sweeps a quarter circle from its hinge" {
+  door = read(listing).doors[0]
+
+  // The nearest corner of this one is 600 across and 800 forward, so exactly on the arc.
+  expect not door.is_obstructed_by(rect(1000, 800, 2300, 2000))
+  expect door.is_obstructed_by(rect(1000, 799, 2300, 2000))
+  expect door.is_obstructed_by(rect(1000, 800, 2301, 2000))
+  expect not door.is_obstructed_by(rect(1000, 0, 1900, 500))
+  expect door.is_obstructed_by(rect(1000, 0, 1901, 500))
+  expect not door.is_obstructed_by(rect(2900, 0, 3000, 500))
+}
+
+test "any other door keeps a landing clear" {
+  door = read(listing.replace("inward", each("outward", "sliding"))).doors[0]
+  expect door.is_obstructed_by(rect(1000, 599, 1901, 2000))
+  expect not door.is_obstructed_by(rect(1000, 600, 3000, 2000))
+}
+
+test "a window is blocked by what's above its sill and within its clearance" {
+  window = read(listing).windows[0]
+  expect window.is_blocked_by(rect(0, 0, 1001, 1901), 901)
+  expect not window.is_blocked_by(rect(0, 0, 1001, 1901), 900)
+  expect not window.is_blocked_by(rect(0, 0, 1000, 2500), 2000)
+  expect not window.is_blocked_by(rect(0, 0, 3000, 1900), 2000)
+}
+
+test "a fixture has to run along one wall" {
+  latch = each("[1900, 1]", "[2900, 0]", "[3001, 0]", "[3000, 700]")
+  expect read(listing.replace("[1900, 0]", latch)) fails NotOnAWall { kind: "door", .. }
+}
+
+test "mistakes in the file are refused" {
+  expect read(listing.replace("sill", "cill")) fails json.Error { .. }
+  expect read(listing.replace("\"depth\": 100", "\"depth\": 0")) fails json.Error { .. }
+  expect read(listing.replace("[0, 0]", "[-500001, 0]")) fails json.Error { .. }
+  expect read(listing.replace("Back room", `\u001b[2J`)) fails json.Error { path: "name", .. }
+  expect read(listing.replace("[0, 0]", "[1, 0]")) fails OutlineError.slanted(_, _)
+}
