@@ -1,0 +1,61 @@
+// Sets of furniture, the free space that each item needs, and the file that lists them.
+import json { Json }
+import ./geometry { Frame, Gap, Length, Rect }
+import ./names { Name }
+
+// An empty set would earn its description in any room.
+pub data FurnitureSet is Json { description: Name, items: List<Item> }
+  where not items.is_empty(), "a set needs at least one item"
+
+// The width runs along its back, which stands against a wall. If it may stand `sideways`, as a
+// single bed can, one of its sides may be against the wall instead.
+pub data Item {
+  name: Name,
+  width: Length,
+  depth: Length,
+  height: Length,
+  space: Space = Space {},
+  sideways: Bool = false,
+} where space.setback < depth, "the setback must be less than the item's depth"
+
+// How far the standing space reaches out from each edge. Either side can be `one_side`. The spaces
+// at the sides begin `setback` from the item's back, which leaves room for a bedside table.
+pub data Space { front: Gap = 0, one_side: Gap = 0, other_side: Gap = 0, setback: Gap = 0 }
+
+pub fn read(source: [u8]) -> List<FurnitureSet> { json.decode_strict<SetsFile>(source).sets }
+
+data SetsFile is Json { sets: List<FurnitureSet> }
+  where not sets.is_empty(), "there must be at least one set"
+
+// The floor that the items and each of their standing spaces ask for, in square millimetres.
+pub fn FurnitureSet.demand(self) -> Int { @items.sum(item => item.demand()) }
+
+fn Item.demand(self) -> Int {
+  @width * (@depth + @space.front)
+    + (@space.one_side + @space.other_side) * (@depth - @space.setback)
+}
+
+// The floor that an item takes up. A standing space that it doesn't need is empty.
+pub data Footprint { body: Rect, spaces: [Rect; 3] }
+
+// The frame's origin is the back corner on the item's `one_side`.
+pub fn Item.footprint(self, frame: Frame) -> Footprint {
+  Space { front, one_side, other_side, setback } = @space
+  Footprint {
+    body: frame.rect(0, 0, @width, @depth),
+    spaces: [
+      frame.rect(0, @depth, @width, front),
+      frame.rect(-one_side, setback, one_side, @depth - setback),
+      frame.rect(@width, setback, other_side, @depth - setback),
+    ],
+  }
+}
+
+// Two standing spaces may share floor, but nothing else may.
+pub fn Footprint.clashes_with(self, other: Footprint) -> Bool {
+  @is_obstructed_by(other.body) or other.is_obstructed_by(@body)
+}
+
+pub fn Footprint.is_obstructed_by(self, solid: Rect) -> Bool {
+  @body.overlaps(solid) or @spaces.any(space => space.overlaps(solid))
+}

@@ -1,0 +1,41 @@
+import ./geometry { Point }
+
+const listing = """
+  \{"sets": [\{"description": "bedroom", "items": [
+    \{"name": "Bed", "width": 1000, "depth": 2000, "height": 500,
+     "space": \{"front": 300, "one_side": 700, "other_side": 400, "setback": 500}},
+    \{"name": "Chest", "width": 800, "depth": 500, "height": 800, "space": \{"front": 700}}
+  ]}]}
+  """
+
+fn rect(left: Int, bottom: Int, right: Int, top: Int) -> Rect { Rect { left, bottom, right, top } }
+
+fn at(x: Int, y: Int) -> Frame { Frame { origin: Point { x, y }, facing: :up } }
+
+test "standing spaces lie along the front and the sides" {
+  footprint = read(listing)[0].items[0].footprint(at(0, 0))
+  expect footprint.body == rect(0, 0, 1000, 2000)
+  expect footprint.spaces
+    == [rect(0, 2000, 1000, 2300), rect(-700, 500, 0, 2000), rect(1000, 500, 1400, 2000)]
+}
+
+test "standing spaces may overlap each other, but not furniture" {
+  [bed, chest] = read(listing)[0].items else panic("the listing has two items")
+  expect not bed.footprint(at(0, 0)).clashes_with(chest.footprint(at(1000, 0)))
+  expect bed.footprint(at(0, 0)).clashes_with(chest.footprint(at(1000, 1)))
+  expect bed.footprint(at(0, 0)).clashes_with(chest.footprint(at(999, 0)))
+  expect bed.footprint(at(0, 0)).clashes_with(chest.footprint(at(0, -1199)))
+}
+
+test "a set's demand adds up its furniture and standing spaces" {
+  expect read(listing)[0].demand() == 2_000_000 + 300_000 + 1_050_000 + 600_000 + 400_000 + 560_000
+}
+
+test "mistakes in the file are refused" {
+  expect read(`{"sets": []}`) fails json.Error { .. }
+  expect read(`{"sets": [{"description": "bedroom", "items": []}]}`) fails json.Error { .. }
+  expect read(listing.replace("front", "frnot")) fails json.Error { .. }
+  expect read(listing.replace("\"height\": 800, ", "")) fails json.Error { .. }
+  expect read(listing.replace("700", "-700")) fails json.Error { .. }
+  expect read(listing.replace("\"setback\": 500", "\"setback\": 2000")) fails json.Error { .. }
+}
