@@ -3,6 +3,7 @@ import json { Json }
 import ./geometry { Coordinate, Frame, Gap, Length, Point, Rect }
 import ./names { Name }
 import ./outline { Outline }
+import ./rules { door_needs }
 
 pub data Room {
   name: Name,
@@ -29,14 +30,35 @@ pub const landing_depth = 600
 
 // An inward door sweeps a quarter circle, so the far corner of its square may be used.
 pub fn Door.is_obstructed_by(self, rect: Rect) -> Bool {
+  claim result or every x: Int, y: Int { not (rect.covers(x, y) and door_needs(self, x, y)) }
+
   if @opens is not :inward { return rect.overlaps(@span.strip(landing_depth)) }
   common = rect.intersection(@span.strip(@span.width))
+  prove every x: Int, y: Int {
+    if rect.covers(x, y) and door_needs(self, x, y) { common.covers(x, y) }
+  }
+
   if common.is_empty() { return false }
 
   hinge = @span.frame.origin
   dx = max(common.left - hinge.x, hinge.x - common.right)
   dy = max(common.bottom - hinge.y, hinge.y - common.top)
+  prove every x: Int, y: Int {
+    if common.covers(x, y) {
+      dx * dx + dy * dy
+        <= @span.frame.across_to(x, y) * @span.frame.across_to(x, y)
+          + @span.frame.forward_to(x, y) * @span.frame.forward_to(x, y)
+    }
+  } by {
+    farther(dx, dy, @span.frame.across_to(x, y), @span.frame.forward_to(x, y))
+  }
+
   dx * dx + dy * dy < @span.width * @span.width
+}
+
+proof fn farther(dx: Int, dy: Int, across: Int, forward: Int) {
+  require (0 <= dx <= across and 0 <= dy <= forward) or (0 <= dx <= forward and 0 <= dy <= across)
+  claim dx * dx + dy * dy <= across * across + forward * forward
 }
 
 // `sill` is a height above the floor, and `clearance` is how far into the room tall items keep off.

@@ -1,0 +1,59 @@
+// The evidence that a set fits a room. Whatever proposes the places, only `Arrangement.of` can turn
+// them into an Arrangement.
+import ./furniture { FurnitureSet, Item }
+import ./geometry { Frame }
+import ./room { Room }
+import ./rules { has_floor, keeps_off, lets_doors_open, lets_light_in }
+
+// `frames[i]` is where `set.items[i]` stands.
+pub type Arrangement {
+  pub readonly room: Room,
+  pub readonly set: FurnitureSet,
+  pub readonly frames: List<Frame>,
+}
+  // Every item has a place.
+  claim @frames.size == @set.items.size
+  claim every i, item in @set.items { has_floor(@room, item, @frames[i]) }
+  claim every i, item in @set.items { lets_doors_open(@room, item, @frames[i]) }
+  claim every i, item in @set.items { lets_light_in(@room, item, @frames[i]) }
+  claim every i, item in @set.items {
+    every j, other in @set.items { i == j or keeps_off(item, @frames[i], other, @frames[j]) }
+  }
+
+// Returns none if an item has no place, or a place breaks a rule.
+pub fn Arrangement.of(room: Room, set: FurnitureSet, frames: [Frame]) -> Arrangement? {
+  claim if result is some(made) {
+    made.room == room and made.set == set and made.frames == frames
+  }
+
+  if frames.size != set.items.size { return none }
+  for i, item in set.items {
+    if not suits_room(room, item, frames[i]) { return none }
+    for j in 0..i {
+      if not are_apart(item, frames[i], set.items[j], frames[j]) { return none }
+    }
+  }
+
+  Arrangement { room, set, frames: copy frames }
+}
+
+// Whether the item could stand here if the room had no other furniture.
+pub fn suits_room(room: Room, item: Item, frame: Frame) -> Bool {
+  claim if result { has_floor(room, item, frame) }
+  claim if result { lets_doors_open(room, item, frame) }
+  claim if result { lets_light_in(room, item, frame) }
+
+  footprint = item.footprint(frame)
+  room.outline.contains(footprint.body)
+    and footprint.spaces.all(space => room.outline.contains(space))
+    and not room.radiators.any(radiator => footprint.is_obstructed_by(radiator.body()))
+    and not room.doors.any(door => door.is_obstructed_by(footprint.body))
+    and not room.windows.any(window => window.is_blocked_by(footprint.body, item.height))
+}
+
+fn are_apart(item: Item, frame: Frame, other: Item, other_frame: Frame) -> Bool {
+  claim result
+    == (keeps_off(item, frame, other, other_frame) and keeps_off(other, other_frame, item, frame))
+
+  not item.footprint(frame).clashes_with(other.footprint(other_frame))
+}

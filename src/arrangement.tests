@@ -1,0 +1,53 @@
+import ./furniture { Space }
+import ./geometry { Direction, Point }
+import ./room as rooms
+
+const listing = """
+  \{
+    "name": "Back room",
+    "outline": [[0, 0], [4000, 0], [4000, 3000], [0, 3000]],
+    "doors": [\{"hinge": [4000, 0], "latch": [3200, 0], "opens": "inward"}],
+    "windows": [\{"from": [1000, 3000], "to": [2000, 3000], "sill": 900}],
+    "radiators": [\{"from": [0, 1500], "to": [0, 2000], "depth": 100}]
+  }
+  """
+
+const wardrobe = Item {
+  name: "Wardrobe",
+  width: 1000,
+  depth: 600,
+  height: 2000,
+  space: Space { front: 900 },
+}
+
+fn at(x: Int, y: Int, facing: Direction) -> Frame { Frame { origin: Point { x, y }, facing } }
+
+fn is_accepted(items: [Item], frames: [Frame]) -> Bool {
+  set = FurnitureSet { description: "dressing room", items: copy items }
+  Arrangement.of(rooms.read(listing), set, frames) is not none
+}
+
+test "an arrangement needs one place for each item" {
+  expect is_accepted([wardrobe, wardrobe], [at(0, 0, :up), at(1000, 0, :up)])
+  expect not is_accepted([wardrobe, wardrobe], [at(0, 0, :up)])
+  expect not is_accepted([wardrobe], [at(0, 0, :up), at(1000, 0, :up)])
+}
+
+test "furniture keeps off other furniture and its standing space" {
+  expect not is_accepted([wardrobe, wardrobe], [at(0, 0, :up), at(999, 0, :up)])
+  expect not is_accepted([wardrobe, wardrobe], [at(500, 0, :up), at(1500, 2099, :down)])
+  expect is_accepted([wardrobe, wardrobe], [at(500, 0, :up), at(1500, 2100, :down)])
+}
+
+test "standing space is inside the room and clear of radiators, but a door may swing over it" {
+  expect not is_accepted([wardrobe], [at(-1, 0, :up)])
+  expect not is_accepted([wardrobe], [at(2000, 1501, :up)])
+  expect not is_accepted([wardrobe], [at(0, 1, :up)])
+  expect is_accepted([wardrobe], [at(4000, 1500, :down)])
+  expect not is_accepted([wardrobe], [at(2201, 0, :up)])
+}
+
+test "only a low item may stand under a window" {
+  expect not is_accepted([wardrobe], [at(2000, 3000, :down)])
+  expect is_accepted([Item { ..wardrobe, height: 900 }], [at(2000, 3000, :down)])
+}
