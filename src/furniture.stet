@@ -1,6 +1,7 @@
 // Sets of furniture, the free space that each item needs, and the file that lists them.
+import arrays
 import json { Json }
-import ./geometry { Frame, Gap, Length, Rect }
+import ./geometry { Direction, Frame, Gap, Length, Rect }
 import ./names { Name }
 
 // An empty set would earn its description in any room.
@@ -48,6 +49,13 @@ pub fn Item.footprint(self, frame: Frame) -> Footprint {
       frame.rect(-one_side, setback, one_side, @depth - setback),
       frame.rect(@width, setback, other_side, @depth - setback),
     ],
+  }
+}
+
+pub fn Footprint.moved(self, direction: Direction, distance: Int) -> Footprint {
+  Footprint {
+    body: @body.moved(direction, distance),
+    spaces: arrays.map(@spaces, space => space.moved(direction, distance)),
   }
 }
 

@@ -77,6 +77,12 @@ pub fn Rect.height(self) -> Int { @top - @bottom }
 
 pub fn Rect.is_empty(self) -> Bool { @left >= @right or @bottom >= @top }
 
+pub fn Rect.moved(self, direction: Direction, distance: Int) -> Rect {
+  low = Point { x: @left, y: @bottom }.moved(direction, distance)
+  high = Point { x: @right, y: @top }.moved(direction, distance)
+  Rect { left: low.x, bottom: low.y, right: high.x, top: high.y }
+}
+
 pub fn Rect.including(self, point: Point) -> Rect {
   Rect {
     left: min(@left, point.x),
@@ -112,6 +118,10 @@ pub data Frame { origin: Point, facing: Direction, is_mirrored: Bool = false }
 
 pub fn Frame.across(self) -> Direction {
   if @is_mirrored { @facing.anticlockwise() } else { @facing.clockwise() }
+}
+
+pub fn Frame.moved(self, direction: Direction, distance: Int) -> Frame {
+  Frame { ..self, origin: @origin.moved(direction, distance) }
 }
 
 pub fn Frame.point(self, across: Int, forward: Int) -> Point {
