@@ -59,6 +59,13 @@ pub fn Footprint.moved(self, direction: Direction, distance: Int) -> Footprint {
   }
 }
 
+pub fn Footprint.intersection(self, other: Footprint) -> Footprint {
+  Footprint {
+    body: @body.intersection(other.body),
+    spaces: arrays.map([0, 1, 2], i => @spaces[i].intersection(other.spaces[i])),
+  }
+}
+
 // Two standing spaces may share floor, but nothing else may.
 pub fn Footprint.clashes_with(self, other: Footprint) -> Bool {
   @is_obstructed_by(other.body) or other.is_obstructed_by(@body)

@@ -2,7 +2,7 @@
 import ./arrangement { suits_room }
 import ./budget { Budget }
 import ./furniture { Footprint, Item }
-import ./geometry { Direction, Frame, Length }
+import ./geometry { Direction, Frame, Length, Rect }
 import ./outline { Wall }
 import ./room { Room }
 
@@ -20,6 +20,64 @@ pub fn Track.frame_at(self, position: Int) -> Frame { @first.moved(@direction, p
 
 pub fn Track.footprint_at(self, position: Int) -> Footprint {
   @footprint.moved(@direction, position * @grid)
+}
+
+// The positions `from..to`, which may reach past the ends of the track.
+pub data Stretch { from: Int, to: Int }
+
+// Where on this track the item would clash with another, in order of where each stretch begins.
+pub fn Track.clashes_with(self, other: Footprint) -> List<Stretch> {
+  var stretches = List<Stretch>()
+  for obstacle in [other.body, other.spaces[0], other.spaces[1], other.spaces[2]] {
+    if @overlaps(@footprint.body, obstacle) is some(stretch) { stretches.push(stretch) }
+  }
+
+  for space in @footprint.spaces {
+    if @overlaps(space, other.body) is some(stretch) { stretches.push(stretch) }
+  }
+
+  stretches.sort_by(stretch => stretch.from)
+  stretches
+}
+
+// Where one part of the item's footprint would overlap an obstacle, as it slides along.
+fn Track.overlaps(self, part: Rect, obstacle: Rect) -> Stretch? {
+  claim every position: Int {
+    (result is some(stretch) and stretch.from <= position < stretch.to)
+      == overlaps_after_sliding(part, @direction, position * @grid, obstacle)
+  }
+
+  is_in_line = if @direction.is_horizontal() {
+    max(part.bottom, obstacle.bottom) < min(part.top, obstacle.top)
+  } else {
+    max(part.left, obstacle.left) < min(part.right, obstacle.right)
+  }
+
+  if not is_in_line or part.is_empty() or obstacle.is_empty() { return none }
+
+  // How far it slides before it touches the obstacle, and before it has passed it.
+  (touches, passes) = match @direction {
+    :up => (obstacle.bottom - part.top, obstacle.top - part.bottom)
+    :right => (obstacle.left - part.right, obstacle.right - part.left)
+    :down => (part.bottom - obstacle.top, part.top - obstacle.bottom)
+    :left => (part.left - obstacle.right, part.right - obstacle.left)
+  }
+
+  from = touches.floor_div(@grid) + 1
+  to = passes.ceil_div(@grid)
+  if from < to { Stretch { from, to } } else { none }
+}
+
+spec fn overlaps_after_sliding(
+  part: Rect,
+  direction: Direction,
+  distance: Int,
+  obstacle: Rect,
+) -> Bool {
+  dx = direction.dx * distance
+  dy = direction.dy * distance
+  max(part.left + dx, obstacle.left) < min(part.right + dx, obstacle.right)
+    and max(part.bottom + dy, obstacle.bottom) < min(part.top + dy, obstacle.top)
 }
 
 pub fn find(room: Room, item: Item, grid: Length, edit budget: Budget) -> List<Track> {
