@@ -41,7 +41,7 @@ pub fn Choices.certain_footprint(self, tracks: [Track]) -> Footprint? {
 
 // Keeps the earlier choices, and returns the later ones. Neither part is empty.
 pub fn Choices.split_off(edit self) -> Choices {
-  require @size() > 1
+  require @first() != @last()
 
   if @runs.size > 1 { return Choices { runs: @runs.split_off(@runs.size / 2) } }
   run = @runs[0]

@@ -31,9 +31,14 @@ data SetsFile is Json { sets: List<FurnitureSet> }
 // The floor that the items and each of their standing spaces ask for, in square millimetres.
 pub fn FurnitureSet.demand(self) -> Int { @items.sum(item => item.demand()) }
 
-fn Item.demand(self) -> Int {
+pub fn Item.demand(self) -> Int {
   @width * (@depth + @space.front)
     + (@space.one_side + @space.other_side) * (@depth - @space.setback)
+}
+
+pub fn Item.is_twin_of(self, other: Item) -> Bool {
+  (@width, @depth, @height, @space, @sideways)
+    == (other.width, other.depth, other.height, other.space, other.sideways)
 }
 
 // The floor that an item takes up. A standing space that it doesn't need is empty.
@@ -51,6 +56,8 @@ pub fn Item.footprint(self, frame: Frame) -> Footprint {
     ],
   }
 }
+
+pub fn Footprint.area(self) -> Int { @body.area() + @spaces.sum(space => space.area()) }
 
 pub fn Footprint.moved(self, direction: Direction, distance: Int) -> Footprint {
   Footprint {

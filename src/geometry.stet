@@ -77,6 +77,10 @@ pub fn Rect.height(self) -> Int { @top - @bottom }
 
 pub fn Rect.is_empty(self) -> Bool { @left >= @right or @bottom >= @top }
 
+pub fn Rect.area(self) -> Int {
+  if @is_empty() { 0 } else { @width() * @height() }
+}
+
 pub fn Rect.moved(self, direction: Direction, distance: Int) -> Rect {
   low = Point { x: @left, y: @bottom }.moved(direction, distance)
   high = Point { x: @right, y: @top }.moved(direction, distance)

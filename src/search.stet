@@ -1,0 +1,124 @@
+// Looks for an arrangement of one set. It tries each item at the first of its choices. While some
+// of them clash, it halves the choices of one, and rules out whatever that leaves no room for.
+import ./arrangement { Arrangement }
+import ./budget { Budget, OutOfSteps }
+import ./choices { Choices }
+import ./furniture { FurnitureSet, Item }
+import ./geometry { Frame, Length }
+import ./room { Room }
+import ./tracks { Track }
+
+pub type Outcome = fits(Arrangement) | does_not_fit | undecided
+
+pub data Limits { grid: Length, steps: Size }
+
+pub fn arrange(room: Room, set: FurnitureSet, limits: Limits) -> Outcome {
+  claim if result is :fits(arrangement) { arrangement.room == room and arrangement.set == set }
+  claim (result is :undecided) == (Budget.spend failed _)
+
+  var budget = Budget(limits.steps)
+  found = find_frames(room, set.items, limits.grid, edit budget) catch OutOfSteps {} {
+    return :undecided
+  }
+
+  frames = found else return :does_not_fit
+  :fits(Arrangement.of(room, set, frames) else panic("the search proposed an unsound arrangement"))
+}
+
+// What stays the same for one item throughout a search. Items that differ only in name are twins.
+// Swapping them changes nothing, so the later twin only tries the spots after the earlier one's.
+data Piece { tracks: List<Track>, demand: Int, first_twin: Size }
+
+// A part of the search. `narrowed` lists the items whose choices haven't been held against the
+// rest.
+data Branch { choices: List<Choices>, narrowed: List<Size> }
+
+fn find_frames(room: Room, items: [Item], grid: Length, edit budget: Budget) -> List<Frame>? {
+  claim fails == (Budget.spend failed _)
+
+  var pieces = List<Piece>()
+  for i, item in items {
+    found = tracks.find(room, item, grid, edit budget)
+    if found.is_empty() { return none }
+    budget.spend(i)
+    first_twin = items[..i].find_where(other => other.is_twin_of(item)) else i
+    pieces.push(Piece { tracks: found, demand: item.demand(), first_twin })
+  }
+
+  var pending: List<Branch> = [
+    Branch {
+      choices: pieces.map(piece => Choices.all(piece.tracks)),
+      narrowed: List.filled_by(pieces.size, i => i),
+    },
+  ]
+  while take pending.pop() is some(popped) {
+    var branch = popped
+    if not branch.settle(pieces, edit budget) { continue }
+    chosen = branch.item_to_split(pieces, edit budget) else return branch.first_frames(pieces)
+
+    var later = Branch { choices: branch.choices, narrowed: [chosen] }
+    later.choices[chosen] = branch.choices[chosen].split_off()
+    branch.narrowed.push(chosen)
+    pending.push(later)
+    pending.push(branch)
+  }
+
+  none
+}
+
+// Drops the choices that the narrowed items rule out, and those that this rules out in turn.
+// Returns false if an item is left with none.
+fn Branch.settle(edit self, pieces: [Piece], edit budget: Budget) -> Bool {
+  while @narrowed.pop() is some(i) {
+    certain = @choices[i].certain_footprint(pieces[i].tracks)
+    first = @choices[i].first()
+    last = @choices[i].last()
+    for j, edit choices in @choices {
+      if j == i { continue }
+      budget.spend(choices.run_count())
+      size_before = choices.size()
+      if certain is some(footprint) { choices.avoid(pieces[j].tracks, footprint) }
+      if pieces[j].first_twin == pieces[i].first_twin {
+        if j > i { choices.keep_after(first) } else { choices.keep_before(last) }
+      }
+
+      if choices.is_empty() { return false }
+      if choices.size() < size_before { @narrowed.push_unique(j) }
+    }
+  }
+
+  true
+}
+
+// Of the items that clash at their first choices, picks the one with the most floor still in doubt.
+// Returns none if nothing clashes. Once a branch has settled, an item with a single choice clashes
+// with nothing, so the one that's picked can be split.
+fn Branch.item_to_split(self, pieces: [Piece], edit budget: Budget) -> Size? {
+  footprints = List.filled_by(pieces.size, i => {
+    (track, position) = @choices[i].first()
+    pieces[i].tracks[track].footprint_at(position)
+  })
+
+  var clashes = List.filled(pieces.size, false)
+  for i, footprint in footprints {
+    budget.spend(i)
+    for j in 0..i {
+      if footprint.clashes_with(footprints[j]) {
+        clashes[i] = true
+        clashes[j] = true
+      }
+    }
+  }
+
+  List.filled_by(pieces.size, i => i).filter(i => clashes[i]).max_by(i => {
+    certain = @choices[i].certain_footprint(pieces[i].tracks)
+    pieces[i].demand - (certain?.area() else 0)
+  })
+}
+
+fn Branch.first_frames(self, pieces: [Piece]) -> List<Frame> {
+  List.filled_by(pieces.size, i => {
+    (track, position) = @choices[i].first()
+    pieces[i].tracks[track].frame_at(position)
+  })
+}

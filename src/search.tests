@@ -1,0 +1,59 @@
+import ./furniture { Space }
+import ./room as rooms
+
+fn bare_room(width: Int, depth: Int) -> Room {
+  rooms.read("""
+    \{"name": "Bare", "outline": [[0, 0], [{width}, 0], [{width}, {depth}], [0, {depth}]],
+     "doors": [], "windows": [], "radiators": []}
+    """)
+}
+
+fn set_of(items: [Item]) -> FurnitureSet { FurnitureSet { description: "room", items: copy items } }
+
+const bed = Item {
+  name: "Bed",
+  width: 900,
+  depth: 1900,
+  height: 500,
+  space: Space { one_side: 700 },
+}
+
+const plenty = Limits { grid: 50, steps: 10_000_000 }
+
+test "two beds fit when they can share the space between them, and not a millimetre sooner" {
+  expect arrange(bare_room(2500, 1900), set_of([bed, bed]), plenty) is :fits(_)
+  expect arrange(bare_room(2499, 1900), set_of([bed, bed]), plenty) is :does_not_fit
+}
+
+test "an item that's too large for the room doesn't fit" {
+  expect arrange(bare_room(1899, 1899), set_of([bed]), plenty) is :does_not_fit
+}
+
+test "a finer grid can find what a coarse one misses" {
+  both_sides = Item { ..bed, space: Space { one_side: 730, other_side: 730 } }
+  room = bare_room(2360, 1900)
+  expect arrange(room, set_of([both_sides]), plenty) is :does_not_fit
+  expect arrange(room, set_of([both_sides]), Limits { ..plenty, grid: 10 }) is :fits(_)
+}
+
+test "with too few steps the answer is undecided, and with enough it never changes" {
+  room = bare_room(each(2499, 2500), 1900)
+  answer = arrange(room, set_of([bed, bed]), Limits { ..plenty, grid: 500 })
+  var is_decided = false
+  for steps in 0..1000 {
+    outcome = arrange(room, set_of([bed, bed]), Limits { grid: 500, steps })
+    if outcome is not :undecided { is_decided = true }
+    expect outcome == if is_decided { answer } else { :undecided }
+    expect steps > 0 or not is_decided
+  }
+
+  expect is_decided
+}
+
+test "many identical items don't make the search try every order" {
+  crate = Item { name: "Crate", width: 500, depth: 500, height: 500 }
+  room = bare_room(2000, 1000)
+  limits = Limits { ..plenty, grid: 500 }
+  expect arrange(room, set_of(List.filled(8, crate)), limits) is :fits(_)
+  expect arrange(room, set_of(List.filled(9, crate)), limits) is :does_not_fit
+}
