@@ -1,4 +1,7 @@
+import random
 import ./furniture { Space }
+import ./geometry { Rect }
+import ./model { Place, Tile, World, can_place_all, tile_size }
 import ./room as rooms
 
 fn bare_room(width: Int, depth: Int) -> Room {
@@ -56,4 +59,48 @@ test "many identical items don't make the search try every order" {
   limits = Limits { ..plenty, grid: 500 }
   expect arrange(room, set_of(List.filled(8, crate)), limits) is :fits(_)
   expect arrange(room, set_of(List.filled(9, crate)), limits) is :does_not_fit
+}
+
+fn tiles_of(rects: [Rect]) -> Set<Tile> {
+  var tiles = Set<Tile>()
+  for rect in rects {
+    for x in rect.left..rect.right by tile_size {
+      for y in rect.bottom..rect.top by tile_size { tiles.add((x / tile_size, y / tile_size)) }
+    }
+  }
+
+  tiles
+}
+
+test "the search finds an arrangement exactly when trying everything does" {
+  set_time_limit(120s)
+  var rng = random.new(each(0..4)), fitting = 0, too_crowded = 0
+  for _ in 0..250 {
+    world = World.random(edit rng)
+    places = world.places()
+    set = furniture.read(world.sets_json())[0]
+    match arrange(rooms.read(world.room_json), set, Limits {
+      ..plenty,
+      grid: world.grid * tile_size,
+    }) {
+      :fits(arrangement) => {
+        fitting += 1
+        var placed = List<Place>()
+        for i, item in set.items {
+          footprint = item.footprint(arrangement.frames[i])
+          place = Place { body: tiles_of([footprint.body]), space: tiles_of(footprint.spaces) }
+          expect places[i].has(place) and placed.all(other => other.can_share_room_with(place))
+          placed.push(place)
+        }
+      }
+      :does_not_fit => {
+        expect not can_place_all(places)
+        if places.all(options => not options.is_empty()) { too_crowded += 1 }
+      }
+      :undecided => panic("a small room ran out of steps")
+    }
+  }
+
+  // Both answers have to be common, or the comparison would show little.
+  expect fitting >= 50 and too_crowded >= 25
 }
