@@ -3,6 +3,7 @@ import arrays
 import json { Json }
 import ./geometry { Direction, Frame, Gap, Length, Rect }
 import ./names { Name }
+import ./rules { floor_asked }
 
 // An empty set would earn its description in any room.
 pub data FurnitureSet is Json { description: Name, items: List<Item> }
@@ -29,7 +30,11 @@ data SetsFile is Json { sets: List<FurnitureSet> }
   where not sets.is_empty(), "there must be at least one set"
 
 // The floor that the items and each of their standing spaces ask for, in square millimetres.
-pub fn FurnitureSet.demand(self) -> Int { @items.sum(item => item.demand()) }
+pub fn FurnitureSet.demand(self) -> Int {
+  claim result == floor_asked(self)
+
+  @items.sum(item => item.demand())
+}
 
 pub fn Item.demand(self) -> Int {
   @width * (@depth + @space.front)

@@ -1,6 +1,6 @@
 // What a sound arrangement is, stated for each square millimetre of floor. Only claims use these
 // terms, and they share none of the rectangle arithmetic that they judge.
-import ./furniture { Item }
+import ./furniture { FurnitureSet, Item }
 import ./geometry { Frame }
 import ./room { Door, Room, Span }
 
@@ -72,4 +72,14 @@ pub spec fn keeps_off(item: Item, frame: Frame, other: Item, other_frame: Frame)
   every x: Int, y: Int {
     not (stands_on(item, frame, x, y) and takes_up(other, other_frame, x, y))
   }
+}
+
+// What makes one set more demanding than another.
+pub spec fn floor_asked(set: FurnitureSet) -> Int {
+  set.items.sum(
+    item => item.width * item.depth
+      + item.width * item.space.front
+      + item.space.one_side * (item.depth - item.space.setback)
+      + item.space.other_side * (item.depth - item.space.setback)
+  )
 }

@@ -1,0 +1,51 @@
+import ./furniture { Item }
+import ./room as rooms
+
+const listing = """
+  \{"name": "Box room", "outline": [[0, 0], [2000, 0], [2000, 1000], [0, 1000]],
+   "doors": [], "windows": [], "radiators": []}
+  """
+
+// A set of square crates.
+fn crates(description: Str, count: Size, side: Int) -> FurnitureSet {
+  crate = Item { name: "Crate", width: side, depth: side, height: 500 }
+  FurnitureSet { description, items: List.filled(count, crate) }
+}
+
+fn assess_box_room(sets: [FurnitureSet], steps: Size = 1_000_000) -> Assessment {
+  assess(rooms.read(listing), sets, Limits { grid: 500, steps })
+}
+
+test "the room earns the most demanding set that fits, however the sets are listed" {
+  var sets = [crates("small", 1, 500), crates("large", 2, 1000), crates("huge", 3, 1000)]
+  sets.swap(0, each(0..3))
+  sets.swap(1, each(1..3))
+  assessment = assess_box_room(sets)
+  expect assessment.trials.map(trial => trial.set.description) == ["huge", "large", "small"]
+  expect assessment.earned()?.set.description == "large"
+  expect assessment.open_questions().is_empty()
+}
+
+test "a tie goes to the set that's listed first" {
+  sets = [crates("four", 4, 500), crates("one", 1, 1000)]
+  expect assess_box_room(sets).earned()?.set.description == "four"
+  expect assess_box_room(sets.reversed()).earned()?.set.description == "one"
+}
+
+test "a set that only partly fits earns nothing" {
+  assessment = assess_box_room([crates("huge", 3, 1000)])
+  expect assessment.earned() is none and assessment.open_questions().is_empty()
+}
+
+test "an undecided set earns nothing, and stays open only if it would be better" {
+  many = crates("many", 7, 500)
+  below = assess_box_room([many, crates("one", 1, 1000)], steps: 200)
+  expect below.earned()?.set.description == "one" and below.open_questions() == [many]
+
+  above = assess_box_room([many, crates("two", 2, 1000)], steps: 200)
+  expect above.trials[1].outcome is :undecided
+  expect above.earned()?.set.description == "two" and above.open_questions().is_empty()
+
+  alone = assess_box_room([many], steps: 200)
+  expect alone.earned() is none and alone.open_questions() == [many]
+}
