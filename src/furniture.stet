@@ -21,7 +21,7 @@ pub data Item {
 } where space.setback < depth, "the setback must be less than the item's depth"
 
 // How far the standing space reaches out from each edge. Either side can be `one_side`. The spaces
-// at the sides begin `setback` from the item's back, which leaves room for a bedside table.
+// at the sides begin `setback` from the item's back, since nobody stands by a bed's head.
 pub data Space { front: Gap = 0, one_side: Gap = 0, other_side: Gap = 0, setback: Gap = 0 }
 
 pub fn read(source: [u8]) -> List<FurnitureSet> { json.decode_strict<SetsFile>(source).sets }

@@ -1,47 +1,64 @@
-// program [FILE]
+// bedfit ROOM SETS
 //
-// Reads the named file, or standard input if there's none, passes the bytes to the rules module,
-// and writes the result to standard output.
+// Reads the two files, prints the report, and gives the verdict in the exit code.
 import cli
 import io
 import system
+import ./assessment { Assessment, assess }
+import ./furniture
+import ./geometry { Length }
+import ./report
+import ./room
+import ./search { Limits }
 
-// Reads a file, and writes the result.
-data Options { file: cli.File? }
-
-Options is cli.Cli { file as "FILE" }
-
-// The ways that a run can fail. Each one holds the message for the user.
-type Failure = read_failed(Text) | write_failed(Text)
-
-// This keeps the whole input in memory. If it may be large, use the reader's `each_line` instead.
-fn read_input(file: cli.File?) -> List<u8> {
-  reader = if file is some(named) { io.reader(named.path()) } else { io.stdin() }
-  reader.read_all()
+// Finds the most demanding furniture set that fits a room, and draws it.
+data Options {
+  room: cli.File,             // the room's outline, doors, windows and radiators, in JSON
+  sets: cli.File,             // the furniture sets, in JSON
+  grid: Length = 50,          // millimetres between the positions tried along a wall
+  steps: Size = 100_000_000,  // the most steps to spend on each set
 }
 
-// If you add commands that change saved data, have them all save through one function, and check
-// your rules about that data there (`stet doc PROVE-MORE.change`).
-fn run(options: Options) {
-  input = read_input(options.file) catch e { fail Failure.read_failed("{e}") }
-  io.with_stdout(printer => printer(input)) catch e {
-    fail Failure.write_failed("the output is incomplete: {e.text()}")
+Options is cli.Cli {
+  room as "ROOM", sets as "SETS", grid as "--grid MM", steps as "--steps N"
+}
+
+table Exit     | code: u8 {
+  earned       | 0
+  nothing_fits | 1
+  bad_input    | 2
+  undecided    | 3
+  output_lost  | 4
+}
+
+data Failure { exit: Exit, message: Text }
+
+fn load<T: Owned, E: Shown>(file: cli.File, parse: fn([u8]) -> T fails E) -> T {
+  source = io.read(file.path()) catch e { fail Failure { exit: :bad_input, message: "{e}" } }
+  parse(source) catch e { fail Failure { exit: :bad_input, message: "{file}: {e}" } }
+}
+
+fn exit_for(assessment: Assessment) -> Exit {
+  if not assessment.open_questions().is_empty() { return :undecided }
+  if assessment.earned() is none { :nothing_fits } else { :earned }
+}
+
+fn run(options: Options) -> Exit {
+  listed = load(options.room, source => room.read(source))
+  sets = load(options.sets, source => furniture.read(source))
+  assessment = assess(listed, sets, Limits { grid: options.grid, steps: options.steps })
+  io.with_stdout(add => add(report.write(assessment))) catch e {
+    fail Failure { exit: :output_lost, message: "the report is incomplete: {e}" }
   }
-}
 
-// Prints the message on standard error, with any control characters escaped, and returns the code.
-fn report_error(exit_code: u8, message: Str) -> u8 {
-  io.report(exit_code, "program: {system.unquoted_line(message)}")
+  exit_for(assessment)
 }
 
 fn main() -> u8 {
-  options = cli.read<Options>("program") catch e { return cli.report(e) }
-  run(options) catch failure {
-    return match failure {
-      :read_failed(message) => report_error(2, message)
-      :write_failed(message) => report_error(3, message)
-    }
+  options = cli.read<Options>("bedfit") catch e { return cli.report(e) }
+  exit = run(options) catch failure {
+    return io.report(failure.exit.code, "bedfit: {system.unquoted_line(failure.message)}")
   }
 
-  0
+  exit.code
 }

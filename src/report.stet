@@ -1,0 +1,95 @@
+// The report that's printed: the verdict, how each set fared, and the measurements.
+import unicode
+import ./arrangement { Arrangement }
+import ./assessment { Assessment }
+import ./furniture { Item }
+import ./geometry { Direction, Frame }
+import ./search { Limits, Outcome }
+
+pub fn write(assessment: Assessment) -> Text {
+  var sections: List<Text> = [verdict(assessment).join("\n") + "\n", trial_table(assessment)]
+  if assessment.earned() is some(evidence) { sections.push(measurement_table(evidence)) }
+  sections.join("\n")
+}
+
+// A headline, and then a line for each set that could still change it.
+pub fn verdict(assessment: Assessment) -> List<Text> {
+  open = assessment.open_questions()
+  answer: Text = if assessment.earned() is some(evidence) {
+    evidence.set.description
+  } else if open.is_empty() {
+    "no description earned"
+  } else {
+    "undecided"
+  }
+
+  var lines: List<Text> = ["{assessment.room.name}: {answer}"]
+  for set in open {
+    lines.push("More steps are needed to decide on \"{set.description}\".")
+  }
+
+  lines
+}
+
+// Rounds down, so that a room is never overstated.
+pub fn square_metres(square_millimetres: Int) -> Text {
+  hundredths = square_millimetres / 10_000
+  "{hundredths / 100}.{(hundredths % 100).zero_pad(2)} m²"
+}
+
+fn trial_table(assessment: Assessment) -> Text {
+  var rows: List<List<Text>> = [["Set", "Asks for", "Result"]]
+  for trial in assessment.trials {
+    result = describe_outcome(trial.outcome, assessment.limits)
+    rows.push([trial.set.description, square_metres(trial.set.demand()), result])
+  }
+
+  "The floor is {square_metres(assessment.room.outline.area())}.\n"
+    + unicode.format_table(rows, [:left, :right, :left])
+}
+
+fn describe_outcome(outcome: Outcome, limits: Limits) -> Text {
+  match outcome {
+    :fits(_) => "fits"
+    :does_not_fit => "does not fit on a {limits.grid} mm grid"
+    :undecided => "undecided after {limits.steps.with_commas()} steps"
+  }
+}
+
+fn measurement_table(evidence: Arrangement) -> Text {
+  var rows: List<List<Text>> = [["No.", "Item", "W x D x H", "x", "y", "Faces", "Kept free"]]
+  for i, item in evidence.set.items {
+    frame = evidence.frames[i]
+    body = item.footprint(frame).body
+    rows.push([
+      "{i + 1}",
+      item.name,
+      "{item.width} x {item.depth} x {item.height}",
+      "{body.left} to {body.right}",
+      "{body.bottom} to {body.top}",
+      frame.facing.name,
+      describe_spaces(item, frame),
+    ])
+  }
+
+  "Measurements are in millimetres. On the plan, x runs right and y runs up.\n"
+    + unicode.format_table(rows, List.filled(rows[0].size, :left))
+}
+
+fn describe_spaces(item: Item, frame: Frame) -> Text {
+  spaces = [
+    (item.space.front, frame.facing),
+    (item.space.one_side, frame.across().opposite()),
+    (item.space.other_side, frame.across()),
+  ]
+  needed = spaces.filter(((depth, _)) => depth > 0)
+  if needed.is_empty() { return "-" }
+  needed.map(((depth, direction)) => "{depth} {side_name(direction)}").join(", ")
+}
+
+table side_name(direction: Direction) -> Str {
+  :up    => "above"
+  :right => "to the right"
+  :down  => "below"
+  :left  => "to the left"
+}
