@@ -1,6 +1,6 @@
 // The evidence that a set fits a room. Whatever proposes the places, only `Arrangement.of` can turn
 // them into an Arrangement.
-import ./furniture { FurnitureSet, Item }
+import ./furniture { Footprint, FurnitureSet, Item }
 import ./geometry { Frame }
 import ./room { Room }
 import ./rules { has_floor, keeps_off, lets_doors_open, lets_light_in }
@@ -35,6 +35,10 @@ pub fn Arrangement.of(room: Room, set: FurnitureSet, frames: [Frame]) -> Arrange
   }
 
   Arrangement { room, set, frames: copy frames }
+}
+
+pub fn Arrangement.footprints(self) -> List<Footprint> {
+  List.filled_by(@frames.size, i => @set.items[i].footprint(@frames[i]))
 }
 
 // Whether the item could stand here if the room had no other furniture.

@@ -77,6 +77,10 @@ pub fn Rect.height(self) -> Int { @top - @bottom }
 
 pub fn Rect.is_empty(self) -> Bool { @left >= @right or @bottom >= @top }
 
+pub fn Rect.centre(self) -> Point {
+  Point { x: @left + @width() / 2, y: @bottom + @height() / 2 }
+}
+
 pub fn Rect.area(self) -> Int {
   if @is_empty() { 0 } else { @width() * @height() }
 }

@@ -1,14 +1,18 @@
-// The report that's printed: the verdict, how each set fared, and the measurements.
+// The report that's printed: the verdict, how each set fared, a sketch and the measurements.
 import unicode
 import ./arrangement { Arrangement }
 import ./assessment { Assessment }
 import ./furniture { Item }
 import ./geometry { Direction, Frame }
 import ./search { Limits, Outcome }
+import ./sketch
 
 pub fn write(assessment: Assessment) -> Text {
   var sections: List<Text> = [verdict(assessment).join("\n") + "\n", trial_table(assessment)]
-  if assessment.earned() is some(evidence) { sections.push(measurement_table(evidence)) }
+  if assessment.earned() is some(evidence) {
+    sections.extend([sketch.draw(evidence), measurement_table(evidence)])
+  }
+
   sections.join("\n")
 }
 

@@ -6,6 +6,42 @@ large double bedroom  10.63 m²  does not fit on a 50 mm grid
 double bedroom         7.91 m²  fits
 single bedroom         4.63 m²  fits
 
+ ←────────────────────────────── 3400 ──────────────────────────────→
+███████████████████════════════════════════███████████████████
+█                 ┌─────────────────────────┐                █
+█                 │                         │                █
+█                 │                         │                █
+█                 │                         │                █
+█        ·········│                         │··············· █
+█        ·········│                         │··············· █
+█        ·········│                         │··············· █
+█        ·········│                         │··············· █
+█        ·········│                         │··············· █████████
+█░░      ·········│            1            │···············         █
+█░░      ·········│                         │···············         █
+█░░      ·········│                         │···············         █
+█░░      ·········│                         │···············         █
+█░░      ·········│                         │···············         █
+█░░      ·········│                         │··············· ┌──────┐█
+█░░      ·········│                         │··············· │      │█ ↕ 3100
+█░░      ·········│                         │··············· │   3  │█
+█        ·········│                         │··············· └──────┘█
+█        ·········└─────────────────────────┘························█
+█                 ···················································█
+█                 ···················································█
+█                 ···················································█
+█                 ···················································█
+█  //             ···················································█
+█  ////////       ···················································█
+█  //////////      ···············           ┌──────────────────────┐█
+█  ////////////    ···············           │                      │█
+█  /////////////   ┌─────────────┐┌──────┐   │                      │█
+█  //////////////  │      5      ││      │   │           4          │█
+█  /////////////// │             ││   2  │   │                      │█
+█  /////////////// └─────────────┘└──────┘   └──────────────────────┘█
+███               ████████████████████████████████████████████████████
+· standing space   / door   ░ radiator   ═ window
+
 Measurements are in millimetres. On the plan, x runs right and y runs up.
 No.  Item        W x D x H          x             y             Faces  Kept free
 1    Double bed  1350 x 1900 x 550  850 to 2200   1200 to 3100  down   600 below, 750 to the right, 450 to the left

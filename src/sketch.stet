@@ -1,0 +1,118 @@
+// A rough plan in characters, for the terminal. Each character shows what's at its centre.
+import ./arrangement { Arrangement }
+import ./furniture { Footprint }
+import ./geometry { Point, Rect }
+import ./room { Room, Span }
+
+const max_columns = 70
+const max_rows = 32
+const legend = "· standing space   / door   ░ radiator   ═ window"
+
+// The room's bounds, with one character to spare all round for the walls. A character is about
+// twice as high as it's wide, so it stands for `scale` millimetres across and twice that down.
+data Sheet { bounds: Rect, scale: Int }
+
+fn Sheet.fitting(bounds: Rect) -> Sheet {
+  least = max(bounds.width().ceil_div(max_columns), bounds.height().ceil_div(2 * max_rows))
+  Sheet { bounds, scale: if least < 25 { least } else { least.round_up(25) } }
+}
+
+fn Sheet.columns(self) -> Int { @bounds.width().ceil_div(@scale) + 2 }
+
+fn Sheet.rows(self) -> Int { @bounds.height().ceil_div(2 * @scale) + 2 }
+
+// The square millimetre at a character's centre.
+fn Sheet.sample(self, column: Int, row: Int) -> Rect {
+  left = @bounds.left + (column - 1) * @scale + @scale / 2
+  bottom = @bounds.top - (2 * row - 1) * @scale
+  Rect { left, bottom, right: left + 1, top: bottom + 1 }
+}
+
+// How many millimetres a character reaches at right angles to this stretch of wall.
+fn Sheet.thickness(self, span: Span) -> Int {
+  if span.frame.facing.is_horizontal() { @scale } else { 2 * @scale }
+}
+
+pub fn draw(evidence: Arrangement) -> Text {
+  sheet = Sheet.fitting(evidence.room.outline.bounds())
+  footprints = evidence.footprints()
+  var rows = List.filled_by(
+    sheet.rows(),
+    row => List.filled_by(
+      sheet.columns(),
+      column => sheet.symbol(evidence.room, footprints, column, row),
+    ),
+  )
+  for i, footprint in footprints { sheet.label(edit rows, footprint.body.centre(), "{i + 1}") }
+
+  var text = " {ruler(sheet.bounds.width(), sheet.columns() - 2)}\n"
+  for i, row in rows {
+    line = row.map(symbol => "{symbol}").join("")
+    text += if i == rows.size / 2 { "{line} ↕ {sheet.bounds.height()}" } else { line.trim_end() }
+    text += "\n"
+  }
+
+  text + legend + "\n"
+}
+
+fn ruler(millimetres: Int, columns: Int) -> Text {
+  label = " {millimetres} "
+  dashes = max(columns - label.size - 2, 0)
+  "←{"─".repeat(dashes / 2)}{label}{"─".repeat(dashes - dashes / 2)}→"
+}
+
+fn Sheet.symbol(self, room: Room, footprints: [Footprint], column: Int, row: Int) -> Char {
+  spot = @sample(column, row)
+  if not room.outline.contains(spot) { return @wall_symbol(room, column, row) }
+  if footprints.first_where(footprint => footprint.body.overlaps(spot)) is some(footprint) {
+    is_edge = [(-1, 0), (1, 0), (0, -1), (0, 1)].map(
+      ((right, down)) => not footprint.body.overlaps(@sample(column + right, row + down))
+    )
+    return box_symbol(is_edge[0], is_edge[1], is_edge[2], is_edge[3])
+  }
+
+  // A radiator may be too shallow to reach any character's centre.
+  is_radiator = room.radiators.any(
+    radiator => radiator.span.strip(max(radiator.depth, @thickness(radiator.span))).overlaps(spot)
+  )
+  if is_radiator { return '░' }
+  if room.doors.any(door => door.is_obstructed_by(spot)) { return '/' }
+  if footprints.any(footprint => footprint.is_obstructed_by(spot)) { '·' } else { ' ' }
+}
+
+table box_symbol(is_left: Bool, is_right: Bool, is_top: Bool, is_bottom: Bool) -> Char {
+  true  | true  | _     | _     => '▒'
+  _     | _     | true  | true  => '▒'
+  true  | _     | true  | _     => '┌'
+  _     | true  | true  | _     => '┐'
+  true  | _     | _     | true  => '└'
+  _     | true  | _     | true  => '┘'
+  false | false | false | false => ' '
+  false | false | _     | _     => '─'
+  _     | _     | _     | _     => '│'
+}
+
+fn Sheet.wall_symbol(self, room: Room, column: Int, row: Int) -> Char {
+  spot = @sample(column, row)
+  if room.doors.any(door => @is_in_wall(door.span, spot)) { return ' ' }
+  if room.windows.first_where(window => @is_in_wall(window.span, spot)) is some(window) {
+    return if window.span.frame.facing.is_horizontal() { '║' } else { '═' }
+  }
+
+  is_by_floor = [-1, 0, 1].any(
+    right => [-1, 0, 1].any(down => room.outline.contains(@sample(column + right, row + down)))
+  )
+  if is_by_floor { '█' } else { ' ' }
+}
+
+fn Sheet.is_in_wall(self, span: Span, spot: Rect) -> Bool {
+  span.frame.rect(0, -@thickness(span), span.width, @thickness(span)).overlaps(spot)
+}
+
+fn Sheet.label(self, edit rows: List<List<Char>>, centre: Point, label: Str) {
+  edit row = rows[(@bounds.top - centre.y) / (2 * @scale) + 1]
+  start = (centre.x - @bounds.left) / @scale + 1 - label.size / 2
+  for i, digit in label.char_list() {
+    if 0 <= start + i < row.size { row[start + i] = digit }
+  }
+}
