@@ -1,12 +1,14 @@
 // bedfit ROOM SETS
 //
-// Reads the two files, prints the report, and gives the verdict in the exit code.
+// Reads the two files, prints the report, saves the plan if asked, and gives the verdict in the
+// exit code.
 import cli
 import io
 import system
 import ./assessment { Assessment, assess }
 import ./furniture
 import ./geometry { Length }
+import ./plan
 import ./report
 import ./room
 import ./search { Limits }
@@ -15,12 +17,13 @@ import ./search { Limits }
 data Options {
   room: cli.File,             // the room's outline, doors, windows and radiators, in JSON
   sets: cli.File,             // the furniture sets, in JSON
+  svg: cli.File?,             // also save a plan to scale in this file
   grid: Length = 50,          // millimetres between the positions tried along a wall
   steps: Size = 100_000_000,  // the most steps to spend on each set
 }
 
 Options is cli.Cli {
-  room as "ROOM", sets as "SETS", grid as "--grid MM", steps as "--steps N"
+  room as "ROOM", sets as "SETS", svg as "--svg FILE", grid as "--grid MM", steps as "--steps N"
 }
 
 table Exit     | code: u8 {
@@ -38,6 +41,18 @@ fn load<T: Owned, E: Shown>(file: cli.File, parse: fn([u8]) -> T fails E) -> T {
   parse(source) catch e { fail Failure { exit: :bad_input, message: "{file}: {e}" } }
 }
 
+fn save_plan(assessment: Assessment, file: cli.File, inputs: [cli.File]) {
+  {
+    if inputs.any(input => io.is_same_file(file.path(), input.path())) {
+      fail Failure { exit: :bad_input, message: "--svg names one of the inputs" }
+    }
+
+    io.save(file.path(), plan.draw(assessment))
+  } catch io.Error(e) {
+    fail Failure { exit: :output_lost, message: "the plan wasn't saved: {e}" }
+  }
+}
+
 fn exit_for(assessment: Assessment) -> Exit {
   if not assessment.open_questions().is_empty() { return :undecided }
   if assessment.earned() is none { :nothing_fits } else { :earned }
@@ -47,6 +62,7 @@ fn run(options: Options) -> Exit {
   listed = load(options.room, source => room.read(source))
   sets = load(options.sets, source => furniture.read(source))
   assessment = assess(listed, sets, Limits { grid: options.grid, steps: options.steps })
+  if options.svg is some(file) { save_plan(assessment, file, [options.room, options.sets]) }
   io.with_stdout(add => add(report.write(assessment))) catch e {
     fail Failure { exit: :output_lost, message: "the report is incomplete: {e}" }
   }

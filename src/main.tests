@@ -1,5 +1,5 @@
 // These tests run the real main on a simulated machine.
-import server/scenarios { CommandResult, run_command, write_file }
+import server/scenarios { CommandResult, read_file, run_command, write_file }
 
 const back_bedroom: Str = embed "../examples/back-bedroom.json"
 const box_room: Str = embed "../examples/box-room.json"
@@ -89,5 +89,27 @@ test "bad input is named, and exits with 2" with scenarios {
     write_file("bad.json", bedrooms.replace(`"setback": 400`, `"setback": 4000`))
     expect run_command("back.json bad.json")
       == refusal(`bad.json: "sets[0].items[0]": the setback must be less than the item's depth`)
+  })
+}
+
+test "--svg saves the plan, and an empty room replaces it when nothing is earned" with scenarios {
+  with_tool(() => {
+    expect run_command("back.json sets.json --svg plan.svg")
+      == CommandResult { stdout: back_bedroom_report }
+    expect read_file("plan.svg") is some(furnished) and furnished.contains(">Double bed<")
+
+    expect run_command("box.json sets.json --svg plan.svg").exit_code == 1
+    expect read_file("plan.svg") is some(empty)
+      and empty.contains(">Box room: no description earned<")
+      and not empty.contains("bed<")
+  })
+}
+
+test "the plan never overwrites an input, and exits with 4 if it can't be saved" with scenarios {
+  with_tool(() => {
+    expect run_command("back.json sets.json --svg ./sets.json")
+      == refusal("--svg names one of the inputs")
+    expect read_file("sets.json") == bedrooms
+    expect run_command("back.json sets.json --svg missing/plan.svg").exit_code == 4
   })
 }

@@ -36,7 +36,7 @@ pub fn verdict(assessment: Assessment) -> List<Text> {
 }
 
 // Rounds down, so that a room is never overstated.
-pub fn square_metres(square_millimetres: Int) -> Text {
+fn square_metres(square_millimetres: Int) -> Text {
   hundredths = square_millimetres / 10_000
   "{hundredths / 100}.{(hundredths % 100).zero_pad(2)} m²"
 }
@@ -61,6 +61,13 @@ fn describe_outcome(outcome: Outcome, limits: Limits) -> Text {
 }
 
 fn measurement_table(evidence: Arrangement) -> Text {
+  rows = measurements(evidence)
+  "Measurements are in millimetres. On the plan, x runs right and y runs up.\n"
+    + unicode.format_table(rows, List.filled(rows[0].size, :left))
+}
+
+// A header, and then a row for each item.
+pub fn measurements(evidence: Arrangement) -> List<List<Text>> {
   var rows: List<List<Text>> = [["No.", "Item", "W x D x H", "x", "y", "Faces", "Kept free"]]
   for i, item in evidence.set.items {
     frame = evidence.frames[i]
@@ -76,8 +83,7 @@ fn measurement_table(evidence: Arrangement) -> Text {
     ])
   }
 
-  "Measurements are in millimetres. On the plan, x runs right and y runs up.\n"
-    + unicode.format_table(rows, List.filled(rows[0].size, :left))
+  rows
 }
 
 fn describe_spaces(item: Item, frame: Frame) -> Text {

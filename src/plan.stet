@@ -1,0 +1,257 @@
+// A plan to scale, as an SVG file. Numbers that place things on the page are in pixels.
+import markup
+import unicode
+import ./arrangement { Arrangement }
+import ./assessment { Assessment }
+import ./furniture { Footprint, Item }
+import ./geometry { Direction, Frame, Point, Rect }
+import ./outline { Wall }
+import ./report
+import ./room { Door, Room, Span, landing_depth }
+
+const plan_size = 680  // The room's longer side is drawn this long.
+const margin = 30
+const border = 60  // This surrounds the room, and holds its walls and their measurements.
+const wall_thickness = 9
+const line_height = 20
+const char_width = 8  // This is generous for the 13 px font.
+
+const ink = "#26303a"
+
+table Tint  | fill: Str | stroke: Str | title: Str {
+  furniture | "#e9d8b8" | "#6b5633"   | "Furniture"
+  standing  | "#d5efd9" | "#3d8b50"   | "Standing space"
+  door      | "#fbe3d3" | "#c2621d"   | "Door"
+  window    | "#dcecfa" | "#2f76b5"   | "Window, with no tall items"
+  radiator  | "#f2c4c4" | "#b03a3a"   | "Radiator"
+}
+
+// Maps millimetres to pixels. The room's bounds begin `top` pixels down the page.
+data Page { bounds: Rect, top: Int }
+
+fn Page.pixels(self, millimetres: Int) -> Int {
+  longest = max(@bounds.width(), @bounds.height())
+  (millimetres * plan_size + longest / 2).floor_div(longest)
+}
+
+fn Page.point(self, point: Point) -> Point {
+  Point {
+    x: margin + border + @pixels(point.x - @bounds.left),
+    y: @top + @pixels(@bounds.top - point.y),
+  }
+}
+
+// A point on the plan, moved by some pixels. The page's y runs down.
+fn Page.near(self, point: Point, direction: Direction, pixels: Int) -> Point {
+  at = @point(point)
+  Point { x: at.x + direction.dx * pixels, y: at.y - direction.dy * pixels }
+}
+
+// If the room earned nothing, it's drawn empty, so that an older plan isn't left as evidence.
+pub fn draw(assessment: Assessment) -> Text {
+  room = assessment.room
+  evidence = assessment.earned()
+  heading = report.verdict(assessment)
+  page = Page { bounds: room.outline.bounds(), top: margin + heading.size * line_height + border }
+  key_y = page.top + page.pixels(page.bounds.height()) + border + line_height
+
+  var parts: List<Html> = [draw_heading(heading), page.draw_floor(room)]
+  if evidence is some(arrangement) { parts.extend(page.draw_spaces(arrangement)) }
+  parts.extend(room.doors.map(door => page.draw_door_swing(door)))
+  if evidence is some(arrangement) { parts.extend(page.draw_furniture(arrangement)) }
+  parts.extend(page.draw_walls(room))
+  parts.push(draw_key(page.bounds, key_y))
+
+  rows = evidence.map(arrangement => report.measurements(arrangement)) else []
+  (schedule, schedule_width) = draw_table(rows, key_y + 3 * line_height)
+  parts.extend(schedule)
+
+  heading_width = (heading.map(line => text_width(line)).max() else 0) * 3 / 2
+  width = 2 * margin + max(plan_size + 2 * border, max(schedule_width, heading_width))
+  height = key_y + (rows.size + 2) * line_height + margin
+  svg: Html = """
+    <svg xmlns="http://www.w3.org/2000/svg" width="{width}" height="{height}" viewBox="0 0 {width} {height}" font-family="sans-serif" font-size="13">
+    <rect width="{width}" height="{height}" fill="white"/>
+    {parts}</svg>
+
+    """
+  svg.xml()
+}
+
+fn draw_heading(lines: [Text]) -> Html {
+  var parts = List<Html>()
+  for i, line in lines {
+    size = if i == 0 { 20 } else { 13 }
+    y = margin + 10 + i * line_height
+    parts.push("<text x='{margin}' y='{y}' font-size='{size}' fill='{ink}'>{line}</text>\n")
+  }
+
+  "{parts}"
+}
+
+// The walls are a thick line, of which the floor hides the inner half.
+fn Page.draw_floor(self, room: Room) -> Html {
+  points = room.outline.walls.map(wall => @point(wall.start)).map(at => "{at.x},{at.y}").join(" ")
+  clearances = room.windows.map(window => @draw_rect(window.span.strip(window.clearance), :window))
+  """
+    <polygon points="{points}" fill="none" stroke="{ink}" stroke-width="{2 * wall_thickness}"/>
+    <polygon points="{points}" fill="#fdfcf9"/>
+    {clearances}
+    """
+}
+
+// Each standing space is marked with how far it reaches from its item.
+fn Page.draw_spaces(self, evidence: Arrangement) -> List<Html> {
+  var areas = List<Html>(), measures = List<Html>()
+  for i, footprint in evidence.footprints() {
+    frame = evidence.frames[i]
+    for side, space in footprint.spaces {
+      if space.is_empty() { continue }
+      areas.push(@draw_rect(space, :standing))
+      measures.push(@draw_reach(space, if side == 0 { frame.facing } else { frame.across() }))
+    }
+  }
+
+  areas + measures
+}
+
+fn Page.draw_reach(self, space: Rect, direction: Direction) -> Html {
+  Point { x, y } = space.centre()
+  (from, to, length) = if direction.is_horizontal() {
+    (Point { x: space.left, y }, Point { x: space.right, y }, space.width())
+  } else {
+    (Point { x, y: space.bottom }, Point { x, y: space.top }, space.height())
+  }
+
+  draw_measure(@point(from), @point(to), length, Tint.standing.stroke)
+}
+
+fn Page.draw_door_swing(self, door: Door) -> Html {
+  if door.opens is not :inward { return @draw_rect(door.span.strip(landing_depth), :door) }
+  hinge = @point(door.span.frame.origin)
+  open = @point(door.span.frame.point(0, door.span.width))
+  shut = @point(door.span.end())
+  radius = @pixels(door.span.width)
+  sweep = if door.span.frame.is_mirrored { 0 } else { 1 }
+  path =
+    "M {hinge.x} {hinge.y} L {open.x} {open.y} A {radius} {radius} 0 0 {sweep} {shut.x} {shut.y} Z"
+  "<path d='{path}' fill='{Tint.door.fill}' fill-opacity='0.6' stroke='{Tint.door.stroke}'/>\n"
+}
+
+fn Page.draw_furniture(self, evidence: Arrangement) -> List<Html> {
+  var parts = List<Html>()
+  for i, footprint in evidence.footprints() {
+    parts.push(@draw_rect(footprint.body, :furniture))
+    parts.extend(@draw_label(footprint, i + 1, evidence.set.items[i]))
+  }
+
+  parts
+}
+
+// The number is always shown, and the name and the size if there's room for them.
+fn Page.draw_label(self, footprint: Footprint, number: Int, item: Item) -> List<Html> {
+  var lines: List<Text> = ["{number}"]
+  for line in [item.name, "{item.width} x {item.depth}"] {
+    is_narrow_enough = text_width(line) <= @pixels(footprint.body.width())
+    if is_narrow_enough and (lines.size + 1) * 16 <= @pixels(footprint.body.height()) {
+      lines.push(line)
+    }
+  }
+
+  centre = @point(footprint.body.centre())
+  List.filled_by(
+    lines.size,
+    i => draw_centred(
+      Point { x: centre.x, y: centre.y + 13 + 16 * i - 8 * lines.size },
+      lines[i],
+      ink,
+    ),
+  )
+}
+
+fn Page.draw_walls(self, room: Room) -> List<Html> {
+  room.radiators.map(radiator => @draw_rect(radiator.body(), :radiator))
+    + room.windows.map(window => @draw_opening(window.span, :window))
+    + room.doors.map(door => @draw_opening(door.span, :door))
+    + room.outline.walls.map(wall => @draw_wall_length(wall))
+}
+
+fn Page.draw_opening(self, span: Span, tint: Tint) -> Html {
+  outside = @near(span.end(), span.frame.facing.opposite(), wall_thickness)
+  draw_box(Rect.between(@point(span.frame.origin), outside), tint, "1")
+}
+
+fn Page.draw_wall_length(self, wall: Wall) -> Html {
+  outward = wall.frame().facing.opposite()
+  draw_measure(@near(wall.start, outward, 32), @near(wall.end, outward, 32), wall.length(), ink)
+}
+
+// Anything that's only kept clear is see-through, since such areas may overlap.
+fn Page.draw_rect(self, rect: Rect, tint: Tint) -> Html {
+  corner = @point(Point { x: rect.left, y: rect.top })
+  opposite = @point(Point { x: rect.right, y: rect.bottom })
+  draw_box(
+    Rect.between(corner, opposite),
+    tint,
+    if tint is :furniture | :radiator { "1" } else { "0.6" },
+  )
+}
+
+fn draw_box(box: Rect, tint: Tint, opacity: Str) -> Html {
+  """
+    <rect x="{box.left}" y="{box.bottom}" width="{box.width()}" height="{box.height()}" fill="{tint.fill}" fill-opacity="{opacity}" stroke="{tint.stroke}"/>
+
+    """
+}
+
+// A level or upright line with a tick at each end, and the length written along it.
+fn draw_measure(from: Point, to: Point, millimetres: Int, colour: Str) -> Html {
+  ticks = [from, to].map(at => "M {at.x - 4} {at.y + 4} l 8 -8").join(" ")
+  middle = Rect.between(from, to).centre()
+  place = "translate({middle.x} {middle.y}) rotate({if from.y == to.y { 0 } else { -90 }})"
+  """
+    <path d="M {from.x} {from.y} L {to.x} {to.y} {ticks}" fill="none" stroke="{colour}"/>
+    <g transform="{place}">{draw_centred(Point { x: 0, y: -5 }, "{millimetres}", colour)}</g>
+
+    """
+}
+
+fn draw_centred(at: Point, text: Str, colour: Str) -> Html {
+  "<text x='{at.x}' y='{at.y}' text-anchor='middle' fill='{colour}'>{text}</text>\n"
+}
+
+fn draw_text(x: Int, y: Int, text: Str) -> Html {
+  "<text x='{x}' y='{y}' fill='{ink}'>{text}</text>\n"
+}
+
+fn text_width(text: Str) -> Int { unicode.display_width(text) * char_width }
+
+fn draw_key(bounds: Rect, y: Int) -> Html {
+  var parts = List<Html>(), x = margin
+  for tint in Tint.all {
+    parts.push(draw_box(Rect { left: x, bottom: y - 12, right: x + 14, top: y + 2 }, tint, "1"))
+    parts.push(draw_text(x + 20, y, tint.title))
+    x += 36 + text_width(tint.title)
+  }
+
+  note = "In millimetres. x runs right from {bounds.left} at the leftmost wall, "
+    + "and y runs up from {bounds.bottom} at the lowest."
+  "{parts}{draw_text(margin, y + line_height + 4, note)}"
+}
+
+// Also returns the table's width.
+fn draw_table(rows: [List<Text>], y: Int) -> (List<Html>, Int) {
+  var cells = List<Html>(), width = 0
+  header = rows.first() else return (cells, width)
+  for column in 0..header.size {
+    var widest = 0
+    for i, row in rows {
+      cells.push(draw_text(margin + width, y + i * line_height, row[column]))
+      widest = max(widest, text_width(row[column]))
+    }
+
+    width += widest + char_width
+  }
+
+  (cells, width)
+}
