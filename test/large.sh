@@ -1,0 +1,56 @@
+#!/bin/sh
+# Runs the built program, $PROGRAM, at the ends of its ranges. It runs in an empty folder.
+set -eu
+
+bedrooms=$(dirname "$0")/../examples/bedrooms.json
+
+# Takes the exit code, the report's first line, and then the arguments.
+expect_verdict() {
+  expected_code=$1
+  expected_line=$2
+  shift 2
+  code=0
+  "$PROGRAM" "$@" --svg plan.svg > out || code=$?
+  if [ "$code" != "$expected_code" ] || [ "$(head -n 1 out)" != "$expected_line" ]; then
+    echo "$*: expected $expected_code and '$expected_line', but got $code and '$(head -n 1 out)'"
+    exit 1
+  fi
+  grep -qF ">$expected_line<" plan.svg
+}
+
+# Prints a bare square room between two coordinates.
+square_room() {
+  echo "{\"name\": \"Room\", \"outline\": [[$1, $1], [$2, $1], [$2, $2], [$1, $2]],"
+  echo ' "doors": [], "windows": [], "radiators": []}'
+}
+
+# Prints a set of this many crates, each a little wider than the last.
+crates() {
+  printf '{"sets": [{"description": "store", "items": ['
+  for i in $(seq "$1"); do
+    [ "$i" = 1 ] || printf ','
+    printf '{"name": "Crate", "width": %d, "depth": 500, "height": 500}' $((700 + 7 * i))
+  done
+  echo ']}]}'
+}
+
+# The largest room, and the largest item.
+square_room -500000 500000 > largest.json
+expect_verdict 0 'Room: large double bedroom' largest.json "$bedrooms"
+echo '{"sets": [{"description": "hangar", "items": [
+  {"name": "Slab", "width": 1000000, "depth": 1000000, "height": 1000000}]}]}' > slab.json
+expect_verdict 0 'Room: hangar' largest.json slab.json
+
+# A real room is decided on the finest grid.
+expect_verdict 0 'Back bedroom: double bedroom' \
+  "$(dirname "$0")/../examples/back-bedroom.json" "$bedrooms" --grid 1
+
+# Many items.
+square_room 0 50000 > hall.json
+crates 100 > hundred.json
+expect_verdict 0 'Room: store' hall.json hundred.json
+
+# A hard search stops when it has used the default number of steps.
+square_room 0 3000 > small.json
+crates 14 > fourteen.json
+expect_verdict 3 'Room: undecided' small.json fourteen.json
