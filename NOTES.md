@@ -12,6 +12,8 @@
   within the window's clearance.
 - **What does a door that opens outward or slides need?** It has no swing in the room, but furniture
   mustn't bar it, so a landing as wide as the door and 600 mm deep stays clear.
+- **Must some items stand together?** The spec gives no way to say so. Each is placed by itself, so
+  a side table may end up far from the bed.
 
 ## Rules that must always hold
 
@@ -27,3 +29,17 @@
 ## Other rules
 
 - Things may touch. Only sharing some floor counts as overlapping.
+- Standing space may lie in a door's swing, on its landing or in front of a window.
+- The space in front of an item is as wide as the item, and the spaces at its sides end level with
+  its front. The corners between them needn't be free.
+- The whole of an item's back, or its side, is against one straight wall. Nothing stands in front of
+  a radiator, since it couldn't reach the wall there.
+- A step is one comparison of a position, or of a run of them, with a wall, a fixture or another
+  item. The same files and options always give the same answer.
+- A corner that's repeated, or that lies along a straight wall, is ignored. An outline that crosses
+  or touches itself is refused.
+- A set with no items is refused. Two sets may share a description, as alternatives.
+- Names can't be blank or hold control characters.
+- Areas are rounded down, to a hundredth of a square metre.
+- If the room earns nothing, `--svg` draws it empty under that verdict, replacing any older plan. If
+  the input is refused, an older plan is left alone. `--svg` may not name an input.
