@@ -84,7 +84,7 @@ and it's **proved** that whatever passes that check keeps these rules, on every 
 It's also **proved** that:
 
 - Every set is tried. The one that's awarded has such an arrangement in this room, and no other set
-  that was placed is more demanding. Nothing is awarded only if no set was placed.
+  that was placed is more demanding. If any set was placed, one is awarded.
 - A search ends as undecided exactly when it asks for more steps than it has left.
 
 These are only **tested**:

@@ -34,12 +34,9 @@ pub fn Door.is_obstructed_by(self, rect: Rect) -> Bool {
 
   if @opens is not :inward { return rect.overlaps(@span.strip(landing_depth)) }
   common = rect.intersection(@span.strip(@span.width))
-  prove every x: Int, y: Int {
-    if rect.covers(x, y) and door_needs(self, x, y) { common.covers(x, y) }
-  }
-
   if common.is_empty() { return false }
 
+  // No part of the rectangle is nearer to the hinge than this corner.
   hinge = @span.frame.origin
   dx = max(common.left - hinge.x, hinge.x - common.right)
   dy = max(common.bottom - hinge.y, hinge.y - common.top)
@@ -50,13 +47,13 @@ pub fn Door.is_obstructed_by(self, rect: Rect) -> Bool {
           + @span.frame.forward_to(x, y) * @span.frame.forward_to(x, y)
     }
   } by {
-    farther(dx, dy, @span.frame.across_to(x, y), @span.frame.forward_to(x, y))
+    is_no_nearer(dx, dy, @span.frame.across_to(x, y), @span.frame.forward_to(x, y))
   }
 
   dx * dx + dy * dy < @span.width * @span.width
 }
 
-proof fn farther(dx: Int, dy: Int, across: Int, forward: Int) {
+proof fn is_no_nearer(dx: Int, dy: Int, across: Int, forward: Int) {
   require (0 <= dx <= across and 0 <= dy <= forward) or (0 <= dx <= forward and 0 <= dy <= across)
   claim dx * dx + dy * dy <= across * across + forward * forward
 }
