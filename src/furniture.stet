@@ -1,5 +1,4 @@
 // Sets of furniture, the free space that each item needs, and the file that lists them.
-import arrays
 import json { Json }
 import ./geometry { Direction, Frame, Gap, Length, Rect }
 import ./names { Name }
@@ -65,17 +64,15 @@ pub fn Item.footprint(self, frame: Frame) -> Footprint {
 pub fn Footprint.area(self) -> Int { @body.area() + @spaces.sum(space => space.area()) }
 
 pub fn Footprint.moved(self, direction: Direction, distance: Int) -> Footprint {
-  Footprint {
-    body: @body.moved(direction, distance),
-    spaces: arrays.map(@spaces, space => space.moved(direction, distance)),
-  }
+  var moved = Footprint { body: @body.moved(direction, distance), spaces: @spaces }
+  for edit space in moved.spaces { space = space.moved(direction, distance) }
+  moved
 }
 
 pub fn Footprint.intersection(self, other: Footprint) -> Footprint {
-  Footprint {
-    body: @body.intersection(other.body),
-    spaces: arrays.map([0, 1, 2], i => @spaces[i].intersection(other.spaces[i])),
-  }
+  var common = Footprint { body: @body.intersection(other.body), spaces: @spaces }
+  for i, edit space in common.spaces { space = space.intersection(other.spaces[i]) }
+  common
 }
 
 // Two standing spaces may share floor, but nothing else may.
