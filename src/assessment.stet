@@ -25,6 +25,9 @@ pub type Assessment {
 // Each set gets the whole budget, so a hard one can't leave an easy one undecided.
 pub fn assess(room: Room, sets: [FurnitureSet], limits: Limits) -> Assessment {
   claim result.room == room and every set in sets { result.trials.any(trial => trial.set == set) }
+  claim result.limits == limits and every trial in result.trials {
+    sets.has(trial.set) and trial.outcome == search.arrange(room, trial.set, limits)
+  }
 
   ranked = sets.sorted_by(set => -set.demand())
   trials = ranked.map(set => Trial { set, outcome: search.arrange(room, set, limits) })
@@ -49,8 +52,34 @@ pub fn Assessment.earned(self) -> Arrangement? {
   none
 }
 
+// This trial ran out of steps, and its set would be awarded ahead of all those that were placed.
+pub spec fn Assessment.is_open(self, index: Int) -> Bool {
+  @trials.get(index) is some(trial)
+    and trial.outcome is :undecided
+    and every i in 0..index { @trials[i].outcome is not :fits(_) }
+}
+
+pub spec fn Assessment.is_in_doubt(self) -> Bool {
+  any i in 0..@trials.size { @is_open(i) }
+}
+
+// Every set was searched to the end, and none fits.
+pub spec fn Assessment.rules_out_every_set(self) -> Bool {
+  every trial in @trials { trial.outcome is :does_not_fit }
+}
+
 // The sets that ran out of steps, and would give the room a better description if they fit.
 pub fn Assessment.open_questions(self) -> List<FurnitureSet> {
+  claim every i, trial in @trials {
+    if @is_open(i) { result.has(trial.set) }
+  }
+
+  claim every set in result {
+    any i, trial in @trials { @is_open(i) and trial.set == set }
+  }
+
+  claim result.is_empty() == not @is_in_doubt()
+
   better = @trials.find_where(trial => trial.outcome is :fits(_)) else @trials.size
   @trials[..better].filter(trial => trial.outcome is :undecided).map(trial => trial.set)
 }

@@ -49,3 +49,10 @@ test "an undecided set earns nothing, and stays open only if it would be better"
   alone = assess_box_room([many], steps: 200)
   expect alone.earned() is none and alone.open_questions() == [many]
 }
+
+test "an undecided set that ties with the earned one stays open only if it's listed first" {
+  many = crates("many", 4, 500)
+  one = crates("one", 1, 1000)
+  expect assess_box_room([many, one], steps: 100).open_questions() == [many]
+  expect assess_box_room([one, many], steps: 100).open_questions().is_empty()
+}

@@ -11,6 +11,7 @@ import ./geometry { Length }
 import ./plan
 import ./report
 import ./room
+import ./rules { floor_asked }
 import ./search { Limits }
 
 // Finds the most demanding furniture set that fits a room, and draws it.
@@ -54,11 +55,35 @@ fn save_plan(assessment: Assessment, file: cli.File, inputs: [cli.File]) {
 }
 
 fn exit_for(assessment: Assessment) -> Exit {
+  claim result is :earned | :nothing_fits | :undecided
+  claim (result is :undecided) == assessment.is_in_doubt()
+  claim (result is :nothing_fits) == assessment.rules_out_every_set()
+
+  // Nobody is told that a description is the best one while a more demanding set might fit.
+  claim if result is :earned {
+    assessment.earned() is some(evidence) and every trial in assessment.trials {
+      floor_asked(trial.set) <= floor_asked(evidence.set) or trial.outcome is :does_not_fit
+    }
+  }
+
   if not assessment.open_questions().is_empty() { return :undecided }
   if assessment.earned() is none { :nothing_fits } else { :earned }
 }
 
 fn run(options: Options) -> Exit {
+  // The report, the plan and the exit code all come from one assessment.
+  claim assess.calls.size <= 1
+  claim before assess(_, _, limits) {
+    limits.grid == options.grid and limits.steps == options.steps
+  }
+
+  claim before plan.draw(drawn) { last assess returned made and identical(made, drawn) }
+  claim if succeeds {
+    last assess returned made and io.printed() == report.write(made) and result == exit_for(made)
+  }
+
+  claim if fails Failure(failure) { failure.exit is :bad_input | :output_lost }
+
   listed = load(options.room, source => room.read(source))
   sets = load(options.sets, source => furniture.read(source))
   assessment = assess(listed, sets, Limits { grid: options.grid, steps: options.steps })
@@ -71,6 +96,11 @@ fn run(options: Options) -> Exit {
 }
 
 fn main() -> u8 {
+  claim if run returned :earned { result == 0 }
+  claim if run returned :nothing_fits { result == 1 }
+  claim if run returned :undecided { result == 3 }
+  claim if run failed _ { result == 2 or result == 4 }
+
   options = cli.read<Options>("bedfit") catch e { return cli.report(e) }
   exit = run(options) catch failure {
     return io.report(failure.exit.code, "bedfit: {system.unquoted_line(failure.message)}")

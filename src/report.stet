@@ -8,6 +8,8 @@ import ./search { Limits, Outcome }
 import ./sketch
 
 pub fn write(assessment: Assessment) -> Text {
+  claim result.starts_with(verdict(assessment).join("\n"))
+
   var sections: List<Text> = [verdict(assessment).join("\n") + "\n", trial_table(assessment)]
   if assessment.earned() is some(evidence) {
     sections.extend([sketch.draw(evidence), measurement_table(evidence)])
@@ -18,6 +20,21 @@ pub fn write(assessment: Assessment) -> Text {
 
 // A headline, and then a line for each set that could still change it.
 pub fn verdict(assessment: Assessment) -> List<Text> {
+  claim result.size >= 1 and (result.size > 1) == assessment.is_in_doubt()
+  claim if assessment.earned() is some(evidence) {
+    result[0] == "{assessment.room.name}: {evidence.set.description}"
+  } else if assessment.rules_out_every_set() {
+    result[0] == "{assessment.room.name}: no description earned"
+  } else {
+    result[0] == "{assessment.room.name}: undecided"
+  }
+
+  claim every i, trial in assessment.trials {
+    if assessment.is_open(i) {
+      result.has("More steps are needed to decide on \"{trial.set.description}\".")
+    }
+  }
+
   open = assessment.open_questions()
   answer: Text = if assessment.earned() is some(evidence) {
     evidence.set.description
@@ -42,14 +59,28 @@ fn square_metres(square_millimetres: Int) -> Text {
 }
 
 fn trial_table(assessment: Assessment) -> Text {
+  "The floor is {square_metres(assessment.room.outline.area())}.\n"
+    + unicode.format_table(trial_rows(assessment), [:left, :right, :left])
+}
+
+// A header, and then a row for each set.
+fn trial_rows(assessment: Assessment) -> List<List<Text>> {
+  claim result.size == assessment.trials.size + 1
+  claim every i, trial in assessment.trials {
+    result[i + 1] is [description, _, outcome]
+      and description == trial.set.description
+      and outcome.starts_with("fits") == (trial.outcome is :fits(_))
+      and outcome.starts_with("does not fit") == (trial.outcome is :does_not_fit)
+      and outcome.starts_with("undecided") == (trial.outcome is :undecided)
+  }
+
   var rows: List<List<Text>> = [["Set", "Asks for", "Result"]]
   for trial in assessment.trials {
     result = describe_outcome(trial.outcome, assessment.limits)
     rows.push([trial.set.description, square_metres(trial.set.demand()), result])
   }
 
-  "The floor is {square_metres(assessment.room.outline.area())}.\n"
-    + unicode.format_table(rows, [:left, :right, :left])
+  rows
 }
 
 fn describe_outcome(outcome: Outcome, limits: Limits) -> Text {
