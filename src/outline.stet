@@ -14,6 +14,8 @@ pub fn Wall.direction(self) -> Direction {
 
 pub fn Wall.length(self) -> Int { @start.distance_to(@end, @direction()) }
 
+pub spec fn Wall.exact_length(self) -> Int { (@end.x - @start.x).abs() + (@end.y - @start.y).abs() }
+
 // This frame runs along the wall from its start, and faces into the room.
 pub fn Wall.frame(self) -> Frame {
   Frame { origin: @start, facing: @direction().anticlockwise() }
@@ -46,6 +48,16 @@ fn Wall.is_left_of(self, x: Int, y: Int) -> Bool {
 }
 
 pub type Outline { pub readonly walls: List<Wall> } where is_loop(walls)
+  claim every wall in @walls { is_boundary(@walls, wall.frame(), wall.exact_length()) }
+
+// All along this stretch, the room is in front of the frame and isn't behind it.
+pub spec fn is_boundary(walls: [Wall], frame: Frame, width: Int) -> Bool {
+  every x: Int, y: Int {
+    if 0 <= frame.across_to(x, y) < width and -1 <= frame.forward_to(x, y) <= 0 {
+      encloses(walls, x, y) == (frame.forward_to(x, y) == 0)
+    }
+  }
+}
 
 fn is_loop(walls: [Wall]) -> Bool {
   walls.size > 0
@@ -69,7 +81,7 @@ pub OutlineError is Shown {
 // The corners may go round either way. One that's repeated, or that lies part of the way along a
 // straight wall, is dropped.
 pub fn Outline.new(corners: [Point]) -> Outline {
-  walls = straight_walls(corners)
+  var walls = straight_walls(corners)
   if walls.size < 4 { fail OutlineError.too_few_corners }
   for i, wall in walls {
     for j in i + 1..walls.size {
@@ -81,8 +93,24 @@ pub fn Outline.new(corners: [Point]) -> Outline {
     }
   }
 
-  if signed_area(walls) > 0 { return Outline { walls } }
-  Outline { walls: walls.reversed().map(wall => Wall { start: wall.end, end: wall.start }) }
+  if signed_area(walls) < 0 {
+    walls = walls.reversed().map(wall => Wall { start: wall.end, end: wall.start })
+  }
+
+  // Any loop that keeps clear of itself passes this. It's checked since that isn't proved.
+  if not (is_loop(walls) and walls.all(wall => faces_in(walls, wall))) {
+    panic("a wall faces out of the room")
+  }
+
+  Outline { walls }
+}
+
+fn faces_in(walls: [Wall], wall: Wall) -> Bool {
+  proved require is_loop(walls)
+  claim if result { is_boundary(walls, wall.frame(), wall.exact_length()) }
+
+  side_of(walls, wall.frame().rect(0, 0, wall.length(), 1)) is :inside
+    and side_of(walls, wall.frame().rect(0, -1, wall.length(), 1)) is :outside
 }
 
 fn straight_walls(corners: [Point]) -> List<Wall> {
@@ -121,27 +149,63 @@ pub fn Outline.bounds(self) -> Rect {
   bounds
 }
 
+pub fn Outline.covers(self, x: Int, y: Int) -> Bool { encloses(@walls, x, y) }
+
 // A square millimetre is inside if the way out to its left crosses an odd number of walls.
-pub fn Outline.covers(self, x: Int, y: Int) -> Bool {
-  @walls.count(wall => wall.is_left_of(x, y)) % 2 == 1
+fn encloses(walls: [Wall], x: Int, y: Int) -> Bool {
+  walls.count(wall => wall.is_left_of(x, y)) % 2 == 1
 }
 
 pub fn Outline.contains(self, rect: Rect) -> Bool {
-  claim if result {
-    every x: Int, y: Int {
-      if rect.covers(x, y) { @covers(x, y) }
-    }
+  claim result == every x: Int, y: Int {
+    if rect.covers(x, y) { @covers(x, y) }
   }
 
   if rect.is_empty() { return true }
-  if @walls.any(wall => wall.cuts(rect)) { return false }
-  prove every x: Int, y: Int {
-    if rect.covers(x, y) { @covers(x, y) == @covers(rect.left, rect.bottom) }
-  } by {
-    crossings_agree(@walls, rect, x, y, @walls.size)
+  proof has_square_outside(self, rect)
+  side_of(@walls, rect) is :inside
+}
+
+type Side = inside | outside | cut
+
+fn side_of(walls: [Wall], rect: Rect) -> Side {
+  proved require is_loop(walls) and not rect.is_empty()
+  claim (result is :cut) == walls.any(wall => wall.cuts(rect))
+  claim result is :cut or every x: Int, y: Int {
+    if rect.covers(x, y) { encloses(walls, x, y) == (result is :inside) }
   }
 
-  @covers(rect.left, rect.bottom)
+  if walls.any(wall => wall.cuts(rect)) { return :cut }
+  prove every x: Int, y: Int {
+    if rect.covers(x, y) {
+      encloses(walls, x, y) == encloses(walls, rect.left, rect.bottom)
+    }
+  } by {
+    crossings_agree(walls, rect, x, y, walls.size)
+  }
+
+  if encloses(walls, rect.left, rect.bottom) { :inside } else { :outside }
+}
+
+// A wall that cuts a rectangle has one of its squares on each side.
+proof fn has_square_outside(outline: Outline, rect: Rect) {
+  require not rect.is_empty()
+  claim if outline.walls.any(wall => wall.cuts(rect)) {
+    any x: Int, y: Int { rect.covers(x, y) and not outline.covers(x, y) }
+  }
+
+  claim rect.covers(rect.left, rect.bottom)
+
+  if outline.walls.first_where(wall => wall.cuts(rect)) is some(wall) {
+    x = max(wall.line().left, rect.left)
+    y = max(wall.line().bottom, rect.bottom)
+    prove rect.covers(x, y)
+    if wall.start.x == wall.end.x {
+      prove rect.covers(x - 1, y) and outline.covers(x - 1, y) != outline.covers(x, y)
+    } else {
+      prove rect.covers(x, y - 1) and outline.covers(x, y - 1) != outline.covers(x, y)
+    }
+  }
 }
 
 // Compares the ways out from two squares of a rectangle that no wall cuts: its first, and the one

@@ -70,3 +70,19 @@ test "any right-angled path is refused, or encloses the area that it reports" (
 
   expect squares == outline.area() and squares > 0
 }
+
+// Most generated paths are refused, so this tries them all.
+test "every loop of up to eight corners on a small grid is refused, or has its walls facing in" {
+  var accepted = 0
+  for code in 0..65_536 {
+    stops = List.filled_by(4, i => ((code >> (4 * i)) & 3, (code >> (4 * i + 2)) & 3))
+    var corners = List<(Int, Int)>()
+    for i, (x, y) in stops { corners.extend([(x, y), (stops[(i + 1) % 4].0, y)]) }
+    outline = outline_of(corners) catch _ { continue }
+    accepted += 1
+    expect outline.area() > 0
+    expect outline.walls.all(wall => outline.contains(wall.frame().rect(0, 0, wall.length(), 1)))
+  }
+
+  expect accepted >= 1000
+}
