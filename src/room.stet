@@ -2,19 +2,27 @@
 import json { Json }
 import ./geometry { Coordinate, Frame, Gap, Length, Point, Rect }
 import ./names { Name }
-import ./outline { Outline }
+import ./outline { Outline, is_boundary }
 import ./rules { door_needs }
 
-pub data Room {
-  name: Name,
-  outline: Outline,
-  doors: List<Door>,
-  windows: List<Window>,
-  radiators: List<Radiator>,
+pub type Room {
+  pub readonly name: Name,
+  pub readonly outline: Outline,
+  pub readonly doors: List<Door>,
+  pub readonly windows: List<Window>,
+  pub readonly radiators: List<Radiator>,
 }
+  // A fixture that faced out would keep the wrong side of its wall clear.
+  claim every door in @doors { door.span.faces_into(@outline) }
+  claim every window in @windows { window.span.faces_into(@outline) }
+  claim every radiator in @radiators { radiator.span.faces_into(@outline) }
 
 // A stretch of wall. Its frame runs along it, and faces into the room.
 pub data Span { frame: Frame, width: Length }
+
+spec fn Span.faces_into(self, outline: Outline) -> Bool {
+  is_boundary(outline.walls, @frame, @width)
+}
 
 // The floor straight in front of it.
 pub fn Span.strip(self, depth: Length) -> Rect { @frame.rect(0, 0, @width, depth) }
@@ -89,8 +97,32 @@ pub NotOnAWall is Shown {
   fn text(self) -> Text { "the {@kind} from {@from} to {@to} doesn't run along a wall" }
 }
 
-pub fn read(source: [u8]) -> Room {
-  file = json.decode_strict<RoomFile>(source)
+pub fn read(source: [u8]) -> Room { room_of(json.decode_strict<RoomFile>(source)) }
+
+fn room_of(file: RoomFile) -> Room {
+  // Every fixture is kept, with the ends and the sizes that were listed.
+  claim if succeeds {
+    result.doors.size == file.doors.size and every i, listed in file.doors {
+      result.doors[i].span.joins(listed.hinge, listed.latch)
+        and result.doors[i].opens == listed.opens
+    }
+  }
+
+  claim if succeeds {
+    result.windows.size == file.windows.size and every i, listed in file.windows {
+      result.windows[i].span.joins(listed.from, listed.to)
+        and result.windows[i].sill == listed.sill
+        and result.windows[i].clearance == listed.clearance
+    }
+  }
+
+  claim if succeeds {
+    result.radiators.size == file.radiators.size and every i, listed in file.radiators {
+      result.radiators[i].span.joins(listed.from, listed.to)
+        and result.radiators[i].depth == listed.depth
+    }
+  }
+
   outline = Outline(file.outline.map(pair => point_of(pair)))
   doors = file.doors.map(door => Door {
     span: find_span(outline, "door", door.hinge, door.latch),
@@ -113,7 +145,20 @@ pub fn read(source: [u8]) -> Room {
 
 fn point_of(pair: Pair) -> Point { Point { x: pair.0, y: pair.1 } }
 
+spec fn Span.joins(self, start: Pair, end: Pair) -> Bool {
+  across = @frame.across()
+  @frame.origin.x == start.0
+    and @frame.origin.y == start.1
+    and start.0 + across.dx * @width == end.0
+    and start.1 + across.dy * @width == end.1
+}
+
 fn find_span(outline: Outline, kind: Str, start: Pair, end: Pair) -> Span {
+  claim succeeds
+    == (start != end
+      and outline.walls.any(wall => wall.has(point_of(start)) and wall.has(point_of(end))))
+  claim if succeeds { result.faces_into(outline) and result.joins(start, end) }
+
   from = point_of(start)
   to = point_of(end)
   wall = outline.walls.first_where(wall => from != to and wall.has(from) and wall.has(to))

@@ -54,3 +54,22 @@ test "mistakes in the file are refused" {
   expect read(listing.replace("Back room", `\u001b[2J`)) fails json.Error { path: "name", .. }
   expect read(listing.replace("[0, 0]", "[1, 0]")) fails OutlineError.slanted(_, _)
 }
+
+test "a fixture faces into the room on any wall, whichever end is listed first" {
+  (from, to, body) = each(
+    ("[0, 0]", "[30, 0]", rect(0, 0, 30, 1)),
+    ("[30, 0]", "[30, 10]", rect(29, 0, 30, 10)),
+    ("[30, 10]", "[10, 10]", rect(10, 9, 30, 10)),
+    ("[10, 10]", "[10, 20]", rect(9, 10, 10, 20)),
+    ("[10, 20]", "[0, 20]", rect(0, 19, 10, 20)),
+    ("[0, 20]", "[0, 0]", rect(0, 0, 1, 20)),
+  )
+  (first, second) = each((from, to), (to, from))
+  corners = ["[0, 0]", "[30, 0]", "[30, 10]", "[10, 10]", "[10, 20]", "[0, 20]"]
+  outline = if each(true, false) { corners.reversed().join(", ") } else { corners.join(", ") }
+  room = read("""
+    \{"name": "L", "outline": [{outline}], "doors": [], "windows": [],
+     "radiators": [\{"from": {first}, "to": {second}, "depth": 1}]}
+    """)
+  expect room.radiators[0].body() == body
+}
