@@ -3,7 +3,7 @@
 import ./furniture { Footprint, FurnitureSet, Item }
 import ./geometry { Frame }
 import ./room { Room }
-import ./rules { has_floor, keeps_off, lets_doors_open, lets_light_in }
+import ./rules { has_floor, is_sound, keeps_off, lets_doors_open, lets_light_in, may_stand }
 
 // `frames[i]` is where `set.items[i]` stands.
 pub type Arrangement {
@@ -22,6 +22,7 @@ pub type Arrangement {
 
 // Returns none if an item has no place, or a place breaks a rule.
 pub fn Arrangement.of(room: Room, set: FurnitureSet, frames: [Frame]) -> Arrangement? {
+  claim (result is not none) == is_sound(room, set.items, frames)
   claim if result is some(made) {
     made.room == room and made.set == set and made.frames == frames
   }
@@ -43,9 +44,7 @@ pub fn Arrangement.footprints(self) -> List<Footprint> {
 
 // Whether the item could stand here if the room had no other furniture.
 pub fn suits_room(room: Room, item: Item, frame: Frame) -> Bool {
-  claim if result { has_floor(room, item, frame) }
-  claim if result { lets_doors_open(room, item, frame) }
-  claim if result { lets_light_in(room, item, frame) }
+  claim result == may_stand(room, item, frame)
 
   footprint = item.footprint(frame)
   room.outline.contains(footprint.body)

@@ -38,7 +38,7 @@ pub const landing_depth = 600
 
 // An inward door sweeps a quarter circle, so the far corner of its square may be used.
 pub fn Door.is_obstructed_by(self, rect: Rect) -> Bool {
-  claim result or every x: Int, y: Int { not (rect.covers(x, y) and door_needs(self, x, y)) }
+  claim result == any x: Int, y: Int { rect.covers(x, y) and door_needs(self, x, y) }
 
   if @opens is not :inward { return rect.overlaps(@span.strip(landing_depth)) }
   common = rect.intersection(@span.strip(@span.width))
@@ -57,6 +57,12 @@ pub fn Door.is_obstructed_by(self, rect: Rect) -> Bool {
   } by {
     is_no_nearer(dx, dy, @span.frame.across_to(x, y), @span.frame.forward_to(x, y))
   }
+
+  // The square in that corner is swept if the corner is.
+  spec near_x = if common.left >= hinge.x { common.left } else { common.right - 1 }
+  spec near_y = if common.bottom >= hinge.y { common.bottom } else { common.top - 1 }
+  prove common.covers(near_x, near_y)
+  prove door_needs(self, near_x, near_y) == (dx * dx + dy * dy < @span.width * @span.width)
 
   dx * dx + dy * dy < @span.width * @span.width
 }

@@ -67,10 +67,25 @@ pub spec fn lets_light_in(room: Room, item: Item, frame: Frame) -> Bool {
   }
 }
 
+// The item could stand here if the room had no other furniture.
+pub spec fn may_stand(room: Room, item: Item, frame: Frame) -> Bool {
+  has_floor(room, item, frame)
+    and lets_doors_open(room, item, frame)
+    and lets_light_in(room, item, frame)
+}
+
 // The item is neither on the other item nor in its standing space.
 pub spec fn keeps_off(item: Item, frame: Frame, other: Item, other_frame: Frame) -> Bool {
   every x: Int, y: Int {
     not (stands_on(item, frame, x, y) and takes_up(other, other_frame, x, y))
+  }
+}
+
+// Every item has a place, and no place breaks a rule.
+pub spec fn is_sound(room: Room, items: [Item], frames: [Frame]) -> Bool {
+  frames.size == items.size and every i, item in items {
+    may_stand(room, item, frames[i])
+      and every j, other in items { i == j or keeps_off(item, frames[i], other, frames[j]) }
   }
 }
 
