@@ -3,7 +3,9 @@
 import ./furniture { Footprint, FurnitureSet, Item }
 import ./geometry { Frame }
 import ./room { Room }
-import ./rules { has_floor, is_sound, keeps_off, lets_doors_open, lets_light_in, may_stand }
+import ./rules {
+  has_floor, is_against_wall, is_sound, keeps_off, lets_doors_open, lets_light_in, may_stand,
+}
 
 // `frames[i]` is where `set.items[i]` stands.
 pub type Arrangement {
@@ -14,6 +16,7 @@ pub type Arrangement {
   // Every item has a place.
   claim @frames.size == @set.items.size
   claim every i, item in @set.items { has_floor(@room, item, @frames[i]) }
+  claim every i, item in @set.items { is_against_wall(@room, item, @frames[i]) }
   claim every i, item in @set.items { lets_doors_open(@room, item, @frames[i]) }
   claim every i, item in @set.items { lets_light_in(@room, item, @frames[i]) }
   claim every i, item in @set.items {
@@ -29,7 +32,7 @@ pub fn Arrangement.of(room: Room, set: FurnitureSet, frames: [Frame]) -> Arrange
 
   if frames.size != set.items.size { return none }
   for i, item in set.items {
-    if not suits_room(room, item, frames[i]) { return none }
+    if not (suits_room(room, item, frames[i]) and has_wall(room, item, frames[i])) { return none }
     for j in 0..i {
       if not are_apart(item, frames[i], set.items[j], frames[j]) { return none }
     }
@@ -52,6 +55,15 @@ pub fn suits_room(room: Room, item: Item, frame: Frame) -> Bool {
     and not room.radiators.any(radiator => footprint.is_obstructed_by(radiator.body()))
     and not room.doors.any(door => door.is_obstructed_by(footprint.body))
     and not room.windows.any(window => window.is_blocked_by(footprint.body, item.height))
+}
+
+fn has_wall(room: Room, item: Item, frame: Frame) -> Bool {
+  claim result == is_against_wall(room, item, frame)
+
+  behind = frame.rect(0, -1, item.width, 1)
+  sides = [frame.rect(-1, 0, 1, item.depth), frame.rect(item.width, 0, 1, item.depth)]
+  room.outline.excludes(behind)
+    or (item.sideways and sides.any(side => room.outline.excludes(side)))
 }
 
 fn are_apart(item: Item, frame: Frame, other: Item, other_frame: Frame) -> Bool {

@@ -162,8 +162,18 @@ pub fn Outline.contains(self, rect: Rect) -> Bool {
   }
 
   if rect.is_empty() { return true }
-  proof has_square_outside(self, rect)
+  proof cut_has_both_sides(self, rect)
   side_of(@walls, rect) is :inside
+}
+
+pub fn Outline.excludes(self, rect: Rect) -> Bool {
+  claim result == every x: Int, y: Int {
+    if rect.covers(x, y) { not @covers(x, y) }
+  }
+
+  if rect.is_empty() { return true }
+  proof cut_has_both_sides(self, rect)
+  side_of(@walls, rect) is :outside
 }
 
 type Side = inside | outside | cut
@@ -188,10 +198,11 @@ fn side_of(walls: [Wall], rect: Rect) -> Side {
 }
 
 // A wall that cuts a rectangle has one of its squares on each side.
-proof fn has_square_outside(outline: Outline, rect: Rect) {
+proof fn cut_has_both_sides(outline: Outline, rect: Rect) {
   require not rect.is_empty()
   claim if outline.walls.any(wall => wall.cuts(rect)) {
-    any x: Int, y: Int { rect.covers(x, y) and not outline.covers(x, y) }
+    (any x: Int, y: Int { rect.covers(x, y) and outline.covers(x, y) })
+      and any x: Int, y: Int { rect.covers(x, y) and not outline.covers(x, y) }
   }
 
   claim rect.covers(rect.left, rect.bottom)

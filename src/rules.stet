@@ -74,6 +74,29 @@ pub spec fn may_stand(room: Room, item: Item, frame: Frame) -> Bool {
     and lets_light_in(room, item, frame)
 }
 
+// There's no floor just behind any part of its back or, if it may stand sideways, beyond a side.
+pub spec fn is_against_wall(room: Room, item: Item, frame: Frame) -> Bool {
+  is_wall_behind(room, item, frame)
+    or (item.sideways
+      and (is_wall_beside(room, item, frame, -1) or is_wall_beside(room, item, frame, item.width)))
+}
+
+spec fn is_wall_behind(room: Room, item: Item, frame: Frame) -> Bool {
+  every x: Int, y: Int {
+    if 0 <= frame.across_to(x, y) < item.width and frame.forward_to(x, y) == -1 {
+      not room.outline.covers(x, y)
+    }
+  }
+}
+
+spec fn is_wall_beside(room: Room, item: Item, frame: Frame, across: Int) -> Bool {
+  every x: Int, y: Int {
+    if frame.across_to(x, y) == across and 0 <= frame.forward_to(x, y) < item.depth {
+      not room.outline.covers(x, y)
+    }
+  }
+}
+
 // The item is neither on the other item nor in its standing space.
 pub spec fn keeps_off(item: Item, frame: Frame, other: Item, other_frame: Frame) -> Bool {
   every x: Int, y: Int {
@@ -85,6 +108,7 @@ pub spec fn keeps_off(item: Item, frame: Frame, other: Item, other_frame: Frame)
 pub spec fn is_sound(room: Room, items: [Item], frames: [Frame]) -> Bool {
   frames.size == items.size and every i, item in items {
     may_stand(room, item, frames[i])
+      and is_against_wall(room, item, frames[i])
       and every j, other in items { i == j or keeps_off(item, frames[i], other, frames[j]) }
   }
 }
