@@ -1,9 +1,11 @@
-// A slow, plain model of the spec, for small rooms laid with 300 mm tiles. It tries every way to
+// A slow, plain model of the spec, for small rooms laid with square tiles. It tries every way to
 // place every item, and calls none of the program's code.
 import random { Rng }
 
-pub const tile_size = 300
-const landing_tiles = 2
+// On 1 mm tiles, being out by a millimetre changes the answer.
+const tile_sizes = [1, 1, 75, 200, 300, 600]
+const landing_depth = 600
+const max_tiles = 8  // No room is wider or deeper than this.
 
 pub type Tile = (Int, Int)
 const headings: List<Tile> = [(0, 1), (1, 0), (0, -1), (-1, 0)]
@@ -26,14 +28,52 @@ fn Axes.block(self, across: Int, forward: Int, width: Int, depth: Int) -> List<T
   tiles
 }
 
-// The two ends of a fixture on the wall behind the first tile, as the room's file gives them.
-fn Axes.ends(self, width: Int) -> (Text, Text) {
-  doubled_centre = (2 * @first.0 + 1, 2 * @first.1 + 1)
-  start = step(step(doubled_centre, @across, -1), @forward, -1)
-  end = step(start, @across, 2 * width)
-  half = tile_size / 2
-  ("[{start.0 * half}, {start.1 * half}]", "[{end.0 * half}, {end.1 * half}]")
+fn tiles_in(left: Int, bottom: Int, width: Int, depth: Int) -> List<Tile> {
+  Axes { first: (0, 0), across: (1, 0), forward: (0, 1) }.block(left, bottom, width, depth)
 }
+
+// The corner of the first tile that the axes start from. A corner is named after the tile that's
+// above it and to its right.
+fn Axes.corner(self) -> Tile {
+  (@first.0 + (1 - @across.0 - @forward.0) / 2, @first.1 + (1 - @across.1 - @forward.1) / 2)
+}
+
+// Every tile corner round the edge of the floor, anticlockwise. It's none unless that's one loop
+// that never touches itself.
+fn trace_edge(floor: Set<Tile>) -> List<Tile>? {
+  var next = Map<Tile, Tile>()
+  for first in floor {
+    for forward in headings {
+      if floor.has(step(first, forward, -1)) { continue }
+      axes = Axes { first, across: (forward.1, -forward.0), forward }
+      if next.put(axes.corner(), step(axes.corner(), axes.across)) is not none { return none }
+    }
+  }
+
+  var corners: List<Tile> = [try next.keys().first()]
+  while next[corners[corners.size - 1]] != corners[0] {
+    corners.push(next[corners[corners.size - 1]])
+  }
+
+  if corners.size == next.size { corners } else { none }
+}
+
+// A rectangle with up to three bites out of it, which may make an L, a U, a T or a Z.
+fn random_floor(edit rng: Rng) -> Set<Tile> {
+  width = 4 + rng.below(max_tiles - 3)
+  depth = 4 + rng.below(max_tiles - 4)
+  var floor = Set.of(tiles_in(0, 0, width, depth))
+  for _ in 0..rng.below(4) {
+    bite = tiles_in(rng.below(width), rng.below(depth), 1 + rng.below(3), 1 + rng.below(3))
+    rest = floor.difference(Set.of(bite))
+    if trace_edge(rest) is not none { floor = rest }
+  }
+
+  floor
+}
+
+// A door, a window or a radiator, with the floor that it keeps clear.
+data Fixture { tiles: Set<Tile>, sill: Int = 0, json: Text }
 
 data Thing {
   width: Int,
@@ -46,36 +86,70 @@ data Thing {
 }
 
 pub type World {
+  pub readonly tile_size: Int,
+  origin: (Int, Int),  // Where corner (0, 0) is, in millimetres.
   floor: Set<Tile>,
-  doorway: Set<Tile> = Set(),
-  radiator: Set<Tile> = Set(),
-  under_window: Set<Tile> = Set(),
+  corners: List<Tile> = [],
+  doors: List<Fixture> = [],
+  windows: List<Fixture> = [],
+  radiators: List<Fixture> = [],
   things: List<Thing> = [],
-  pub readonly grid: Int,
-  pub readonly room_json: Text = "",
+  grid: Int,
 }
 
-// A rectangle, an L or a U, with one door, one window and one radiator.
+// It has up to three each of doors, windows and radiators.
 pub fn World.random(edit rng: Rng) -> World {
-  width = 4 + rng.below(5)
-  depth = 4 + rng.below(4)
-  left = 1 + rng.below(width - 1)
-  right = left + 1 + rng.below(width - left)
-  cut = depth - rng.below(3)
-  var corners: List<Tile> = [(0, 0), (width, 0)]
-  if right < width { corners.extend([(width, depth), (right, depth)]) }
-  corners.extend([(right, cut), (left, cut), (left, depth), (0, depth)])
-  if rng.below(2) == 0 { corners.reverse() }
+  var world = World {
+    tile_size: tile_sizes[rng.below(tile_sizes.size)],
+    origin: (rng.below(2001) - 1000, rng.below(2001) - 1000),
+    floor: random_floor(edit rng),
+    grid: 1 + rng.below(3),
+  }
 
-  whole = Axes { first: (0, 0), across: (1, 0), forward: (0, 1) }.block(0, 0, width, depth)
-  floor = Set.of(whole.filter(((x, y)) => not (left <= x < right and y >= cut)))
-  var world = World { floor, grid: 1 + rng.below(3) }
-  outline = corners.map(((x, y)) => "[{x * tile_size}, {y * tile_size}]").join(", ")
-  fixtures = [world.add_door(edit rng), world.add_window(edit rng), world.add_radiator(edit rng)]
-  world.room_json = "\{\"name\": \"Model\", \"outline\": [{outline}], {fixtures.join(", ")}}"
+  world.list_corners(edit rng)
+  counts = [0, 0, 0, 1, 1, 1, 2, 3]
+  for _ in 0..counts[rng.below(counts.size)] { world.add_door(edit rng) }
+  for _ in 0..counts[rng.below(counts.size)] { world.add_window(edit rng) }
+  for _ in 0..counts[rng.below(counts.size)] { world.add_radiator(edit rng) }
   for _ in 0..=rng.below(5) { world.add_thing(edit rng) }
 
   world
+}
+
+pub fn World.grid_size(self) -> Int { @grid * @tile_size }
+
+// The tiles of a rectangle that's given in millimetres, whose sides have to run between tiles.
+pub fn World.tiles_of(self, left: Int, bottom: Int, right: Int, top: Int) -> List<Tile> {
+  lengths = [left - @origin.0, bottom - @origin.1, right - left, top - bottom]
+  if lengths.any(length => length % @tile_size != 0) { panic("a rectangle is off the tiles") }
+  counts = lengths.map(length => length / @tile_size)
+  tiles_in(counts[0], counts[1], counts[2], counts[3])
+}
+
+// The list starts anywhere, goes either way, and has some corners along straight walls.
+fn World.list_corners(edit self, edit rng: Rng) {
+  edge = trace_edge(@floor) else panic("the floor has one edge")
+  start = rng.below(edge.size)
+  for i in start..start + edge.size {
+    (before, after) = (edge[i % edge.size], edge[(i + 2) % edge.size])
+    is_turn = before.0 != after.0 and before.1 != after.1
+    if is_turn or rng.below(8) == 0 { @corners.push(edge[(i + 1) % edge.size]) }
+  }
+
+  if rng.below(2) == 0 { @corners.reverse() }
+}
+
+fn World.point_json(self, corner: Tile) -> Text {
+  "[{@origin.0 + corner.0 * @tile_size}, {@origin.1 + corner.1 * @tile_size}]"
+}
+
+pub fn World.room_json(self) -> Text {
+  """
+    \{"name": "Model", "outline": [{@corners.map(corner => @point_json(corner)).join(", ")}],
+     "doors": [{@doors.map(door => door.json).join(", ")}],
+     "windows": [{@windows.map(window => window.json).join(", ")}],
+     "radiators": [{@radiators.map(radiator => radiator.json).join(", ")}]}
+    """
 }
 
 fn World.is_by_wall(self, tile: Tile, toward: Tile) -> Bool {
@@ -93,70 +167,100 @@ fn World.every_axes(self) -> List<Axes> {
   all
 }
 
-fn World.pick_wall(self, width: Int, edit rng: Rng) -> Axes {
-  on_walls = @every_axes().filter(
-    axes => axes.block(0, 0, width, 1)
-      .all(tile => @is_by_wall(tile, step((0, 0), axes.forward, -1)))
-  )
-  on_walls[rng.below(on_walls.size)]
+// A stretch of wall, with its width and the two ends that the room's file gives it.
+fn World.pick_wall(self, max_width: Int, edit rng: Rng) -> (Axes, Int, Text, Text) {
+  loop {
+    width = 1 + rng.below(max_width)
+    on_walls = @every_axes().filter(
+      axes => @is_by_wall(axes.first, step((0, 0), axes.forward, -1))
+        and axes.block(0, 0, width, 1)
+          .all(tile => @is_by_wall(tile, step((0, 0), axes.forward, -1)))
+    )
+    axes = rng.choice(on_walls) else continue
+    return (
+      axes,
+      width,
+      @point_json(axes.corner()),
+      @point_json(step(axes.corner(), axes.across, width)),
+    )
+  }
 }
 
-fn World.add_door(edit self, edit rng: Rng) -> Text {
-  width = 1 + rng.below(4)
-  axes = @pick_wall(width, edit rng)
+fn World.add_door(edit self, edit rng: Rng) {
+  (axes, width, hinge, latch) = @pick_wall(4, edit rng)
   opens = ["inward", "inward", "outward", "sliding"][rng.below(4)]
+  var tiles = Set<Tile>()
   for u in 0..width {
-    for v in 0..4 {
-      is_needed = if opens == "inward" { u * u + v * v < width * width } else { v < landing_tiles }
-      if is_needed { @doorway.extend(axes.block(u, v, 1, 1)) }
+    for v in 0..max_tiles {
+      is_needed = if opens == "inward" {
+        u * u + v * v < width * width
+      } else {
+        v * @tile_size < landing_depth
+      }
+
+      if is_needed { tiles.extend(axes.block(u, v, 1, 1)) }
     }
   }
 
-  (hinge, latch) = axes.ends(width)
-  "\"doors\": [\{\"hinge\": {hinge}, \"latch\": {latch}, \"opens\": \"{opens}\"}]"
+  @doors.push(Fixture {
+    tiles,
+    json: "\{\"hinge\": {hinge}, \"latch\": {latch}, \"opens\": \"{opens}\"}",
+  })
 }
 
-fn World.add_window(edit self, edit rng: Rng) -> Text {
-  width = 1 + rng.below(3)
-  axes = @pick_wall(width, edit rng)
-  @under_window.extend(axes.block(0, 0, width, 2))
-  (from, to) = axes.ends(width)
-  "\"windows\": [\{\"from\": {from}, \"to\": {to}, \"sill\": 900}]"
-}
+fn World.add_window(edit self, edit rng: Rng) {
+  (axes, width, from, to) = @pick_wall(3, edit rng)
+  sill = 899 + rng.below(3)
+  depth = 1 + rng.below(3)
 
-fn World.add_radiator(edit self, edit rng: Rng) -> Text {
-  width = 1 + rng.below(2)
-  axes = @pick_wall(width, edit rng)
-  @radiator.extend(axes.block(0, 0, width, 1))
-  (from, to) = axes.ends(width)
-  "\"radiators\": [\{\"from\": {from}, \"to\": {to}, \"depth\": {tile_size}}]"
-}
-
-// Some things repeat the one before, either exactly or with another height.
-fn World.add_thing(edit self, edit rng: Rng) {
-  height = 900 + rng.below(2)
-  if @things.last() is some(last) and rng.below(3) == 0 {
-    return @things.push(Thing { ..last, height })
+  // The default clearance is left out.
+  clearance: Text = if depth * @tile_size == 600 {
+    ""
+  } else {
+    ", \"clearance\": {depth * @tile_size}"
   }
 
+  json = "\{\"from\": {from}, \"to\": {to}, \"sill\": {sill}{clearance}}"
+  @windows.push(Fixture { tiles: Set.of(axes.block(0, 0, width, depth)), sill, json })
+}
+
+fn World.add_radiator(edit self, edit rng: Rng) {
+  (axes, width, from, to) = @pick_wall(2, edit rng)
+  depth = 1 + rng.below(2)
+  json = "\{\"from\": {from}, \"to\": {to}, \"depth\": {depth * @tile_size}}"
+  @radiators.push(Fixture { tiles: Set.of(axes.block(0, 0, width, depth)), json })
+}
+
+// Some things repeat an earlier one, either exactly or with one difference.
+fn World.add_thing(edit self, edit rng: Rng) {
   depth = 1 + rng.below(3)
-  @things.push(Thing {
+  fresh = Thing {
     width: 1 + rng.below(3),
     depth,
-    height,
+    height: 900 + rng.below(2),
     front: rng.below(3),
     sides: (rng.below(3), rng.below(2)),
     setback: rng.below(depth),
     sideways: rng.below(3) == 0,
+  }
+
+  if @things.is_empty() or rng.below(3) > 0 { return @things.push(fresh) }
+  earlier = @things[rng.below(@things.size)]
+  @things.push(match rng.below(8) {
+    0 => Thing { ..earlier, width: fresh.width }
+    1 => Thing { ..earlier, height: fresh.height }
+    2 => Thing { ..earlier, sides: fresh.sides }
+    3 => Thing { ..earlier, sideways: not earlier.sideways }
+    else => earlier
   })
 }
 
 pub fn World.sets_json(self) -> Text {
   items = @things.map(thing => """
-    \{"name": "Thing", "width": {thing.width * tile_size}, "depth": {thing.depth * tile_size},
+    \{"name": "Thing", "width": {thing.width * @tile_size}, "depth": {thing.depth * @tile_size},
      "height": {thing.height}, "sideways": {thing.sideways},
-     "space": \{"front": {thing.front * tile_size}, "setback": {thing.setback * tile_size},
-       "one_side": {thing.sides.0 * tile_size}, "other_side": {thing.sides.1 * tile_size}}}
+     "space": \{"front": {thing.front * @tile_size}, "setback": {thing.setback * @tile_size},
+       "one_side": {thing.sides.0 * @tile_size}, "other_side": {thing.sides.1 * @tile_size}}}
     """)
   "\{\"sets\": [\{\"description\": \"room\", \"items\": [{items.join(", ")}]}]}"
 }
@@ -193,10 +297,14 @@ fn World.place(self, thing: Thing, axes: Axes) -> Place? {
   space = axes.block(0, depth, width, front)
     + axes.block(-sides.0, setback, sides.0, depth - setback)
     + axes.block(width, setback, sides.1, depth - setback)
-  if (body + space).any(tile => not @floor.has(tile) or @radiator.has(tile)) { return none }
-  if body.any(tile => @doorway.has(tile) or (thing.height > 900 and @under_window.has(tile))) {
+  if (body + space).any(
+    tile => not @floor.has(tile) or @radiators.any(radiator => radiator.tiles.has(tile))
+  ) {
     return none
   }
+
+  in_the_way = @doors + @windows.filter(window => thing.height > window.sill)
+  if in_the_way.any(fixture => body.any(tile => fixture.tiles.has(tile))) { return none }
 
   Place { body: Set.of(body), space: Set.of(space) }
 }

@@ -1,7 +1,6 @@
 import random
-import ./furniture { Space }
-import ./geometry { Rect }
-import ./model { Place, Tile, World, can_place_all, tile_size }
+import ./furniture { Footprint, Space }
+import ./model { Place, World, can_place_all }
 import ./room as rooms
 
 fn bare_room(width: Int, depth: Int) -> Room {
@@ -61,34 +60,50 @@ test "many identical items don't make the search try every order" {
   expect arrange(room, set_of(List.filled(9, crate)), limits) is :does_not_fit
 }
 
-fn tiles_of(rects: [Rect]) -> Set<Tile> {
-  var tiles = Set<Tile>()
-  for rect in rects {
-    for x in rect.left..rect.right by tile_size {
-      for y in rect.bottom..rect.top by tile_size { tiles.add((x / tile_size, y / tile_size)) }
+fn place_of(world: World, footprint: Footprint) -> Place {
+  Footprint { body, spaces } = footprint
+  Place {
+    body: Set.of(world.tiles_of(body.left, body.bottom, body.right, body.top)),
+    space: Set.of(
+      spaces.flat_map(space => world.tiles_of(space.left, space.bottom, space.right, space.top))
+    ),
+  }
+}
+
+// A position that's missed seldom changes whether a whole set fits, so this compares them all.
+test "an item's tracks hold just the places where it could stand alone" {
+  set_time_limit(120s)
+  var rng = random.new(each(100..110))
+  for _ in 0..100 {
+    world = World.random(edit rng)
+    room = rooms.read(world.room_json())
+    items = furniture.read(world.sets_json())[0].items
+    for i, expected in world.places() {
+      var budget = Budget(plenty.steps)
+      found = tracks.find(room, items[i], world.grid_size(), edit budget).flat_map(
+        track => List.filled_by(track.count, at => place_of(world, track.footprint_at(at)))
+      )
+      expect found.all(place => expected.has(place)) and expected.all(place => found.has(place))
     }
   }
-
-  tiles
 }
 
 test "the search finds an arrangement exactly when trying everything does" {
   set_time_limit(120s)
-  var rng = random.new(each(0..4)), fitting = 0, too_crowded = 0
+  var rng = random.new(each(0..12)), fitting = 0, too_crowded = 0
   for _ in 0..250 {
     world = World.random(edit rng)
     places = world.places()
     set = furniture.read(world.sets_json())[0]
-    match arrange(rooms.read(world.room_json), set, Limits {
+    match arrange(rooms.read(world.room_json()), set, Limits {
       ..plenty,
-      grid: world.grid * tile_size,
+      grid: world.grid_size(),
     }) {
       :fits(arrangement) => {
         fitting += 1
         var placed = List<Place>()
         for i, item in set.items {
-          footprint = item.footprint(arrangement.frames[i])
-          place = Place { body: tiles_of([footprint.body]), space: tiles_of(footprint.spaces) }
+          place = place_of(world, item.footprint(arrangement.frames[i]))
           expect places[i].has(place) and placed.all(other => other.can_share_room_with(place))
           placed.push(place)
         }
