@@ -42,6 +42,9 @@ pub fn Arrangement.of(room: Room, set: FurnitureSet, frames: [Frame]) -> Arrange
 }
 
 pub fn Arrangement.footprints(self) -> List<Footprint> {
+  claim result.size == @set.items.size
+    and every i, item in @set.items { result[i] == item.footprint(@frames[i]) }
+
   List.filled_by(@frames.size, i => @set.items[i].footprint(@frames[i]))
 }
 

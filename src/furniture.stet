@@ -2,7 +2,7 @@
 import json { Json }
 import ./geometry { Direction, Frame, Gap, Length, Rect }
 import ./names { Name }
-import ./rules { floor_asked }
+import ./rules { floor_asked, needs_free, stands_on }
 
 // An empty set would earn its description in any room.
 pub data FurnitureSet is Json { description: Name, items: List<Item> }
@@ -50,6 +50,11 @@ pub data Footprint { body: Rect, spaces: [Rect; 3] }
 
 // The frame's origin is the back corner on the item's `one_side`.
 pub fn Item.footprint(self, frame: Frame) -> Footprint {
+  claim every x: Int, y: Int { result.body.covers(x, y) == stands_on(self, frame, x, y) }
+  claim every x: Int, y: Int {
+    (any space in result.spaces { space.covers(x, y) }) == needs_free(self, frame, x, y)
+  }
+
   Space { front, one_side, other_side, setback } = @space
   Footprint {
     body: frame.rect(0, 0, @width, @depth),

@@ -3,7 +3,7 @@ import unicode
 import ./arrangement { Arrangement }
 import ./assessment { Assessment }
 import ./furniture { Item }
-import ./geometry { Direction, Frame }
+import ./geometry { Direction, Frame, Rect }
 import ./search { Limits, Outcome }
 import ./sketch
 
@@ -99,6 +99,13 @@ fn measurement_table(evidence: Arrangement) -> Text {
 
 // A header, and then a row for each item.
 pub fn measurements(evidence: Arrangement) -> List<List<Text>> {
+  claim result.size == evidence.set.items.size + 1
+  claim every i, item in evidence.set.items {
+    result[i + 1] is [_, name, _, xs, ys, _, _]
+      and name == item.name
+      and gives_extent(xs, ys, item.footprint(evidence.frames[i]).body)
+  }
+
   var rows: List<List<Text>> = [["No.", "Item", "W x D x H", "x", "y", "Faces", "Kept free"]]
   for i, item in evidence.set.items {
     frame = evidence.frames[i]
@@ -115,6 +122,10 @@ pub fn measurements(evidence: Arrangement) -> List<List<Text>> {
   }
 
   rows
+}
+
+spec fn gives_extent(xs: Str, ys: Str, body: Rect) -> Bool {
+  xs == "{body.left} to {body.right}" and ys == "{body.bottom} to {body.top}"
 }
 
 fn describe_spaces(item: Item, frame: Frame) -> Text {
