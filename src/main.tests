@@ -1,5 +1,8 @@
 // These tests run the real main on a simulated machine.
+import random
 import server/scenarios { CommandResult, read_file, run_command, write_file }
+import ./model { World, can_place_all }
+import ./printed { cells_of, rows_of }
 
 const back_bedroom: Str = embed "../examples/back-bedroom.json"
 const box_room: Str = embed "../examples/box-room.json"
@@ -112,4 +115,80 @@ test "the plan never overwrites an input, and exits with 4 if it can't be saved"
     expect read_file("sets.json") == bedrooms
     expect run_command("back.json sets.json --svg missing/plan.svg").exit_code == 4
   })
+}
+
+// How many of the world's things the largest set that fits has.
+fn most_that_fit(world: World) -> Size {
+  places = world.places()
+  List.filled_by(places.size, i => i + 1).count(count => can_place_all(places[..count]))
+}
+
+fn square_metres(world: World, tiles: Int) -> Text {
+  hundredths = tiles * world.tile_size * world.tile_size / 10_000
+  "{(F64(hundredths) / 100.0).to_fixed(2)} m²"
+}
+
+// Checks all that a report says of each set, and returns how many things were placed.
+fn expect_true_verdict(world: World, result: CommandResult) -> Size {
+  lines = result.stdout.lines()
+  expect lines.has("The floor is {square_metres(world, world.floor.size)}.")
+
+  most = most_that_fit(world)
+  var placed = 0, in_doubt = List<Text>()
+  for count in reverse 1..world.things.size + 1 {
+    row = lines.first_where(line => line.starts_with("room for {count} ")) else ""
+    [_, asks_for, outcome] = cells_of(row) else panic("every set has a row")
+    expect asks_for == square_metres(world, world.things[..count].sum(thing => thing.tile_count()))
+    if outcome.starts_with("undecided after") {
+      if placed == 0 {
+        in_doubt.push("More steps are needed to decide on \"room for {count}\".")
+      }
+    } else if count <= most {
+      expect outcome == "fits"
+      placed = max(placed, count)
+    } else {
+      expect outcome == "does not fit on a {world.grid_size()} mm grid"
+    }
+  }
+
+  fallback = if in_doubt.is_empty() { "no description earned" } else { "undecided" }
+  expect lines[0] == if placed > 0 { "Model: room for {placed}" } else { "Model: {fallback}" }
+  expect lines[1..].filter(line => line.starts_with("More")).join("\n") == in_doubt.join("\n")
+  expect result.exit_code == if not in_doubt.is_empty() { 3 } else if placed > 0 { 0 } else { 1 }
+  expect result.exit_code == 3 or placed == most
+  placed
+}
+
+fn expect_true_measurements(world: World, report: Str, placed: Size) {
+  rows = rows_of(report, world)
+  expect rows.size == placed
+  for i, row in rows {
+    thing = world.things[i]
+    size = "{thing.width * world.tile_size} x {thing.depth * world.tile_size} x {thing.height}"
+    expect row.cells[..3] == ["{i + 1}", "Thing {i + 1}", size]
+  }
+
+  expect world.allows(
+    rows.map(row => world.place_of(row.body, row.spaces.map(space => space.rect), row.facing))
+  )
+}
+
+test "in random rooms, the verdict is true and the printed measurements keep every rule"
+    with scenarios {
+  set_time_limit(120s)
+  var rng = random.new(each(200..204)), exit_codes = Set<Int>()
+  with_tool(
+    () => for _ in 0..100 {
+      world = World.random(edit rng)
+      write_file("room.json", world.room_json())
+      write_file("sets.json", world.sets_json())
+      steps = if rng.below(3) == 0 { rng.below(2000) } else { 100_000_000 }
+      result = run_command("room.json sets.json --grid {world.grid_size()} --steps {steps}")
+      expect_true_measurements(world, result.stdout, expect_true_verdict(world, result))
+      expect result.exit_code != 3 or steps < 2000
+      exit_codes.add(result.exit_code)
+    }
+  )
+
+  expect exit_codes == Set.of([0, 1, 3])
 }

@@ -1,6 +1,7 @@
 // A slow, plain model of the spec, for small rooms laid with square tiles. It tries every way to
 // place every item, and calls none of the program's code.
 import random { Rng }
+import ./geometry { Rect }
 
 // On 1 mm tiles, being out by a millimetre changes the answer.
 const tile_sizes = [1, 1, 75, 200, 300, 600]
@@ -75,7 +76,7 @@ fn random_floor(edit rng: Rng) -> Set<Tile> {
 // A door, a window or a radiator, with the floor that it keeps clear.
 data Fixture { tiles: Set<Tile>, sill: Int = 0, json: Text }
 
-data Thing {
+pub data Thing {
   width: Int,
   depth: Int,
   height: Int,
@@ -85,15 +86,20 @@ data Thing {
   sideways: Bool,
 }
 
+// The floor that it and its standing spaces ask for.
+pub fn Thing.tile_count(self) -> Int {
+  @width * @depth + @width * @front + (@sides.0 + @sides.1) * (@depth - @setback)
+}
+
 pub type World {
   pub readonly tile_size: Int,
   origin: (Int, Int),  // Where corner (0, 0) is, in millimetres.
-  floor: Set<Tile>,
+  pub readonly floor: Set<Tile>,
   corners: List<Tile> = [],
   doors: List<Fixture> = [],
   windows: List<Fixture> = [],
   radiators: List<Fixture> = [],
-  things: List<Thing> = [],
+  pub readonly things: List<Thing> = [],
   grid: Int,
 }
 
@@ -119,7 +125,8 @@ pub fn World.random(edit rng: Rng) -> World {
 pub fn World.grid_size(self) -> Int { @grid * @tile_size }
 
 // The tiles of a rectangle that's given in millimetres, whose sides have to run between tiles.
-pub fn World.tiles_of(self, left: Int, bottom: Int, right: Int, top: Int) -> List<Tile> {
+fn World.tiles_of(self, rect: Rect) -> List<Tile> {
+  Rect { left, bottom, right, top } = rect
   lengths = [left - @origin.0, bottom - @origin.1, right - left, top - bottom]
   if lengths.any(length => length % @tile_size != 0) { panic("a rectangle is off the tiles") }
   counts = lengths.map(length => length / @tile_size)
@@ -255,17 +262,26 @@ fn World.add_thing(edit self, edit rng: Rng) {
   })
 }
 
+// One set has the first thing, the next has two, and so on. So the last is the most demanding.
 pub fn World.sets_json(self) -> Text {
-  items = @things.map(thing => """
-    \{"name": "Thing", "width": {thing.width * @tile_size}, "depth": {thing.depth * @tile_size},
-     "height": {thing.height}, "sideways": {thing.sideways},
-     "space": \{"front": {thing.front * @tile_size}, "setback": {thing.setback * @tile_size},
-       "one_side": {thing.sides.0 * @tile_size}, "other_side": {thing.sides.1 * @tile_size}}}
+  items = List.filled_by(@things.size, i => @thing_json(i))
+  sets = List.filled_by(items.size, i => """
+    \{"description": "room for {i + 1}", "items": [{items[..i + 1].join(", ")}]}
     """)
-  "\{\"sets\": [\{\"description\": \"room\", \"items\": [{items.join(", ")}]}]}"
+  "\{\"sets\": [{sets.join(", ")}]}"
 }
 
-pub data Place { body: Set<Tile>, space: Set<Tile> }
+fn World.thing_json(self, index: Size) -> Text {
+  thing = @things[index]
+  """
+    \{"name": "Thing {index + 1}", "height": {thing.height}, "sideways": {thing.sideways},
+     "width": {thing.width * @tile_size}, "depth": {thing.depth * @tile_size},
+     "space": \{"front": {thing.front * @tile_size}, "setback": {thing.setback * @tile_size},
+       "one_side": {thing.sides.0 * @tile_size}, "other_side": {thing.sides.1 * @tile_size}}}
+    """
+}
+
+pub data Place { body: Set<Tile>, space: Set<Tile>, facing: Tile }
 
 // Whether this row of tiles is against a wall, a whole number of grid steps from either end of it.
 fn World.is_on_grid(self, edge: [Tile], toward: Tile) -> Bool {
@@ -306,10 +322,27 @@ fn World.place(self, thing: Thing, axes: Axes) -> Place? {
   in_the_way = @doors + @windows.filter(window => thing.height > window.sill)
   if in_the_way.any(fixture => body.any(tile => fixture.tiles.has(tile))) { return none }
 
-  Place { body: Set.of(body), space: Set.of(space) }
+  Place { body: Set.of(body), space: Set.of(space), facing: axes.forward }
 }
 
-pub fn Place.can_share_room_with(self, other: Place) -> Bool {
+// The place that these rectangles describe.
+pub fn World.place_of(self, body: Rect, spaces: [Rect], facing: Tile) -> Place {
+  Place {
+    body: Set.of(@tiles_of(body)),
+    space: Set.of(spaces.flat_map(space => @tiles_of(space))),
+    facing,
+  }
+}
+
+// Whether the first things could stand in these places together.
+pub fn World.allows(self, placed: [Place]) -> Bool {
+  places = @places()
+  every i, place in placed {
+    places[i].has(place) and placed[..i].all(other => other.can_share_room_with(place))
+  }
+}
+
+fn Place.can_share_room_with(self, other: Place) -> Bool {
   not (@body.has_any(other.body) or @body.has_any(other.space) or @space.has_any(other.body))
 }
 

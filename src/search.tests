@@ -60,14 +60,8 @@ test "many identical items don't make the search try every order" {
   expect arrange(room, set_of(List.filled(9, crate)), limits) is :does_not_fit
 }
 
-fn place_of(world: World, footprint: Footprint) -> Place {
-  Footprint { body, spaces } = footprint
-  Place {
-    body: Set.of(world.tiles_of(body.left, body.bottom, body.right, body.top)),
-    space: Set.of(
-      spaces.flat_map(space => world.tiles_of(space.left, space.bottom, space.right, space.top))
-    ),
-  }
+fn place_of(world: World, footprint: Footprint, frame: Frame) -> Place {
+  world.place_of(footprint.body, footprint.spaces, (frame.facing.dx, frame.facing.dy))
 }
 
 // A position that's missed seldom changes whether a whole set fits, so this compares them all.
@@ -77,11 +71,14 @@ test "an item's tracks hold just the places where it could stand alone" {
   for _ in 0..100 {
     world = World.random(edit rng)
     room = rooms.read(world.room_json())
-    items = furniture.read(world.sets_json())[0].items
+    items = furniture.read(world.sets_json())[world.things.size - 1].items
     for i, expected in world.places() {
       var budget = Budget(plenty.steps)
       found = tracks.find(room, items[i], world.grid_size(), edit budget).flat_map(
-        track => List.filled_by(track.count, at => place_of(world, track.footprint_at(at)))
+        track => List.filled_by(
+          track.count,
+          at => place_of(world, track.footprint_at(at), track.frame_at(at)),
+        )
       )
       expect found.all(place => expected.has(place)) and expected.all(place => found.has(place))
     }
@@ -94,19 +91,17 @@ test "the search finds an arrangement exactly when trying everything does" {
   for _ in 0..250 {
     world = World.random(edit rng)
     places = world.places()
-    set = furniture.read(world.sets_json())[0]
+    set = furniture.read(world.sets_json())[world.things.size - 1]
     match arrange(rooms.read(world.room_json()), set, Limits {
       ..plenty,
       grid: world.grid_size(),
     }) {
       :fits(arrangement) => {
         fitting += 1
-        var placed = List<Place>()
-        for i, item in set.items {
-          place = place_of(world, item.footprint(arrangement.frames[i]))
-          expect places[i].has(place) and placed.all(other => other.can_share_room_with(place))
-          placed.push(place)
-        }
+        footprints = arrangement.footprints()
+        expect world.allows(
+          List.filled_by(set.items.size, i => place_of(world, footprints[i], arrangement.frames[i]))
+        )
       }
       :does_not_fit => {
         expect not can_place_all(places)
