@@ -1,7 +1,7 @@
 // A slow, plain model of the spec, for small rooms laid with square tiles. It tries every way to
 // place every item, and calls none of the program's code.
 import random { Rng }
-import ./geometry { Rect }
+import ./geometry { Point, Rect }
 
 // On 1 mm tiles, being out by a millimetre changes the answer.
 const tile_sizes = [1, 1, 75, 200, 300, 600]
@@ -59,6 +59,11 @@ fn trace_edge(floor: Set<Tile>) -> List<Tile>? {
   if corners.size == next.size { corners } else { none }
 }
 
+fn turns_at(edge: [Tile], index: Size) -> Bool {
+  (before, after) = (edge[(index + edge.size - 1) % edge.size], edge[(index + 1) % edge.size])
+  before.0 != after.0 and before.1 != after.1
+}
+
 // A rectangle with up to three bites out of it, which may make an L, a U, a T or a Z.
 fn random_floor(edit rng: Rng) -> Set<Tile> {
   width = 4 + rng.below(max_tiles - 3)
@@ -73,8 +78,31 @@ fn random_floor(edit rng: Rng) -> Set<Tile> {
   floor
 }
 
-// A door, a window or a radiator, with the floor that it keeps clear.
-data Fixture { tiles: Set<Tile>, sill: Int = 0, json: Text }
+// A wall or a part of one, in millimetres.
+pub data Stretch { start: Point, end: Point, inward: Tile }
+
+pub fn Stretch.length(self) -> Int { (@end.x - @start.x).abs() + (@end.y - @start.y).abs() }
+
+// The floor straight in front of it, or behind it if the depth is negative.
+pub fn Stretch.strip(self, depth: Int) -> Rect {
+  (x, y) = step((@end.x, @end.y), @inward, depth)
+  Rect {
+    left: min(@start.x, x),
+    bottom: min(@start.y, y),
+    right: max(@start.x, x),
+    top: max(@start.y, y),
+  }
+}
+
+// A door, a window or a radiator. It keeps `tiles` clear, which reach `depth` mm into the room.
+pub data Fixture {
+  stretch: Stretch,
+  depth: Int,
+  tiles: Set<Tile>,
+  swings: Bool = false,
+  sill: Int = 0,
+  json: Text,
+}
 
 pub data Thing {
   width: Int,
@@ -96,9 +124,9 @@ pub type World {
   origin: (Int, Int),  // Where corner (0, 0) is, in millimetres.
   pub readonly floor: Set<Tile>,
   corners: List<Tile> = [],
-  doors: List<Fixture> = [],
-  windows: List<Fixture> = [],
-  radiators: List<Fixture> = [],
+  pub readonly doors: List<Fixture> = [],
+  pub readonly windows: List<Fixture> = [],
+  pub readonly radiators: List<Fixture> = [],
   pub readonly things: List<Thing> = [],
   grid: Int,
 }
@@ -133,26 +161,43 @@ fn World.tiles_of(self, rect: Rect) -> List<Tile> {
   tiles_in(counts[0], counts[1], counts[2], counts[3])
 }
 
+pub fn World.bounds(self) -> Rect {
+  xs = @corners.map(corner => @point(corner).x).sorted()
+  ys = @corners.map(corner => @point(corner).y).sorted()
+  Rect { left: xs[0], bottom: ys[0], right: xs[xs.size - 1], top: ys[ys.size - 1] }
+}
+
 // The list starts anywhere, goes either way, and has some corners along straight walls.
 fn World.list_corners(edit self, edit rng: Rng) {
   edge = trace_edge(@floor) else panic("the floor has one edge")
   start = rng.below(edge.size)
   for i in start..start + edge.size {
-    (before, after) = (edge[i % edge.size], edge[(i + 2) % edge.size])
-    is_turn = before.0 != after.0 and before.1 != after.1
-    if is_turn or rng.below(8) == 0 { @corners.push(edge[(i + 1) % edge.size]) }
+    if turns_at(edge, i % edge.size) or rng.below(8) == 0 { @corners.push(edge[i % edge.size]) }
   }
 
   if rng.below(2) == 0 { @corners.reverse() }
 }
 
-fn World.point_json(self, corner: Tile) -> Text {
-  "[{@origin.0 + corner.0 * @tile_size}, {@origin.1 + corner.1 * @tile_size}]"
+fn World.point(self, corner: Tile) -> Point {
+  Point { x: @origin.0 + corner.0 * @tile_size, y: @origin.1 + corner.1 * @tile_size }
 }
+
+// The walls, anticlockwise.
+pub fn World.walls(self) -> List<Stretch> {
+  edge = trace_edge(@floor) else panic("the floor has one edge")
+  turns = List.filled_by(edge.size, i => i).filter(i => turns_at(edge, i)).map(i => edge[i])
+  List.filled_by(turns.size, i => {
+    (start, end) = (turns[i], turns[(i + 1) % turns.size])
+    inward = ((start.1 - end.1).sign(), (end.0 - start.0).sign())
+    Stretch { start: @point(start), end: @point(end), inward }
+  })
+}
+
+fn pair(point: Point) -> Text { "[{point.x}, {point.y}]" }
 
 pub fn World.room_json(self) -> Text {
   """
-    \{"name": "Model", "outline": [{@corners.map(corner => @point_json(corner)).join(", ")}],
+    \{"name": "Model", "outline": [{@corners.map(corner => pair(@point(corner))).join(", ")}],
      "doors": [{@doors.map(door => door.json).join(", ")}],
      "windows": [{@windows.map(window => window.json).join(", ")}],
      "radiators": [{@radiators.map(radiator => radiator.json).join(", ")}]}
@@ -174,8 +219,8 @@ fn World.every_axes(self) -> List<Axes> {
   all
 }
 
-// A stretch of wall, with its width and the two ends that the room's file gives it.
-fn World.pick_wall(self, max_width: Int, edit rng: Rng) -> (Axes, Int, Text, Text) {
+// Also returns the stretch's axes, and its width in tiles.
+fn World.pick_wall(self, max_width: Int, edit rng: Rng) -> (Stretch, Axes, Int) {
   loop {
     width = 1 + rng.below(max_width)
     on_walls = @every_axes().filter(
@@ -184,17 +229,17 @@ fn World.pick_wall(self, max_width: Int, edit rng: Rng) -> (Axes, Int, Text, Tex
           .all(tile => @is_by_wall(tile, step((0, 0), axes.forward, -1)))
     )
     axes = rng.choice(on_walls) else continue
+    end = step(axes.corner(), axes.across, width)
     return (
+      Stretch { start: @point(axes.corner()), end: @point(end), inward: axes.forward },
       axes,
       width,
-      @point_json(axes.corner()),
-      @point_json(step(axes.corner(), axes.across, width)),
     )
   }
 }
 
 fn World.add_door(edit self, edit rng: Rng) {
-  (axes, width, hinge, latch) = @pick_wall(4, edit rng)
+  (stretch, axes, width) = @pick_wall(4, edit rng)
   opens = ["inward", "inward", "outward", "sliding"][rng.below(4)]
   var tiles = Set<Tile>()
   for u in 0..width {
@@ -210,13 +255,16 @@ fn World.add_door(edit self, edit rng: Rng) {
   }
 
   @doors.push(Fixture {
+    stretch,
+    depth: if opens == "inward" { stretch.length() } else { landing_depth },
     tiles,
-    json: "\{\"hinge\": {hinge}, \"latch\": {latch}, \"opens\": \"{opens}\"}",
+    swings: opens == "inward",
+    json: "\{\"hinge\": {pair(stretch.start)}, \"latch\": {pair(stretch.end)}, \"opens\": \"{opens}\"}",
   })
 }
 
 fn World.add_window(edit self, edit rng: Rng) {
-  (axes, width, from, to) = @pick_wall(3, edit rng)
+  (stretch, axes, width) = @pick_wall(3, edit rng)
   sill = 899 + rng.below(3)
   depth = 1 + rng.below(3)
 
@@ -227,15 +275,27 @@ fn World.add_window(edit self, edit rng: Rng) {
     ", \"clearance\": {depth * @tile_size}"
   }
 
-  json = "\{\"from\": {from}, \"to\": {to}, \"sill\": {sill}{clearance}}"
-  @windows.push(Fixture { tiles: Set.of(axes.block(0, 0, width, depth)), sill, json })
+  json =
+    "\{\"from\": {pair(stretch.start)}, \"to\": {pair(stretch.end)}, \"sill\": {sill}{clearance}}"
+  @windows.push(Fixture {
+    stretch,
+    depth: depth * @tile_size,
+    tiles: Set.of(axes.block(0, 0, width, depth)),
+    sill,
+    json,
+  })
 }
 
 fn World.add_radiator(edit self, edit rng: Rng) {
-  (axes, width, from, to) = @pick_wall(2, edit rng)
+  (stretch, axes, width) = @pick_wall(2, edit rng)
   depth = 1 + rng.below(2)
-  json = "\{\"from\": {from}, \"to\": {to}, \"depth\": {depth * @tile_size}}"
-  @radiators.push(Fixture { tiles: Set.of(axes.block(0, 0, width, depth)), json })
+  json = "\{\"from\": {pair(stretch.start)}, \"to\": {pair(stretch.end)}, \"depth\": {depth * @tile_size}}"
+  @radiators.push(Fixture {
+    stretch,
+    depth: depth * @tile_size,
+    tiles: Set.of(axes.block(0, 0, width, depth)),
+    json,
+  })
 }
 
 // Some things repeat an earlier one, either exactly or with one difference.

@@ -41,6 +41,13 @@ fn Page.point(self, point: Point) -> Point {
   }
 }
 
+fn Page.box(self, rect: Rect) -> Rect {
+  Rect.between(
+    @point(Point { x: rect.left, y: rect.top }),
+    @point(Point { x: rect.right, y: rect.bottom }),
+  )
+}
+
 // A point on the plan, moved by some pixels. The page's y runs down.
 fn Page.near(self, point: Point, direction: Direction, pixels: Int) -> Point {
   at = @point(point)
@@ -158,7 +165,7 @@ fn Page.draw_label(self, footprint: Footprint, number: Int, item: Item) -> List<
     }
   }
 
-  centre = @point(footprint.body.centre())
+  centre = @box(footprint.body).centre()
   List.filled_by(
     lines.size,
     i => draw_centred(
@@ -188,13 +195,7 @@ fn Page.draw_wall_length(self, wall: Wall) -> Html {
 
 // Anything that's only kept clear is see-through, since such areas may overlap.
 fn Page.draw_rect(self, rect: Rect, tint: Tint) -> Html {
-  corner = @point(Point { x: rect.left, y: rect.top })
-  opposite = @point(Point { x: rect.right, y: rect.bottom })
-  draw_box(
-    Rect.between(corner, opposite),
-    tint,
-    if tint is :furniture | :radiator { "1" } else { "0.6" },
-  )
+  draw_box(@box(rect), tint, if tint is :furniture | :radiator { "1" } else { "0.6" })
 }
 
 fn draw_box(box: Rect, tint: Tint, opacity: Str) -> Html {

@@ -1,5 +1,8 @@
+import random
 import ./assessment { assess }
 import ./furniture
+import ./model { Fixture, Stretch, World }
+import ./printed { Row, assess_world, number, rows_of }
 import ./room as rooms
 import ./search { Limits }
 
@@ -50,4 +53,201 @@ test "the walls, the furniture and the standing space are measured" {
 test "names are escaped" {
   svg = plan_of(listing)
   expect svg.contains("Tom &amp; Jo") and svg.contains("&lt;room&gt;: study")
+}
+
+// A plan as it's read back from its SVG. Where the room's bounds are drawn gives the scale.
+data Drawing { lines: List<Text>, bounds: Rect, top_left: Point }
+
+fn attribute(line: Str, name: Str) -> Text {
+  "{(line.replace("'", "\"").cut_text(" {name}=\"").1 else "").cut('"').0}"
+}
+
+fn numbers_in(text: Str) -> List<Int> {
+  text.replace(",", " ").words().filter_map(word => word.to_int())
+}
+
+fn words_of(line: Str) -> Text { "{line.cut_text("</text>").0.cut_last('>').1 else ""}" }
+
+fn points_of(polygon: Str) -> List<Point> {
+  numbers_in(attribute(polygon, "points")).chunks(2).map(pair => Point { x: pair[0], y: pair[1] })
+}
+
+fn Drawing.read(svg: Str, world: World) -> Drawing {
+  lines = svg.lines().map(line => "{line}")
+  corners = points_of(lines.first_where(line => line.starts_with("<polygon")) else "")
+  top_left = Point {
+    x: corners.map(at => at.x).sorted()[0],
+    y: corners.map(at => at.y).sorted()[0],
+  }
+
+  Drawing { lines, bounds: world.bounds(), top_left }
+}
+
+fn Drawing.length(self, millimetres: Int) -> Int {
+  longest = max(@bounds.right - @bounds.left, @bounds.top - @bounds.bottom)
+  (F64(millimetres * plan_size) / F64(longest) + 0.5).floor().to_int() else panic("it's finite")
+}
+
+fn Drawing.point(self, x: Int, y: Int) -> Point {
+  Point { x: @top_left.x + @length(x - @bounds.left), y: @top_left.y + @length(@bounds.top - y) }
+}
+
+// A box on the page is its x, y, width and height.
+fn Drawing.box(self, rect: Rect) -> List<Int> {
+  (first, last) = (@point(rect.left, rect.top), @point(rect.right, rect.bottom))
+  [first.x, first.y, last.x - first.x, last.y - first.y]
+}
+
+// The gap in the wall that a door or a window fills.
+fn Drawing.opening(self, fixture: Fixture) -> List<Int> {
+  var box = @box(fixture.stretch.strip(0))
+  (x, y) = fixture.stretch.inward
+  box[if x == 0 { 3 } else { 2 }] = wall_thickness
+  if x == 1 { box[0] -= wall_thickness }
+  if y == -1 { box[1] -= wall_thickness }
+  box
+}
+
+// The last box of each tint is in the key, and is left out.
+fn Drawing.boxes(self, tint: Tint) -> List<List<Int>> {
+  rects = @lines.filter(line => line.starts_with("<rect") and attribute(line, "fill") == tint.fill)
+  rects[..rects.size - 1].map(
+    line => ["x", "y", "width", "height"].map(name => number(attribute(line, name)))
+  )
+}
+
+// Each measure's two ends, and the length that's written on it.
+fn Drawing.measures(self, colour: Str) -> List<(Point, Point, Int)> {
+  var measures = List<(Point, Point, Int)>()
+  for i, line in @lines {
+    if attribute(line, "fill") != "none" or attribute(line, "stroke") != colour { continue }
+    [x1, y1, x2, y2, ..] = numbers_in(attribute(line, "d")) else continue
+    measures.push((Point { x: x1, y: y1 }, Point { x: x2, y: y2 }, number(words_of(@lines[i + 1]))))
+  }
+
+  measures
+}
+
+fn Drawing.expect_walls(self, walls: [Stretch]) {
+  expected = walls.map(wall => (@point(wall.start.x, wall.start.y), @point(wall.end.x, wall.end.y)))
+  for polygon in @lines.filter(line => line.starts_with("<polygon")) {
+    corners = points_of(polygon)
+    drawn = List.filled_by(corners.size, i => (corners[i], corners[(i + 1) % corners.size]))
+    expect drawn.size == expected.size and expected.all(wall => drawn.has(wall))
+  }
+
+  // Each wall's length is written just outside it.
+  measures = @measures(ink)
+  expect measures.size == walls.size
+  for i, wall in walls {
+    ends = [expected[i].0, expected[i].1].map(at => Point {
+      x: at.x - 32 * wall.inward.0,
+      y: at.y + 32 * wall.inward.1,
+    })
+
+    expect measures.has((ends[0], ends[1], wall.length()))
+  }
+}
+
+// The arc has to bulge away from the hinge, so it runs clockwise if the door shuts that way.
+fn Drawing.swing(self, door: Fixture) -> List<Int> {
+  Stretch { start, end, inward } = door.stretch
+  hinge = @point(start.x, start.y)
+  open = @point(start.x + inward.0 * door.depth, start.y + inward.1 * door.depth)
+  shut = @point(end.x, end.y)
+  turn = (open.x - hinge.x) * (shut.y - hinge.y) - (open.y - hinge.y) * (shut.x - hinge.x)
+  radius = @length(door.depth)
+  [hinge.x, hinge.y, open.x, open.y, radius, radius, 0, 0, max(turn.sign(), 0), shut.x, shut.y]
+}
+
+fn Drawing.expect_fixtures(self, world: World) {
+  expect @boxes(:radiator)
+    == world.radiators.map(radiator => @box(radiator.stretch.strip(radiator.depth)))
+  expect @boxes(:window)
+    == world.windows.map(window => @box(window.stretch.strip(window.depth)))
+      + world.windows.map(window => @opening(window))
+
+  landings =
+    world.doors.filter(door => not door.swings).map(door => @box(door.stretch.strip(door.depth)))
+  expect @boxes(:door) == landings + world.doors.map(door => @opening(door))
+  arcs =
+    @lines.filter(line => line.starts_with("<path") and attribute(line, "fill") == Tint.door.fill)
+  expect arcs.map(line => numbers_in(attribute(line, "d")))
+    == world.doors.filter(door => door.swings).map(door => @swing(door))
+}
+
+fn is_in_box(box: [Int], at: Point) -> Bool {
+  0 <= at.x - box[0] <= box[2] and 0 <= at.y - box[1] <= box[3]
+}
+
+fn Drawing.expect_furniture(self, rows: [Row]) {
+  expect @boxes(:furniture) == rows.map(row => @box(row.body))
+  for row in rows {
+    labels = @lines.filter(
+      line => line.starts_with("<text") and attribute(line, "text-anchor") == "middle"
+    )
+    inside = labels.filter(line => is_in_box(@box(row.body), Point {
+      x: number(attribute(line, "x")),
+      y: number(attribute(line, "y")),
+    }))
+
+    expect inside.size > 0 and words_of(inside[0]) == row.cells[0]
+    expect inside[1..].all(
+      line => words_of(line) == row.cells[1] or row.cells[2].starts_with("{words_of(line)} x")
+    )
+  }
+
+  spaces = rows.flat_map(row => row.spaces)
+  expect @boxes(:standing) == spaces.map(space => @box(space.rect))
+  measures = @measures(Tint.standing.stroke)
+  expect measures.size == spaces.size
+  for i, (from, to, length) in measures {
+    box = @box(spaces[i].rect)
+    expect length == spaces[i].reach and is_in_box(box, from) and is_in_box(box, to)
+    expect ((to.x - from.x).abs(), (to.y - from.y).abs())
+      == if spaces[i].toward.0 == 0 { (0, box[3]) } else { (box[2], 0) }
+  }
+}
+
+// The heading and the table are the report's.
+fn Drawing.expect_words(self, report_text: Str, rows: [Row]) {
+  texts = @lines.filter(line => line.starts_with("<text")).map(line => words_of(line))
+  expect texts[0] == report_text.lines()[0]
+  note = texts.find_where(text => text.starts_with("In millimetres.")) else panic("there's a note")
+  expect numbers_in(texts[note]) == [@bounds.left, @bounds.bottom]
+
+  // The table is written a column at a time, each under its header.
+  columns = texts[note + 1..].chunks(rows.size + 1).map(column => copy column[1..])
+  expect columns
+    == List.filled_by(rows.first()?.cells.size else 0, i => rows.map(row => row.cells[i]))
+}
+
+// main.tests holds the printed measurements against the model, and this holds the plan to them.
+test "in random rooms, the plan shows the room as listed and the furniture as printed" {
+  set_time_limit(120s)
+  var rng = random.new(each(300..304)), furnished = 0
+  for _ in 0..100 {
+    world = World.random(edit rng)
+    assessment = assess_world(world)
+    report_text = report.write(assessment)
+    rows = rows_of(report_text, world)
+    drawing = Drawing.read(draw(assessment), world)
+    drawing.expect_walls(world.walls())
+    drawing.expect_fixtures(world)
+    drawing.expect_furniture(rows)
+    drawing.expect_words(report_text, rows)
+    if rows.size > 1 { furnished += 1 }
+  }
+
+  expect furnished >= 20
+}
+
+test "a label is in the middle of its item, even where a millimetre is many pixels" {
+  room = rooms.read("""
+    \{"name": "Tiny", "outline": [[0, 0], [8, 0], [8, 4], [0, 4]],
+     "doors": [], "windows": [], "radiators": []}
+    """)
+  speck = `{"sets": [{"description": "d", "items": [{"name": "A", "width": 1, "depth": 1, "height": 1}]}]}`
+  svg = draw(assess(room, furniture.read(speck), Limits { grid: 1, steps: 1000 }))
+  expect has_box(svg, 90, 365, 85, 85, :furniture) and svg.contains("<text x='132' y='396'")
 }
