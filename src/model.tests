@@ -167,6 +167,11 @@ pub fn World.bounds(self) -> Rect {
   Rect { left: xs[0], bottom: ys[0], right: xs[xs.size - 1], top: ys[ys.size - 1] }
 }
 
+// Whether the square millimetre at x, y is in the room.
+pub fn World.has_floor_at(self, x: Int, y: Int) -> Bool {
+  @floor.has(((x - @origin.0).floor_div(@tile_size), (y - @origin.1).floor_div(@tile_size)))
+}
+
 // The list starts anywhere, goes either way, and has some corners along straight walls.
 fn World.list_corners(edit self, edit rng: Rng) {
   edge = trace_edge(@floor) else panic("the floor has one edge")

@@ -1,5 +1,9 @@
+import random
 import ./furniture { FurnitureSet, Item, Space }
 import ./geometry { Frame }
+import ./model { Fixture, World }
+import ./printed { Row, assess_world, rows_of }
+import ./report
 import ./room as rooms
 
 // A bare room with one item in its bottom left corner.
@@ -36,4 +40,114 @@ test "a room of any size or shape fits the terminal, and its smallest item is ma
   expect plan.size <= max_rows + 2
   expect plan.all(line => line.cut_text(" ↕").0.char_count() <= max_columns + 2)
   expect text.lines()[1..].any(line => line.cut_text(" ↕").0.has('1'))
+}
+
+// What a sketch should show, going by the model's room and the printed measurements.
+data Scene { world: World, rows: List<Row>, bounds: Rect, scale: Int }
+
+fn has_square(rect: Rect, x: Int, y: Int) -> Bool {
+  rect.left <= x < rect.right and rect.bottom <= y < rect.top
+}
+
+// The strip reaches behind the wall if the depth is negative.
+fn is_in_strip(fixture: Fixture, depth: Int, x: Int, y: Int) -> Bool {
+  has_square(fixture.stretch.strip(depth), x, y)
+}
+
+fn is_swept(door: Fixture, x: Int, y: Int) -> Bool {
+  hinge = door.stretch.start
+  (dx, dy) = (max(x - hinge.x, hinge.x - x - 1), max(y - hinge.y, hinge.y - y - 1))
+  is_in_strip(door, door.depth, x, y)
+    and (not door.swings or dx * dx + dy * dy < door.depth * door.depth)
+}
+
+fn Scene.char_depth(self, fixture: Fixture) -> Int {
+  if fixture.stretch.inward.0 == 0 { 2 * @scale } else { @scale }
+}
+
+// The characters that may stand for the square millimetre at x, y.
+fn Scene.symbols_for(self, x: Int, y: Int) -> Str {
+  if not @world.has_floor_at(x, y) { return @wall_symbols_for(x, y) }
+  if @rows.first_where(row => has_square(row.body, x, y)) is some(row) {
+    is_side = not (has_square(row.body, x - @scale, y) and has_square(row.body, x + @scale, y))
+    is_end =
+      not (has_square(row.body, x, y - 2 * @scale) and has_square(row.body, x, y + 2 * @scale))
+    return match (is_side, is_end) {
+      (true, true) => "┌┐└┘▒"
+      (true, false) => "│▒"
+      (false, true) => "─▒"
+      (false, false) => " "
+    }
+  }
+
+  if @world.radiators.any(
+    radiator => is_in_strip(radiator, max(radiator.depth, @char_depth(radiator)), x, y)
+  ) {
+    return "░"
+  }
+
+  if @world.doors.any(door => is_swept(door, x, y)) { return "/" }
+  if @rows.any(row => row.spaces.any(space => has_square(space.rect, x, y))) { "·" } else { " " }
+}
+
+fn Scene.wall_symbols_for(self, x: Int, y: Int) -> Str {
+  if @world.doors.any(door => is_in_strip(door, -@char_depth(door), x, y)) { return " " }
+  if @world.windows.first_where(window => is_in_strip(window, -@char_depth(window), x, y))
+      is some(window) {
+    return if window.stretch.inward.0 == 0 { "═" } else { "║" }
+  }
+
+  is_by_floor = [-1, 0, 1].any(
+    across => [-2, 0, 2].any(up => @world.has_floor_at(x + across * @scale, y + up * @scale))
+  )
+  if is_by_floor { "█" } else { " " }
+}
+
+// The number of the last item whose centre is in the character that begins at left, top.
+fn Scene.label_at(self, left: Int, top: Int) -> Text? {
+  @rows
+    .last_where(row => {
+      (x, y) = (
+        (row.body.left + row.body.right).floor_div(2),
+        (row.body.bottom + row.body.top).floor_div(2),
+      )
+      left <= x < left + @scale and top - 2 * @scale < y <= top
+    })
+    .map(row => row.cells[0])
+}
+
+fn Scene.expect_shown_by(self, sketch: Str) {
+  [ruler_line, ..] = sketch.lines() else panic("a sketch has a ruler")
+  (width, height) = (@bounds.right - @bounds.left, @bounds.top - @bounds.bottom)
+  expect ruler_line.contains(" {width} ") and sketch.contains(" ↕ {height}\n")
+
+  lines = sketch.lines()[1..].filter(line => line != legend)
+  expect (lines.size - 2) * 2 * @scale >= height
+  for row, line in lines {
+    symbols = line.cut_text(" ↕").0.char_list()
+    for column in 0..max_columns + 2 {
+      (left, top) = (@bounds.left + (column - 1) * @scale, @bounds.top - (row - 1) * 2 * @scale)
+      allowed: Text = @label_at(left, top) else "{@symbols_for(left + @scale / 2, top - @scale)}"
+      expect allowed.contains("{symbols.get(column) else ' '}")
+    }
+  }
+}
+
+test "in random rooms, each character shows what the printed measurements put at its centre" {
+  set_time_limit(120s)
+  var rng = random.new(each(400..404)), furnished = 0
+  for _ in 0..50 {
+    world = World.random(edit rng)
+    assessment = assess_world(world)
+    evidence = assessment.earned() else continue
+    (report_text, sketch) = (report.write(assessment), draw(evidence))
+    expect report_text.contains(sketch)
+
+    rows = rows_of(report_text, world)
+    bounds = world.bounds()
+    Scene { world, rows, bounds, scale: Sheet.fitting(bounds).scale }.expect_shown_by(sketch)
+    if rows.size > 1 { furnished += 1 }
+  }
+
+  expect furnished >= 10
 }
