@@ -5,6 +5,7 @@ import ./furniture { Footprint, Item }
 import ./geometry { Direction, Frame, Length, Rect }
 import ./outline { Wall }
 import ./room { Room }
+import ./shapes { Shape, shape_of }
 
 // A row of positions one grid step apart, numbered from 0. `first` and `footprint` are position
 // 0's.
@@ -18,7 +19,13 @@ pub data Track {
 
 pub fn Track.frame_at(self, position: Int) -> Frame { @first.moved(@direction, position * @grid) }
 
+pub spec fn Track.shape_at(self, position: Int) -> Shape {
+  shape_of(@footprint).moved(@direction, position * @grid)
+}
+
 pub fn Track.footprint_at(self, position: Int) -> Footprint {
+  claim shape_of(result) == @shape_at(position)
+
   @footprint.moved(@direction, position * @grid)
 }
 
@@ -27,6 +34,12 @@ pub data Stretch { from: Int, to: Int }
 
 // Where on this track the item would clash with another, in order of where each stretch begins.
 pub fn Track.clashes_with(self, other: Footprint) -> List<Stretch> {
+  claim every stretch in result {
+    stretch.from < stretch.to and every position in stretch.from..stretch.to {
+      @shape_at(position).clashes_with(shape_of(other))
+    }
+  }
+
   var stretches = List<Stretch>()
   for obstacle in [other.body, other.spaces[0], other.spaces[1], other.spaces[2]] {
     if @overlaps(@footprint.body, obstacle) is some(stretch) { stretches.push(stretch) }

@@ -1,0 +1,57 @@
+// Footprints as the search's claims speak of them, in exact numbers that can't overflow.
+import ./furniture { Footprint }
+import ./geometry { Direction, Rect }
+
+pub spec data Area { left: Int, bottom: Int, right: Int, top: Int }
+pub spec data Shape { body: Area, front: Area, one_side: Area, other_side: Area }
+
+spec fn area_of(rect: Rect) -> Area {
+  Area { left: rect.left, bottom: rect.bottom, right: rect.right, top: rect.top }
+}
+
+pub spec fn shape_of(footprint: Footprint) -> Shape {
+  Shape {
+    body: area_of(footprint.body),
+    front: area_of(footprint.spaces[0]),
+    one_side: area_of(footprint.spaces[1]),
+    other_side: area_of(footprint.spaces[2]),
+  }
+}
+
+spec fn Area.moved(self, dx: Int, dy: Int) -> Area {
+  Area { left: @left + dx, bottom: @bottom + dy, right: @right + dx, top: @top + dy }
+}
+
+pub spec fn Shape.moved(self, direction: Direction, distance: Int) -> Shape {
+  (dx, dy) = (direction.dx * distance, direction.dy * distance)
+  Shape {
+    body: @body.moved(dx, dy),
+    front: @front.moved(dx, dy),
+    one_side: @one_side.moved(dx, dy),
+    other_side: @other_side.moved(dx, dy),
+  }
+}
+
+spec fn Area.meets(self, other: Area) -> Bool {
+  max(@left, other.left) < min(@right, other.right)
+    and max(@bottom, other.bottom) < min(@top, other.top)
+}
+
+spec fn Shape.meets(self, solid: Area) -> Bool {
+  @body.meets(solid) or @front.meets(solid) or @one_side.meets(solid) or @other_side.meets(solid)
+}
+
+pub spec fn Shape.clashes_with(self, other: Shape) -> Bool {
+  @meets(other.body) or other.meets(@body)
+}
+
+spec fn Area.is_within(self, other: Area) -> Bool {
+  other.left <= @left and other.bottom <= @bottom and @right <= other.right and @top <= other.top
+}
+
+pub spec fn Shape.is_within(self, other: Shape) -> Bool {
+  @body.is_within(other.body)
+    and @front.is_within(other.front)
+    and @one_side.is_within(other.one_side)
+    and @other_side.is_within(other.other_side)
+}
