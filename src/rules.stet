@@ -1,7 +1,8 @@
 // What a sound arrangement is, stated for each square millimetre of floor. Only claims use these
 // terms, and they share none of the rectangle arithmetic that they judge.
 import ./furniture { FurnitureSet, Item }
-import ./geometry { Frame }
+import ./geometry { Direction, Frame, Length, Point }
+import ./outline { Wall }
 import ./room { Door, Room, Span }
 
 pub spec fn stands_on(item: Item, frame: Frame, x: Int, y: Int) -> Bool {
@@ -110,6 +111,40 @@ pub spec fn is_sound(room: Room, items: [Item], frames: [Frame]) -> Bool {
     may_stand(room, item, frames[i])
       and is_against_wall(room, item, frames[i])
       and every j, other in items { i == j or keeps_off(item, frames[i], other, frames[j]) }
+  }
+}
+
+// This is one of the places that the search has to try.
+pub spec fn is_on_grid(room: Room, item: Item, frame: Frame, grid: Length) -> Bool {
+  any wall in room.outline.walls { is_on_grid_of(wall, item, frame, grid) }
+}
+
+// The item's back, or a side if it may stand sideways, lies along the wall, a whole number of grid
+// steps from one end of it.
+pub spec fn is_on_grid_of(wall: Wall, item: Item, frame: Frame, grid: Length) -> Bool {
+  inward = wall.frame().facing
+  gap_before = begins(item, frame, wall.start, wall.direction())
+  gap_after = begins(item, frame, wall.end, wall.direction().opposite())
+  (frame.facing == inward or (item.sideways and frame.facing != inward.opposite()))
+    and begins(item, frame, wall.start, inward) == 0
+    and gap_before >= 0
+    and gap_after >= 0
+    and (gap_before % grid == 0 or gap_after % grid == 0)
+}
+
+// How far you'd go from a point in a direction before you drew level with the item.
+pub spec fn begins(item: Item, frame: Frame, from: Point, direction: Direction) -> Int {
+  offset(from, frame.origin, direction)
+    - (if frame.across() == direction.opposite() { item.width } else { 0 })
+    - (if frame.facing == direction.opposite() { item.depth } else { 0 })
+}
+
+pub spec fn offset(from: Point, to: Point, direction: Direction) -> Int {
+  match direction {
+    :up => to.y - from.y
+    :right => to.x - from.x
+    :down => from.y - to.y
+    :left => from.x - to.x
   }
 }
 

@@ -38,7 +38,8 @@ fn find_frames(room: Room, items: [Item], grid: Length, edit budget: Budget) -> 
 
   var pieces = List<Piece>()
   for i, item in items {
-    found = tracks.find(room, item, grid, edit budget)
+    tracks.pay_to_find(room, item, grid, edit budget)
+    found = tracks.find(room, item, grid)
     if found.is_empty() { return none }
     budget.spend(i)
     first_twin = items[..i].find_where(other => other.is_twin_of(item)) else i

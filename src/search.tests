@@ -73,8 +73,7 @@ test "an item's tracks hold just the places where it could stand alone" {
     room = rooms.read(world.room_json())
     items = furniture.read(world.sets_json())[world.things.size - 1].items
     for i, expected in world.places() {
-      var budget = Budget(plenty.steps)
-      found = tracks.find(room, items[i], world.grid_size(), edit budget).flat_map(
+      found = tracks.find(room, items[i], world.grid_size()).flat_map(
         track => List.filled_by(
           track.count,
           at => place_of(world, track.footprint_at(at), track.frame_at(at)),

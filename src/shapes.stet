@@ -1,6 +1,6 @@
 // Footprints as the search's claims speak of them, in exact numbers that can't overflow.
-import ./furniture { Footprint }
-import ./geometry { Direction, Rect }
+import ./furniture { Footprint, Item }
+import ./geometry { Direction, Frame, Rect }
 
 pub spec data Area { left: Int, bottom: Int, right: Int, top: Int }
 pub spec data Shape { body: Area, front: Area, one_side: Area, other_side: Area }
@@ -15,6 +15,29 @@ pub spec fn shape_of(footprint: Footprint) -> Shape {
     front: area_of(footprint.spaces[0]),
     one_side: area_of(footprint.spaces[1]),
     other_side: area_of(footprint.spaces[2]),
+  }
+}
+
+// The part of a frame between two distances across, and two distances forward.
+spec fn area_in(frame: Frame, near_side: Int, far_side: Int, back: Int, front: Int) -> Area {
+  (from, to) = if frame.is_mirrored { (-far_side, -near_side) } else { (near_side, far_side) }
+  area = match frame.facing {
+    :up => Area { left: from, bottom: back, right: to, top: front }
+    :right => Area { left: back, bottom: -to, right: front, top: -from }
+    :down => Area { left: -to, bottom: -front, right: -from, top: -back }
+    :left => Area { left: -front, bottom: from, right: -back, top: to }
+  }
+
+  area.moved(frame.origin.x, frame.origin.y)
+}
+
+pub spec fn shape_for(item: Item, frame: Frame) -> Shape {
+  Item { width, depth, space, .. } = item
+  Shape {
+    body: area_in(frame, 0, width, 0, depth),
+    front: area_in(frame, 0, width, depth, depth + space.front),
+    one_side: area_in(frame, -space.one_side, 0, space.setback, depth),
+    other_side: area_in(frame, width, width + space.other_side, space.setback, depth),
   }
 }
 

@@ -17,7 +17,9 @@ const bench = Item { name: "Bench", width: 1000, depth: 300, height: 400 }
 
 fn corners_found(listing: Str, item: Item, grid: Length) -> List<(Int, Int)> {
   var budget = Budget(1000), corners = List<(Int, Int)>()
-  for track in find(rooms.read(listing), item, grid, edit budget) {
+  room = rooms.read(listing)
+  pay_to_find(room, item, grid, edit budget)
+  for track in find(room, item, grid) {
     for position in 0..track.count {
       footprint = track.footprint_at(position)
       expect footprint == item.footprint(track.frame_at(position))
