@@ -2,7 +2,7 @@
 // of them clash, it halves the choices of one, and rules out whatever that leaves no room for.
 import ./arrangement { Arrangement }
 import ./budget { Budget, OutOfSteps }
-import ./choices { Choices }
+import ./choices { Choices, Spot, clashes_at, is_on_tracks }
 import ./furniture { FurnitureSet, Item }
 import ./geometry { Frame, Length }
 import ./room { Room }
@@ -46,6 +46,38 @@ fn find_frames(room: Room, items: [Item], grid: Length, edit budget: Budget) -> 
     pieces.push(Piece { tracks: found, demand: item.demand(), first_twin })
   }
 
+  explore(pieces, edit budget)
+}
+
+// Each piece has a spot on its tracks, and none clashes with another.
+spec fn is_solution(pieces: [Piece], spots: [Spot]) -> Bool {
+  spots.size == pieces.size and every i, piece in pieces {
+    is_on_tracks(piece.tracks, spots[i]) and every j, other in pieces {
+      i == j
+        or not clashes_at(other.tracks, spots[j], piece.tracks[spots[i].0].shape_at(spots[i].1))
+    }
+  }
+}
+
+// It's a solution in which each twin comes after the one before.
+spec fn is_sought(pieces: [Piece], spots: [Spot]) -> Bool {
+  is_solution(pieces, spots) and every j in 0..pieces.size {
+    every i in 0..j {
+      pieces[i].first_twin != pieces[j].first_twin or spots[i] < spots[j]
+    }
+  }
+}
+
+spec fn allows(choices: [Choices], spots: [Spot]) -> Bool {
+  spots.size == choices.size and every i, open in choices { open.has(spots[i]) }
+}
+
+fn explore(pieces: [Piece], edit budget: Budget) -> List<Frame>? {
+  claim fails == (Budget.spend failed _)
+  claim if succeeds and result is none {
+    every spots: List<Spot> { not is_sought(pieces, spots) }
+  }
+
   var pending: List<Branch> = [
     Branch {
       choices: pieces.map(piece => Choices.all(piece.tracks)),
@@ -53,6 +85,12 @@ fn find_frames(room: Room, items: [Item], grid: Length, edit budget: Budget) -> 
     },
   ]
   while take pending.pop() is some(popped) {
+    invariant every spots: List<Spot> {
+      if is_sought(pieces, spots) {
+        any branch in pending { allows(branch.choices, spots) }
+      }
+    }
+
     var branch = popped
     if not branch.settle(pieces, edit budget) { continue }
     chosen = branch.item_to_split(pieces, edit budget) else return branch.first_frames(pieces)
@@ -70,11 +108,25 @@ fn find_frames(room: Room, items: [Item], grid: Length, edit budget: Budget) -> 
 // Drops the choices that the narrowed items rule out, and those that this rules out in turn.
 // Returns false if an item is left with none.
 fn Branch.settle(edit self, pieces: [Piece], edit budget: Budget) -> Bool {
+  claim every spots: List<Spot> {
+    if succeeds and is_sought(pieces, spots) and allows(old @choices, spots) {
+      result and allows(@choices, spots)
+    }
+  }
+
   while @narrowed.pop() is some(i) {
+    invariant every spots: List<Spot> {
+      if is_sought(pieces, spots) and allows(old @choices, spots) { allows(@choices, spots) }
+    }
+
     certain = @choices[i].certain_footprint(pieces[i].tracks)
     first = @choices[i].first()
     last = @choices[i].last()
     for j, edit choices in @choices {
+      invariant every spots: List<Spot> {
+        if is_sought(pieces, spots) and allows(old @choices, spots) { allows(@choices, spots) }
+      }
+
       if j == i { continue }
       budget.spend(choices.run_count())
       size_before = choices.size()
