@@ -1,5 +1,5 @@
 // The walls of a room, and what lies inside them.
-import ./geometry { Direction, Frame, Point, Rect }
+import ./geometry { Coordinate, Direction, Frame, Point, Rect }
 
 // The room is on your left as you walk from `start` to `end`.
 pub data Wall { start: Point, end: Point } where (start.x == end.x) != (start.y == end.y)
@@ -26,6 +26,10 @@ pub fn Wall.has(self, point: Point) -> Bool {
   line.left <= point.x <= line.right and line.bottom <= point.y <= line.top
 }
 
+fn Wall.is_in_range(self) -> Bool {
+  [@start.x, @start.y, @end.x, @end.y].all(number => Coordinate.of(number) is not none)
+}
+
 fn Wall.line(self) -> Rect { Rect.between(@start, @end) }
 
 fn Wall.touches(self, other: Wall) -> Bool {
@@ -47,7 +51,8 @@ fn Wall.is_left_of(self, x: Int, y: Int) -> Bool {
   @start.x <= x and (@start.y <= y) != (@end.y <= y)
 }
 
-pub type Outline { pub readonly walls: List<Wall> } where is_loop(walls)
+pub type Outline { pub readonly walls: List<Wall> }
+  where is_loop(walls), walls.all(wall => wall.is_in_range())
   claim every wall in @walls { is_boundary(@walls, wall.frame(), wall.exact_length()) }
 
 // All along this stretch, the room is in front of the frame and isn't behind it.

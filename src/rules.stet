@@ -114,6 +114,12 @@ pub spec fn is_sound(room: Room, items: [Item], frames: [Frame]) -> Bool {
   }
 }
 
+// "Does not fit" says that there are no such frames.
+pub spec fn fits_on_grid(room: Room, items: [Item], frames: [Frame], grid: Length) -> Bool {
+  is_sound(room, items, frames)
+    and every i, item in items { is_on_grid(room, item, frames[i], grid) }
+}
+
 // This is one of the places that the search has to try.
 pub spec fn is_on_grid(room: Room, item: Item, frame: Frame, grid: Length) -> Bool {
   any wall in room.outline.walls { is_on_grid_of(wall, item, frame, grid) }

@@ -1,12 +1,16 @@
 // Looks for an arrangement of one set. It tries each item at the first of its choices. While some
 // of them clash, it halves the choices of one, and rules out whatever that leaves no room for.
+part proofs/search
+
 import ./arrangement { Arrangement }
 import ./budget { Budget, OutOfSteps }
 import ./choices { Choices, Spot, clashes_at, is_on_tracks }
 import ./furniture { FurnitureSet, Item }
 import ./geometry { Frame, Length }
 import ./room { Room }
-import ./tracks { Track }
+import ./rules { fits_on_grid, is_on_grid, may_stand }
+import ./shapes { is_in_range, shape_for, shape_of, shapes_are_apart }
+import ./tracks { Track, is_repeat }
 
 pub type Outcome = fits(Arrangement) | does_not_fit | undecided
 
@@ -15,6 +19,9 @@ pub data Limits { grid: Length, steps: Size }
 pub fn arrange(room: Room, set: FurnitureSet, limits: Limits) -> Outcome {
   claim if result is :fits(arrangement) { arrangement.room == room and arrangement.set == set }
   claim (result is :undecided) == (Budget.spend failed _)
+  claim if result is :does_not_fit {
+    every frames: List<Frame> { not fits_on_grid(room, set.items, frames, limits.grid) }
+  }
 
   var budget = Budget(limits.steps)
   found = find_frames(room, set.items, limits.grid, edit budget) catch OutOfSteps {} {
@@ -35,15 +42,40 @@ data Branch { choices: List<Choices>, narrowed: List<Size> }
 
 fn find_frames(room: Room, items: [Item], grid: Length, edit budget: Budget) -> List<Frame>? {
   claim fails == (Budget.spend failed _)
+  claim if succeeds and result is none {
+    every frames: List<Frame> { not fits_on_grid(room, items, frames, grid) }
+  }
 
   var pieces = List<Piece>()
   for i, item in items {
+    invariant pieces.size == i and stand_for(pieces, room, items, grid)
+    invariant every piece in pieces {
+      piece.first_twin < i and piece.tracks == tracks.find(room, items[piece.first_twin], grid)
+    }
+
+    // Twins have to have the same tracks, since their spots are compared.
+    first_twin = items[..i].find_where(other => other.is_twin_of(item)) else i
     tracks.pay_to_find(room, item, grid, edit budget)
-    found = tracks.find(room, item, grid)
+    found = tracks.find(room, items[first_twin], grid)
+    prove every frame: Frame {
+      if is_on_grid(room, item, frame, grid) and may_stand(room, item, frame) {
+        any spot: Spot { is_spot_for(found, spot, item, frame) }
+      }
+    } by {
+      has_spot(found, room, items[first_twin], grid, frame)
+    }
+
     if found.is_empty() { return none }
     budget.spend(i)
-    first_twin = items[..i].find_where(other => other.is_twin_of(item)) else i
     pieces.push(Piece { tracks: found, demand: item.demand(), first_twin })
+  }
+
+  prove every frames: List<Frame> {
+    if fits_on_grid(room, items, frames, grid) {
+      any spots: List<Spot> { is_sought(pieces, spots) }
+    }
+  } by {
+    would_be_sought(pieces, room, items, grid, frames, [])
   }
 
   explore(pieces, edit budget)

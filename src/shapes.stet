@@ -1,6 +1,8 @@
 // Footprints as the search's claims speak of them, in exact numbers that can't overflow.
 import ./furniture { Footprint, Item }
-import ./geometry { Direction, Frame, Rect }
+import ./geometry { Direction, Frame, Length, Rect }
+import ./room { Room }
+import ./rules { is_on_grid, keeps_off }
 
 pub spec data Area { left: Int, bottom: Int, right: Int, top: Int }
 pub spec data Shape { body: Area, front: Area, one_side: Area, other_side: Area }
@@ -68,6 +70,11 @@ pub spec fn Shape.clashes_with(self, other: Shape) -> Bool {
   @meets(other.body) or other.meets(@body)
 }
 
+// They're the same, though perhaps with the sides exchanged.
+pub spec fn Shape.is_like(self, other: Shape) -> Bool {
+  self == other or self == Shape { ..other, one_side: other.other_side, other_side: other.one_side }
+}
+
 spec fn Area.is_within(self, other: Area) -> Bool {
   other.left <= @left and other.bottom <= @bottom and @right <= other.right and @top <= other.top
 }
@@ -77,4 +84,31 @@ pub spec fn Shape.is_within(self, other: Shape) -> Bool {
     and @front.is_within(other.front)
     and @one_side.is_within(other.one_side)
     and @other_side.is_within(other.other_side)
+}
+
+// A frame on the grid is near enough to the origin for code to work out the item's footprint.
+pub proof fn is_in_range(room: Room, item: Item, frame: Frame, grid: Length) {
+  require is_on_grid(room, item, frame, grid)
+  claim frame.origin.x.abs() <= 500_000 + item.width + item.depth
+    and frame.origin.y.abs() <= 500_000 + item.width + item.depth
+}
+
+pub proof fn shapes_are_apart(
+  room: Room,
+  item: Item,
+  frame: Frame,
+  other: Item,
+  other_frame: Frame,
+  grid: Length,
+) {
+  require is_on_grid(room, item, frame, grid) and is_on_grid(room, other, other_frame, grid)
+  require keeps_off(item, frame, other, other_frame) and keeps_off(other, other_frame, item, frame)
+  claim not shape_for(item, frame).clashes_with(shape_for(other, other_frame))
+
+  is_in_range(room, item, frame, grid)
+  is_in_range(room, other, other_frame, grid)
+  (footprint, other_footprint) = (item.footprint(frame), other.footprint(other_frame))
+  prove shape_of(footprint) == shape_for(item, frame)
+  prove shape_of(other_footprint) == shape_for(other, other_frame)
+  prove not footprint.clashes_with(other_footprint)
 }

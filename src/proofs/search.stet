@@ -1,0 +1,129 @@
+// Why an arrangement on the grid would have been found: each of its places has a spot on the item's
+// tracks, those spots don't clash, and twins can swap until they're in order.
+part of search
+
+// What `find_frames` knows of the pieces that it has made so far.
+spec fn stand_for(pieces: [Piece], room: Room, items: [Item], grid: Length) -> Bool {
+  pieces.size <= items.size
+    and (every i, piece in pieces { has_every_place(piece.tracks, room, items[i], grid) })
+    and twins_are_alike(pieces)
+}
+
+spec fn twins_are_alike(pieces: [Piece]) -> Bool {
+  every piece in pieces {
+    (every track in piece.tracks { not track.footprint.body.is_empty() })
+      and every other in pieces {
+        piece.first_twin != other.first_twin or piece.tracks == other.tracks
+      }
+  }
+}
+
+spec fn has_every_place(found: [Track], room: Room, item: Item, grid: Length) -> Bool {
+  every frame: Frame {
+    if is_on_grid(room, item, frame, grid) and may_stand(room, item, frame) {
+      any spot: Spot { is_spot_for(found, spot, item, frame) }
+    }
+  }
+}
+
+spec fn is_spot_for(found: [Track], spot: Spot, item: Item, frame: Frame) -> Bool {
+  is_on_tracks(found, spot) and found[spot.0].shape_at(spot.1).is_like(shape_for(item, frame))
+}
+
+// A mirrored frame that isn't tried has the same floor as a plain one that is.
+proof fn has_spot(found: [Track], room: Room, item: Item, grid: Length, frame: Frame) {
+  require found.size <= 1 << 48
+    and every track in found { shape_of(track.footprint) == shape_for(item, track.first) }
+  require every tried: Frame {
+    if is_on_grid(room, item, tried, grid)
+        and may_stand(room, item, tried)
+        and not is_repeat(item, tried) {
+      any track in found { track.passes(tried) }
+    }
+  }
+
+  require is_on_grid(room, item, frame, grid) and may_stand(room, item, frame)
+  claim any spot: Spot { is_spot_for(found, spot, item, frame) }
+
+  is_in_range(room, item, frame, grid)
+  tried = if is_repeat(item, frame) {
+    Frame { origin: frame.point(item.width, 0), facing: frame.facing }
+  } else {
+    frame
+  }
+
+  prove shape_for(item, tried).is_like(shape_for(item, frame))
+  prove is_on_grid(room, item, tried, grid)
+  prove may_stand(room, item, tried)
+  if found.find_where(track => track.passes(tried)) is some(index) {
+    prove every position in 0..found[index].count {
+      if found[index].is_at(position, tried) { is_spot_for(found, (index, position), item, frame) }
+    }
+  }
+}
+
+// `spots` has the spots of the first few frames, and this finds the rest.
+proof fn would_be_sought(
+  pieces: [Piece],
+  room: Room,
+  items: [Item],
+  grid: Length,
+  frames: [Frame],
+  spots: [Spot],
+) {
+  require stand_for(pieces, room, items, grid) and pieces.size == items.size
+  require fits_on_grid(room, items, frames, grid)
+  require spots.size <= items.size and items.size <= 1 << 48
+  require every i, spot in spots { is_spot_for(pieces[i].tracks, spot, items[i], frames[i]) }
+  claim any sought: List<Spot> { is_sought(pieces, sought) }
+  decreases items.size - spots.size
+
+  next = spots.size
+  if next < items.size {
+    prove every spot: Spot {
+      if is_spot_for(pieces[next].tracks, spot, items[next], frames[next]) {
+        any sought: List<Spot> { is_sought(pieces, sought) }
+      }
+    } by {
+      would_be_sought(pieces, room, items, grid, frames, spots + [spot])
+    }
+  } else {
+    prove every i in 0..items.size {
+      every j in 0..items.size {
+        i == j or not shape_for(items[i], frames[i]).clashes_with(shape_for(items[j], frames[j]))
+      }
+    } by {
+      if i != j {
+        shapes_are_apart(room, items[i], frames[i], items[j], frames[j], grid)
+      }
+    }
+
+    sort_twins(pieces, spots, 0, 1)
+  }
+}
+
+// A selection sort, which has got as far as comparing `i` with `j`.
+proof fn sort_twins(pieces: [Piece], spots: [Spot], i: Int, j: Int) {
+  require twins_are_alike(pieces) and is_solution(pieces, spots) and pieces.size <= 1 << 48
+  require 0 <= i < j <= pieces.size + 1
+  require every b in 0..pieces.size {
+    every a in 0..b {
+      if (a < i or (a == i and b < j)) and pieces[a].first_twin == pieces[b].first_twin {
+        spots[a] < spots[b]
+      }
+    }
+  }
+
+  claim any sought: List<Spot> { is_sought(pieces, sought) }
+  decreases (pieces.size - i, pieces.size + 1 - j)
+
+  if i == pieces.size {
+    prove is_sought(pieces, spots)
+  } else if j >= pieces.size {
+    sort_twins(pieces, spots, i + 1, i + 2)
+  } else if pieces[i].first_twin == pieces[j].first_twin and spots[j] < spots[i] {
+    sort_twins(pieces, spots.with_item_at(i, spots[j]).with_item_at(j, spots[i]), i, j + 1)
+  } else {
+    sort_twins(pieces, spots, i, j + 1)
+  }
+}
