@@ -97,9 +97,7 @@ spec fn overlaps_after_sliding(
 // Takes the steps that `find` needs, which compares each position with every wall and fixture.
 pub fn pay_to_find(room: Room, item: Item, grid: Length, edit budget: Budget) {
   cost = room.outline.walls.size + room.doors.size + room.windows.size + room.radiators.size
-  for wall in room.outline.walls {
-    for whole in along_wall(wall, item, grid) { budget.spend(cost * whole.count) }
-  }
+  for whole in rows_in(room, item, grid) { budget.spend(cost * whole.count) }
 }
 
 pub fn find(room: Room, item: Item, grid: Length) -> List<Track> {
@@ -112,9 +110,18 @@ pub fn find(room: Room, item: Item, grid: Length) -> List<Track> {
     }
   }
 
-  room.outline.walls
-    .flat_map(wall => along_wall(wall, item, grid))
-    .flat_map(whole => whole.usable_parts(room, item))
+  rows_in(room, item, grid).flat_map(whole => whole.usable_parts(room, item))
+}
+
+// Every position on the grid, whether or not the item could stand there.
+fn rows_in(room: Room, item: Item, grid: Length) -> List<Track> {
+  claim every frame: Frame {
+    if is_on_grid(room, item, frame, grid) and not is_repeat(item, frame) {
+      any track in result { track.passes(frame) }
+    }
+  }
+
+  room.outline.walls.flat_map(wall => along_wall(wall, item, grid))
 }
 
 // An item whose sides are alike isn't tried mirrored.
@@ -123,6 +130,7 @@ pub spec fn is_repeat(item: Item, frame: Frame) -> Bool {
 }
 
 pub spec fn Track.passes(self, frame: Frame) -> Bool {
+  opaque
   any position in 0..@count { @is_at(position, frame) }
 }
 
