@@ -111,19 +111,9 @@ pub fn Choices.avoid(edit self, tracks: [Track], other: Footprint) {
   var kept = List<Run>()
   for i, run in @runs {
     invariant are_in_order(kept)
-    invariant every part in kept {
-      every j in i..@runs.size { part.is_before(@runs[j]) }
-    }
-
-    invariant every spot: Spot {
-      if any j in 0..i { @runs[j].has(spot) } {
-        (any part in kept { part.has(spot) }) or clashes_at(tracks, spot, shape_of(other))
-      }
-    }
 
     var from = run.from
     for blocked in tracks[run.track].clashes_with(other) {
-      invariant are_in_order(kept) and from >= run.from
       invariant every part in kept {
         part.track < run.track or (part.track == run.track and part.to <= min(from, run.to))
       }

@@ -69,9 +69,7 @@ fn trial_rows(assessment: Assessment) -> List<List<Text>> {
   claim every i, trial in assessment.trials {
     result[i + 1] is [description, _, outcome]
       and description == trial.set.description
-      and outcome.starts_with("fits") == (trial.outcome is :fits(_))
-      and outcome.starts_with("does not fit") == (trial.outcome is :does_not_fit)
-      and outcome.starts_with("undecided") == (trial.outcome is :undecided)
+      and says(outcome, trial.outcome)
   }
 
   var rows: List<List<Text>> = [["Set", "Asks for", "Result"]]
@@ -83,7 +81,16 @@ fn trial_rows(assessment: Assessment) -> List<List<Text>> {
   rows
 }
 
+spec fn says(text: Str, outcome: Outcome) -> Bool {
+  opaque
+  text.starts_with("fits") == (outcome is :fits(_))
+    and text.starts_with("does not fit") == (outcome is :does_not_fit)
+    and text.starts_with("undecided") == (outcome is :undecided)
+}
+
 fn describe_outcome(outcome: Outcome, limits: Limits) -> Text {
+  claim says(result, outcome)
+
   match outcome {
     :fits(_) => "fits"
     :does_not_fit => "does not fit on a {limits.grid} mm grid"

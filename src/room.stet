@@ -61,7 +61,6 @@ pub fn Door.is_obstructed_by(self, rect: Rect) -> Bool {
   // The square in that corner is swept if the corner is.
   spec near_x = if common.left >= hinge.x { common.left } else { common.right - 1 }
   spec near_y = if common.bottom >= hinge.y { common.bottom } else { common.top - 1 }
-  prove common.covers(near_x, near_y)
   prove door_needs(self, near_x, near_y) == (dx * dx + dy * dy < @span.width * @span.width)
 
   dx * dx + dy * dy < @span.width * @span.width

@@ -248,7 +248,6 @@ fn rows_from_both_ends(
     prove before + begins(item, frame, wall.end, wall.direction().opposite()) == slack
     prove before % grid == 0 or before % grid == slack % grid
     spec row = rows[if before % grid == 0 { 0 } else { 1 }]
-    prove 0 <= before / grid < row.count
     prove row.is_at(before / grid, frame)
   }
 

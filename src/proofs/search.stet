@@ -45,14 +45,12 @@ proof fn has_spot(found: [Track], room: Room, item: Item, grid: Length, frame: F
   require is_on_grid(room, item, frame, grid) and may_stand(room, item, frame)
   claim any spot: Spot { is_spot_for(found, spot, item, frame) }
 
-  is_in_range(room, item, frame, grid)
   tried = if is_repeat(item, frame) {
     Frame { origin: frame.point(item.width, 0), facing: frame.facing }
   } else {
     frame
   }
 
-  prove shape_for(item, tried).is_like(shape_for(item, frame))
   prove is_on_grid(room, item, tried, grid)
   prove may_stand(room, item, tried)
   if found.find_where(track => track.passes(tried)) is some(index) {
@@ -118,6 +116,7 @@ proof fn sort_twins(pieces: [Piece], spots: [Spot], i: Int, j: Int) {
   decreases (pieces.size - i, pieces.size + 1 - j)
 
   if i == pieces.size {
+    // Every pair has been compared.
     prove is_sought(pieces, spots)
   } else if j >= pieces.size {
     sort_twins(pieces, spots, i + 1, i + 2)
