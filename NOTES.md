@@ -19,12 +19,14 @@
 
 1. No piece of furniture overlaps another, a radiator or a door's swing.
 2. Every item has all the standing space that it needs, with no furniture or radiator in it.
-3. Furniture and standing space are inside the room.
+3. Furniture and standing space are inside the room, and every item stands against a wall.
 4. A tall item never blocks a window.
 5. A room earns a description only when every item of that set has a place, and it earns the most
    demanding one that was placed.
 6. A search that runs out of steps is reported as undecided. "Does not fit" means that no
    arrangement along the walls exists on that grid.
+7. Every listed door, window and radiator faces into the room.
+8. The printed measurements and both drawings show the arrangement that earned the description.
 
 ## Other rules
 
@@ -34,6 +36,10 @@
   its front. The corners between them needn't be free.
 - The whole of an item's back, or its side, is against one straight wall. Nothing stands in front of
   a radiator, since it couldn't reach the wall there.
+- A door's swing or landing and a window's clearance aren't cut short by a wall. Across a narrow
+  arm of a room, they can keep floor clear on the far side of one.
+- "Kept free" gives how far each standing space reaches. It doesn't repeat the item's setback.
+- In the sketch, items whose centres share a character show only the later one's number.
 - A step is one comparison of a position, or of a run of them, with a wall, a fixture or another
   item. The same files and options always give the same answer.
 - A corner that's repeated, or that lies along a straight wall, is ignored. An outline that crosses

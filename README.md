@@ -73,23 +73,47 @@ The sizes in examples/ are illustrations, and not any official standard.
 
 ## What's proved and what's tested
 
-The search only proposes places. They're checked on every call before they can be reported or drawn,
-and it's **proved** that whatever passes that check keeps these rules, on every square millimetre:
+The proofs begin once the JSON has been decoded and the corners joined into walls. They're about
+runs that finish without a panic. src/rules.stet states the rules, for each square millimetre.
 
-- Every item of the set has a place.
+**The room.** That every wall has floor on its inner side and none just behind it is **checked on
+every call**. From there it's **proved** that every listed door, window and radiator is kept, with
+its listed ends and sizes, and faces into the room.
+
+**"Fits".** The search only proposes places. They're checked on every call before they can be
+reported or drawn, and it's **proved** that the check passes exactly when these rules hold:
+
+- Every item of the set has a place, with its back against a wall, or a side if it may stand sideways.
 - No furniture overlaps other furniture, another item's standing space, or a door's swing or landing.
 - Furniture and standing space are inside the outline, and clear of the radiators.
 - Nothing higher than a window's sill stands within its clearance.
 
-It's also **proved** that:
+**"Does not fit".** It's **proved** that a search ends this way only if no arrangement keeps those
+rules with each item a whole number of grid steps from one end of its wall. That says nothing of
+places between the steps.
+
+**The verdict.** It's **proved** that:
 
 - Every set is tried. The one that's awarded has such an arrangement in this room, and no other set
   that was placed is more demanding. If any set was placed, one is awarded.
 - A search ends as undecided exactly when it asks for more steps than it has left.
+- The printed report begins with the verdict, which names every undecided set that ranks above all
+  that were placed. Unless reading or writing fails, the exit code is 3 exactly when there's such a
+  set, 1 exactly when every set does not fit, and otherwise 0.
+- The rows that are made for the report's tables give each set's own outcome, and the x and y that
+  each item covers. The report, the plan and the exit code come from the same searches.
 
-These are only **tested**:
+These are only **tested**, mostly against a model that tries every arrangement in small random
+rooms. Those have tiles of 1 mm to 600 mm, up to three corners or notches cut out, and up to three
+each of doors, windows and radiators.
 
-- That "does not fit" misses no arrangement on the grid, and that items stand against a wall. The
-  search is compared with a model that tries everything, in 1,000 small random rooms.
-- Reading the files, which includes working out which side of a wall a door, window or radiator faces.
-- The wording of the report, the exit codes and both drawings.
+- That the search ends, and proposes only places that are on the grid and pass the check (3,000
+  rooms). If the check refused one, the command would panic and report nothing.
+- Decoding the files, and joining the corners into walls. That no outline fails the check on its
+  walls is tried on every loop of up to eight corners on a 4 by 4 grid.
+- The rest of the printed report, including the areas, which way each item faces and what's kept
+  free. It's read back, and has to describe an arrangement that the model allows (400 rooms).
+- Both drawings. The plan is read back and compared to the pixel with the listed room and the printed
+  measurements (400 rooms), and the sketch a character at a time (those of 200 that earn anything).
+- On fixed examples only: that a tie goes to the set listed first, how many steps a search takes,
+  the error messages, and saving the plan.
