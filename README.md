@@ -98,8 +98,8 @@ places between the steps.
   that was placed is more demanding. If any set was placed, one is awarded.
 - A search ends as undecided exactly when it asks for more steps than it has left.
 - The printed report begins with the verdict, which names every undecided set that ranks above all
-  that were placed. Unless reading or writing fails, the exit code is 3 exactly when there's such a
-  set, 1 exactly when every set does not fit, and otherwise 0.
+  that were placed. Once the report is printed, the exit code is 3 exactly when there's such a set,
+  1 exactly when every set does not fit, and otherwise 0.
 - The rows that are made for the report's tables give each set's own outcome, and the x and y that
   each item covers. The report, the plan and the exit code come from the same searches.
 
