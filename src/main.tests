@@ -160,7 +160,7 @@ fn expect_true_verdict(world: World, result: CommandResult) -> Size {
 }
 
 fn expect_true_measurements(world: World, report: Str, placed: Size) {
-  rows = rows_of(report, world)
+  rows = rows_of(report)
   expect rows.size == placed
   for i, row in rows {
     thing = world.things[i]

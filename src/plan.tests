@@ -230,7 +230,7 @@ test "in random rooms, the plan shows the room as listed and the furniture as pr
     world = World.random(edit rng)
     assessment = assess_world(world)
     report_text = report.write(assessment)
-    rows = rows_of(report_text, world)
+    rows = rows_of(report_text)
     drawing = Drawing.read(draw(assessment), world)
     drawing.expect_walls(world.walls())
     drawing.expect_fixtures(world)

@@ -31,37 +31,37 @@ pub fn cells_of(line: Str) -> List<Text> {
   line.split_text("  ").filter(cell => not cell.is_blank()).map(cell => "{cell.trim()}")
 }
 
-// There are none if the room earned nothing.
-pub fn rows_of(report: Str, world: World) -> List<Row> {
+// This is given only the report, so whatever that leaves out is missed here too. There are no rows
+// if the room earned nothing.
+pub fn rows_of(report: Str) -> List<Row> {
   lines = report.lines()
   header = lines.find_where(line => line.starts_with("No.")) else return []
-  List.filled_by(lines.size - header - 1, i => {
-    read_row(cells_of(lines[header + 1 + i]), world.things[i].setback * world.tile_size)
-  })
+  lines[header + 1..].map(line => read_row(cells_of(line)))
 }
 
-fn read_row(cells: [Text], setback: Int) -> Row {
+fn read_row(cells: [Text]) -> Row {
   [_, _, _, xs, ys, faces, kept_free] = cells else panic("a row has seven cells")
   [left, _, right] = xs.words().list() else panic("x is a range")
   [bottom, _, top] = ys.words().list() else panic("y is a range")
   body = Rect { left: number(left), bottom: number(bottom), right: number(right), top: number(top) }
   facing = headings[faces]
-  spaces = kept_free.split_text(", ").filter(phrase => phrase != "-").map(phrase => {
+  (reaches, alongside) = kept_free.trim_suffix(")").cut_text(" (alongside ")
+  flanked = if alongside is some(range) { part_of(body, range) } else { body }
+  spaces = reaches.split_text(", ").filter(phrase => phrase != "-").map(phrase => {
     (digits, some(side)) = phrase.cut(' ') else panic("a space has a size and a side")
     (toward, reach) = (headings[side], number(digits))
-    beside = if toward == facing { body } else { without_back(body, facing, setback) }
+    beside = if toward == facing { body } else { flanked }
     Space { rect: beyond(beside, toward, reach), toward, reach }
   })
 
   Row { cells: copy cells, body, facing, spaces }
 }
 
-fn without_back(body: Rect, facing: Tile, setback: Int) -> Rect {
-  match facing {
-    (0, 1) => Rect { ..body, bottom: body.bottom + setback }
-    (1, 0) => Rect { ..body, left: body.left + setback }
-    (0, -1) => Rect { ..body, top: body.top - setback }
-    else => Rect { ..body, right: body.right - setback }
+fn part_of(body: Rect, range: Str) -> Rect {
+  match range.words().list() {
+    ["x", from, "to", to] => Rect { ..body, left: number(from), right: number(to) }
+    ["y", from, "to", to] => Rect { ..body, bottom: number(from), top: number(to) }
+    else => panic("expected a range of x or y")
   }
 }
 

@@ -143,7 +143,7 @@ test "in random rooms, each character shows what the printed measurements put at
     (report_text, sketch) = (report.write(assessment), draw(evidence))
     expect report_text.contains(sketch)
 
-    rows = rows_of(report_text, world)
+    rows = rows_of(report_text)
     bounds = world.bounds()
     Scene { world, rows, bounds, scale: Sheet.fitting(bounds).scale }.expect_shown_by(sketch)
     if rows.size > 1 { furnished += 1 }
