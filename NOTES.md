@@ -38,7 +38,8 @@
   a radiator, since it couldn't reach the wall there.
 - A door's swing or landing and a window's clearance aren't cut short by a wall. Across a narrow
   arm of a room, they can keep floor clear on the far side of one.
-- "Kept free" gives how far each standing space reaches. It doesn't repeat the item's setback.
+- "Kept free" gives how far each standing space reaches. If the side spaces are set back, it also
+  gives the x or y that they run alongside.
 - In the sketch, items whose centres share a character show only the later one's number.
 - A step is one comparison of a position, or of a run of them, with a wall, a fixture or another
   item. The same files and options always give the same answer.

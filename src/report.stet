@@ -2,7 +2,7 @@
 import unicode
 import ./arrangement { Arrangement }
 import ./assessment { Assessment }
-import ./furniture { Item }
+import ./furniture { Item, Space }
 import ./geometry { Direction, Frame, Rect }
 import ./search { Limits, Outcome }
 import ./sketch
@@ -144,6 +144,19 @@ fn describe_spaces(item: Item, frame: Frame) -> Text {
   needed = spaces.filter(((depth, _)) => depth > 0)
   if needed.is_empty() { return "-" }
   needed.map(((depth, direction)) => "{depth} {side_name(direction)}").join(", ")
+    + describe_setback(item, frame)
+}
+
+// Furniture may stand beside an item's back, so a reader needs to know where its side spaces run.
+fn describe_setback(item: Item, frame: Frame) -> Text {
+  Space { one_side, other_side, setback, .. } = item.space
+  if setback == 0 or one_side + other_side == 0 { return "" }
+  flanked = frame.rect(0, setback, item.width, item.depth - setback)
+  if frame.facing.is_horizontal() {
+    " (alongside x {flanked.left} to {flanked.right})"
+  } else {
+    " (alongside y {flanked.bottom} to {flanked.top})"
+  }
 }
 
 table side_name(direction: Direction) -> Str {

@@ -1,4 +1,4 @@
-import ./furniture { FurnitureSet, Space }
+import ./furniture { FurnitureSet }
 import ./geometry { Point }
 import ./room as rooms
 

@@ -44,7 +44,7 @@ single bedroom         4.63 m²  fits
 
 Measurements are in millimetres. On the plan, x runs right and y runs up.
 No.  Item        W x D x H          x             y             Faces  Kept free
-1    Double bed  1350 x 1900 x 550  850 to 2200   1200 to 3100  down   600 below, 750 to the right, 450 to the left
+1    Double bed  1350 x 1900 x 550  850 to 2200   1200 to 3100  down   600 below, 750 to the right, 450 to the left (alongside y 1200 to 2700)
 2    Side table  400 x 400 x 550    1650 to 2050  0 to 400      up     -
 3    Side table  400 x 400 x 550    3000 to 3400  1300 to 1700  left   -
 4    Wardrobe    1200 x 600 x 2000  2200 to 3400  0 to 600      up     700 above
