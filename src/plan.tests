@@ -251,3 +251,22 @@ test "a label is in the middle of its item, even where a millimetre is many pixe
   svg = draw(assess(room, furniture.read(speck), Limits { grid: 1, steps: 1000 }))
   expect has_box(svg, 90, 365, 85, 85, :furniture) and svg.contains("<text x='132' y='396'")
 }
+
+fn plan_of_crates(room_side: Int, crates: [(Int, Int)]) -> Text {
+  room = rooms.read("""
+    \{"name": "Hall", "outline": [[0, 0], [{room_side}, 0], [{room_side}, {room_side}], [0, {room_side}]],
+     "doors": [], "windows": [], "radiators": []}
+    """)
+  items = crates.map(((width, depth)) => Item { name: "Crate", width, depth, height: 1 })
+  set = furniture.FurnitureSet { description: "store", items }
+  draw(assess(room, [set], Limits { grid: 1, steps: 10_000_000 }))
+}
+
+test "a number shrinks to fit a small item, so that it stays off its neighbour's" {
+  // Each crate is 10 pixels square, and two digits are usually 16 wide.
+  svg = plan_of_crates(680, List.filled(11, (10, 10)))
+  sizes = svg.lines()
+    .filter(line => attribute(line, "text-anchor") == "middle" and words_of(line) is "10" | "11")
+    .map(line => attribute(line, "font-size"))
+  expect sizes == ["8", "8"]
+}

@@ -6,16 +6,29 @@ import ./printed { Row, assess_world, rows_of }
 import ./report
 import ./room as rooms
 
-// A bare room with one item in its bottom left corner.
-fn sketch_of(width: Int, depth: Int, item: Item) -> Text {
-  room = rooms.read("""
+fn bare_room(width: Int, depth: Int) -> Room {
+  rooms.read("""
     \{"name": "Bare", "outline": [[0, 0], [{width}, 0], [{width}, {depth}], [0, {depth}]],
      "doors": [], "windows": [], "radiators": []}
     """)
-  set = FurnitureSet { description: "room", items: [item] }
-  frame = Frame { origin: Point { x: 0, y: 0 }, facing: :up }
-  draw(Arrangement.of(room, set, [frame]) else panic("the item fits in the corner"))
 }
+
+// The items stand side by side along the bottom wall, starting in its left corner.
+fn sketch_of_row(room: Room, items: [Item]) -> Text {
+  frames = List.filled_by(items.size, i => Frame {
+    origin: Point { x: items[..i].sum(item => item.width), y: 0 },
+    facing: :up,
+  })
+
+  set = FurnitureSet { description: "room", items: copy items }
+  draw(Arrangement.of(room, set, frames) else panic("the items fit along the wall"))
+}
+
+fn sketch_of(width: Int, depth: Int, item: Item) -> Text {
+  sketch_of_row(bare_room(width, depth), [item])
+}
+
+fn crate(width: Int) -> Item { Item { name: "Crate", width, depth: 2, height: 1 } }
 
 test "an item is a numbered box, with dots for its standing space" {
   item = Item { name: "Chest", width: 5, depth: 6, height: 1, space: Space { front: 2 } }
@@ -40,6 +53,18 @@ test "a room of any size or shape fits the terminal, and its smallest item is ma
   expect plan.size <= max_rows + 2
   expect plan.all(line => line.cut_text(" ↕").0.char_count() <= max_columns + 2)
   expect text.lines()[1..].any(line => line.cut_text(" ↕").0.has('1'))
+}
+
+test "numbers that would run together are listed under the sketch" {
+  expect sketch_of_row(bare_room(12, 2), List.filled(4, crate(1))) == """
+     ←─── 12 ───→
+    ██████████████
+    █1 3         █ ↕ 2
+    ██████████████
+    {legend}
+    There's no room to number these items: 2, 4
+
+    """
 }
 
 // What a sketch should show, going by the model's room and the printed measurements.
