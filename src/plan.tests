@@ -270,3 +270,32 @@ test "a number shrinks to fit a small item, so that it stays off its neighbour's
     .map(line => attribute(line, "font-size"))
   expect sizes == ["8", "8"]
 }
+
+// A digit is about 0.6 of the font's size wide, and 0.7 of it high. This allows a pixel for
+// rounding.
+fn is_written_within(box: [Int], label: Str) -> Bool {
+  size = attribute(label, "font-size").to_int() else 13
+  (x, y) = (number(attribute(label, "x")), number(attribute(label, "y")))
+  half_width = 3 * size * words_of(label).size
+  size >= 1
+    and 10 * (box[0] - 1) <= 10 * x - half_width
+    and 10 * x + half_width <= 10 * (box[0] + box[2] + 1)
+    and 10 * (box[1] - 1) <= 10 * y - 7 * size
+    and y <= box[1] + box[3] + 1
+}
+
+test "however small an item is drawn, its number stays within it" {
+  var rng = random.new(each(600..604))
+  for _ in 0..10 {
+    crates = List.filled_by(1 + rng.below(15), _ => (1 + rng.below(100), 1 + rng.below(100)))
+    lines = plan_of_crates(2000 + rng.below(3000), crates).lines().map(line => "{line}")
+    boxes = List
+      .filled_by(lines.size, i => i)
+      .filter(i => attribute(lines[i], "fill") == Tint.furniture.fill)
+    for i in 0..crates.size {
+      box = ["x", "y", "width", "height"].map(name => number(attribute(lines[boxes[i]], name)))
+      label = lines[boxes[i] + 1]
+      expect words_of(label) == "{i + 1}" and is_written_within(box, label)
+    }
+  }
+}

@@ -67,6 +67,47 @@ test "numbers that would run together are listed under the sketch" {
     """
 }
 
+// A run of digits, which takes up the columns `from..to`.
+data Numeral { value: Int, from: Int, to: Int }
+
+fn numerals_in(line: Str) -> List<Numeral> {
+  var numerals = List<Numeral>()
+  for column, symbol in line.cut_text(" ↕").0.char_list() {
+    digit = symbol.to_digit(10) else continue
+    if edit numerals.last() is some(last) and last.to == column {
+      last = Numeral { ..last, value: 10 * last.value + digit, to: column + 1 }
+    } else {
+      numerals.push(Numeral { value: digit, from: column, to: column + 1 })
+    }
+  }
+
+  numerals
+}
+
+test "in a crowded row, every number is on its own item, and any that's left out is listed" {
+  var rng = random.new(each(500..504))
+  for _ in 0..50 {
+    items = List.filled_by(1 + rng.below(each(12, 120)), _ => crate(1 + rng.below(600)))
+    room = bare_room(items.sum(item => item.width) + rng.below(2) * rng.below(5000), 2000)
+    scale = Sheet.fitting(room.outline.bounds()).scale
+    (picture, some(note)) = sketch_of_row(room, items).cut_text(legend) else panic("it has a key")
+    numerals = picture.lines()[1..].flat_map(line => numerals_in(line))
+    listed = numerals_in(note).map(numeral => numeral.value)
+    expect (numerals.map(numeral => numeral.value) + listed).sorted()
+      == List.filled_by(items.size, i => i + 1)
+
+    for i, item in items {
+      centre = (items[..i].sum(earlier => earlier.width) + item.width / 2) / scale + 1
+      if numerals.first_where(numeral => numeral.value == i + 1) is some(own) {
+        expect own.from <= centre < own.to
+      } else {
+        reach = "{i + 1}".size / 2 + 1
+        expect numerals.any(other => other.from - reach <= centre < other.to + reach)
+      }
+    }
+  }
+}
+
 // What a sketch should show, going by the model's room and the printed measurements.
 data Scene { world: World, rows: List<Row>, bounds: Rect, scale: Int }
 
