@@ -40,7 +40,8 @@
   arm of a room, they can keep floor clear on the far side of one.
 - "Kept free" gives how far each standing space reaches. If the side spaces are set back, it also
   gives the x or y that they run alongside.
-- In the sketch, items whose centres share a character show only the later one's number.
+- In the sketch, a number that would touch an earlier one is left out, and listed underneath. In
+  the plan, a number shrinks to fit its item.
 - A step is one comparison of a position, or of a run of them, with a wall, a fixture or another
   item. The same files and options always give the same answer.
 - A corner that's repeated, or that lies along a straight wall, is ignored. An outline that crosses

@@ -14,7 +14,9 @@ const margin = 30
 const border = 60  // This surrounds the room, and holds its walls and their measurements.
 const wall_thickness = 9
 const line_height = 20
-const char_width = 8  // This is generous for the 13 px font.
+const font_size = 13
+const char_width = 8  // This is generous for that font.
+const digit_height = 10
 
 const ink = "#26303a"
 
@@ -77,7 +79,7 @@ pub fn draw(assessment: Assessment) -> Text {
   width = 2 * margin + max(plan_size + 2 * border, max(schedule_width, heading_width))
   height = key_y + (rows.size + 2) * line_height + margin
   svg: Html = """
-    <svg xmlns="http://www.w3.org/2000/svg" width="{width}" height="{height}" viewBox="0 0 {width} {height}" font-family="sans-serif" font-size="13">
+    <svg xmlns="http://www.w3.org/2000/svg" width="{width}" height="{height}" viewBox="0 0 {width} {height}" font-family="sans-serif" font-size="{font_size}">
     <rect width="{width}" height="{height}" fill="white"/>
     {parts}</svg>
 
@@ -88,7 +90,7 @@ pub fn draw(assessment: Assessment) -> Text {
 fn draw_heading(lines: [Text]) -> Html {
   var parts = List<Html>()
   for i, line in lines {
-    size = if i == 0 { 20 } else { 13 }
+    size = if i == 0 { 20 } else { font_size }
     y = margin + 10 + i * line_height
     parts.push("<text x='{margin}' y='{y}' font-size='{size}' fill='{ink}'>{line}</text>\n")
   }
@@ -165,15 +167,21 @@ fn Page.draw_label(self, footprint: Footprint, number: Int, item: Item) -> List<
     }
   }
 
-  centre = @box(footprint.body).centre()
+  box = @box(footprint.body)
+  size = size_to_fit(lines[0], box)
+  Point { x, y } = box.centre()
+  baseline = y + digit_height * size / (2 * font_size) - 8 * (lines.size - 1)
   List.filled_by(
     lines.size,
-    i => draw_centred(
-      Point { x: centre.x, y: centre.y + 13 + 16 * i - 8 * lines.size },
-      lines[i],
-      ink,
-    ),
+    i => draw_centred(Point { x, y: baseline + 16 * i }, lines[i], ink, size),
   )
+}
+
+// A number that spilled out of a small item would run into its neighbour's, or be hidden under it.
+fn size_to_fit(number: Str, box: Rect) -> Int {
+  widest = box.width() * font_size / text_width(number)
+  tallest = box.height() * font_size / digit_height
+  min(widest, tallest).clamp(1, font_size)
 }
 
 fn Page.draw_walls(self, room: Room) -> List<Html> {
@@ -217,8 +225,8 @@ fn draw_measure(from: Point, to: Point, millimetres: Int, colour: Str) -> Html {
     """
 }
 
-fn draw_centred(at: Point, text: Str, colour: Str) -> Html {
-  "<text x='{at.x}' y='{at.y}' text-anchor='middle' fill='{colour}'>{text}</text>\n"
+fn draw_centred(at: Point, text: Str, colour: Str, size: Int = font_size) -> Html {
+  "<text x='{at.x}' y='{at.y}' text-anchor='middle' font-size='{size}' fill='{colour}'>{text}</text>\n"
 }
 
 fn draw_text(x: Int, y: Int, text: Str) -> Html {

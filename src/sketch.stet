@@ -43,7 +43,11 @@ pub fn draw(evidence: Arrangement) -> Text {
       column => sheet.symbol(evidence.room, footprints, column, row),
     ),
   )
-  for i, footprint in footprints { sheet.label(edit rows, footprint.body.centre(), "{i + 1}") }
+  var unnumbered = List<Text>()
+  for i, footprint in footprints {
+    number: Text = "{i + 1}"
+    if not sheet.label(edit rows, footprint.body.centre(), number) { unnumbered.push(number) }
+  }
 
   var text = " {ruler(sheet.bounds.width(), sheet.columns() - 2)}\n"
   for i, row in rows {
@@ -52,7 +56,12 @@ pub fn draw(evidence: Arrangement) -> Text {
     text += "\n"
   }
 
-  text + legend + "\n"
+  text += legend + "\n"
+  if not unnumbered.is_empty() {
+    text += "There's no room to number these items: {unnumbered.join(", ")}\n"
+  }
+
+  text
 }
 
 fn ruler(millimetres: Int, columns: Int) -> Text {
@@ -109,10 +118,16 @@ fn Sheet.is_in_wall(self, span: Span, spot: Rect) -> Bool {
   span.frame.rect(0, -@thickness(span), span.width, @thickness(span)).overlaps(spot)
 }
 
-fn Sheet.label(self, edit rows: List<List<Char>>, centre: Point, label: Str) {
+// Returns false, and writes nothing, if the number would be cut off or would touch another.
+fn Sheet.label(self, edit rows: List<List<Char>>, centre: Point, number: Str) -> Bool {
   edit row = rows[(@bounds.top - centre.y) / (2 * @scale) + 1]
-  start = (centre.x - @bounds.left) / @scale + 1 - label.size / 2
-  for i, digit in label.char_list() {
-    if 0 <= start + i < row.size { row[start + i] = digit }
+  start = (centre.x - @bounds.left) / @scale + 1 - number.size / 2
+  end = start + number.size
+  if start < 0 or end > row.size { return false }
+  if row[max(start - 1, 0)..min(end + 1, row.size)].any(symbol => symbol.is_digit()) {
+    return false
   }
+
+  for i, digit in number.char_list() { row[start + i] = digit }
+  true
 }

@@ -59,7 +59,7 @@ test "numbers that would run together are listed under the sketch" {
   expect sketch_of_row(bare_room(12, 2), List.filled(4, crate(1))) == """
      ←─── 12 ───→
     ██████████████
-    █1 3         █ ↕ 2
+    █1▒3▒        █ ↕ 2
     ██████████████
     {legend}
     There's no room to number these items: 2, 4
@@ -86,8 +86,9 @@ fn numerals_in(line: Str) -> List<Numeral> {
 
 test "in a crowded row, every number is on its own item, and any that's left out is listed" {
   var rng = random.new(each(500..504))
+  most = each(12, 120)
   for _ in 0..50 {
-    items = List.filled_by(1 + rng.below(each(12, 120)), _ => crate(1 + rng.below(600)))
+    items = List.filled_by(1 + rng.below(most), _ => crate(1 + rng.below(600)))
     room = bare_room(items.sum(item => item.width) + rng.below(2) * rng.below(5000), 2000)
     scale = Sheet.fitting(room.outline.bounds()).scale
     (picture, some(note)) = sketch_of_row(room, items).cut_text(legend) else panic("it has a key")
@@ -169,17 +170,19 @@ fn Scene.wall_symbols_for(self, x: Int, y: Int) -> Str {
   if is_by_floor { "█" } else { " " }
 }
 
-// The number of the last item whose centre is in the character that begins at left, top.
-fn Scene.label_at(self, left: Int, top: Int) -> Text? {
-  @rows
-    .last_where(row => {
-      (x, y) = (
-        (row.body.left + row.body.right).floor_div(2),
-        (row.body.bottom + row.body.top).floor_div(2),
-      )
-      left <= x < left + @scale and top - 2 * @scale < y <= top
-    })
-    .map(row => row.cells[0])
+// Each item's number, by the column and row of its centre. One that would be on or next to an
+// earlier number is left out. No random room has ten items.
+fn Scene.labels(self) -> Map<(Int, Int), Text> {
+  var labels = Map<(Int, Int), Text>()
+  for item in @rows {
+    column = ((item.body.left + item.body.right).floor_div(2) - @bounds.left) / @scale + 1
+    row = (@bounds.top - (item.body.bottom + item.body.top).floor_div(2)) / (2 * @scale) + 1
+    if not [-1, 0, 1].any(step => labels.has((column + step, row))) {
+      labels[(column, row)] = item.cells[0]
+    }
+  }
+
+  labels
 }
 
 fn Scene.expect_shown_by(self, sketch: Str) {
@@ -187,13 +190,19 @@ fn Scene.expect_shown_by(self, sketch: Str) {
   (width, height) = (@bounds.right - @bounds.left, @bounds.top - @bounds.bottom)
   expect ruler_line.contains(" {width} ") and sketch.contains(" ↕ {height}\n")
 
-  lines = sketch.lines()[1..].filter(line => line != legend)
+  (picture, some(note)) = sketch.cut_text(legend) else panic("a sketch has a legend")
+  labels = @labels()
+  expect numerals_in(note).map(numeral => "{numeral.value}")
+    == @rows.map(row => row.cells[0]).filter(number => not labels.values().has(number))
+
+  lines = picture.lines()[1..]
   expect (lines.size - 2) * 2 * @scale >= height
   for row, line in lines {
     symbols = line.cut_text(" ↕").0.char_list()
     for column in 0..max_columns + 2 {
       (left, top) = (@bounds.left + (column - 1) * @scale, @bounds.top - (row - 1) * 2 * @scale)
-      allowed: Text = @label_at(left, top) else "{@symbols_for(left + @scale / 2, top - @scale)}"
+      allowed: Text =
+        labels.get((column, row)) else "{@symbols_for(left + @scale / 2, top - @scale)}"
       expect allowed.contains("{symbols.get(column) else ' '}")
     }
   }
