@@ -109,6 +109,27 @@ test "in a crowded row, every number is on its own item, and any that's left out
   }
 }
 
+// A bare room with a partition, which stands out from its left wall or from its top one.
+fn divided_room(width: Int, depth: Int, partition: Rect) -> Room {
+  Rect { left, bottom, right, top } = partition
+  corners = if left == 0 {
+    [(0, depth), (0, top), (right, top), (right, bottom), (0, bottom)]
+  } else {
+    [(right, depth), (right, bottom), (left, bottom), (left, depth), (0, depth)]
+  }
+
+  rooms.read("""
+    \{"name": "Divided", "doors": [], "windows": [], "radiators": [], "outline": [[0, 0],
+     [{width}, 0], [{width}, {depth}], {corners.map(((x, y)) => "[{x}, {y}]").join(", ")}]}
+    """)
+}
+
+test "a partition is drawn, though it's thinner than a character" {
+  room = divided_room(5000, 4000, Rect { left: 0, bottom: 1990, right: 2000, top: 2090 })
+  lines = sketch_of_row(room, [crate(900)]).lines().map(line => "{line}")
+  expect lines[15].starts_with("{"█".repeat(28)} ")
+}
+
 // What a sketch should show, going by the model's room and the printed measurements.
 data Scene { world: World, rows: List<Row>, bounds: Rect, scale: Int }
 
