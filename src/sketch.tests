@@ -130,6 +130,35 @@ test "a partition is drawn, though it's thinner than a character" {
   expect lines[15].starts_with("{"█".repeat(28)} ")
 }
 
+test "a partition of any thickness is drawn without a gap, where it stands" {
+  set_time_limit(120s)
+  var rng = random.new(each(700..704))
+  is_upright = each(false, true)
+  for _ in 0..25 {
+    (width, depth) = (3000 + rng.below(6000), 3000 + rng.below(6000))
+    (at, thickness, length) = (500 + rng.below(2000), 1 + rng.below(200), 500 + rng.below(2000))
+    partition = if is_upright {
+      Rect { left: at, bottom: depth - length, right: at + thickness, top: depth }
+    } else {
+      Rect { left: 0, bottom: at, right: length, top: at + thickness }
+    }
+
+    room = divided_room(width, depth, partition)
+    scale = Sheet.fitting(room.outline.bounds()).scale
+    rows = sketch_of_row(room, [crate(300)]).lines()[1..].map(line => line.char_list())
+    (left, right) = (partition.left / scale + 1, (partition.right - 1) / scale + 1)
+    top = (depth - partition.top) / (2 * scale) + 1
+    bottom = (depth - partition.bottom - 1) / (2 * scale) + 1
+
+    // It may not reach the centre of the last character along it.
+    if is_upright {
+      expect rows[top..bottom].all(row => row[left..=right].has('█'))
+    } else {
+      for column in left..right { expect rows[top..=bottom].any(row => row[column] == '█') }
+    }
+  }
+}
+
 // What a sketch should show, going by the model's room and the printed measurements.
 data Scene { world: World, rows: List<Row>, bounds: Rect, scale: Int }
 
