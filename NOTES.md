@@ -40,6 +40,8 @@
   arm of a room, they can keep floor clear on the far side of one.
 - "Kept free" gives how far each standing space reaches. If the side spaces are set back, it also
   gives the x or y that they run alongside.
+- The sketch shows even a thin partition or a shallow radiator. Anything else that misses the centre
+  of every character isn't drawn there, though an item is still numbered or listed.
 - In the sketch, a number that would touch an earlier one is left out, and listed underneath. In
   the plan, a number shrinks to fit its item.
 - A step is one comparison of a position, or of a run of them, with a wall, a fixture or another

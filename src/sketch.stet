@@ -1,4 +1,5 @@
-// A rough plan in characters, for the terminal. Each character shows what's at its centre.
+// A rough plan in characters, for the terminal. Each character shows what's at its centre, unless
+// that would lose a wall or a radiator.
 import ./arrangement { Arrangement }
 import ./furniture { Footprint }
 import ./geometry { Point, Rect }
@@ -7,6 +8,9 @@ import ./room { Room, Span }
 const max_columns = 70
 const max_rows = 32
 const legend = "· standing space   / door   ░ radiator   ═ window"
+
+// The columns and rows to the characters on the left, on the right, above and below.
+const neighbours = [(-1, 0), (1, 0), (0, -1), (0, 1)]
 
 // The room's bounds, with one character to spare all round for the walls. A character is about
 // twice as high as it's wide, so it stands for `scale` millimetres across and twice that down.
@@ -26,6 +30,13 @@ fn Sheet.sample(self, column: Int, row: Int) -> Rect {
   left = @bounds.left + (column - 1) * @scale + @scale / 2
   bottom = @bounds.top - (2 * row - 1) * @scale
   Rect { left, bottom, right: left + 1, top: bottom + 1 }
+}
+
+// All that a character stands for.
+fn Sheet.cell(self, column: Int, row: Int) -> Rect {
+  left = @bounds.left + (column - 1) * @scale
+  bottom = @bounds.top - 2 * row * @scale
+  Rect { left, bottom, right: left + @scale, top: bottom + 2 * @scale }
 }
 
 // How many millimetres a character reaches at right angles to this stretch of wall.
@@ -73,10 +84,9 @@ fn ruler(millimetres: Int, columns: Int) -> Text {
 fn Sheet.symbol(self, room: Room, footprints: [Footprint], column: Int, row: Int) -> Char {
   spot = @sample(column, row)
   if not room.outline.contains(spot) { return @wall_symbol(room, column, row) }
-  if footprints.first_where(footprint => footprint.body.overlaps(spot)) is some(footprint) {
-    is_edge = [(-1, 0), (1, 0), (0, -1), (0, 1)].map(
-      ((right, down)) => not footprint.body.overlaps(@sample(column + right, row + down))
-    )
+  if footprints.first_where(footprint => @shows(room, footprint.body, column, row)) is some(item) {
+    is_edge =
+      neighbours.map(((right, down)) => not @shows(room, item.body, column + right, row + down))
     return box_symbol(is_edge[0], is_edge[1], is_edge[2], is_edge[3])
   }
 
@@ -85,8 +95,25 @@ fn Sheet.symbol(self, room: Room, footprints: [Footprint], column: Int, row: Int
     radiator => radiator.span.strip(max(radiator.depth, @thickness(radiator.span))).overlaps(spot)
   )
   if is_radiator { return '░' }
+  if @has_thin_wall(room, column, row) { return '█' }
   if room.doors.any(door => door.is_obstructed_by(spot)) { return '/' }
   if footprints.any(footprint => footprint.is_obstructed_by(spot)) { '·' } else { ' ' }
+}
+
+fn Sheet.shows(self, room: Room, body: Rect, column: Int, row: Int) -> Bool {
+  body.overlaps(@sample(column, row)) and not @has_thin_wall(room, column, row)
+}
+
+// For a character whose centre is on the floor: whether a partition crosses it, on the way to a
+// neighbour whose centre is on the floor too.
+fn Sheet.has_thin_wall(self, room: Room, column: Int, row: Int) -> Bool {
+  neighbours.any(((right, down)) => {
+    next = @sample(column + right, row + down)
+    way = @sample(column, row)
+      .including(Point { x: next.left, y: next.bottom })
+      .including(Point { x: next.right, y: next.top })
+    room.outline.contains(next) and not room.outline.contains(way.intersection(@cell(column, row)))
+  })
 }
 
 table box_symbol(is_left: Bool, is_right: Bool, is_top: Bool, is_bottom: Bool) -> Char {

@@ -182,13 +182,22 @@ fn Scene.char_depth(self, fixture: Fixture) -> Int {
   if fixture.stretch.inward.0 == 0 { 2 * @scale } else { @scale }
 }
 
+// Only a wall of 1 mm tiles is thin enough to pass between two centres. A character is then 2 mm
+// high, and the wall is in its lower half.
+fn Scene.has_thin_wall(self, x: Int, y: Int) -> Bool {
+  @scale == 1 and not @world.has_floor_at(x, y - 1) and @world.has_floor_at(x, y - 2)
+}
+
+fn Scene.shows(self, body: Rect, x: Int, y: Int) -> Bool {
+  has_square(body, x, y) and not @has_thin_wall(x, y)
+}
+
 // The characters that may stand for the square millimetre at x, y.
 fn Scene.symbols_for(self, x: Int, y: Int) -> Str {
   if not @world.has_floor_at(x, y) { return @wall_symbols_for(x, y) }
-  if @rows.first_where(row => has_square(row.body, x, y)) is some(row) {
-    is_side = not (has_square(row.body, x - @scale, y) and has_square(row.body, x + @scale, y))
-    is_end =
-      not (has_square(row.body, x, y - 2 * @scale) and has_square(row.body, x, y + 2 * @scale))
+  if @rows.first_where(row => @shows(row.body, x, y)) is some(row) {
+    is_side = not (@shows(row.body, x - @scale, y) and @shows(row.body, x + @scale, y))
+    is_end = not (@shows(row.body, x, y - 2 * @scale) and @shows(row.body, x, y + 2 * @scale))
     return match (is_side, is_end) {
       (true, true) => "┌┐└┘▒"
       (true, false) => "│▒"
@@ -203,6 +212,7 @@ fn Scene.symbols_for(self, x: Int, y: Int) -> Str {
     return "░"
   }
 
+  if @has_thin_wall(x, y) { return "█" }
   if @world.doors.any(door => is_swept(door, x, y)) { return "/" }
   if @rows.any(row => row.spaces.any(space => has_square(space.rect, x, y))) { "·" } else { " " }
 }
