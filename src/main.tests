@@ -110,9 +110,12 @@ test "--svg saves the plan, and an empty room replaces it when nothing is earned
 
 test "the plan never overwrites an input, and exits with 4 if it can't be saved" with scenarios {
   with_tool(() => {
-    expect run_command("back.json sets.json --svg ./sets.json")
-      == refusal("--svg names one of the inputs")
-    expect read_file("sets.json") == bedrooms
+    for input in ["back.json", "sets.json"] {
+      expect run_command("back.json sets.json --svg ./{input}")
+        == refusal("--svg names one of the inputs")
+    }
+
+    expect read_file("back.json") == back_bedroom and read_file("sets.json") == bedrooms
     expect run_command("back.json sets.json --svg missing/plan.svg").exit_code == 4
   })
 }
