@@ -4,7 +4,11 @@
 pub type Budget { pub readonly left: Size }
 pub data OutOfSteps {}
 
-pub fn Budget.new(steps: Size) -> Budget { Budget { left: steps } }
+pub fn Budget.new(steps: Size) -> Budget {
+  claim result.left == steps
+
+  Budget { left: steps }
+}
 
 pub fn Budget.spend(edit self, steps: Size) {
   claim fails == (steps > old @left)

@@ -77,6 +77,11 @@ fn run(options: Options) -> Exit {
     limits.grid == options.grid and limits.steps == options.steps
   }
 
+  claim before assess(tested, tried, _) {
+    (last room.read returned listed and identical(listed, tested))
+      and (last furniture.read returned sets and sets == tried)
+  }
+
   claim before plan.draw(drawn) { last assess returned made and identical(made, drawn) }
   claim if succeeds {
     last assess returned made and io.printed() == report.write(made) and result == exit_for(made)

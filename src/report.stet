@@ -69,7 +69,7 @@ fn trial_rows(assessment: Assessment) -> List<List<Text>> {
   claim every i, trial in assessment.trials {
     result[i + 1] is [description, _, outcome]
       and description == trial.set.description
-      and says(outcome, trial.outcome)
+      and says(outcome, trial.outcome, assessment.limits.grid)
   }
 
   var rows: List<List<Text>> = [["Set", "Asks for", "Result"]]
@@ -81,15 +81,16 @@ fn trial_rows(assessment: Assessment) -> List<List<Text>> {
   rows
 }
 
-spec fn says(text: Str, outcome: Outcome) -> Bool {
+spec fn says(text: Str, outcome: Outcome, grid: Int) -> Bool {
   opaque
   text.starts_with("fits") == (outcome is :fits(_))
     and text.starts_with("does not fit") == (outcome is :does_not_fit)
+    and (outcome is not :does_not_fit or text == "does not fit on a {grid} mm grid")
     and text.starts_with("undecided") == (outcome is :undecided)
 }
 
 fn describe_outcome(outcome: Outcome, limits: Limits) -> Text {
-  claim says(result, outcome)
+  claim says(result, outcome, limits.grid)
 
   match outcome {
     :fits(_) => "fits"

@@ -18,6 +18,7 @@ pub data Limits { grid: Length, steps: Size }
 
 pub fn arrange(room: Room, set: FurnitureSet, limits: Limits) -> Outcome {
   claim if result is :fits(arrangement) { arrangement.room == room and arrangement.set == set }
+  claim before Budget.new(steps) { steps == limits.steps }
   claim (result is :undecided) == (Budget.spend failed _)
   claim if result is :does_not_fit {
     every frames: List<Frame> { not fits_on_grid(room, set.items, frames, limits.grid) }
