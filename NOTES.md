@@ -4,7 +4,16 @@
 
 - **Must there be a way to walk from the door to each standing space?** The spec lists what has to
   stay clear, and a route isn't among them, so none is required. A plan can therefore put a standing
-  space behind a bed. If a route is wanted, the owner needs to say how wide.
+  space behind a bed. In 482 random bedrooms furnished from examples/, 169 of the plans had a
+  standing space that no path 400 mm wide could reach, though another arrangement might have done
+  better. If a route is wanted, the owner needs to say how wide.
+- **Should a wall cut short a door's swing or landing, or a window's clearance?** Today it doesn't.
+  Where an arm of the room is narrower than that, floor beyond a partition is kept clear too, so a
+  set can be reported as not fitting when it would. It never awards a description wrongly. The
+  alternatives are to stop at the wall, or to refuse a room whose door can't open fully. A radiator
+  that's listed across a door, or deeper than the room, isn't refused either.
+- **Does a radiator need space in front of it?** The spec asks for none. No item backs onto one,
+  since it couldn't reach the wall there, but an item on another wall may stand hard against it.
 - **Which set is the most demanding?** We take the one that asks for the most floor: its furniture
   and each of its standing spaces, added up. Of two that tie, it's the one listed first.
 - **What is tall, and when does it block a window?** An item is tall if it's higher than that
@@ -34,10 +43,7 @@
 - Standing space may lie in a door's swing, on its landing or in front of a window.
 - The space in front of an item is as wide as the item, and the spaces at its sides end level with
   its front. The corners between them needn't be free.
-- The whole of an item's back, or its side, is against one straight wall. Nothing stands in front of
-  a radiator, since it couldn't reach the wall there.
-- A door's swing or landing and a window's clearance aren't cut short by a wall. Across a narrow
-  arm of a room, they can keep floor clear on the far side of one.
+- The whole of an item's back, or its side, is against one straight wall.
 - "Kept free" gives how far each standing space reaches. If the side spaces are set back, it also
   gives the x or y that they run alongside.
 - The sketch shows even a thin partition or a shallow radiator. Anything else that misses the centre
@@ -46,9 +52,12 @@
   the plan, a number shrinks to fit its item.
 - A step is one comparison of a position, or of a run of them, with a wall, a fixture or another
   item. The same files and options always give the same answer.
+- Checking the outline takes no steps. Its time grows with the square of the number of corners, to
+  a few seconds for 20,000.
 - A corner that's repeated, or that lies along a straight wall, is ignored. An outline that crosses
   or touches itself is refused.
-- A set with no items is refused. Two sets may share a description, as alternatives.
+- A set with no items is refused. Two sets may share a description, as alternatives. If the more
+  demanding one is undecided, the exit code is 3 even when the other fits.
 - Names can't be blank or hold control characters.
 - Areas are rounded down, to a hundredth of a square metre.
 - If the room earns nothing, `--svg` draws it empty under that verdict, replacing any older plan. If

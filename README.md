@@ -90,18 +90,22 @@ reported or drawn, and it's **proved** that the check passes exactly when these 
 
 **"Does not fit".** It's **proved** that a search ends this way only if no arrangement keeps those
 rules with each item a whole number of grid steps from one end of its wall. That says nothing of
-places between the steps.
+places between the steps. A swing, a landing or a clearance counts in full here, even where it
+passes through a wall (see NOTES.md).
 
 **The verdict.** It's **proved** that:
 
-- Every set is tried. The one that's awarded has such an arrangement in this room, and no other set
-  that was placed is more demanding. If any set was placed, one is awarded.
-- A search ends as undecided exactly when it asks for more steps than it has left.
+- Every set that was read is tried, in the room that was read. The one that's awarded has such an
+  arrangement, and no other set that was placed is more demanding. If any set was placed, one is
+  awarded.
+- A search starts with the steps that `--steps` gives, and ends as undecided exactly when it asks
+  for more than it has left.
 - The printed report begins with the verdict, which names every undecided set that ranks above all
   that were placed. Once the report is printed, the exit code is 3 exactly when there's such a set,
   1 exactly when every set does not fit, and otherwise 0.
-- The rows that are made for the report's tables give each set's own outcome, and the x and y that
-  each item covers. The report, the plan and the exit code come from the same searches.
+- The rows that are made for the report's tables give each set's own outcome, the grid on which it
+  doesn't fit, and the x and y that each item covers. The report, the plan and the exit code come
+  from the same searches.
 
 These are only **tested**, mostly against a model that tries every arrangement in small random
 rooms. Those have tiles of 1 mm to 600 mm, up to three corners or notches cut out, and up to three
@@ -112,8 +116,10 @@ each of doors, windows and radiators.
 - Decoding the files, and joining the corners into walls. That no outline fails the check on its
   walls is tried on every loop of up to eight corners on a 4 by 4 grid.
 - The rest of the printed report, including the areas, which way each item faces and what's kept
-  free. It's read back, and has to describe an arrangement that the model allows (400 rooms).
+  free. Read back by itself, it has to describe an arrangement that the model allows (400 rooms).
 - Both drawings. The plan is read back and compared to the pixel with the listed room and the printed
   measurements (400 rooms), and the sketch a character at a time (those of 200 that earn anything).
+  Other random rooms test that crowded items' numbers stay apart, and that the sketch shows a thin
+  partition.
 - On fixed examples only: that a tie goes to the set listed first, how many steps a search takes,
   the error messages, and saving the plan.
