@@ -8,6 +8,9 @@ const back_bedroom: Str = embed "../examples/back-bedroom.json"
 const box_room: Str = embed "../examples/box-room.json"
 const bedrooms: Str = embed "../examples/bedrooms.json"
 const back_bedroom_report: Str = embed "../test/back-bedroom.txt"
+const attic_window_report: Str = embed "../test/attic-window.txt"
+const attic_landing_report: Str = embed "../test/attic-landing.txt"
+const attic_swing_report: Str = embed "../test/attic-swing.txt"
 
 fn with_tool(scene: fn()) {
   files = [("back.json", back_bedroom), ("box.json", box_room), ("sets.json", bedrooms)]
@@ -117,6 +120,64 @@ test "the plan never overwrites an input, and exits with 4 if it can't be saved"
 
     expect read_file("back.json") == back_bedroom and read_file("sets.json") == bedrooms
     expect run_command("back.json sets.json --svg missing/plan.svg").exit_code == 4
+  })
+}
+
+const bunk_room = """
+  \{"description": "bunk room",
+   "items": [\{"name": "Bunk bed", "width": 900, "depth": 1900, "height": 1600}]}
+  """
+
+// A partition comes down to y = 1200, `gap` from the left wall. The bunk bed only fits behind it.
+fn write_attic(gap: Int = 500, side_door: Str = "", windows: Str = "", radiators: Str = "") {
+  var doors: Text = """
+    \{"hinge": [{gap + 960}, 0], "latch": [{gap + 200}, 0], "opens": "inward"}
+    """
+  if not side_door.is_empty() { doors += ", {side_door}" }
+  write_file("sets.json", "\{\"sets\": [{bunk_room}]}")
+  write_file(
+    "attic.json",
+    """
+      \{"name": "Attic", "doors": [{doors}], "windows": [{windows}], "radiators": [{radiators}],
+       "outline": [[0, 0], [{gap + 1000}, 0], [{gap + 1000}, 2700], [{gap + 100}, 2700],
+         [{gap + 100}, 1200], [{gap}, 1200], [{gap}, 2700], [0, 2700]]}
+      """,
+  )
+}
+
+test "a partition shelters the floor behind it from a window's clearance" with scenarios {
+  with_tool(() => {
+    write_attic(windows: `{"from": [0, 1200], "to": [0, 2400], "sill": 900, "clearance": 800}`)
+    expect run_command("attic.json sets.json") == CommandResult { stdout: attic_window_report }
+  })
+}
+
+test "a millimetre of window that's clear of the partition keeps its clearance" with scenarios {
+  with_tool(() => {
+    write_attic(windows: `{"from": [0, 1199], "to": [0, 2400], "sill": 900, "clearance": 800}`)
+    stdout = """
+      Attic: no description earned
+
+      The floor is 3.90 m².
+      Set        Asks for  Result
+      bunk room   1.71 m²  does not fit on a 50 mm grid
+
+      """
+    expect run_command("attic.json sets.json") == CommandResult { exit_code: 1, stdout }
+  })
+}
+
+test "a partition shelters the floor behind it from a door's landing" with scenarios {
+  with_tool(() => {
+    write_attic(gap: 400, side_door: `{"hinge": [0, 2400], "latch": [0, 1640], "opens": "sliding"}`)
+    expect run_command("attic.json sets.json") == CommandResult { stdout: attic_landing_report }
+  })
+}
+
+test "a partition shelters the floor behind it from a door's swing" with scenarios {
+  with_tool(() => {
+    write_attic(gap: 600, side_door: `{"hinge": [0, 2400], "latch": [0, 1640], "opens": "inward"}`)
+    expect run_command("attic.json sets.json") == CommandResult { stdout: attic_swing_report }
   })
 }
 
