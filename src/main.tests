@@ -1,7 +1,7 @@
 // These tests run the real main on a simulated machine.
 import random
 import server/scenarios { CommandResult, read_file, run_command, write_file }
-import ./model { World, can_place_all }
+import ./model { Layout, World, can_place_all }
 import ./printed { cells_of, rows_of }
 
 const back_bedroom: Str = embed "../examples/back-bedroom.json"
@@ -240,10 +240,11 @@ fn expect_true_measurements(world: World, report: Str, placed: Size) {
 test "in random rooms, the verdict is true and the printed measurements keep every rule"
     with scenarios {
   set_time_limit(120s)
+  layout = each(Layout.all)
   var rng = random.new(each(200..204)), exit_codes = Set<Int>()
   with_tool(
     () => for _ in 0..100 {
-      world = World.random(edit rng)
+      world = World.random(layout, edit rng)
       write_file("room.json", world.room_json())
       write_file("sets.json", world.sets_json())
       steps = if rng.below(3) == 0 { rng.below(2000) } else { 100_000_000 }

@@ -78,6 +78,32 @@ fn random_floor(edit rng: Rng) -> Set<Tile> {
   floor
 }
 
+// A rectangle with up to three partitions, each a tile thick, that stand out from its walls.
+fn partitioned_floor(edit rng: Rng) -> Set<Tile> {
+  (width, depth) = (max_tiles - rng.below(3), max_tiles - rng.below(3))
+  var floor = Set.of(tiles_in(0, 0, width, depth))
+  for _ in 0..=rng.below(3) {
+    gap = (1 + rng.below(5)) * (2 * rng.below(2) - 1)
+    partition = if rng.below(2) == 0 {
+      tiles_in(1 + rng.below(width - 2), gap, 1, depth)
+    } else {
+      tiles_in(gap, 1 + rng.below(depth - 2), width, 1)
+    }
+
+    rest = floor.difference(Set.of(partition))
+    if trace_edge(rest) is not none { floor = rest }
+  }
+
+  floor
+}
+
+// In an open room, a door or a window seldom reaches far enough to have floor behind a wall. These
+// sizes are in tiles.
+pub table Layout | max_door: Int | max_window: Int | max_clearance: Int {
+  open           | 4             | 3               | 3
+  partitioned    | 6             | 6               | 7
+}
+
 // A wall or a part of one, in millimetres.
 pub data Stretch { start: Point, end: Point, inward: Tile }
 
@@ -94,11 +120,13 @@ pub fn Stretch.strip(self, depth: Int) -> Rect {
   }
 }
 
-// A door, a window or a radiator. It keeps `tiles` clear, which reach `depth` mm into the room.
+// A door, a window or a radiator. It keeps `tiles` clear, which reach up to `depth` mm into the
+// room. `in_view` is the floor within that depth that no wall hides from a door or a window.
 pub data Fixture {
   stretch: Stretch,
   depth: Int,
   tiles: Set<Tile>,
+  in_view: List<Rect> = [],
   swings: Bool = false,
   sill: Int = 0,
   json: Text,
@@ -132,18 +160,18 @@ pub type World {
 }
 
 // It has up to three each of doors, windows and radiators.
-pub fn World.random(edit rng: Rng) -> World {
+pub fn World.random(layout: Layout, edit rng: Rng) -> World {
   var world = World {
     tile_size: tile_sizes[rng.below(tile_sizes.size)],
     origin: (rng.below(2001) - 1000, rng.below(2001) - 1000),
-    floor: random_floor(edit rng),
+    floor: if layout is :open { random_floor(edit rng) } else { partitioned_floor(edit rng) },
     grid: 1 + rng.below(3),
   }
 
   world.list_corners(edit rng)
   counts = [0, 0, 0, 1, 1, 1, 2, 3]
-  for _ in 0..counts[rng.below(counts.size)] { world.add_door(edit rng) }
-  for _ in 0..counts[rng.below(counts.size)] { world.add_window(edit rng) }
+  for _ in 0..counts[rng.below(counts.size)] { world.add_door(layout, edit rng) }
+  for _ in 0..counts[rng.below(counts.size)] { world.add_window(layout, edit rng) }
   for _ in 0..counts[rng.below(counts.size)] { world.add_radiator(edit rng) }
   for _ in 0..=rng.below(5) { world.add_thing(edit rng) }
 
@@ -243,12 +271,28 @@ fn World.pick_wall(self, max_width: Int, edit rng: Rng) -> (Stretch, Axes, Int) 
   }
 }
 
-fn World.add_door(edit self, edit rng: Rng) {
-  (stretch, axes, width) = @pick_wall(4, edit rng)
+// How many tiles you can walk straight forward from a wall, `across` tiles along it.
+fn World.clear_run(self, axes: Axes, across: Int) -> Int {
+  axes.block(across, 0, 1, max_tiles).find_where(tile => not @floor.has(tile)) else max_tiles
+}
+
+// Neighbouring runs that are equally long make one rectangle.
+fn World.in_view(self, axes: Axes, width: Int, millimetres: Int) -> List<Rect> {
+  runs = List.filled_by(width, u => (u, min(@clear_run(axes, u) * @tile_size, millimetres)))
+  runs.chunks_by(run => run.1).map(alike => {
+    (u, length) = alike[0]
+    start = @point(step(axes.corner(), axes.across, u))
+    end = @point(step(axes.corner(), axes.across, u + alike.size))
+    Stretch { start, end, inward: axes.forward }.strip(length)
+  })
+}
+
+fn World.add_door(edit self, layout: Layout, edit rng: Rng) {
+  (stretch, axes, width) = @pick_wall(layout.max_door, edit rng)
   opens = ["inward", "inward", "outward", "sliding"][rng.below(4)]
   var tiles = Set<Tile>()
   for u in 0..width {
-    for v in 0..max_tiles {
+    for v in 0..@clear_run(axes, u) {
       is_needed = if opens == "inward" {
         u * u + v * v < width * width
       } else {
@@ -259,19 +303,25 @@ fn World.add_door(edit self, edit rng: Rng) {
     }
   }
 
+  depth = if opens == "inward" { stretch.length() } else { landing_depth }
   @doors.push(Fixture {
     stretch,
-    depth: if opens == "inward" { stretch.length() } else { landing_depth },
+    depth,
     tiles,
+    in_view: @in_view(axes, width, depth),
     swings: opens == "inward",
     json: "\{\"hinge\": {pair(stretch.start)}, \"latch\": {pair(stretch.end)}, \"opens\": \"{opens}\"}",
   })
 }
 
-fn World.add_window(edit self, edit rng: Rng) {
-  (stretch, axes, width) = @pick_wall(3, edit rng)
+fn World.add_window(edit self, layout: Layout, edit rng: Rng) {
+  (stretch, axes, width) = @pick_wall(layout.max_window, edit rng)
   sill = 899 + rng.below(3)
-  depth = 1 + rng.below(3)
+  depth = 1 + rng.below(layout.max_clearance)
+  var tiles = Set<Tile>()
+  for u in 0..width {
+    tiles.extend(axes.block(u, 0, 1, min(depth, @clear_run(axes, u))))
+  }
 
   // The default clearance is left out.
   clearance: Text = if depth * @tile_size == 600 {
@@ -285,7 +335,8 @@ fn World.add_window(edit self, edit rng: Rng) {
   @windows.push(Fixture {
     stretch,
     depth: depth * @tile_size,
-    tiles: Set.of(axes.block(0, 0, width, depth)),
+    tiles,
+    in_view: @in_view(axes, width, depth * @tile_size),
     sill,
     json,
   })

@@ -1,7 +1,7 @@
 import random
 import ./assessment { assess }
 import ./furniture
-import ./model { Fixture, Stretch, World }
+import ./model { Fixture, Layout, Stretch, World }
 import ./printed { Row, assess_world, number, rows_of }
 import ./room as rooms
 import ./search { Limits }
@@ -149,31 +149,97 @@ fn Drawing.expect_walls(self, walls: [Stretch]) {
   }
 }
 
+// This is positive if the three points go round clockwise on the page.
+fn turn(a: Point, b: Point, c: Point) -> Int {
+  (b.x - a.x) * (c.y - a.y) - (b.y - a.y) * (c.x - a.x)
+}
+
+fn distance(a: Point, b: Point) -> Int { ((a.x - b.x).pow(2) + (a.y - b.y).pow(2)).isqrt() }
+
 // The arc has to bulge away from the hinge, so it runs clockwise if the door shuts that way.
 fn Drawing.swing(self, door: Fixture) -> List<Int> {
   Stretch { start, end, inward } = door.stretch
   hinge = @point(start.x, start.y)
   open = @point(start.x + inward.0 * door.depth, start.y + inward.1 * door.depth)
   shut = @point(end.x, end.y)
-  turn = (open.x - hinge.x) * (shut.y - hinge.y) - (open.y - hinge.y) * (shut.x - hinge.x)
+  sweep = max(turn(hinge, open, shut).sign(), 0)
   radius = @length(door.depth)
-  [hinge.x, hinge.y, open.x, open.y, radius, radius, 0, 0, max(turn.sign(), 0), shut.x, shut.y]
+  [hinge.x, hinge.y, open.x, open.y, radius, radius, 0, 0, sweep, shut.x, shut.y]
+}
+
+data Edge { from: Point, to: Point, is_arc: Bool }
+
+// The path has to start at the hinge and end there, and each of its arcs has to go round it.
+fn edges_of(path: Str, hinge: Point, radius: Int) -> List<Edge> {
+  commands = path.replace("A", "L").split('L').map(command => numbers_in(command))
+  expect commands[0] == [hinge.x, hinge.y] and path.ends_with("Z")
+  var edges = List<Edge>(), from = hinge
+  for numbers in commands[1..] + [commands[0]] {
+    to = Point { x: numbers[numbers.size - 2], y: numbers[numbers.size - 1] }
+    is_arc = numbers.size > 2
+    if is_arc {
+      expect numbers[..5] == [radius, radius, 0, 0, max(turn(hinge, from, to).sign(), 0)]
+      expect [from, to].all(end => (distance(hinge, end) - radius).abs() <= 2)
+    }
+
+    edges.push(Edge { from, to, is_arc })
+    from = to
+  }
+
+  edges
+}
+
+// A pixel is filled if it's inside the path's corners, or between an arc and its chord.
+fn is_filled(edges: [Edge], hinge: Point, radius: Int, at: Point) -> Bool {
+  crossings = edges.count(
+    edge => (edge.from.y <= at.y) != (edge.to.y <= at.y)
+      and (turn(edge.from, edge.to, at) > 0) == (edge.from.y < edge.to.y)
+  )
+  is_past_chord = edges.any(
+    edge => edge.is_arc and turn(edge.from, edge.to, at) * turn(edge.from, edge.to, hinge) <= 0
+  )
+  crossings % 2 == 1 or (is_past_chord and distance(hinge, at) < radius)
+}
+
+// Tries pixels all over the door's square, apart from those that rounding could put on either side
+// of an edge.
+fn Drawing.expect_swept(self, door: Fixture, path: Str) {
+  (hinge, radius) = (@point(door.stretch.start.x, door.stretch.start.y), @length(door.depth))
+  edges = edges_of(path, hinge, radius)
+  in_view = door.in_view.map(rect => @box(rect))
+  square = @box(door.stretch.strip(door.depth))
+  for x in square[0]..square[0] + square[2] by 9 {
+    for y in square[1]..square[1] + square[3] by 9 {
+      at = Point { x, y }
+      is_on_edge = (distance(hinge, at) - radius).abs() <= 2
+        or in_view.any(box => [0, box[2]].has(x - box[0]) or [0, box[3]].has(y - box[1]))
+      is_swept = distance(hinge, at) < radius and in_view.any(box => is_in_box(box, at))
+      expect is_on_edge or is_filled(edges, hinge, radius, at) == is_swept
+    }
+  }
 }
 
 fn Drawing.expect_fixtures(self, world: World) {
   expect @boxes(:radiator)
     == world.radiators.map(radiator => @box(radiator.stretch.strip(radiator.depth)))
   expect @boxes(:window)
-    == world.windows.map(window => @box(window.stretch.strip(window.depth)))
+    == world.windows.flat_map(window => window.in_view).map(rect => @box(rect))
       + world.windows.map(window => @opening(window))
 
-  landings =
-    world.doors.filter(door => not door.swings).map(door => @box(door.stretch.strip(door.depth)))
+  landings = world.doors
+    .filter(door => not door.swings)
+    .flat_map(door => door.in_view)
+    .map(rect => @box(rect))
   expect @boxes(:door) == landings + world.doors.map(door => @opening(door))
   arcs =
     @lines.filter(line => line.starts_with("<path") and attribute(line, "fill") == Tint.door.fill)
-  expect arcs.map(line => numbers_in(attribute(line, "d")))
-    == world.doors.filter(door => door.swings).map(door => @swing(door))
+  swinging = world.doors.filter(door => door.swings)
+  expect arcs.size == swinging.size
+  for i, door in swinging {
+    path = attribute(arcs[i], "d")
+    if door.in_view == [door.stretch.strip(door.depth)] { expect numbers_in(path) == @swing(door) }
+    @expect_swept(door, path)
+  }
 }
 
 fn is_in_box(box: [Int], at: Point) -> Bool {
@@ -225,9 +291,10 @@ fn Drawing.expect_words(self, report_text: Str, rows: [Row]) {
 // main.tests holds the printed measurements against the model, and this holds the plan to them.
 test "in random rooms, the plan shows the room as listed and the furniture as printed" {
   set_time_limit(120s)
+  layout = each(Layout.all)
   var rng = random.new(each(300..304)), furnished = 0
   for _ in 0..100 {
-    world = World.random(edit rng)
+    world = World.random(layout, edit rng)
     assessment = assess_world(world)
     report_text = report.write(assessment)
     rows = rows_of(report_text)

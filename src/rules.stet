@@ -2,7 +2,7 @@
 // terms, and they share none of the rectangle arithmetic that they judge.
 import ./furniture { FurnitureSet, Item }
 import ./geometry { Direction, Frame, Length, Point }
-import ./outline { Wall }
+import ./outline { Outline, Wall }
 import ./room { Door, Room, Span }
 
 pub spec fn stands_on(item: Item, frame: Frame, x: Int, y: Int) -> Bool {
@@ -25,6 +25,16 @@ pub spec fn takes_up(item: Item, frame: Frame, x: Int, y: Int) -> Bool {
 
 pub spec fn is_in_front_of(span: Span, depth: Int, x: Int, y: Int) -> Bool {
   0 <= span.frame.across_to(x, y) < span.width and 0 <= span.frame.forward_to(x, y) < depth
+}
+
+// The straight line to this square, at right angles to the frame's back, leaves the room on the
+// way.
+pub spec fn is_sheltered(outline: Outline, frame: Frame, x: Int, y: Int) -> Bool {
+  any way_x: Int, way_y: Int {
+    frame.across_to(way_x, way_y) == frame.across_to(x, y)
+      and 0 <= frame.forward_to(way_x, way_y) <= frame.forward_to(x, y)
+      and not outline.covers(way_x, way_y)
+  }
 }
 
 // A square counts as swept if the door passes over any part of it.
@@ -53,7 +63,9 @@ pub spec fn has_floor(room: Room, item: Item, frame: Frame) -> Bool {
 pub spec fn lets_doors_open(room: Room, item: Item, frame: Frame) -> Bool {
   every door in room.doors {
     every x: Int, y: Int {
-      not (stands_on(item, frame, x, y) and door_needs(door, x, y))
+      if stands_on(item, frame, x, y) and door_needs(door, x, y) {
+        is_sheltered(room.outline, door.span.frame, x, y)
+      }
     }
   }
 }
@@ -62,7 +74,7 @@ pub spec fn lets_light_in(room: Room, item: Item, frame: Frame) -> Bool {
   every window in room.windows {
     every x: Int, y: Int {
       if stands_on(item, frame, x, y) and is_in_front_of(window.span, window.clearance, x, y) {
-        item.height <= window.sill
+        item.height <= window.sill or is_sheltered(room.outline, window.span.frame, x, y)
       }
     }
   }

@@ -1,6 +1,6 @@
 import random
 import ./furniture { Footprint, Space }
-import ./model { Place, World, can_place_all }
+import ./model { Layout, Place, World, can_place_all }
 import ./room as rooms
 
 fn bare_room(width: Int, depth: Int) -> Room {
@@ -67,9 +67,10 @@ fn place_of(world: World, footprint: Footprint, frame: Frame) -> Place {
 // A position that's missed seldom changes whether a whole set fits, so this compares them all.
 test "an item's tracks hold just the places where it could stand alone" {
   set_time_limit(120s)
+  layout = each(Layout.all)
   var rng = random.new(each(100..110))
   for _ in 0..100 {
-    world = World.random(edit rng)
+    world = World.random(layout, edit rng)
     room = rooms.read(world.room_json())
     items = furniture.read(world.sets_json())[world.things.size - 1].items
     for i, expected in world.places() {
@@ -86,9 +87,10 @@ test "an item's tracks hold just the places where it could stand alone" {
 
 test "the search finds an arrangement exactly when trying everything does" {
   set_time_limit(120s)
+  layout = each(Layout.all)
   var rng = random.new(each(0..12)), fitting = 0, too_crowded = 0
   for _ in 0..250 {
-    world = World.random(edit rng)
+    world = World.random(layout, edit rng)
     places = world.places()
     set = furniture.read(world.sets_json())[world.things.size - 1]
     match arrange(rooms.read(world.room_json()), set, Limits {

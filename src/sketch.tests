@@ -1,7 +1,7 @@
 import random
 import ./furniture { FurnitureSet, Item, Space }
 import ./geometry { Frame }
-import ./model { Fixture, World }
+import ./model { Fixture, Layout, World }
 import ./printed { Row, assess_world, rows_of }
 import ./report
 import ./room as rooms
@@ -174,7 +174,7 @@ fn is_in_strip(fixture: Fixture, depth: Int, x: Int, y: Int) -> Bool {
 fn is_swept(door: Fixture, x: Int, y: Int) -> Bool {
   hinge = door.stretch.start
   (dx, dy) = (max(x - hinge.x, hinge.x - x - 1), max(y - hinge.y, hinge.y - y - 1))
-  is_in_strip(door, door.depth, x, y)
+  door.in_view.any(rect => has_square(rect, x, y))
     and (not door.swings or dx * dx + dy * dy < door.depth * door.depth)
 }
 
@@ -270,9 +270,10 @@ fn Scene.expect_shown_by(self, sketch: Str) {
 
 test "in random rooms, each character shows what the printed measurements put at its centre" {
   set_time_limit(120s)
+  layout = each(Layout.all)
   var rng = random.new(each(400..404)), furnished = 0
   for _ in 0..50 {
-    world = World.random(edit rng)
+    world = World.random(layout, edit rng)
     assessment = assess_world(world)
     evidence = assessment.earned() else continue
     (report_text, sketch) = (report.write(assessment), draw(evidence))
