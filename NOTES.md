@@ -7,11 +7,6 @@
   space behind a bed. In 482 random bedrooms furnished from examples/, 169 of the plans had a
   standing space that no path 400 mm wide could reach, though another arrangement might have done
   better. If a route is wanted, the owner needs to say how wide.
-- **Should a wall cut short a door's swing or landing, or a window's clearance?** Today it doesn't.
-  Where an arm of the room is narrower than that, floor beyond a partition is kept clear too, so a
-  set can be reported as not fitting when it would. It never awards a description wrongly. The
-  alternatives are to stop at the wall, or to refuse a room whose door can't open fully. A radiator
-  that's listed across a door, or deeper than the room, isn't refused either.
 - **Does a radiator need space in front of it?** The spec asks for none. No item backs onto one,
   since it couldn't reach the wall there, but an item on another wall may stand hard against it.
 - **Which set is the most demanding?** We take the one that asks for the most floor: its furniture
@@ -26,16 +21,18 @@
 
 ## Rules that must always hold
 
-1. No piece of furniture overlaps another, a radiator or a door's swing.
+1. No piece of furniture overlaps another or a radiator. None stands in a door's swing or landing,
+   unless a wall shelters that floor.
 2. Every item has all the standing space that it needs, with no furniture or radiator in it.
 3. Furniture and standing space are inside the room, and every item stands against a wall.
-4. A tall item never blocks a window.
+4. A tall item never stands in a window's clearance, unless a wall shelters that floor.
 5. A room earns a description only when every item of that set has a place, and it earns the most
    demanding one that was placed.
 6. A search that runs out of steps is reported as undecided. "Does not fit" means that no
-   arrangement along the walls exists on that grid.
+   arrangement along the walls exists on that grid, with sheltered floor counted as usable.
 7. Every listed door, window and radiator faces into the room.
 8. The printed measurements and both drawings show the arrangement that earned the description.
+   Neither drawing marks sheltered floor as a clearance, a landing or a swing.
 
 ## Other rules
 

@@ -52,6 +52,10 @@ Both are JSON, in whole millimetres. x runs right and y runs up. Coordinates go 
 - A door `opens` `inward`, `outward` or `sliding`. An inward one keeps a quarter circle clear of
   furniture, and the others a landing 600 mm deep.
 - Nothing higher than a window's `sill` may stand within its `clearance`, which is 600 by default.
+- A swing, a landing or a clearance stops at a wall. Floor counts only if a straight line reaches it
+  from the doorway or the window, at right angles to it, without crossing a wall. So a partition
+  *shelters* just the floor straight behind it. Radiators and furniture shelter nothing, and a door
+  that can't open fully is accepted.
 
 ```json
 {"sets": [
@@ -78,20 +82,21 @@ runs that finish without a panic. src/rules.stet states the rules, for each squa
 
 **The room.** That every wall has floor on its inner side and none just behind it is **checked on
 every call**. From there it's **proved** that every listed door, window and radiator is kept, with
-its listed ends and sizes, and faces into the room.
+its listed ends and sizes, and faces into the room. It's also **proved** that each door and window
+leaves out exactly the floor that a wall shelters.
 
 **"Fits".** The search only proposes places. They're checked on every call before they can be
 reported or drawn, and it's **proved** that the check passes exactly when these rules hold:
 
 - Every item of the set has a place, with its back against a wall, or a side if it may stand sideways.
-- No furniture overlaps other furniture, another item's standing space, or a door's swing or landing.
+- No furniture overlaps other furniture or another item's standing space.
+- No furniture stands in a door's swing or landing, except on sheltered floor.
 - Furniture and standing space are inside the outline, and clear of the radiators.
-- Nothing higher than a window's sill stands within its clearance.
+- Nothing higher than a window's sill stands within its clearance, except on sheltered floor.
 
 **"Does not fit".** It's **proved** that a search ends this way only if no arrangement keeps those
 rules with each item a whole number of grid steps from one end of its wall. That says nothing of
-places between the steps. A swing, a landing or a clearance counts in full here, even where it
-passes through a wall (see NOTES.md).
+places between the steps. Sheltered floor counts as usable.
 
 **The verdict.** It's **proved** that:
 
@@ -108,18 +113,18 @@ passes through a wall (see NOTES.md).
   from the same searches.
 
 These are only **tested**, mostly against a model that tries every arrangement in small random
-rooms. Those have tiles of 1 mm to 600 mm, up to three corners or notches cut out, and up to three
-each of doors, windows and radiators.
+rooms. Those have tiles of 1 mm to 600 mm, up to three corners, notches or partitions cut out, and
+up to three each of doors, windows and radiators.
 
-- That the search ends, and proposes only places that are on the grid and pass the check (3,000
+- That the search ends, and proposes only places that are on the grid and pass the check (6,000
   rooms). If the check refused one, the command would panic and report nothing.
 - Decoding the files, and joining the corners into walls. That no outline fails the check on its
   walls is tried on every loop of up to eight corners on a 4 by 4 grid.
 - The rest of the printed report, including the areas, which way each item faces and what's kept
-  free. Read back by itself, it has to describe an arrangement that the model allows (400 rooms).
+  free. Read back by itself, it has to describe an arrangement that the model allows (800 rooms).
 - Both drawings. The plan is read back and compared to the pixel with the listed room and the printed
-  measurements (400 rooms), and the sketch a character at a time (those of 200 that earn anything).
-  Other random rooms test that crowded items' numbers stay apart, and that the sketch shows a thin
-  partition.
+  measurements (800 rooms), and the sketch a character at a time (those of 400 that earn anything).
+  A swing that a wall cuts short is compared at every ninth pixel. Other random rooms test that
+  crowded items' numbers stay apart, and that the sketch shows a thin partition.
 - On fixed examples only: that a tie goes to the set listed first, how many steps a search takes,
   the error messages, and saving the plan.

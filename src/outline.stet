@@ -38,7 +38,7 @@ fn Wall.touches(self, other: Wall) -> Bool {
 }
 
 // A wall that only runs along the rectangle's edge doesn't cut it.
-fn Wall.cuts(self, rect: Rect) -> Bool {
+pub fn Wall.cuts(self, rect: Rect) -> Bool {
   line = @line()
   line.left < rect.right
     and rect.left < line.right
@@ -200,6 +200,16 @@ fn side_of(walls: [Wall], rect: Rect) -> Side {
   }
 
   if encloses(walls, rect.left, rect.bottom) { :inside } else { :outside }
+}
+
+// A rectangle that starts in the room can only leave it through a wall.
+pub proof fn leaves_through_wall(outline: Outline, rect: Rect) {
+  require any x: Int, y: Int { rect.covers(x, y) and outline.covers(x, y) }
+  claim outline.walls.any(wall => wall.cuts(rect))
+    == any x: Int, y: Int { rect.covers(x, y) and not outline.covers(x, y) }
+
+  cut_has_both_sides(outline, rect)
+  prove side_of(outline.walls, rect) is not :outside
 }
 
 // A wall that cuts a rectangle has one of its squares on each side.

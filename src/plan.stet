@@ -5,9 +5,10 @@ import ./arrangement { Arrangement }
 import ./assessment { Assessment }
 import ./furniture { Footprint, Item }
 import ./geometry { Direction, Frame, Point, Rect }
+import ./lanes { Lane }
 import ./outline { Wall }
 import ./report
-import ./room { Door, Room, Span, landing_depth }
+import ./room { Door, Room, Span }
 
 const plan_size = 680  // The room's longer side is drawn this long.
 const margin = 30
@@ -31,16 +32,29 @@ table Tint  | fill: Str | stroke: Str | title: Str {
 // Maps millimetres to pixels. The room's bounds begin `top` pixels down the page.
 data Page { bounds: Rect, top: Int }
 
-fn Page.pixels(self, millimetres: Int) -> Int {
+fn Page.pixels(self, millimetres: Int) -> Int { @scale(F64(millimetres)) }
+
+fn Page.scale(self, millimetres: F64) -> Int {
   longest = max(@bounds.width(), @bounds.height())
-  (millimetres * plan_size + longest / 2).floor_div(longest)
+  (millimetres * F64(plan_size) / F64(longest) + 0.5).floor().to_int()
+    else panic("a room has a size")
 }
 
-fn Page.point(self, point: Point) -> Point {
+fn Page.point(self, point: Point) -> Point { @at(F64(point.x), F64(point.y)) }
+
+fn Page.at(self, x: F64, y: F64) -> Point {
   Point {
-    x: margin + border + @pixels(point.x - @bounds.left),
-    y: @top + @pixels(@bounds.top - point.y),
+    x: margin + border + @scale(x - F64(@bounds.left)),
+    y: @top + @scale(F64(@bounds.top) - y),
   }
+}
+
+// A door's arc may meet a wall part of the way through a millimetre.
+fn Page.point_in(self, frame: Frame, across: F64, forward: F64) -> Point {
+  @at(
+    F64(frame.origin.x) + F64(frame.across().dx) * across + F64(frame.facing.dx) * forward,
+    F64(frame.origin.y) + F64(frame.across().dy) * across + F64(frame.facing.dy) * forward,
+  )
 }
 
 fn Page.box(self, rect: Rect) -> Rect {
@@ -101,7 +115,7 @@ fn draw_heading(lines: [Text]) -> Html {
 // The walls are a thick line, of which the floor hides the inner half.
 fn Page.draw_floor(self, room: Room) -> Html {
   points = room.outline.walls.map(wall => @point(wall.start)).map(at => "{at.x},{at.y}").join(" ")
-  clearances = room.windows.map(window => @draw_rect(window.span.strip(window.clearance), :window))
+  clearances = room.windows.map(window => @draw_lanes(window.lanes, window.span, :window))
   """
     <polygon points="{points}" fill="none" stroke="{ink}" stroke-width="{2 * wall_thickness}"/>
     <polygon points="{points}" fill="#fdfcf9"/>
@@ -135,16 +149,42 @@ fn Page.draw_reach(self, space: Rect, direction: Direction) -> Html {
   draw_measure(@point(from), @point(to), length, Tint.standing.stroke)
 }
 
+fn Page.draw_lanes(self, found: [Lane], span: Span, tint: Tint) -> Html {
+  "{found.map(lane => @draw_rect(lane.rect(span.frame), tint))}"
+}
+
+// The swing's far edge follows the arc, except along the walls that are inside it.
 fn Page.draw_door_swing(self, door: Door) -> Html {
-  if door.opens is not :inward { return @draw_rect(door.span.strip(landing_depth), :door) }
-  hinge = @point(door.span.frame.origin)
-  open = @point(door.span.frame.point(0, door.span.width))
-  shut = @point(door.span.end())
-  radius = @pixels(door.span.width)
-  sweep = if door.span.frame.is_mirrored { 0 } else { 1 }
-  path =
-    "M {hinge.x} {hinge.y} L {open.x} {open.y} A {radius} {radius} 0 0 {sweep} {shut.x} {shut.y} Z"
-  "<path d='{path}' fill='{Tint.door.fill}' fill-opacity='0.6' stroke='{Tint.door.stroke}'/>\n"
+  if door.opens is not :inward { return @draw_lanes(door.lanes, door.span, :door) }
+  Span { frame, width } = door.span
+  hinge = @point(frame.origin)
+  var path: Text = "M {hinge.x} {hinge.y}", across = 0.0
+  for lane in door.lanes {
+    (from, depth) = (F64(lane.from), F64(lane.depth))
+    to = min(F64(lane.to), reach_of_arc(width, depth))
+    if to <= from { continue }
+    if across < from { path += @arc(door.span, across, from) }
+    (start, end) = (@point_in(frame, from, depth), @point_in(frame, to, depth))
+    path += " L {start.x} {start.y} L {end.x} {end.y}"
+    across = to
+  }
+
+  path += @arc(door.span, across, F64(width))
+  "<path d='{path} Z' fill='{Tint.door.fill}' fill-opacity='0.6' stroke='{Tint.door.stroke}'/>\n"
+}
+
+// Continues a path along a door's arc, between two distances across from its hinge.
+fn Page.arc(self, span: Span, from: F64, to: F64) -> Text {
+  start = @point_in(span.frame, from, reach_of_arc(span.width, from))
+  end = @point_in(span.frame, to, reach_of_arc(span.width, to))
+  radius = @pixels(span.width)
+  sweep = if span.frame.is_mirrored { 0 } else { 1 }
+  " L {start.x} {start.y} A {radius} {radius} 0 0 {sweep} {end.x} {end.y}"
+}
+
+// How far forward a quarter circle reaches at this distance across, or the other way round.
+fn reach_of_arc(radius: Int, distance: F64) -> F64 {
+  (F64(radius * radius) - distance * distance).sqrt()
 }
 
 fn Page.draw_furniture(self, evidence: Arrangement) -> List<Html> {

@@ -1,9 +1,10 @@
 // A room with its doors, windows and radiators, and the file that lists them.
 import json { Json }
 import ./geometry { Coordinate, Frame, Gap, Length, Point, Rect }
+import ./lanes { Lane, are_on }
 import ./names { Name }
 import ./outline { Outline, is_boundary }
-import ./rules { door_needs }
+import ./rules { door_needs, is_in_front_of, is_sheltered }
 
 pub type Room {
   pub readonly name: Name,
@@ -17,6 +18,13 @@ pub type Room {
   claim every window in @windows { window.span.faces_into(@outline) }
   claim every radiator in @radiators { radiator.span.faces_into(@outline) }
 
+  claim every door in @doors {
+    door.span.reaches(door.lanes, door.opens.depth(door.span), @outline)
+  }
+  claim every window in @windows {
+    window.span.reaches(window.lanes, window.clearance, @outline)
+  }
+
 // A stretch of wall. Its frame runs along it, and faces into the room.
 pub data Span { frame: Frame, width: Length }
 
@@ -24,20 +32,42 @@ spec fn Span.faces_into(self, outline: Outline) -> Bool {
   is_boundary(outline.walls, @frame, @width)
 }
 
-// The floor straight in front of it.
+// These lanes are all the floor within `depth` of it that no wall shelters.
+spec fn Span.reaches(self, found: [Lane], depth: Length, outline: Outline) -> Bool {
+  every x: Int, y: Int {
+    are_on(found, @frame, x, y)
+      == (is_in_front_of(self, depth, x, y) and not is_sheltered(outline, @frame, x, y))
+  }
+}
+
+// The floor straight in front of it, whatever walls are in the way.
 pub fn Span.strip(self, depth: Length) -> Rect { @frame.rect(0, 0, @width, depth) }
 
 pub fn Span.end(self) -> Point { @frame.point(@width, 0) }
 
-// The span starts at the hinge.
-pub data Door { span: Span, opens: Opening }
+// The span starts at the hinge. The lanes are what the walls leave of its landing, or of the square
+// that it swings in.
+pub data Door { span: Span, opens: Opening, lanes: List<Lane> }
 pub type Opening = inward | outward | sliding
 
 // A door that doesn't swing into the room still needs somewhere to step in.
-pub const landing_depth = 600
+const landing_depth = 600
 
-// An inward door sweeps a quarter circle, so the far corner of its square may be used.
+fn Opening.depth(self, span: Span) -> Length {
+  if self is :inward { span.width } else { landing_depth }
+}
+
 pub fn Door.is_obstructed_by(self, rect: Rect) -> Bool {
+  claim result == any x: Int, y: Int {
+    rect.covers(x, y) and door_needs(self, x, y) and are_on(@lanes, @span.frame, x, y)
+  }
+
+  @would_need(rect) and @lanes.any(lane => @would_need(rect.intersection(lane.rect(@span.frame))))
+}
+
+// Whether it would need any of this floor if no wall were in the way. An inward door sweeps a
+// quarter circle, so the far corner of its square may be used.
+fn Door.would_need(self, rect: Rect) -> Bool {
   claim result == any x: Int, y: Int { rect.covers(x, y) and door_needs(self, x, y) }
 
   if @opens is not :inward { return rect.overlaps(@span.strip(landing_depth)) }
@@ -72,10 +102,20 @@ proof fn is_no_nearer(dx: Int, dy: Int, across: Int, forward: Int) {
 }
 
 // `sill` is a height above the floor, and `clearance` is how far into the room tall items keep off.
-pub data Window { span: Span, sill: Gap, clearance: Length }
+// The lanes are what the walls leave of that.
+pub data Window { span: Span, sill: Gap, clearance: Length, lanes: List<Lane> }
 
 pub fn Window.is_blocked_by(self, rect: Rect, height: Length) -> Bool {
-  height > @sill and rect.overlaps(@span.strip(@clearance))
+  claim result
+    == (height > @sill and any x: Int, y: Int {
+      rect.covers(x, y)
+        and is_in_front_of(@span, @clearance, x, y)
+        and are_on(@lanes, @span.frame, x, y)
+    })
+
+  common = rect.intersection(@span.strip(@clearance))
+  if height <= @sill or common.is_empty() { return false }
+  @lanes.any(lane => common.overlaps(lane.rect(@span.frame)))
 }
 
 pub data Radiator { span: Span, depth: Length }
@@ -129,15 +169,16 @@ fn room_of(file: RoomFile) -> Room {
   }
 
   outline = Outline(file.outline.map(pair => point_of(pair)))
-  doors = file.doors.map(door => Door {
-    span: find_span(outline, "door", door.hinge, door.latch),
-    opens: door.opens,
+  doors = file.doors.map(door => {
+    span = find_span(outline, "door", door.hinge, door.latch)
+    found = lanes.find(outline, span.frame, span.width, door.opens.depth(span))
+    Door { span, opens: door.opens, lanes: found }
   })
 
-  windows = file.windows.map(window => Window {
-    span: find_span(outline, "window", window.from, window.to),
-    sill: window.sill,
-    clearance: window.clearance,
+  windows = file.windows.map(window => {
+    span = find_span(outline, "window", window.from, window.to)
+    found = lanes.find(outline, span.frame, span.width, window.clearance)
+    Window { span, sill: window.sill, clearance: window.clearance, lanes: found }
   })
 
   radiators = file.radiators.map(radiator => Radiator {

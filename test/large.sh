@@ -50,6 +50,21 @@ square_room 0 50000 > hall.json
 crates 100 > hundred.json
 expect_verdict 0 'Room: store' hall.json hundred.json
 
+# One window faces 5,000 partitions of different lengths, so the room has 20,004 corners.
+{
+  printf '{"name": "Comb", "outline": [[0, 5000], '
+  for i in $(seq 5000); do
+    x=$((40 * i))
+    y=$((1000 + i * 7919 % 3000))
+    printf '[%d, 5000], [%d, %d], [%d, %d], [%d, 5000], ' $x $x $y $((x + 20)) $y $((x + 20))
+  done
+  echo '[202000, 5000], [202000, 0], [0, 0]], "radiators": [],
+    "doors": [{"hinge": [0, 0], "latch": [4000, 0], "opens": "inward"}],
+    "windows": [{"from": [0, 0], "to": [201000, 0], "sill": 0, "clearance": 1000000}]}'
+} > comb.json
+crates 1 > one.json
+expect_verdict 0 'Comb: store' comb.json one.json --grid 10000 --steps 1000000000
+
 # A hard search stops when it has used the default number of steps.
 square_room 0 3000 > small.json
 crates 14 > fourteen.json
