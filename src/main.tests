@@ -11,6 +11,7 @@ const back_bedroom_report: Str = embed "../test/back-bedroom.txt"
 const attic_window_report: Str = embed "../test/attic-window.txt"
 const attic_landing_report: Str = embed "../test/attic-landing.txt"
 const attic_swing_report: Str = embed "../test/attic-swing.txt"
+const attic_radiators_report: Str = embed "../test/attic-radiators.txt"
 
 fn with_tool(scene: fn()) {
   files = [("back.json", back_bedroom), ("box.json", box_room), ("sets.json", bedrooms)]
@@ -178,6 +179,35 @@ test "a partition shelters the floor behind it from a door's swing" with scenari
   with_tool(() => {
     write_attic(gap: 600, side_door: `{"hinge": [0, 2400], "latch": [0, 1640], "opens": "inward"}`)
     expect run_command("attic.json sets.json") == CommandResult { stdout: attic_swing_report }
+  })
+}
+
+test "a radiator that overlaps a doorway by a millimetre is refused" with scenarios {
+  with_tool(() => {
+    write_attic(radiators: `{"from": [100, 0], "to": [701, 0], "depth": 100}`)
+    expect run_command("attic.json sets.json")
+      == refusal("attic.json: the radiator from [100, 0] to [701, 0] overlaps a doorway")
+  })
+}
+
+test "a radiator that runs into the wall opposite, or right through it, is refused" with scenarios {
+  depth = each(501, 700)
+  with_tool(() => {
+    write_attic(radiators: "\{\"from\": [0, 1500], \"to\": [0, 2100], \"depth\": {depth}}")
+    expect run_command("attic.json sets.json")
+      == refusal("attic.json: the radiator from [0, 1500] to [0, 2100] reaches outside the outline")
+  })
+}
+
+test "a radiator may touch a door or a wall, or be under a window or in a swing" with scenarios {
+  with_tool(() => {
+    radiators = """
+      \{"from": [100, 0], "to": [700, 0], "depth": 100},
+      \{"from": [1500, 200], "to": [1500, 700], "depth": 100},
+      \{"from": [0, 1500], "to": [0, 2100], "depth": 500}
+      """
+    write_attic(windows: `{"from": [0, 1200], "to": [0, 2400], "sill": 900}`, radiators: radiators)
+    expect run_command("attic.json sets.json") == CommandResult { stdout: attic_radiators_report }
   })
 }
 
