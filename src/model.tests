@@ -172,7 +172,12 @@ pub fn World.random(layout: Layout, edit rng: Rng) -> World {
   counts = [0, 0, 0, 1, 1, 1, 2, 3]
   for _ in 0..counts[rng.below(counts.size)] { world.add_door(layout, edit rng) }
   for _ in 0..counts[rng.below(counts.size)] { world.add_window(layout, edit rng) }
-  for _ in 0..counts[rng.below(counts.size)] { world.add_radiator(edit rng) }
+  for _ in 0..counts[rng.below(counts.size)] {
+    world.add_radiator(2, edit rng)
+    added = world.radiators[world.radiators.size - 1]
+    if world.is_across_door(added) or world.sticks_out(added) { _ = world.radiators.pop() }
+  }
+
   for _ in 0..=rng.below(5) { world.add_thing(edit rng) }
 
   world
@@ -342,9 +347,22 @@ fn World.add_window(edit self, layout: Layout, edit rng: Rng) {
   })
 }
 
-fn World.add_radiator(edit self, edit rng: Rng) {
-  (stretch, axes, width) = @pick_wall(2, edit rng)
-  depth = 1 + rng.below(2)
+// Two stretches of wall that only meet have a single point in common.
+pub fn World.is_across_door(self, radiator: Fixture) -> Bool {
+  @doors.any(door => {
+    (a, b) = (door.stretch.strip(0), radiator.stretch.strip(0))
+    xs = min(a.right, b.right) - max(a.left, b.left)
+    ys = min(a.top, b.top) - max(a.bottom, b.bottom)
+    min(xs, ys) == 0 and max(xs, ys) > 0
+  })
+}
+
+pub fn World.sticks_out(self, radiator: Fixture) -> Bool { not @floor.has_all(radiator.tiles) }
+
+// It's on a wall, but may be one that can't exist.
+pub fn World.add_radiator(edit self, max_side: Int, edit rng: Rng) {
+  (stretch, axes, width) = @pick_wall(max_side, edit rng)
+  depth = 1 + rng.below(max_side)
   json = "\{\"from\": {pair(stretch.start)}, \"to\": {pair(stretch.end)}, \"depth\": {depth * @tile_size}}"
   @radiators.push(Fixture {
     stretch,

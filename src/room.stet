@@ -4,7 +4,7 @@ import ./geometry { Coordinate, Frame, Gap, Length, Point, Rect }
 import ./lanes { Lane, are_on }
 import ./names { Name }
 import ./outline { Outline, is_boundary }
-import ./rules { door_needs, is_in_front_of, is_sheltered }
+import ./rules { can_exist, door_needs, is_in_front_of, is_sheltered }
 
 pub type Room {
   pub readonly name: Name,
@@ -25,6 +25,9 @@ pub type Room {
     window.span.reaches(window.lanes, window.clearance, @outline)
   }
 
+  // A plan that showed a radiator where none can be would be no evidence.
+  claim every radiator in @radiators { can_exist(radiator, @outline, @doors) }
+
 // A stretch of wall. Its frame runs along it, and faces into the room.
 pub data Span { frame: Frame, width: Length }
 
@@ -34,6 +37,7 @@ spec fn Span.faces_into(self, outline: Outline) -> Bool {
 
 // These lanes are all the floor within `depth` of it that no wall shelters.
 spec fn Span.reaches(self, found: [Lane], depth: Length, outline: Outline) -> Bool {
+  opaque
   every x: Int, y: Int {
     are_on(found, @frame, x, y)
       == (is_in_front_of(self, depth, x, y) and not is_sheltered(outline, @frame, x, y))
@@ -169,24 +173,32 @@ fn room_of(file: RoomFile) -> Room {
   }
 
   outline = Outline(file.outline.map(pair => point_of(pair)))
-  doors = file.doors.map(door => {
-    span = find_span(outline, "door", door.hinge, door.latch)
-    found = lanes.find(outline, span.frame, span.width, door.opens.depth(span))
-    Door { span, opens: door.opens, lanes: found }
-  })
-
-  windows = file.windows.map(window => {
-    span = find_span(outline, "window", window.from, window.to)
-    found = lanes.find(outline, span.frame, span.width, window.clearance)
-    Window { span, sill: window.sill, clearance: window.clearance, lanes: found }
-  })
-
+  doors = file.doors.map(door => door_of(door, outline))
+  windows = file.windows.map(window => window_of(window, outline))
   radiators = file.radiators.map(radiator => Radiator {
     span: find_span(outline, "radiator", radiator.from, radiator.to),
     depth: radiator.depth,
   })
 
   Room { name: file.name, outline, doors, windows, radiators }
+}
+
+fn door_of(listed: ListedDoor, outline: Outline) -> Door {
+  claim if succeeds {
+    result.span.reaches(result.lanes, result.opens.depth(result.span), outline)
+  }
+
+  span = find_span(outline, "door", listed.hinge, listed.latch)
+  found = lanes.find(outline, span.frame, span.width, listed.opens.depth(span))
+  Door { span, opens: listed.opens, lanes: found }
+}
+
+fn window_of(listed: ListedWindow, outline: Outline) -> Window {
+  claim if succeeds { result.span.reaches(result.lanes, result.clearance, outline) }
+
+  span = find_span(outline, "window", listed.from, listed.to)
+  found = lanes.find(outline, span.frame, span.width, listed.clearance)
+  Window { span, sill: listed.sill, clearance: listed.clearance, lanes: found }
 }
 
 fn point_of(pair: Pair) -> Point { Point { x: pair.0, y: pair.1 } }

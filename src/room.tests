@@ -1,3 +1,5 @@
+import random
+import ./model { Layout, World }
 import ./outline { OutlineError }
 
 const listing = """
@@ -72,4 +74,38 @@ test "a fixture faces into the room on any wall, whichever end is listed first" 
      "radiators": [\{"from": {first}, "to": {second}, "depth": 1}]}
     """)
   expect room.radiators[0].body() == body
+}
+
+fn complaint_about(source: Str) -> Text? {
+  _ = read(source) catch e { return "{e}" }
+  none
+}
+
+test "in random rooms, just the radiators that can't exist are refused, each for its own fault" {
+  layout = each(Layout.all)
+  var rng = random.new(800), faults = Map<Text, Int>()
+  for _ in 0..500 {
+    var world = World.random(layout, edit rng)
+    world.add_radiator(5, edit rng)
+    radiator = world.radiators[world.radiators.size - 1]
+    fault = if world.is_across_door(radiator) {
+      "overlaps a doorway"
+    } else if world.sticks_out(radiator) {
+      "reaches outside the outline"
+    } else {
+      ""
+    }
+
+    complaint = complaint_about(world.room_json())
+    if fault.is_empty() {
+      expect complaint is none
+    } else {
+      expect complaint
+        == "the radiator from {radiator.stretch.start} to {radiator.stretch.end} {fault}"
+    }
+
+    faults.increment(fault)
+  }
+
+  expect faults.size == 3 and faults.values().all(count => count >= 25)
 }

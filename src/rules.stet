@@ -3,7 +3,7 @@
 import ./furniture { FurnitureSet, Item }
 import ./geometry { Direction, Frame, Length, Point }
 import ./outline { Outline, Wall }
-import ./room { Door, Room, Span }
+import ./room { Door, Radiator, Room, Span }
 
 pub spec fn stands_on(item: Item, frame: Frame, x: Int, y: Int) -> Bool {
   0 <= frame.across_to(x, y) < item.width and 0 <= frame.forward_to(x, y) < item.depth
@@ -47,6 +47,19 @@ pub spec fn door_needs(door: Door, x: Int, y: Int) -> Bool {
       across >= 0 and forward >= 0 and across * across + forward * forward < radius * radius
     :outward | :sliding => is_in_front_of(door.span, 600, x, y)
   }
+}
+
+// All of its body is inside the room, and it has none of its wall in common with a door.
+pub spec fn can_exist(radiator: Radiator, outline: Outline, doors: [Door]) -> Bool {
+  (every x: Int, y: Int {
+    if is_in_front_of(radiator.span, radiator.depth, x, y) { outline.covers(x, y) }
+  }) and every door in doors { not share_wall(radiator.span, door.span) }
+}
+
+// Two walls that meet at a corner have the same square in front of them, but face different ways.
+spec fn share_wall(a: Span, b: Span) -> Bool {
+  a.frame.facing == b.frame.facing
+    and any x: Int, y: Int { is_in_front_of(a, 1, x, y) and is_in_front_of(b, 1, x, y) }
 }
 
 // The item and its standing space are inside the room, and clear of the radiators.
