@@ -30,7 +30,8 @@
    demanding one that was placed.
 6. A search that runs out of steps is reported as undecided. "Does not fit" means that no
    arrangement along the walls exists on that grid, with sheltered floor counted as usable.
-7. Every listed door, window and radiator faces into the room.
+7. Every listed door, window and radiator faces into the room. A room is refused if a radiator
+   shares any of its wall with a door, or has any of its body outside the outline.
 8. The printed measurements and both drawings show the arrangement that earned the description.
    Neither drawing marks sheltered floor as a clearance, a landing or a swing.
 
@@ -53,6 +54,8 @@
   a few seconds for 20,000.
 - A corner that's repeated, or that lies along a straight wall, is ignored. An outline that crosses
   or touches itself is refused.
+- Only the first radiator that can't exist is named. If it has both faults, the message gives the
+  doorway.
 - A set with no items is refused. Two sets may share a description, as alternatives. If the more
   demanding one is undecided, the exit code is 3 even when the other fits.
 - Names can't be blank or hold control characters.

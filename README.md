@@ -56,6 +56,9 @@ Both are JSON, in whole millimetres. x runs right and y runs up. Coordinates go 
   from the doorway or the window, at right angles to it, without crossing a wall. So a partition
   *shelters* just the floor straight behind it. Radiators and furniture shelter nothing, and a door
   that can't open fully is accepted.
+- A room is refused if a radiator shares any length of its wall with a door, or reaches outside the
+  outline. It may end where a door begins, touch the wall opposite, sit under a window, or stand in
+  the swing of a door on another wall.
 
 ```json
 {"sets": [
@@ -83,7 +86,8 @@ runs that finish without a panic. src/rules.stet states the rules, for each squa
 **The room.** That every wall has floor on its inner side and none just behind it is **checked on
 every call**. From there it's **proved** that every listed door, window and radiator is kept, with
 its listed ends and sizes, and faces into the room. It's also **proved** that each door and window
-leaves out exactly the floor that a wall shelters.
+leaves out exactly the floor that a wall shelters, and that no room is accepted with a radiator that
+overlaps a doorway or reaches outside the outline.
 
 **"Fits".** The search only proposes places. They're checked on every call before they can be
 reported or drawn, and it's **proved** that the check passes exactly when these rules hold:
@@ -120,6 +124,8 @@ up to three each of doors, windows and radiators.
   rooms). If the check refused one, the command would panic and report nothing.
 - Decoding the files, and joining the corners into walls. That no outline fails the check on its
   walls is tried on every loop of up to eight corners on a 4 by 4 grid.
+- That a room isn't refused for a radiator that can exist, and that a refusal gives the radiator's
+  ends and its fault (1,000 rooms).
 - The rest of the printed report, including the areas, which way each item faces and what's kept
   free. Read back by itself, it has to describe an arrangement that the model allows (800 rooms).
 - Both drawings. The plan is read back and compared to the pixel with the listed room and the printed

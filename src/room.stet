@@ -49,6 +49,10 @@ pub fn Span.strip(self, depth: Length) -> Rect { @frame.rect(0, 0, @width, depth
 
 pub fn Span.end(self) -> Point { @frame.point(@width, 0) }
 
+fn Span.overlaps(self, other: Span) -> Bool {
+  @frame.facing == other.frame.facing and @strip(1).overlaps(other.strip(1))
+}
+
 // The span starts at the hinge. The lanes are what the walls leave of its landing, or of the square
 // that it swings in.
 pub data Door { span: Span, opens: Opening, lanes: List<Lane> }
@@ -126,6 +130,13 @@ pub data Radiator { span: Span, depth: Length }
 
 pub fn Radiator.body(self) -> Rect { @span.strip(@depth) }
 
+fn Radiator.fault(self, outline: Outline, doors: [Door]) -> RadiatorFault? {
+  claim (result is none) == can_exist(self, outline, doors)
+
+  if doors.any(door => @span.overlaps(door.span)) { return :across_door }
+  if outline.contains(@body()) { none } else { :outside }
+}
+
 // No list has a default, since a room that was listed without its doors would pass too easily.
 data RoomFile is Json {
   name: Name,
@@ -144,6 +155,17 @@ pub data NotOnAWall { kind: Text, from: Point, to: Point }
 
 pub NotOnAWall is Shown {
   fn text(self) -> Text { "the {@kind} from {@from} to {@to} doesn't run along a wall" }
+}
+
+pub table RadiatorFault | words: Str {
+  across_door           | "overlaps a doorway"
+  outside               | "reaches outside the outline"
+}
+
+pub data ImpossibleRadiator { from: Point, to: Point, fault: RadiatorFault }
+
+pub ImpossibleRadiator is Shown {
+  fn text(self) -> Text { "the radiator from {@from} to {@to} {@fault.words}" }
 }
 
 pub fn read(source: [u8]) -> Room { room_of(json.decode_strict<RoomFile>(source)) }
@@ -179,6 +201,12 @@ fn room_of(file: RoomFile) -> Room {
     span: find_span(outline, "radiator", radiator.from, radiator.to),
     depth: radiator.depth,
   })
+
+  for radiator in radiators {
+    if radiator.fault(outline, doors) is some(fault) {
+      fail ImpossibleRadiator { from: radiator.span.frame.origin, to: radiator.span.end(), fault }
+    }
+  }
 
   Room { name: file.name, outline, doors, windows, radiators }
 }
