@@ -12,6 +12,7 @@ const attic_window_report: Str = embed "../test/attic-window.txt"
 const attic_landing_report: Str = embed "../test/attic-landing.txt"
 const attic_swing_report: Str = embed "../test/attic-swing.txt"
 const attic_radiators_report: Str = embed "../test/attic-radiators.txt"
+const attic_lockers_report: Str = embed "../test/attic-lockers.txt"
 
 fn with_tool(scene: fn()) {
   files = [("back.json", back_bedroom), ("box.json", box_room), ("sets.json", bedrooms)]
@@ -208,6 +209,19 @@ test "a radiator may touch a door or a wall, or be under a window or in a swing"
       """
     write_attic(windows: `{"from": [0, 1200], "to": [0, 2400], "sill": 900}`, radiators: radiators)
     expect run_command("attic.json sets.json") == CommandResult { stdout: attic_radiators_report }
+  })
+}
+
+test "an undecided set casts no doubt on its own description, once that's earned" with scenarios {
+  with_tool(() => {
+    write_attic()
+    lockers = List.filled_by(16, i => """
+      \{"name": "Locker {i + 1}", "width": {400 + i}, "depth": 400, "height": 900}
+      """)
+    locker_room = "\{\"description\": \"bunk room\", \"items\": [{lockers.join(", ")}]}"
+    write_file("both.json", "\{\"sets\": [{bunk_room}, {locker_room}]}")
+    expect run_command("attic.json both.json --steps 100000")
+      == CommandResult { stdout: attic_lockers_report }
   })
 }
 
