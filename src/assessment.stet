@@ -52,11 +52,13 @@ pub fn Assessment.earned(self) -> Arrangement? {
   none
 }
 
-// This trial ran out of steps, and its set would be awarded ahead of all those that were placed.
+// This trial ran out of steps, its set would be awarded ahead of all those that were placed, and
+// that would change the room's description.
 pub spec fn Assessment.is_open(self, index: Int) -> Bool {
   @trials.get(index) is some(trial)
     and trial.outcome is :undecided
-    and every i in 0..index { @trials[i].outcome is not :fits(_) }
+    and (every i in 0..index { @trials[i].outcome is not :fits(_) })
+    and not (@earned() is some(evidence) and evidence.set.description == trial.set.description)
 }
 
 pub spec fn Assessment.is_in_doubt(self) -> Bool {

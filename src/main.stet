@@ -59,10 +59,13 @@ fn exit_for(assessment: Assessment) -> Exit {
   claim (result is :undecided) == assessment.is_in_doubt()
   claim (result is :nothing_fits) == assessment.rules_out_every_set()
 
-  // Nobody is told that a description is the best one while a more demanding set might fit.
+  // Nobody is told that a description is the best one while a more demanding set might earn
+  // another.
   claim if result is :earned {
     assessment.earned() is some(evidence) and every trial in assessment.trials {
-      floor_asked(trial.set) <= floor_asked(evidence.set) or trial.outcome is :does_not_fit
+      floor_asked(trial.set) <= floor_asked(evidence.set)
+        or trial.outcome is :does_not_fit
+        or trial.set.description == evidence.set.description
     }
   }
 

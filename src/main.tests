@@ -80,6 +80,29 @@ test "a description is still earned while a better one is undecided" with scenar
   })
 }
 
+fn desks(description: Str, count: Size, width: Int = 1000) -> Text {
+  desk: Text = "\{\"name\": \"Desk\", \"width\": {width}, \"depth\": 500, \"height\": 750}"
+  "\{\"description\": \"{description}\", \"items\": [{List.filled(count, desk).join(", ")}]}"
+}
+
+test "whichever descriptions the sets share, just the better ones that differ are in doubt"
+    with scenarios {
+  names: List<Text> = ["study", "Study", "study 2"]
+  (best, better, lesser) = (each(names), each(names), each(names))
+  with_tool(() => {
+    sets = [desks(lesser, 1, width: 900), desks("study", 1), desks(best, 5), desks(better, 4)]
+    write_file("offices.json", "\{\"sets\": [{sets.join(", ")}]}")
+    result = run_command("back.json offices.json --steps 3000")
+    doubts = [best, better]
+      .filter(name => name != "study")
+      .map(name => "More steps are needed to decide on \"{name}\".\n")
+    expect result.stdout.starts_with("Back bedroom: study\n{doubts.join("")}\n")
+    expect result.exit_code == if doubts.is_empty() { 0 } else { 3 }
+    expect result.stdout.count("undecided after 3,000 steps\n") == 2
+    expect result.stdout.count("fits\n") == 2
+  })
+}
+
 fn refusal(message: Str) -> CommandResult {
   CommandResult { exit_code: 2, stderr: "bedfit: {message}\n" }
 }
