@@ -29,7 +29,9 @@
 5. A room earns a description only when every item of that set has a place, and it earns the most
    demanding one that was placed.
 6. A search that runs out of steps is reported as undecided. "Does not fit" means that no
-   arrangement along the walls exists on that grid, with sheltered floor counted as usable.
+   arrangement along the walls exists on that grid, with sheltered floor counted as usable. The
+   exit code is 3 exactly when an undecided set ranks above all that were placed, and its
+   description isn't the one earned.
 7. Every listed door, window and radiator faces into the room. A room is refused if a radiator
    shares any of its wall with a door, or has any of its body outside the outline.
 8. The printed measurements and both drawings show the arrangement that earned the description.
@@ -56,8 +58,8 @@
   or touches itself is refused.
 - Only the first radiator that can't exist is named. If it has both faults, the message gives the
   doorway.
-- A set with no items is refused. Two sets may share a description, as alternatives. If the more
-  demanding one is undecided, the exit code is 3 even when the other fits.
+- A set with no items is refused. Two sets may share a description, as alternatives. Descriptions
+  are the same only if they match exactly, even in capitals and spaces.
 - Names can't be blank or hold control characters.
 - Areas are rounded down, to a hundredth of a square metre.
 - If the room earns nothing, `--svg` draws it empty under that verdict, replacing any older plan. If

@@ -25,10 +25,10 @@ The report begins like this, and goes on to a sketch and a table of measurements
 
 | Exit code | Meaning |
 |-|-|
-| 0 | The room earned a description, and no more demanding set fits on this grid |
+| 0 | The room earned a description, and no more demanding set with another description fits on this grid |
 | 1 | No set fits on this grid |
 | 2 | An option or a file is wrong |
-| 3 | Undecided: a set that could change the answer ran out of steps. A lesser one may still be earned |
+| 3 | Undecided: a set that could change the description ran out of steps. A lesser one may still be earned |
 | 4 | The report or the plan couldn't be written |
 
 ## The two files
@@ -109,9 +109,10 @@ places between the steps. Sheltered floor counts as usable.
   awarded.
 - A search starts with the steps that `--steps` gives, and ends as undecided exactly when it asks
   for more than it has left.
-- The printed report begins with the verdict, which names every undecided set that ranks above all
-  that were placed. Once the report is printed, the exit code is 3 exactly when there's such a set,
-  1 exactly when every set does not fit, and otherwise 0.
+- The printed report begins with the verdict, which names just the undecided sets that rank above
+  all that were placed, and whose description isn't the one earned. Once the report is printed, the
+  exit code is 3 exactly when there's such a set, 1 exactly when every set does not fit, and
+  otherwise 0.
 - The rows that are made for the report's tables give each set's own outcome, the grid on which it
   doesn't fit, and the x and y that each item covers. The report, the plan and the exit code come
   from the same searches.
@@ -133,4 +134,4 @@ up to three each of doors, windows and radiators.
   A swing that a wall cuts short is compared at every ninth pixel. Other random rooms test that
   crowded items' numbers stay apart, and that the sketch shows a thin partition.
 - On fixed examples only: that a tie goes to the set listed first, how many steps a search takes,
-  the error messages, and saving the plan.
+  the other error messages, and saving the plan.

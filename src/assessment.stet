@@ -83,5 +83,8 @@ pub fn Assessment.open_questions(self) -> List<FurnitureSet> {
   claim result.is_empty() == not @is_in_doubt()
 
   better = @trials.find_where(trial => trial.outcome is :fits(_)) else @trials.size
-  @trials[..better].filter(trial => trial.outcome is :undecided).map(trial => trial.set)
+  description = @earned()?.set.description
+  @trials[..better]
+    .filter(trial => trial.outcome is :undecided and description != trial.set.description)
+    .map(trial => trial.set)
 }

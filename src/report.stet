@@ -35,6 +35,13 @@ pub fn verdict(assessment: Assessment) -> List<Text> {
     }
   }
 
+  claim every line in 1..result.size {
+    any i, trial in assessment.trials {
+      assessment.is_open(i)
+        and result[line] == "More steps are needed to decide on \"{trial.set.description}\"."
+    }
+  }
+
   open = assessment.open_questions()
   answer: Text = if assessment.earned() is some(evidence) {
     evidence.set.description
