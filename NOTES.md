@@ -2,22 +2,9 @@
 
 ## Open questions about the spec
 
-- **Must there be a way to walk from the door to each standing space?** The spec lists what has to
-  stay clear, and a route isn't among them, so none is required. A plan can therefore put a standing
-  space behind a bed. In 482 random bedrooms furnished from examples/, 169 of the plans had a
-  standing space that no path 400 mm wide could reach, though another arrangement might have done
-  better. If a route is wanted, the owner needs to say how wide.
-- **Does a radiator need space in front of it?** The spec asks for none. No item backs onto one,
-  since it couldn't reach the wall there, but an item on another wall may stand hard against it.
-- **Which set is the most demanding?** We take the one that asks for the most floor: its furniture
-  and each of its standing spaces, added up. Of two that tie, it's the one listed first.
-- **What is tall, and when does it block a window?** An item is tall if it's higher than that
-  window's sill. It blocks the window if any of it stands on the floor straight in front of it,
-  within the window's clearance.
-- **What does a door that opens outward or slides need?** It has no swing in the room, but furniture
-  mustn't bar it, so a landing as wide as the door and 600 mm deep stays clear.
-- **Must some items stand together?** The spec gives no way to say so. Each is placed by itself, so
-  a side table may end up far from the bed.
+- **Should two radiators that overlap each other be refused?** They can't both exist, but only a
+  doorway and the outline are given as grounds to refuse one. So they're accepted, and both are kept
+  clear.
 
 ## Rules that must always hold
 
@@ -41,6 +28,7 @@
 
 - Things may touch. Only sharing some floor counts as overlapping.
 - Standing space may lie in a door's swing, on its landing or in front of a window.
+- A radiator needs no space in front, so an item on another wall may stand hard against it.
 - The space in front of an item is as wide as the item, and the spaces at its sides end level with
   its front. The corners between them needn't be free.
 - The whole of an item's back, or its side, is against one straight wall.
@@ -52,8 +40,8 @@
   the plan, a number shrinks to fit its item.
 - A step is one comparison of a position, or of a run of them, with a wall, a fixture or another
   item. The same files and options always give the same answer.
-- Checking the outline takes no steps. Its time grows with the square of the number of corners, to
-  a few seconds for 20,000.
+- There's no limit on corners. Checking the outline and finding the sheltered floor take no steps.
+  Their time grows with the square of the number of corners, to a few seconds for 20,000.
 - A corner that's repeated, or that lies along a straight wall, is ignored. An outline that crosses
   or touches itself is refused.
 - Only the first radiator that can't exist is named. If it has both faults, the message gives the

@@ -31,6 +31,13 @@ The report begins like this, and goes on to a sketch and a table of measurements
 | 3 | Undecided: a set that could change the description ran out of steps. A lesser one may still be earned |
 | 4 | The report or the plan couldn't be written |
 
+Two things are **not checked**:
+
+- **A walking route.** Nothing says that you can get from the door to each standing space, so a plan
+  may put one behind a bed.
+- **Items that stand together.** Each is placed by itself, so a side table may end up far from the
+  bed.
+
 ## The two files
 
 Both are JSON, in whole millimetres. x runs right and y runs up. Coordinates go from -500,000 to
@@ -50,7 +57,7 @@ Both are JSON, in whole millimetres. x runs right and y runs up. Coordinates go 
 - Each door, window and radiator has both ends on one wall. All three lists are required, and may
   be empty.
 - A door `opens` `inward`, `outward` or `sliding`. An inward one keeps a quarter circle clear of
-  furniture, and the others a landing 600 mm deep.
+  furniture, and the others a landing as wide as the door and 600 mm deep.
 - Nothing higher than a window's `sill` may stand within its `clearance`, which is 600 by default.
 - A swing, a landing or a clearance stops at a wall. Floor counts only if a straight line reaches it
   from the doorway or the window, at right angles to it, without crossing a wall. So a partition
@@ -75,6 +82,7 @@ Both are JSON, in whole millimetres. x runs right and y runs up. Coordinates go 
 - `space` is the standing space that it needs: `front`, `one_side` and `other_side`, each 0 by
   default. The sides are tried both ways round, and begin `setback` from the item's back.
 - The most demanding set is the one whose furniture and standing spaces add up to the most floor.
+  Of two that tie, it's the one listed first.
 
 The sizes in examples/ are illustrations, and not any official standard.
 
