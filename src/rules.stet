@@ -39,6 +39,8 @@ pub spec fn is_sheltered(outline: Outline, frame: Frame, x: Int, y: Int) -> Bool
 
 // A square counts as swept if the door passes over any part of it.
 pub spec fn door_needs(door: Door, x: Int, y: Int) -> Bool {
+  claim if result and door.opens is :inward { is_in_front_of(door.span, door.span.width, x, y) }
+
   across = door.span.frame.across_to(x, y)
   forward = door.span.frame.forward_to(x, y)
   radius = door.span.width
