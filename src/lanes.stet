@@ -112,7 +112,6 @@ proof fn shelter_is_a_wall(
   (across, forward) = (frame.across_to(x, y), frame.forward_to(x, y))
   line = frame.rect(across, 0, 1, forward + 1)
   first = frame.rect(across, 0, 1, 1)
-  prove first.covers(first.left, first.bottom)
   prove line.covers(first.left, first.bottom) and outline.covers(first.left, first.bottom)
   leaves_through_wall(outline, line)
   prove is_sheltered(outline, frame, x, y) == outline.walls.any(wall => wall.cuts(line))
