@@ -2,9 +2,7 @@
 
 ## Open questions about the spec
 
-- **Should two radiators that overlap each other be refused?** They can't both exist, but only a
-  doorway and the outline are given as grounds to refuse one. So they're accepted, and both are kept
-  clear.
+None.
 
 ## Rules that must always hold
 
@@ -14,15 +12,19 @@
 3. Furniture and standing space are inside the room, and every item stands against a wall.
 4. A tall item never stands in a window's clearance, unless a wall shelters that floor.
 5. A room earns a description only when every item of that set has a place, and it earns the most
-   demanding one that was placed.
+   demanding one that was placed. Of two that ask for the same floor, that's the one with the wider
+   route.
 6. A search that runs out of steps is reported as undecided. "Does not fit" means that no
-   arrangement along the walls exists on that grid, with sheltered floor counted as usable. The
-   exit code is 3 exactly when an undecided set ranks above all that were placed, and its
-   description isn't the one earned.
+   arrangement along the walls keeps all the rules on that grid, the route included, with sheltered
+   floor counted as usable. The exit code is 3 exactly when an undecided set ranks above all that
+   were placed, and its description isn't the one earned.
 7. Every listed door, window and radiator faces into the room. A room is refused if a radiator
    shares any of its wall with a door, or has any of its body outside the outline.
 8. The printed measurements and both drawings show the arrangement that earned the description.
    Neither drawing marks sheltered floor as a clearance, a landing or a swing.
+9. A set with a route never fits unless one walker can reach every door and every standing space in
+   its arrangement. If any set has a route, a room with no door is refused.
+10. A walker that follows the drawn route stays in the room, and overlaps no furniture or radiator.
 
 ## Other rules
 
@@ -39,15 +41,21 @@
 - In the sketch, a number that would touch an earlier one is left out, and listed underneath. In
   the plan, a number shrinks to fit its item.
 - A step is one comparison of a position, or of a run of them, with a wall, a fixture or another
-  item. The same files and options always give the same answer.
+  item. In looking for a route, it's one comparison of a rectangle of the walker's positions with
+  another. The same files and options always give the same answer.
 - There's no limit on corners. Checking the outline and finding the sheltered floor take no steps.
   Their time grows with the square of the number of corners, to a few seconds for 20,000.
 - A corner that's repeated, or that lies along a straight wall, is ignored. An outline that crosses
   or touches itself is refused.
+- Radiators that overlap each other are accepted, and both are kept clear.
 - Only the first radiator that can't exist is named. If it has both faults, the message gives the
   doorway.
 - A set with no items is refused. Two sets may share a description, as alternatives. Descriptions
   are the same only if they match exactly, even in capitals and spaces.
+- `"route": null` is the same as no route. An undecided set's result doesn't give its route.
+- A walker can't pass through a doorway to get from one part of the room to another.
+- The drawn route is one that works, and needn't be the shortest. It stops where the walker's centre
+  does, which is half its width short of a door.
 - Names can't be blank or hold control characters.
 - Areas are rounded down, to a hundredth of a square metre.
 - If the room earns nothing, `--svg` draws it empty under that verdict, replacing any older plan. If
