@@ -71,6 +71,10 @@ pub spec fn Rect.covers(self, x: Int, y: Int) -> Bool {
   @left <= x < @right and @bottom <= y < @top
 }
 
+pub fn Rect.has(self, point: Point) -> Bool {
+  @left <= point.x < @right and @bottom <= point.y < @top
+}
+
 pub fn Rect.width(self) -> Int { @right - @left }
 
 pub fn Rect.height(self) -> Int { @top - @bottom }

@@ -1,6 +1,6 @@
 // What a sound arrangement is, stated for each square millimetre of floor. Only claims use these
 // terms, and they share none of the rectangle arithmetic that they judge.
-import ./furniture { FurnitureSet, Item }
+import ./furniture { FurnitureSet, Item, Space }
 import ./geometry { Direction, Frame, Length, Point }
 import ./outline { Outline, Wall }
 import ./room { Door, Radiator, Room, Span }
@@ -139,6 +139,90 @@ pub spec fn is_sound(room: Room, items: [Item], frames: [Frame]) -> Bool {
       and is_against_wall(room, item, frames[i])
       and every j, other in items { i == j or keeps_off(item, frames[i], other, frames[j]) }
   }
+}
+
+// A walk lists where a square walker stops, by its lower left corner. This one takes it to every
+// door and every standing space, and keeps it in the room and off the radiators and the furniture.
+pub spec fn is_route(room: Room, items: [Item], frames: [Frame], width: Int, walk: [Point]) -> Bool {
+  joins_doors(room, width, walk)
+    and frames.size == items.size
+    and every i, item in items { serves(item, frames[i], width, walk) }
+}
+
+pub spec fn joins_doors(room: Room, width: Int, walk: [Point]) -> Bool {
+  is_walk(walk) and stays_on_floor(room, width, walk) and every door in room.doors {
+    any stop in walk { is_at_door(door, width, stop) }
+  }
+}
+
+// The walker starts somewhere, and only slides along x or y.
+pub spec fn is_walk(walk: [Point]) -> Bool {
+  walk.size > 0
+    and every i in 1..walk.size { walk[i - 1].x == walk[i].x or walk[i - 1].y == walk[i].y }
+}
+
+pub spec fn stays_on_floor(room: Room, width: Int, walk: [Point]) -> Bool {
+  every x: Int, y: Int {
+    if treads_on(width, walk, x, y) {
+      room.outline.covers(x, y) and every radiator in room.radiators {
+        not is_in_front_of(radiator.span, radiator.depth, x, y)
+      }
+    }
+  }
+}
+
+// The walker covers this square at one of its stops, or on its way there.
+pub spec fn treads_on(width: Int, walk: [Point], x: Int, y: Int) -> Bool {
+  any i, to in walk { sweeps(width, walk[max(i - 1, 0)], to, x, y) }
+}
+
+pub spec fn sweeps(width: Int, from: Point, to: Point, x: Int, y: Int) -> Bool {
+  min(from.x, to.x) <= x < max(from.x, to.x) + width
+    and min(from.y, to.y) <= y < max(from.y, to.y) + width
+}
+
+// The walker keeps off the item, and reaches each standing space that it has.
+pub spec fn serves(item: Item, frame: Frame, width: Int, walk: [Point]) -> Bool {
+  Space { front, one_side, other_side, setback } = item.space
+  (every x: Int, y: Int { not (stands_on(item, frame, x, y) and treads_on(width, walk, x, y)) })
+    and reaches(width, walk, frame, 0, item.width, item.depth, item.depth + front)
+    and reaches(width, walk, frame, -one_side, 0, setback, item.depth)
+    and reaches(width, walk, frame, item.width, item.width + other_side, setback, item.depth)
+}
+
+// The space is `from..to` across the frame, and `back..front` forward. One of no size isn't there.
+pub spec fn reaches(
+  width: Int,
+  walk: [Point],
+  frame: Frame,
+  from: Int,
+  to: Int,
+  back: Int,
+  front: Int,
+) -> Bool {
+  from == to or back == front or any stop in walk {
+    nests(walker_across(frame, width, stop), width, from, to)
+      and nests(walker_forward(frame, width, stop), width, back, front)
+  }
+}
+
+pub spec fn is_at_door(door: Door, width: Int, stop: Point) -> Bool {
+  walker_forward(door.span.frame, width, stop) == 0
+    and nests(walker_across(door.span.frame, width, stop), width, 0, door.span.width)
+}
+
+// Of the walker's side and the stretch `from..to`, the shorter lies within the longer.
+pub spec fn nests(start: Int, width: Int, from: Int, to: Int) -> Bool {
+  (from <= start and start + width <= to) or (start <= from and to <= start + width)
+}
+
+// How far across a frame, and how far forward, the walker begins.
+spec fn walker_across(frame: Frame, width: Int, stop: Point) -> Int {
+  min(frame.across_to(stop.x, stop.y), frame.across_to(stop.x + width - 1, stop.y + width - 1))
+}
+
+spec fn walker_forward(frame: Frame, width: Int, stop: Point) -> Int {
+  min(frame.forward_to(stop.x, stop.y), frame.forward_to(stop.x + width - 1, stop.y + width - 1))
 }
 
 // "Does not fit" says that there are no such frames.
