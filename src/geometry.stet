@@ -124,6 +124,30 @@ pub fn Rect.overlaps(self, other: Rect) -> Bool {
   not common.is_empty()
 }
 
+// They overlap, or share some of an edge. Meeting at a corner isn't enough.
+pub fn Rect.adjoins(self, other: Rect) -> Bool {
+  common = @intersection(other)
+  min(common.width(), common.height()) >= 0 and max(common.width(), common.height()) > 0
+}
+
+// What's below, above and to each side of a hole that overlaps it. Some of those may be empty.
+pub fn Rect.around(self, hole: Rect) -> [Rect; 4] {
+  common = @intersection(hole)
+  [
+    Rect { ..self, top: common.bottom },
+    Rect { ..self, bottom: common.top },
+    Rect { ..common, left: @left, right: common.left },
+    Rect { ..common, left: common.right, right: @right },
+  ]
+}
+
+// Of the points that it has, the nearest to this one.
+pub fn Rect.nearest(self, point: Point) -> Point {
+  require not @is_empty()
+
+  Point { x: point.x.clamp(@left, @right - 1), y: point.y.clamp(@bottom, @top - 1) }
+}
+
 // Where something stands, and which way it's turned. Its own measurements start at `origin`, which
 // is one of its back corners, and run across its back and forward from it.
 pub data Frame { origin: Point, facing: Direction, is_mirrored: Bool = false }

@@ -157,6 +157,7 @@ pub type World {
   pub readonly radiators: List<Fixture> = [],
   pub readonly things: List<Thing> = [],
   grid: Int,
+  route: Int? = none,  // The walker's width, in tiles.
 }
 
 // It has up to three each of doors, windows and radiators.
@@ -182,6 +183,17 @@ pub fn World.random(layout: Layout, edit rng: Rng) -> World {
 
   world
 }
+
+// Every set has a route, so the room has a door.
+pub fn World.random_with_route(layout: Layout, edit rng: Rng) -> World {
+  var world = World.random(layout, edit rng)
+  if world.doors.is_empty() { world.add_door(layout, edit rng) }
+  world.radiators = world.radiators.filter(radiator => not world.is_across_door(radiator))
+  world.route = [1, 1, 2, 2, 2, 3][rng.below(6)]
+  world
+}
+
+pub fn World.route_width(self) -> Int? { @route.map(tiles => tiles * @tile_size) }
 
 pub fn World.grid_size(self) -> Int { @grid * @tile_size }
 
@@ -415,7 +427,17 @@ fn World.thing_json(self, index: Size) -> Text {
     """
 }
 
-pub data Place { body: Set<Tile>, space: Set<Tile>, facing: Tile }
+// `spaces` has the first and last tile of each standing space, and `space` has all their tiles.
+pub data Place { body: Set<Tile>, space: Set<Tile>, spaces: Set<(Tile, Tile)>, facing: Tile }
+
+fn Place.new(body: [Tile], spaces: [List<Tile>], facing: Tile) -> Place {
+  Place {
+    body: Set.of(body),
+    space: Set.of(spaces.flat_map(space => space)),
+    spaces: Set.of(spaces.filter_map(space => (try space.min(), try space.max()))),
+    facing,
+  }
+}
 
 // Whether this row of tiles is against a wall, a whole number of grid steps from either end of it.
 fn World.is_on_grid(self, edge: [Tile], toward: Tile) -> Bool {
@@ -444,10 +466,12 @@ fn World.place(self, thing: Thing, axes: Axes) -> Place? {
   if not (has_back_to_wall or has_side_to_wall) { return none }
 
   body = axes.block(0, 0, width, depth)
-  space = axes.block(0, depth, width, front)
-    + axes.block(-sides.0, setback, sides.0, depth - setback)
-    + axes.block(width, setback, sides.1, depth - setback)
-  if (body + space).any(
+  spaces = [
+    axes.block(0, depth, width, front),
+    axes.block(-sides.0, setback, sides.0, depth - setback),
+    axes.block(width, setback, sides.1, depth - setback),
+  ]
+  if (body + spaces.flat_map(space => space)).any(
     tile => not @floor.has(tile) or @radiators.any(radiator => radiator.tiles.has(tile))
   ) {
     return none
@@ -456,16 +480,12 @@ fn World.place(self, thing: Thing, axes: Axes) -> Place? {
   in_the_way = @doors + @windows.filter(window => thing.height > window.sill)
   if in_the_way.any(fixture => body.any(tile => fixture.tiles.has(tile))) { return none }
 
-  Place { body: Set.of(body), space: Set.of(space), facing: axes.forward }
+  Place(body, spaces, axes.forward)
 }
 
 // The place that these rectangles describe.
 pub fn World.place_of(self, body: Rect, spaces: [Rect], facing: Tile) -> Place {
-  Place {
-    body: Set.of(@tiles_of(body)),
-    space: Set.of(spaces.flat_map(space => @tiles_of(space))),
-    facing,
-  }
+  Place(@tiles_of(body), spaces.map(space => @tiles_of(space)), facing)
 }
 
 // Whether the first things could stand in these places together.
@@ -488,4 +508,45 @@ pub fn can_place_all(places: [List<Place>]) -> Bool {
         places[1..].map(options => options.filter(place => place.can_share_room_with(chosen)))
       )
     )
+}
+
+// The walker has as many columns, and as many rows, in common with a block as the smaller one has.
+fn overlaps_fully(walker: Tile, width: Int, first: Tile, last: Tile) -> Bool {
+  [(walker.0, first.0, last.0), (walker.1, first.1, last.1)].all(
+    ((start, low, high)) => min(start + width, high + 1) - max(start, low)
+      == min(width, high + 1 - low)
+  )
+}
+
+// For each door and each standing space, where the walker reaches it. It's named by its first tile.
+fn World.goals(self, placed: [Place], width: Int) -> List<List<Tile>> {
+  thresholds = @doors.map(door => {
+    tiles = @tiles_of(door.stretch.strip(width * @tile_size))
+    (tiles[0], tiles[tiles.size - 1])
+  })
+
+  (thresholds + placed.flat_map(place => place.spaces.keys())).map(
+    ((first, last)) => @floor.keys().filter(tile => overlaps_fully(tile, width, first, last))
+  )
+}
+
+// Tries a walker from each place at the first door, and moves it a tile at a time.
+pub fn World.has_route(self, placed: [Place]) -> Bool {
+  width = @route else return true
+  solids = placed.map(place => place.body) + @radiators.map(radiator => radiator.tiles)
+  free = @floor.difference(Set.of(solids.flat_map(solid => solid.keys())))
+  goals = @goals(placed, width)
+  goals[0].any(start => {
+    var reached = Set<Tile>(), pending: List<Tile> = [start]
+    while pending.pop() is some(at) {
+      if reached.has(at) or not tiles_in(at.0, at.1, width, width).all(tile => free.has(tile)) {
+        continue
+      }
+
+      reached.add(at)
+      pending.extend(headings.map(heading => step(at, heading)))
+    }
+
+    goals.all(goal => goal.any(tile => reached.has(tile)))
+  })
 }

@@ -21,6 +21,9 @@ pub fn Wall.frame(self) -> Frame {
   Frame { origin: @start, facing: @direction().anticlockwise() }
 }
 
+// The millimetre just behind it.
+pub fn Wall.backing(self) -> Rect { @frame().rect(0, -1, @length(), 1) }
+
 pub fn Wall.has(self, point: Point) -> Bool {
   line = @line()
   line.left <= point.x <= line.right and line.bottom <= point.y <= line.top
@@ -115,7 +118,7 @@ fn faces_in(walls: [Wall], wall: Wall) -> Bool {
   claim if result { is_boundary(walls, wall.frame(), wall.exact_length()) }
 
   side_of(walls, wall.frame().rect(0, 0, wall.length(), 1)) is :inside
-    and side_of(walls, wall.frame().rect(0, -1, wall.length(), 1)) is :outside
+    and side_of(walls, wall.backing()) is :outside
 }
 
 fn straight_walls(corners: [Point]) -> List<Wall> {

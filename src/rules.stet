@@ -143,7 +143,13 @@ pub spec fn is_sound(room: Room, items: [Item], frames: [Frame]) -> Bool {
 
 // A walk lists where a square walker stops, by its lower left corner. This one takes it to every
 // door and every standing space, and keeps it in the room and off the radiators and the furniture.
-pub spec fn is_route(room: Room, items: [Item], frames: [Frame], width: Int, walk: [Point]) -> Bool {
+pub spec fn is_route(
+  room: Room,
+  items: [Item],
+  frames: [Frame],
+  width: Int,
+  walk: [Point],
+) -> Bool {
   joins_doors(room, width, walk)
     and frames.size == items.size
     and every i, item in items { serves(item, frames[i], width, walk) }
@@ -184,7 +190,9 @@ pub spec fn sweeps(width: Int, from: Point, to: Point, x: Int, y: Int) -> Bool {
 // The walker keeps off the item, and reaches each standing space that it has.
 pub spec fn serves(item: Item, frame: Frame, width: Int, walk: [Point]) -> Bool {
   Space { front, one_side, other_side, setback } = item.space
-  (every x: Int, y: Int { not (stands_on(item, frame, x, y) and treads_on(width, walk, x, y)) })
+  (every x: Int, y: Int {
+    not (stands_on(item, frame, x, y) and treads_on(width, walk, x, y))
+  })
     and reaches(width, walk, frame, 0, item.width, item.depth, item.depth + front)
     and reaches(width, walk, frame, -one_side, 0, setback, item.depth)
     and reaches(width, walk, frame, item.width, item.width + other_side, setback, item.depth)

@@ -4,11 +4,15 @@
 import ./furniture { Item }
 import ./geometry { Frame, Length, Point, Rect }
 import ./room { Door, Room }
-import ./rules {
-  is_at_door, is_route, is_walk, joins_doors, serves, sweeps, treads_on,
-}
+import ./rules { is_at_door, is_route, is_walk, joins_doors, serves, sweeps, treads_on }
 
 pub data Walker { width: Length }
+
+// The positions where it would overlap something solid.
+pub fn Walker.blocked_by(self, solid: Rect) -> Rect {
+  if solid.is_empty() { return solid }
+  Rect { ..solid, left: solid.left - @width + 1, bottom: solid.bottom - @width + 1 }
+}
 
 // The positions where it overlaps a standing space as fully as their sizes allow.
 pub fn Walker.goal_in(self, space: Rect) -> Rect {

@@ -1,0 +1,87 @@
+import random
+import ./budget { OutOfSteps }
+import ./furniture { Item, Space }
+import ./geometry { Frame, Length }
+import ./model { Layout, World }
+import ./room as rooms
+import ./tracks
+
+fn find_walk(
+  room: Room,
+  width: Length,
+  items: [Item],
+  frames: [Frame],
+  steps: Size = 1_000_000,
+) -> List<Point>? {
+  var budget = Budget(steps), floor = Floor(room, Walker { width }, edit budget)
+  for i, item in items { floor.add(item.footprint(frames[i]), edit budget) }
+  walk = try floor.find_walk(edit budget)
+  expect Walker { width }.can_follow(walk, room, items, frames)
+  walk
+}
+
+// A radiator from the far wall ends 100 mm short of the wide doorway, and parts the room.
+const parted = """
+  \{"name": "Parted", "outline": [[0, 0], [2000, 0], [2000, 2000], [0, 2000]],
+   "doors": [\{"hinge": [0, 0], "latch": [2000, 0], "opens": "sliding"}], "windows": [],
+   "radiators": [\{"from": [950, 2000], "to": [1050, 2000], "depth": 1900}]}
+  """
+
+const chest = Item {
+  name: "Chest",
+  width: 600,
+  depth: 400,
+  height: 800,
+  space: Space { front: 600 },
+}
+
+fn at_far_wall(x: Int) -> Frame { Frame { origin: Point { x, y: 2000 }, facing: :down } }
+
+test "a doorway may open on two parts of a room, but one walker only gets into one of them" {
+  room = rooms.read(parted)
+  frames = [at_far_wall(600), at_far_wall(2000)]
+  expect find_walk(room, 101, [chest], [each(frames)]) is not none
+  expect find_walk(room, 101, [chest, chest], frames) is none
+  expect find_walk(room, 100, [chest, chest], frames) is not none
+}
+
+test "a walker that's larger than the room has no route" {
+  expect find_walk(rooms.read(parted), each(2001, 1_000_000), [], []) is none
+}
+
+test "looking for a route uses up steps" {
+  expect find_walk(
+    rooms.read(parted),
+    100,
+    [chest],
+    [at_far_wall(600)],
+    steps: 20,
+  ) fails OutOfSteps {}
+}
+
+// The items may overlap each other here, which makes for more kinds of gap.
+test "a walk is found exactly when moving a tile at a time finds one" {
+  set_time_limit(120s)
+  layout = each(Layout.all)
+  var rng = random.new(each(700..704)), open = 0, shut = 0
+  for _ in 0..250 {
+    world = World.random_with_route(layout, edit rng)
+    room = rooms.read(world.room_json())
+    var items = List<Item>(), frames = List<Frame>(), placed = List<model.Place>()
+    for item in furniture.read(world.sets_json())[world.things.size - 1].items {
+      track = rng.choice(tracks.find(room, item, world.tile_size)) else continue
+      frame = track.frame_at(rng.below(track.count))
+      footprint = item.footprint(frame)
+      items.push(item)
+      frames.push(frame)
+      placed.push(
+        world.place_of(footprint.body, footprint.spaces, (frame.facing.dx, frame.facing.dy))
+      )
+      walk = find_walk(room, world.route_width() else panic("it has a route"), items, frames)
+      expect (walk is not none) == world.has_route(placed)
+      if walk is none { shut += 1 } else { open += 1 }
+    }
+  }
+
+  expect open >= 100 and shut >= 100
+}
