@@ -1,17 +1,21 @@
 // The evidence that a set fits a room. Whatever proposes the places, only `Arrangement.of` can turn
 // them into an Arrangement.
 import ./furniture { Footprint, FurnitureSet, Item }
-import ./geometry { Frame }
+import ./geometry { Frame, Point }
 import ./room { Room }
 import ./rules {
-  has_floor, is_against_wall, is_sound, keeps_off, lets_doors_open, lets_light_in, may_stand,
+  has_floor, is_against_wall, is_sound, keeps_off, keeps_route, lets_doors_open, lets_light_in,
+  may_stand,
 }
+import ./walker { Walker }
 
-// `frames[i]` is where `set.items[i]` stands.
+// `frames[i]` is where `set.items[i]` stands. If the set has a route, `walk` is where its walker
+// stops.
 pub type Arrangement {
   pub readonly room: Room,
   pub readonly set: FurnitureSet,
   pub readonly frames: List<Frame>,
+  pub readonly walk: List<Point>,
 }
   // Every item has a place.
   claim @frames.size == @set.items.size
@@ -22,12 +26,19 @@ pub type Arrangement {
   claim every i, item in @set.items {
     every j, other in @set.items { i == j or keeps_off(item, @frames[i], other, @frames[j]) }
   }
+  claim keeps_route(@room, @set, @frames, @walk)
 
-// Returns none if an item has no place, or a place breaks a rule.
-pub fn Arrangement.of(room: Room, set: FurnitureSet, frames: [Frame]) -> Arrangement? {
-  claim (result is not none) == is_sound(room, set.items, frames)
+// Returns none if an item has no place, or a place or the walk breaks a rule.
+pub fn Arrangement.of(
+  room: Room,
+  set: FurnitureSet,
+  frames: [Frame],
+  walk: [Point] = [],
+) -> Arrangement? {
+  claim (result is not none)
+    == (is_sound(room, set.items, frames) and keeps_route(room, set, frames, walk))
   claim if result is some(made) {
-    made.room == room and made.set == set and made.frames == frames
+    made.room == room and made.set == set and made.frames == frames and made.walk == walk
   }
 
   if frames.size != set.items.size { return none }
@@ -38,7 +49,11 @@ pub fn Arrangement.of(room: Room, set: FurnitureSet, frames: [Frame]) -> Arrange
     }
   }
 
-  Arrangement { room, set, frames: copy frames }
+  if set.route is some(width) and not Walker { width }.can_follow(walk, room, set.items, frames) {
+    return none
+  }
+
+  Arrangement { room, set, frames: copy frames, walk: copy walk }
 }
 
 pub fn Arrangement.footprints(self) -> List<Footprint> {

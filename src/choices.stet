@@ -85,9 +85,14 @@ pub fn Choices.certain_footprint(self, tracks: [Track]) -> Footprint? {
     }
   }
 
+  (first, last) = try @ends(tracks)
+  first.intersection(last)
+}
+
+// Its footprints at both ends of its run, once it's down to a single one.
+pub fn Choices.ends(self, tracks: [Track]) -> (Footprint, Footprint)? {
   [run] = @runs else return none
-  track = tracks[run.track]
-  track.footprint_at(run.from).intersection(track.footprint_at(run.to - 1))
+  (tracks[run.track].footprint_at(run.from), tracks[run.track].footprint_at(run.to - 1))
 }
 
 // Keeps the earlier choices, and returns the later ones. Neither part is empty.

@@ -32,10 +32,14 @@ pub fn Floor.new(room: Room, walker: Walker, edit budget: Budget) -> Floor {
   floor
 }
 
-pub fn Floor.add(edit self, footprint: Footprint, edit budget: Budget) {
-  @block(footprint.body, edit budget)
-  for space in footprint.spaces {
-    if not space.is_empty() { @goals.push(@walker.goal_in(space)) }
+// Adds an item that stands somewhere from `first` to `last` along a wall. The walker gets the
+// benefit of the doubt: it's only kept off the floor that's covered wherever the item stands, and
+// may reach a standing space wherever that could be.
+pub fn Floor.add(edit self, first: Footprint, last: Footprint, edit budget: Budget) {
+  @block(first.body.intersection(last.body), edit budget)
+  for i, space in first.spaces {
+    if space.is_empty() { continue }
+    @goals.push(@walker.goal_in(space).spanning(@walker.goal_in(last.spaces[i])))
   }
 }
 

@@ -14,7 +14,11 @@ fn find_walk(
   steps: Size = 1_000_000,
 ) -> List<Point>? {
   var budget = Budget(steps), floor = Floor(room, Walker { width }, edit budget)
-  for i, item in items { floor.add(item.footprint(frames[i]), edit budget) }
+  for i, item in items {
+    footprint = item.footprint(frames[i])
+    floor.add(footprint, footprint, edit budget)
+  }
+
   walk = try floor.find_walk(edit budget)
   expect Walker { width }.can_follow(walk, room, items, frames)
   walk

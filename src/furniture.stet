@@ -4,8 +4,9 @@ import ./geometry { Direction, Frame, Gap, Length, Rect }
 import ./names { Name }
 import ./rules { floor_asked, needs_free, stands_on }
 
-// An empty set would earn its description in any room.
-pub data FurnitureSet is Json { description: Name, items: List<Item> }
+// An empty set would earn its description in any room. `route` is the width of a walker that has to
+// reach every door and standing space.
+pub data FurnitureSet is Json { description: Name, items: List<Item>, route: Length? = none }
   where not items.is_empty(), "a set needs at least one item"
 
 // The width runs along its back, which stands against a wall. If it may stand `sideways`, as a

@@ -31,6 +31,17 @@ test "a set's demand adds up its furniture and standing spaces" {
   expect read(listing)[0].demand() == 2_000_000 + 300_000 + 1_050_000 + 600_000 + 400_000 + 560_000
 }
 
+fn with_route(width: Str) -> Text { listing.replace(`"items"`, "\"route\": {width}, \"items\"") }
+
+test "a route is a whole number of millimetres, up to a kilometre, and asks for no floor" {
+  expect read(listing)[0].route is none and read(with_route("null"))[0].route is none
+  expect read(with_route("1"))[0].route == 1 and read(with_route("1000000"))[0].route == 1_000_000
+  expect read(with_route("450"))[0].demand() == read(listing)[0].demand()
+  for bad in ["0", "-450", "1000001", "450.5", "1e30", `"450"`] {
+    expect read(with_route(bad)) fails json.Error { .. }
+  }
+}
+
 test "mistakes in the file are refused" {
   expect read(`{"sets": []}`) fails json.Error { .. }
   expect read(`{"sets": [{"description": "bedroom", "items": []}]}`) fails json.Error { .. }

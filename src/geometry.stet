@@ -104,6 +104,16 @@ pub fn Rect.including(self, point: Point) -> Rect {
   }
 }
 
+// The smallest rectangle that holds both.
+pub fn Rect.spanning(self, other: Rect) -> Rect {
+  Rect {
+    left: min(@left, other.left),
+    bottom: min(@bottom, other.bottom),
+    right: max(@right, other.right),
+    top: max(@top, other.top),
+  }
+}
+
 pub fn Rect.intersection(self, other: Rect) -> Rect {
   Rect {
     left: max(@left, other.left),

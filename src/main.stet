@@ -85,6 +85,10 @@ fn run(options: Options) -> Exit {
       and (last furniture.read returned sets and sets == tried)
   }
 
+  claim before assess(tested, tried, _) {
+    not tested.doors.is_empty() or every set in tried { set.route is none }
+  }
+
   claim before plan.draw(drawn) { last assess returned made and identical(made, drawn) }
   claim if succeeds {
     last assess returned made and io.printed() == report.write(made) and result == exit_for(made)
@@ -94,6 +98,12 @@ fn run(options: Options) -> Exit {
 
   listed = load(options.room, source => room.read(source))
   sets = load(options.sets, source => furniture.read(source))
+  if listed.doors.is_empty() and sets.first_where(set => set.route is not none) is some(set) {
+    message =
+      "{options.room}: the room has no door, but \"{set.description}\" needs a route from one"
+    fail Failure { exit: :bad_input, message }
+  }
+
   assessment = assess(listed, sets, Limits { grid: options.grid, steps: options.steps })
   if options.svg is some(file) { save_plan(assessment, file, [options.room, options.sets]) }
   io.with_stdout(add => add(report.write(assessment))) catch e {

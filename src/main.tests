@@ -13,6 +13,7 @@ const attic_landing_report: Str = embed "../test/attic-landing.txt"
 const attic_swing_report: Str = embed "../test/attic-swing.txt"
 const attic_radiators_report: Str = embed "../test/attic-radiators.txt"
 const attic_lockers_report: Str = embed "../test/attic-lockers.txt"
+const box_route_report: Str = embed "../test/box-route.txt"
 
 fn with_tool(scene: fn()) {
   files = [("back.json", back_bedroom), ("box.json", box_room), ("sets.json", bedrooms)]
@@ -245,6 +246,104 @@ test "an undecided set casts no doubt on its own description, once that's earned
     write_file("both.json", "\{\"sets\": [{bunk_room}, {locker_room}]}")
     expect run_command("attic.json both.json --steps 100000")
       == CommandResult { stdout: attic_lockers_report }
+  })
+}
+
+const single_bed = """
+  \{"name": "Bed", "width": 900, "depth": 1900, "height": 550,
+   "space": \{"one_side": 600, "setback": 400}}
+  """
+
+fn wardrobe(width: Int, front: Int) -> Text {
+  """
+    \{"name": "Wardrobe", "width": {width}, "depth": 600, "height": 2000, "space": \{"front": {front}}}
+    """
+}
+
+fn set_json(description: Str, route: Int?, items: [Text]) -> Text {
+  field: Text = if route is some(width) { "\"route\": {width}, " } else { "" }
+  "\{\"description\": \"{description}\", {field}\"items\": [{items.join(", ")}]}"
+}
+
+fn single_set(description: Str, route: Int?) -> Text {
+  set_json(description, route, [single_bed, wardrobe(1200, 700)])
+}
+
+fn run_sets(room_json: Str, sets: [Text], options: Str = "") -> CommandResult {
+  write_file("room.json", room_json)
+  write_file("sets.json", "\{\"sets\": [{sets.join(", ")}]}")
+  run_command("room.json sets.json {options}".trim())
+}
+
+const box_door = `{"hinge": [900, 0], "latch": [100, 0], "opens": "inward"}`
+
+fn long_box_room(doors: Str = box_door) -> Text {
+  """
+    \{"name": "Box room", "outline": [[0, 0], [2100, 0], [2100, 3100], [0, 3100]], "doors": [{doors}],
+     "windows": [\{"from": [900, 3100], "to": [1800, 3100], "sill": 900}],
+     "radiators": [\{"from": [2100, 800], "to": [2100, 1400], "depth": 100}]}
+    """
+}
+
+test "the search goes on past an arrangement that has no route" with scenarios {
+  with_tool(() => {
+    expect run_sets(long_box_room(), [single_set("single bedroom", 500)], "--grid 100")
+      == CommandResult { stdout: box_route_report }
+  })
+}
+
+// The bed can only lie across the room, between its two doors.
+fn run_middle_room(width: Int, radiators: Str = "") -> CommandResult {
+  listing = """
+    \{"name": "Middle room", "outline": [[0, 0], [{width}, 0], [{width}, 3200], [0, 3200]],
+     "doors": [\{"hinge": [800, 0], "latch": [1560, 0], "opens": "inward"},
+       \{"hinge": [1560, 3200], "latch": [800, 3200], "opens": "sliding"}],
+     "windows": [], "radiators": [{radiators}]}
+    """
+  run_sets(listing, [set_json("single bedroom", 450, [single_bed])])
+}
+
+fn parted(area: Str) -> CommandResult {
+  stdout = """
+    Middle room: no description earned
+
+    The floor is {area} m².
+    Set             Asks for  Result
+    single bedroom   2.61 m²  does not fit on a 50 mm grid with a 450 mm route
+
+    """
+  CommandResult { exit_code: 1, stdout }
+}
+
+test "furniture may not part two doors" with scenarios {
+  with_tool(() => {
+    expect run_middle_room(2349) == parted("7.51")
+    expect run_middle_room(2350).exit_code == 0
+  })
+}
+
+test "a radiator narrows a route" with scenarios {
+  with_tool(() => {
+    radiator = `{"from": [2400, 600], "to": [2400, 2600], "depth": 51}`
+    expect run_middle_room(2400, radiator) == parted("7.68")
+    expect run_middle_room(2400, radiator.replace("51", "50")).exit_code == 0
+  })
+}
+
+test "a room with no door is refused if any set has a route" with scenarios {
+  with_tool(() => {
+    sets = [single_set("small bedroom", none), set_json("guest room", 400, [single_bed])]
+    expect run_sets(long_box_room(doors: ""), sets, "--svg plan.svg")
+      == refusal(`room.json: the room has no door, but "guest room" needs a route from one`)
+    expect read_file("plan.svg") is none
+    expect run_sets(long_box_room(doors: ""), sets[..1]).exit_code == 0
+  })
+}
+
+test "a route of no width is refused" with scenarios {
+  with_tool(() => {
+    expect run_sets(long_box_room(), [single_set("single bedroom", 0)])
+      == refusal(`sets.json: "sets[0].route": must be 1 to 1000000`)
   })
 }
 

@@ -411,8 +411,9 @@ fn World.add_thing(edit self, edit rng: Rng) {
 // One set has the first thing, the next has two, and so on. So the last is the most demanding.
 pub fn World.sets_json(self) -> Text {
   items = List.filled_by(@things.size, i => @thing_json(i))
+  route: Text = if @route_width() is some(width) { "\"route\": {width}, " } else { "" }
   sets = List.filled_by(items.size, i => """
-    \{"description": "room for {i + 1}", "items": [{items[..i + 1].join(", ")}]}
+    \{"description": "room for {i + 1}", {route}"items": [{items[..i + 1].join(", ")}]}
     """)
   "\{\"sets\": [{sets.join(", ")}]}"
 }
@@ -491,7 +492,7 @@ pub fn World.place_of(self, body: Rect, spaces: [Rect], facing: Tile) -> Place {
 // Whether the first things could stand in these places together.
 pub fn World.allows(self, placed: [Place]) -> Bool {
   places = @places()
-  every i, place in placed {
+  @has_route(placed) and every i, place in placed {
     places[i].has(place) and placed[..i].all(other => other.can_share_room_with(place))
   }
 }
@@ -508,6 +509,18 @@ pub fn can_place_all(places: [List<Place>]) -> Bool {
         places[1..].map(options => options.filter(place => place.can_share_room_with(chosen)))
       )
     )
+}
+
+// Taking a thing away never spoils a route, so this gives up as soon as those placed have none.
+pub fn World.can_furnish(self, places: [List<Place>], placed: [Place] = []) -> Bool {
+  if not (can_place_all(places) and @has_route(placed)) { return false }
+  first = places.first() else return true
+  first.any(
+    chosen => @can_furnish(
+      places[1..].map(options => options.filter(place => place.can_share_room_with(chosen))),
+      placed + [chosen],
+    )
+  )
 }
 
 // The walker has as many columns, and as many rows, in common with a block as the smaller one has.

@@ -3,7 +3,7 @@ import unicode
 import ./arrangement { Arrangement }
 import ./assessment { Assessment }
 import ./furniture { Item, Space }
-import ./geometry { Direction, Frame, Rect }
+import ./geometry { Direction, Frame, Length, Rect }
 import ./search { Limits, Outcome }
 import ./sketch
 
@@ -76,32 +76,40 @@ fn trial_rows(assessment: Assessment) -> List<List<Text>> {
   claim every i, trial in assessment.trials {
     result[i + 1] is [description, _, outcome]
       and description == trial.set.description
-      and says(outcome, trial.outcome, assessment.limits.grid)
+      and says(outcome, trial.outcome, assessment.limits.grid, trial.set.route)
   }
 
   var rows: List<List<Text>> = [["Set", "Asks for", "Result"]]
   for trial in assessment.trials {
-    result = describe_outcome(trial.outcome, assessment.limits)
+    result = describe_outcome(trial.outcome, assessment.limits, trial.set.route)
     rows.push([trial.set.description, square_metres(trial.set.demand()), result])
   }
 
   rows
 }
 
-spec fn says(text: Str, outcome: Outcome, grid: Int) -> Bool {
+spec fn says(text: Str, outcome: Outcome, grid: Int, route: Length?) -> Bool {
   opaque
   text.starts_with("fits") == (outcome is :fits(_))
     and text.starts_with("does not fit") == (outcome is :does_not_fit)
-    and (outcome is not :does_not_fit or text == "does not fit on a {grid} mm grid")
     and text.starts_with("undecided") == (outcome is :undecided)
+    and match (outcome, route) {
+      (:fits(_), none) => text == "fits"
+      (:fits(_), some(width)) => text == "fits with a {width} mm route"
+      (:does_not_fit, none) => text == "does not fit on a {grid} mm grid"
+      (:does_not_fit, some(width)) =>
+        text == "does not fit on a {grid} mm grid with a {width} mm route"
+      (:undecided, _) => true
+    }
 }
 
-fn describe_outcome(outcome: Outcome, limits: Limits) -> Text {
-  claim says(result, outcome, limits.grid)
+fn describe_outcome(outcome: Outcome, limits: Limits, route: Length?) -> Text {
+  claim says(result, outcome, limits.grid, route)
 
+  with_route: Text = if route is some(width) { " with a {width} mm route" } else { "" }
   match outcome {
-    :fits(_) => "fits"
-    :does_not_fit => "does not fit on a {limits.grid} mm grid"
+    :fits(_) => "fits{with_route}"
+    :does_not_fit => "does not fit on a {limits.grid} mm grid{with_route}"
     :undecided => "undecided after {limits.steps.with_commas()} steps"
   }
 }

@@ -141,6 +141,12 @@ pub spec fn is_sound(room: Room, items: [Item], frames: [Frame]) -> Bool {
   }
 }
 
+// A set with no route needs no walk.
+pub spec fn keeps_route(room: Room, set: FurnitureSet, frames: [Frame], walk: [Point]) -> Bool {
+  width = set.route else return true
+  is_route(room, set.items, frames, width, walk)
+}
+
 // A walk lists where a square walker stops, by its lower left corner. This one takes it to every
 // door and every standing space, and keeps it in the room and off the radiators and the furniture.
 pub spec fn is_route(
@@ -233,7 +239,7 @@ spec fn walker_forward(frame: Frame, width: Int, stop: Point) -> Int {
   min(frame.forward_to(stop.x, stop.y), frame.forward_to(stop.x + width - 1, stop.y + width - 1))
 }
 
-// "Does not fit" says that there are no such frames.
+// "Does not fit" says that no such frames have a walk that keeps the route.
 pub spec fn fits_on_grid(room: Room, items: [Item], frames: [Frame], grid: Length) -> Bool {
   is_sound(room, items, frames)
     and every i, item in items { is_on_grid(room, item, frames[i], grid) }

@@ -1,16 +1,19 @@
 // Looks for an arrangement of one set. It tries each item at the first of its choices. While some
 // of them clash, it halves the choices of one, and rules out whatever that leaves no room for.
+// It does the same while they leave no route.
 part proofs/search
 
 import ./arrangement { Arrangement }
 import ./budget { Budget, OutOfSteps }
 import ./choices { Choices, Spot, clashes_at, is_on_tracks }
-import ./furniture { FurnitureSet, Item }
-import ./geometry { Frame, Length }
+import ./floor { Floor }
+import ./furniture { Footprint, FurnitureSet, Item }
+import ./geometry { Frame, Length, Point }
 import ./room { Room }
-import ./rules { fits_on_grid, is_on_grid, may_stand }
+import ./rules { fits_on_grid, is_on_grid, keeps_route, may_stand }
 import ./shapes { is_in_range, shape_for, shape_of, shapes_are_apart }
 import ./tracks { Track, is_repeat }
+import ./walker { Walker }
 
 pub type Outcome = fits(Arrangement) | does_not_fit | undecided
 
@@ -21,17 +24,22 @@ pub fn arrange(room: Room, set: FurnitureSet, limits: Limits) -> Outcome {
   claim before Budget.new(steps) { steps == limits.steps }
   claim (result is :undecided) == (Budget.spend failed _)
   claim if result is :does_not_fit {
-    every frames: List<Frame> { not fits_on_grid(room, set.items, frames, limits.grid) }
+    every frames: List<Frame>, walk: List<Point> {
+      not (fits_on_grid(room, set.items, frames, limits.grid)
+        and keeps_route(room, set, frames, walk))
+    }
   }
 
   var budget = Budget(limits.steps)
-  found = find_frames(room, set.items, limits.grid, edit budget) catch OutOfSteps {} {
-    return :undecided
-  }
+  found = propose(room, set, limits.grid, edit budget) catch OutOfSteps {} { return :undecided }
 
-  frames = found else return :does_not_fit
-  :fits(Arrangement.of(room, set, frames) else panic("the search proposed an unsound arrangement"))
+  Proposal { frames, walk } = found else return :does_not_fit
+  :fits(
+    Arrangement.of(room, set, frames, walk) else panic("the search proposed an unsound arrangement")
+  )
 }
+
+data Proposal { frames: List<Frame>, walk: List<Point> = [] }
 
 // What stays the same for one item throughout a search. Items that differ only in name are twins.
 // Swapping them changes nothing, so the later twin only tries the spots after the earlier one's.
@@ -41,12 +49,15 @@ data Piece { tracks: List<Track>, demand: Int, first_twin: Size }
 // rest.
 data Branch { choices: List<Choices>, narrowed: List<Size> }
 
-fn find_frames(room: Room, items: [Item], grid: Length, edit budget: Budget) -> List<Frame>? {
+fn propose(room: Room, set: FurnitureSet, grid: Length, edit budget: Budget) -> Proposal? {
   claim fails == (Budget.spend failed _)
   claim if succeeds and result is none {
-    every frames: List<Frame> { not fits_on_grid(room, items, frames, grid) }
+    every frames: List<Frame>, walk: List<Point> {
+      not (fits_on_grid(room, set.items, frames, grid) and keeps_route(room, set, frames, walk))
+    }
   }
 
+  items = set.items
   var pieces = List<Piece>()
   for i, item in items {
     invariant pieces.size == i and stand_for(pieces, room, items, grid)
@@ -79,7 +90,8 @@ fn find_frames(room: Room, items: [Item], grid: Length, edit budget: Budget) -> 
     would_be_sought(pieces, room, items, grid, frames, [])
   }
 
-  explore(pieces, edit budget)
+  bare = set.route.map(width => Floor(room, Walker { width }, edit budget))
+  explore(pieces, bare, edit budget)
 }
 
 // Each piece has a spot on its tracks, and none clashes with another.
@@ -105,7 +117,8 @@ spec fn allows(choices: [Choices], spots: [Spot]) -> Bool {
   spots.size == choices.size and every i, open in choices { open.has(spots[i]) }
 }
 
-fn explore(pieces: [Piece], edit budget: Budget) -> List<Frame>? {
+// `bare` is the floor with no furniture on it, if there has to be a route.
+fn explore(pieces: [Piece], bare: Floor?, edit budget: Budget) -> Proposal? {
   claim fails == (Budget.spend failed _)
   claim if succeeds and result is none {
     every spots: List<Spot> { not is_sought(pieces, spots) }
@@ -126,7 +139,16 @@ fn explore(pieces: [Piece], edit budget: Budget) -> List<Frame>? {
 
     var branch = popped
     if not branch.settle(pieces, edit budget) { continue }
-    chosen = branch.item_to_split(pieces, edit budget) else return branch.first_frames(pieces)
+    if bare is some(floor) and branch.is_shut_in(pieces, floor, edit budget) { continue }
+    chosen = branch.item_to_split(pieces, edit budget) else {
+      floor = bare else return Proposal { frames: branch.first_frames(pieces) }
+      if branch.first_walk(pieces, floor, edit budget) is some(walk) {
+        return Proposal { frames: branch.first_frames(pieces), walk }
+      }
+
+      branch.most_in_doubt(pieces, i => branch.choices[i].size() > 1)
+        else panic("with one choice each, the items either have a route or are shut in")
+    }
 
     var later = Branch { choices: branch.choices, narrowed: [chosen] }
     later.choices[chosen] = branch.choices[chosen].split_off()
@@ -176,15 +198,21 @@ fn Branch.settle(edit self, pieces: [Piece], edit budget: Budget) -> Bool {
   true
 }
 
+// Whether what's already certain leaves no route, whichever of their choices the items are given.
+fn Branch.is_shut_in(self, pieces: [Piece], bare: Floor, edit budget: Budget) -> Bool {
+  var floor = copy bare
+  for i, choices in @choices {
+    if choices.ends(pieces[i].tracks) is some((first, last)) { floor.add(first, last, edit budget) }
+  }
+
+  floor.find_region(edit budget) is none
+}
+
 // Of the items that clash at their first choices, picks the one with the most floor still in doubt.
 // Returns none if nothing clashes. Once a branch has settled, an item with a single choice clashes
 // with nothing, so the one that's picked can be split.
 fn Branch.item_to_split(self, pieces: [Piece], edit budget: Budget) -> Size? {
-  footprints = List.filled_by(pieces.size, i => {
-    (track, position) = @choices[i].first()
-    pieces[i].tracks[track].footprint_at(position)
-  })
-
+  footprints = @first_footprints(pieces)
   var clashes = List.filled(pieces.size, false)
   for i, footprint in footprints {
     budget.spend(i)
@@ -196,9 +224,26 @@ fn Branch.item_to_split(self, pieces: [Piece], edit budget: Budget) -> Size? {
     }
   }
 
-  List.filled_by(pieces.size, i => i).filter(i => clashes[i]).max_by(i => {
+  @most_in_doubt(pieces, i => clashes[i])
+}
+
+fn Branch.most_in_doubt(self, pieces: [Piece], is_suspect: fn(Size) -> Bool) -> Size? {
+  List.filled_by(pieces.size, i => i).filter(i => is_suspect(i)).max_by(i => {
     certain = @choices[i].certain_footprint(pieces[i].tracks)
     pieces[i].demand - (certain?.area() else 0)
+  })
+}
+
+fn Branch.first_walk(self, pieces: [Piece], bare: Floor, edit budget: Budget) -> List<Point>? {
+  var floor = copy bare
+  for footprint in @first_footprints(pieces) { floor.add(footprint, footprint, edit budget) }
+  floor.find_walk(edit budget)
+}
+
+fn Branch.first_footprints(self, pieces: [Piece]) -> List<Footprint> {
+  List.filled_by(pieces.size, i => {
+    (track, position) = @choices[i].first()
+    pieces[i].tracks[track].footprint_at(position)
   })
 }
 

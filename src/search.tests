@@ -1,5 +1,5 @@
 import random
-import ./furniture { Footprint, Space }
+import ./furniture { Space }
 import ./model { Layout, Place, World, can_place_all }
 import ./room as rooms
 
@@ -64,6 +64,11 @@ fn place_of(world: World, footprint: Footprint, frame: Frame) -> Place {
   world.place_of(footprint.body, footprint.spaces, (frame.facing.dx, frame.facing.dy))
 }
 
+fn places_of(world: World, arrangement: Arrangement) -> List<Place> {
+  footprints = arrangement.footprints()
+  List.filled_by(footprints.size, i => place_of(world, footprints[i], arrangement.frames[i]))
+}
+
 // A position that's missed seldom changes whether a whole set fits, so this compares them all.
 test "an item's tracks hold just the places where it could stand alone" {
   set_time_limit(120s)
@@ -99,10 +104,7 @@ test "the search finds an arrangement exactly when trying everything does" {
     }) {
       :fits(arrangement) => {
         fitting += 1
-        footprints = arrangement.footprints()
-        expect world.allows(
-          List.filled_by(set.items.size, i => place_of(world, footprints[i], arrangement.frames[i]))
-        )
+        expect world.allows(places_of(world, arrangement))
       }
       :does_not_fit => {
         expect not can_place_all(places)
@@ -114,4 +116,30 @@ test "the search finds an arrangement exactly when trying everything does" {
 
   // Both answers have to be common, or the comparison would show little.
   expect fitting >= 50 and too_crowded >= 25
+}
+
+test "with a route, the search finds an arrangement exactly when trying everything does" {
+  set_time_limit(120s)
+  layout = each(Layout.all)
+  var rng = random.new(each(800..808)), fitting = 0, rearranged = 0, shut_in = 0
+  for _ in 0..150 {
+    world = World.random_with_route(layout, edit rng)
+    (room, limits) = (rooms.read(world.room_json()), Limits { ..plenty, grid: world.grid_size() })
+    set = furniture.read(world.sets_json())[world.things.size - 1]
+    without_route = arrange(room, FurnitureSet { ..set, route: none }, limits)
+    match arrange(room, set, limits) {
+      :fits(arrangement) => {
+        expect world.allows(places_of(world, arrangement))
+        fitting += 1
+        if without_route is :fits(first) and first.frames != arrangement.frames { rearranged += 1 }
+      }
+      :does_not_fit => {
+        expect not world.can_furnish(world.places())
+        if without_route is :fits(_) { shut_in += 1 }
+      }
+      :undecided => panic("a small room ran out of steps")
+    }
+  }
+
+  expect fitting >= 20 and rearranged >= 3 and shut_in >= 10
 }

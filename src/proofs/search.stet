@@ -2,7 +2,7 @@
 // tracks, those spots don't clash, and twins can swap until they're in order.
 part of search
 
-// What `find_frames` knows of the pieces that it has made so far.
+// What `propose` knows of the pieces that it has made so far.
 spec fn stand_for(pieces: [Piece], room: Room, items: [Item], grid: Length) -> Bool {
   pieces.size <= items.size
     and (every i, piece in pieces { has_every_place(piece.tracks, room, items[i], grid) })
