@@ -2,7 +2,7 @@
 import ./arrangement { Arrangement }
 import ./furniture { FurnitureSet }
 import ./room { Room }
-import ./rules { floor_asked }
+import ./rules { outranks }
 import ./search { Limits, Outcome }
 
 pub data Trial { set: FurnitureSet, outcome: Outcome }
@@ -14,7 +14,7 @@ pub type Assessment {
 }
   // The trials run from the most demanding set to the least.
   claim every j, later in @trials {
-    every i in 0..j { floor_asked(@trials[i].set) >= floor_asked(later.set) }
+    every i in 0..j { not outranks(later.set, @trials[i].set) }
   }
 
   // A set's evidence is an arrangement of that whole set in this room.
@@ -29,7 +29,7 @@ pub fn assess(room: Room, sets: [FurnitureSet], limits: Limits) -> Assessment {
     sets.has(trial.set) and trial.outcome == search.arrange(room, trial.set, limits)
   }
 
-  ranked = sets.sorted_by(set => -set.demand())
+  ranked = sets.sorted_by(set => (-set.demand(), -(set.route else 0)))
   trials = ranked.map(set => Trial { set, outcome: search.arrange(room, set, limits) })
   Assessment { room, limits, trials }
 }
@@ -41,7 +41,7 @@ pub fn Assessment.earned(self) -> Arrangement? {
   claim if result is some(evidence) {
     @trials.any(trial => trial.outcome == :fits(evidence) and trial.set == evidence.set)
       and every trial in @trials {
-        if trial.outcome is :fits(_) { floor_asked(trial.set) <= floor_asked(evidence.set) }
+        if trial.outcome is :fits(_) { not outranks(trial.set, evidence.set) }
       }
   }
 

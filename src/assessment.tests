@@ -32,6 +32,22 @@ test "a tie goes to the set that's listed first" {
   expect assess_box_room(sets.reversed()).earned()?.set.description == "one"
 }
 
+test "a route only decides between sets that ask for the same floor, and the wider one wins" {
+  door = `"doors": [{"hinge": [0, 0], "latch": [500, 0], "opens": "inward"}]`
+  room = rooms.read(listing.replace(`"doors": []`, door))
+  sets = [
+    crates("none", 1, 500),
+    FurnitureSet { ..crates("smaller", 1, 499), route: 900 },
+    FurnitureSet { ..crates("narrow", 1, 500), route: 1 },
+    FurnitureSet { ..crates("wide", 1, 500), route: 2 },
+    FurnitureSet { ..crates("as wide", 4, 250), route: 2 },
+    crates("larger", 1, 501),
+  ]
+  trials = assess(room, sets, Limits { grid: 250, steps: 1_000_000 }).trials
+  expect trials.map(trial => trial.set.description)
+    == ["larger", "wide", "as wide", "narrow", "none", "smaller"]
+}
+
 test "a set that only partly fits earns nothing" {
   assessment = assess_box_room([crates("huge", 3, 1000)])
   expect assessment.earned() is none and assessment.open_questions().is_empty()

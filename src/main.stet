@@ -11,7 +11,7 @@ import ./geometry { Length }
 import ./plan
 import ./report
 import ./room
-import ./rules { floor_asked }
+import ./rules { outranks }
 import ./search { Limits }
 
 // Finds the most demanding furniture set that fits a room, and draws it.
@@ -63,7 +63,7 @@ fn exit_for(assessment: Assessment) -> Exit {
   // another.
   claim if result is :earned {
     assessment.earned() is some(evidence) and every trial in assessment.trials {
-      floor_asked(trial.set) <= floor_asked(evidence.set)
+      not outranks(trial.set, evidence.set)
         or trial.outcome is :does_not_fit
         or trial.set.description == evidence.set.description
     }

@@ -14,6 +14,9 @@ const attic_swing_report: Str = embed "../test/attic-swing.txt"
 const attic_radiators_report: Str = embed "../test/attic-radiators.txt"
 const attic_lockers_report: Str = embed "../test/attic-lockers.txt"
 const box_route_report: Str = embed "../test/box-route.txt"
+const box_ranked_report: Str = embed "../test/box-ranked.txt"
+const closet_route_report: Str = embed "../test/closet-route.txt"
+const lobby_route_report: Str = embed "../test/lobby-route.txt"
 
 fn with_tool(scene: fn()) {
   files = [("back.json", back_bedroom), ("box.json", box_room), ("sets.json", bedrooms)]
@@ -289,6 +292,49 @@ test "the search goes on past an arrangement that has no route" with scenarios {
   with_tool(() => {
     expect run_sets(long_box_room(), [single_set("single bedroom", 500)], "--grid 100")
       == CommandResult { stdout: box_route_report }
+  })
+}
+
+test "of sets that ask for the same floor, a wider route is more demanding" with scenarios {
+  with_tool(() => {
+    sets = [
+      single_set("small bedroom", none),
+      single_set("single bedroom", 500),
+      single_set("roomy single bedroom", 501),
+      set_json("guest room", 400, [single_bed]),
+    ]
+    expect run_sets(long_box_room(), sets, "--grid 100")
+      == CommandResult { stdout: box_ranked_report }
+  })
+}
+
+// The second set's route is a millimetre wider than the first's.
+fn dressing_rooms(route: Int, wardrobe_width: Int) -> List<Text> {
+  items: List<Text> = [wardrobe(wardrobe_width, 600)]
+  [set_json("dressing room", route, items), set_json("large dressing room", route + 1, items)]
+}
+
+test "a door that's narrower than the route is no obstacle" with scenarios {
+  with_tool(() => {
+    closet = """
+      \{"name": "Closet", "outline": [[0, 0], [1200, 0], [1200, 1500], [0, 1500]],
+       "doors": [\{"hinge": [250, 0], "latch": [936, 0], "opens": "inward"}],
+       "windows": [], "radiators": []}
+      """
+    expect run_sets(closet, dressing_rooms(900, 1200))
+      == CommandResult { stdout: closet_route_report }
+  })
+}
+
+test "a walker that only overlaps part of a standing space hasn't reached it" with scenarios {
+  with_tool(() => {
+    lobby = """
+      \{"name": "Lobby", "outline": [[0, 0], [1200, 0], [1200, 1000], [1000, 1000], [1000, 1900],
+         [200, 1900], [200, 1000], [0, 1000]],
+       "doors": [\{"hinge": [200, 0], "latch": [1000, 0], "opens": "inward"}],
+       "windows": [], "radiators": []}
+      """
+    expect run_sets(lobby, dressing_rooms(800, 800)) == CommandResult { stdout: lobby_route_report }
   })
 }
 

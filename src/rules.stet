@@ -279,7 +279,12 @@ pub spec fn offset(from: Point, to: Point, direction: Direction) -> Int {
   }
 }
 
-// What makes one set more demanding than another.
+// What makes one set more demanding than another. No route is narrower than any.
+pub spec fn outranks(set: FurnitureSet, other: FurnitureSet) -> Bool {
+  floor_asked(set) > floor_asked(other)
+    or (floor_asked(set) == floor_asked(other) and (set.route else 0) > (other.route else 0))
+}
+
 pub spec fn floor_asked(set: FurnitureSet) -> Int {
   set.items.sum(
     item => item.width * item.depth
