@@ -2,6 +2,7 @@
   "sets": [
     {
       "description": "single bedroom",
+      "route": 450,
       "items": [
         {"name": "Single bed", "width": 900, "depth": 1900, "height": 550, "sideways": true,
          "space": {"one_side": 750, "setback": 400}},
@@ -12,6 +13,7 @@
     },
     {
       "description": "double bedroom",
+      "route": 450,
       "items": [
         {"name": "Double bed", "width": 1350, "depth": 1900, "height": 550,
          "space": {"front": 600, "one_side": 750, "other_side": 450, "setback": 400}},
@@ -23,6 +25,7 @@
     },
     {
       "description": "large double bedroom",
+      "route": 450,
       "items": [
         {"name": "King-size bed", "width": 1500, "depth": 2000, "height": 550,
          "space": {"front": 750, "one_side": 750, "other_side": 750, "setback": 400}},

@@ -46,27 +46,36 @@ pub fn Floor.add(edit self, first: Footprint, last: Footprint, edit budget: Budg
 fn Floor.block(edit self, solid: Rect, edit budget: Budget) {
   budget.spend(@patches.size)
   hole = @walker.blocked_by(solid)
-  var kept = List<Rect>()
+  var parts = List<Rect>()
   for patch in @patches {
-    if not patch.overlaps(hole) {
-      kept.push(patch)
-      continue
-    }
-
+    if not patch.overlaps(hole) { continue }
     for part in patch.around(hole) {
-      if not part.is_empty() { kept.push(part) }
+      if not part.is_empty() { join(edit parts, part, edit budget) }
     }
   }
 
-  @patches = kept
+  @patches.retain(patch => not patch.overlaps(hole))
+  @patches.extend(parts)
   @solids += 1
+}
+
+// Adds a part, as one piece with any that it's stacked on or under. Otherwise each corner of a room
+// would slice up all the floor that's level with it.
+fn join(edit parts: List<Rect>, part: Rect, edit budget: Budget) {
+  budget.spend(parts.size)
+  var whole = part
+  while parts.find_where(other => other.is_stacked_with(whole)) is some(index) {
+    whole = whole.spanning(parts.swap_remove(index))
+  }
+
+  parts.push(whole)
 }
 
 // Returns none if no one walker can reach every goal. A doorway may open on several regions.
 pub fn Floor.find_region(self, edit budget: Budget) -> Region? {
   var rest = @patches
   loop {
-    budget.spend(rest.size)
+    budget.spend(rest.size + @goals.size)
     first = try rest.find_where(patch => patch.overlaps(@goals[0]))
     region = Region.take_from(edit rest, first, edit budget)
     budget.spend(@goals.size * region.patches.size)

@@ -63,6 +63,22 @@ test "looking for a route uses up steps" {
   ) fails OutOfSteps {}
 }
 
+test "partitions of many lengths don't slice the floor up" {
+  partitions = List.filled_by(200, i => {
+    (x, y) = (100 + 40 * i, 1000 + i * 7919 % 3000)
+    "[{x}, 5000], [{x}, {y}], [{x + 20}, {y}], [{x + 20}, 5000]"
+  })
+
+  room = rooms.read("""
+    \{"name": "Comb", "outline": [[0, 5000], {partitions.join(", ")}, [9000, 5000], [9000, 0], [0, 0]],
+     "doors": [\{"hinge": [0, 0], "latch": [800, 0], "opens": "inward"}],
+     "windows": [], "radiators": []}
+    """)
+  var budget = Budget(10_000_000)
+  floor = Floor(room, Walker { width: each(1, 10, 450) }, edit budget)
+  expect floor.patches.size <= room.outline.walls.size
+}
+
 // The items may overlap each other here, which makes for more kinds of gap.
 test "a walk is found exactly when moving a tile at a time finds one" {
   set_time_limit(120s)

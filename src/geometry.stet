@@ -140,6 +140,11 @@ pub fn Rect.adjoins(self, other: Rect) -> Bool {
   min(common.width(), common.height()) >= 0 and max(common.width(), common.height()) > 0
 }
 
+// One stands on the other, and together they make a rectangle.
+pub fn Rect.is_stacked_with(self, other: Rect) -> Bool {
+  @left == other.left and @right == other.right and (@top == other.bottom or @bottom == other.top)
+}
+
 // What's below, above and to each side of a hole that overlaps it. Some of those may be empty.
 pub fn Rect.around(self, hole: Rect) -> [Rect; 4] {
   common = @intersection(hole)

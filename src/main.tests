@@ -1,7 +1,7 @@
 // These tests run the real main on a simulated machine.
 import random
 import server/scenarios { CommandResult, read_file, run_command, write_file }
-import ./model { Layout, World, can_place_all }
+import ./model { Layout, World }
 import ./printed { cells_of, rows_of }
 
 const back_bedroom: Str = embed "../examples/back-bedroom.json"
@@ -36,9 +36,9 @@ test "a room that holds no set earns nothing, and exits with 1" with scenarios {
 
       The floor is 4.09 m².
       Set                   Asks for  Result
-      large double bedroom  10.63 m²  does not fit on a 20 mm grid
-      double bedroom         7.91 m²  does not fit on a 20 mm grid
-      single bedroom         4.63 m²  does not fit on a 20 mm grid
+      large double bedroom  10.63 m²  does not fit on a 20 mm grid with a 450 mm route
+      double bedroom         7.91 m²  does not fit on a 20 mm grid with a 450 mm route
+      single bedroom         4.63 m²  does not fit on a 20 mm grid with a 450 mm route
 
       """
     expect run_command("box.json sets.json --grid 20") == CommandResult { exit_code: 1, stdout }
@@ -396,7 +396,7 @@ test "a route of no width is refused" with scenarios {
 // How many of the world's things the largest set that fits has.
 fn most_that_fit(world: World) -> Size {
   places = world.places()
-  List.filled_by(places.size, i => i + 1).count(count => can_place_all(places[..count]))
+  List.filled_by(places.size, i => i + 1).count(count => world.can_furnish(places[..count]))
 }
 
 fn square_metres(world: World, tiles: Int) -> Text {
@@ -410,6 +410,7 @@ fn expect_true_verdict(world: World, result: CommandResult) -> Size {
   expect lines.has("The floor is {square_metres(world, world.floor.size)}.")
 
   most = most_that_fit(world)
+  route: Text = if world.route_width() is some(width) { " with a {width} mm route" } else { "" }
   var placed = 0, in_doubt = List<Text>()
   for count in reverse 1..world.things.size + 1 {
     row = lines.first_where(line => line.starts_with("room for {count} ")) else ""
@@ -420,10 +421,10 @@ fn expect_true_verdict(world: World, result: CommandResult) -> Size {
         in_doubt.push("More steps are needed to decide on \"room for {count}\".")
       }
     } else if count <= most {
-      expect outcome == "fits"
+      expect outcome == "fits{route}"
       placed = max(placed, count)
     } else {
-      expect outcome == "does not fit on a {world.grid_size()} mm grid"
+      expect outcome == "does not fit on a {world.grid_size()} mm grid{route}"
     }
   }
 
@@ -444,19 +445,25 @@ fn expect_true_measurements(world: World, report: Str, placed: Size) {
     expect row.cells[..3] == ["{i + 1}", "Thing {i + 1}", size]
   }
 
-  expect world.allows(
-    rows.map(row => world.place_of(row.body, row.spaces.map(space => space.rect), row.facing))
-  )
+  expect rows.is_empty()
+    or world.allows(
+      rows.map(row => world.place_of(row.body, row.spaces.map(space => space.rect), row.facing))
+    )
 }
 
 test "in random rooms, the verdict is true and the printed measurements keep every rule"
     with scenarios {
   set_time_limit(120s)
-  layout = each(Layout.all)
+  (layout, has_route) = (each(Layout.all), each(false, true))
   var rng = random.new(each(200..204)), exit_codes = Set<Int>()
   with_tool(
     () => for _ in 0..100 {
-      world = World.random(layout, edit rng)
+      world = if has_route {
+        World.random_with_route(layout, edit rng)
+      } else {
+        World.random(layout, edit rng)
+      }
+
       write_file("room.json", world.room_json())
       write_file("sets.json", world.sets_json())
       steps = if rng.below(3) == 0 { rng.below(2000) } else { 100_000_000 }

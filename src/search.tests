@@ -1,7 +1,10 @@
-import random
+import random { Rng }
 import ./furniture { Space }
 import ./model { Layout, Place, World, can_place_all }
+import ./outline { Wall }
 import ./room as rooms
+
+const bedrooms: Str = embed "../examples/bedrooms.json"
 
 fn bare_room(width: Int, depth: Int) -> Room {
   rooms.read("""
@@ -142,4 +145,53 @@ test "with a route, the search finds an arrangement exactly when trying everythi
   }
 
   expect fitting >= 20 and rearranged >= 3 and shut_in >= 10
+}
+
+// It's 2.2 to 4.2 m each way, and may lack a corner. A door, a window and a radiator are each on
+// any wall that's long enough, and there may be a second door.
+fn ordinary_bedroom(edit rng: Rng) -> Room {
+  (width, depth) = (2200 + rng.below(2001), 2200 + rng.below(2001))
+  (x, y) = (width - 300 - rng.below(700), depth - 300 - rng.below(700))
+  corner: Text = if rng.below(3) == 0 {
+    "[{width}, {y}], [{x}, {y}], [{x}, {depth}]"
+  } else {
+    "[{width}, {depth}]"
+  }
+
+  start = "\{\"name\": \"Bedroom\", \"outline\": [[0, 0], [{width}, 0], {corner}, [0, {depth}]]"
+  walls = rooms.read("{start}, \"doors\": [], \"windows\": [], \"radiators\": []}").outline.walls
+  loop {
+    doors = List.filled_by(1 + rng.below(4) / 3, _ => {
+      (hinge, latch) = stretch_of_wall(walls, 760, edit rng)
+      "\{\"hinge\": {hinge}, \"latch\": {latch}, \"opens\": \"inward\"}"
+    })
+
+    window = stretch_of_wall(walls, 600 + rng.below(1200), edit rng)
+    radiator = stretch_of_wall(walls, 500 + rng.below(700), edit rng)
+    return rooms.read("""
+      {start}, "doors": [{doors.join(", ")}],
+       "windows": [\{"from": {window.0}, "to": {window.1}, "sill": 900}],
+       "radiators": [\{"from": {radiator.0}, "to": {radiator.1}, "depth": 100}]}
+      """) catch rooms.ImpossibleRadiator(_) {
+      continue
+    }
+  }
+}
+
+fn stretch_of_wall(walls: [Wall], length: Int, edit rng: Rng) -> (Point, Point) {
+  wall = rng.choice(walls.filter(wall => wall.length() >= length)) else panic("two walls are long")
+  from = rng.below(wall.length() - length + 1)
+  ends = (wall.frame().point(from, 0), wall.frame().point(from + length, 0))
+  if rng.below(2) == 0 { ends } else { (ends.1, ends.0) }
+}
+
+test "ordinary bedrooms are decided with the example sets, in a tenth of the default steps" {
+  set_time_limit(120s)
+  var rng = random.new(each(900..905))
+  sets = furniture.read(bedrooms)
+  expect sets.all(set => set.route == 450)
+  for _ in 0..100 {
+    room = ordinary_bedroom(edit rng)
+    for set in sets { expect arrange(room, set, plenty) is not :undecided }
+  }
 }

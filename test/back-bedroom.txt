@@ -2,9 +2,9 @@ Back bedroom: double bedroom
 
 The floor is 10.18 m².
 Set                   Asks for  Result
-large double bedroom  10.63 m²  does not fit on a 50 mm grid
-double bedroom         7.91 m²  fits
-single bedroom         4.63 m²  fits
+large double bedroom  10.63 m²  does not fit on a 50 mm grid with a 450 mm route
+double bedroom         7.91 m²  fits with a 450 mm route
+single bedroom         4.63 m²  fits with a 450 mm route
 
  ←────────────────────────────── 3400 ──────────────────────────────→
 ███████████████████════════════════════════███████████████████

@@ -24,6 +24,16 @@ square_room() {
   echo ' "doors": [], "windows": [], "radiators": []}'
 }
 
+# Gives a room that starts at this coordinate a door in that corner.
+with_door() {
+  door="{\"hinge\": [$1, $1], \"latch\": [$(($1 + 760)), $1], \"opens\": \"inward\"}"
+  sed "s/\"doors\": \[/&$door/"
+}
+
+with_route() {
+  sed "s/\"items\"/\"route\": $1, &/"
+}
+
 # Prints a set of this many crates, each a little wider than the last.
 crates() {
   printf '{"sets": [{"description": "store", "items": ['
@@ -36,10 +46,17 @@ crates() {
 
 # The largest room, and the largest item.
 square_room -500000 500000 > largest.json
-expect_verdict 0 'Room: large double bedroom' largest.json "$bedrooms"
+with_door -500000 < largest.json > entered.json
+expect_verdict 0 'Room: large double bedroom' entered.json "$bedrooms"
 echo '{"sets": [{"description": "hangar", "items": [
   {"name": "Slab", "width": 1000000, "depth": 1000000, "height": 1000000}]}]}' > slab.json
 expect_verdict 0 'Room: hangar' largest.json slab.json
+
+# The widest walker fills the largest room, and the narrowest leaves space.
+crates 1 | with_route 1000000 > widest.json
+expect_verdict 1 'Room: no description earned' entered.json widest.json
+crates 1 | with_route 1 > narrowest.json
+expect_verdict 0 'Room: store' entered.json narrowest.json
 
 # A real room is decided on the finest grid.
 expect_verdict 0 'Back bedroom: double bedroom' \
@@ -49,6 +66,9 @@ expect_verdict 0 'Back bedroom: double bedroom' \
 square_room 0 50000 > hall.json
 crates 100 > hundred.json
 expect_verdict 0 'Room: store' hall.json hundred.json
+with_door 0 < hall.json > entered.json
+sed 's/"height"/"space": {"front": 600}, &/g' hundred.json | with_route 450 > reached.json
+expect_verdict 0 'Room: store' entered.json reached.json
 
 # One window faces 5,000 partitions of different lengths, so the room has 20,004 corners.
 {
@@ -64,6 +84,7 @@ expect_verdict 0 'Room: store' hall.json hundred.json
 } > comb.json
 crates 1 > one.json
 expect_verdict 0 'Comb: store' comb.json one.json --grid 10000 --steps 1000000000
+expect_verdict 0 'Comb: store' comb.json narrowest.json --grid 10000 --steps 1000000000
 
 # A hard search stops when it has used the default number of steps.
 square_room 0 3000 > small.json
