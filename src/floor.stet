@@ -4,7 +4,7 @@ import ./furniture { Footprint }
 import ./geometry { Point, Rect }
 import ./regions { Region }
 import ./room { Room }
-import ./walker { Walker }
+import ./walker { Walker, visits }
 
 // The patches and the goals are blocks of the walker's positions, and the first goal is a door.
 // Some patches may be outside the room, but no door leads to those. `solids` counts the walls,
@@ -83,13 +83,15 @@ pub fn Floor.find_region(self, edit budget: Budget) -> Region? {
   }
 }
 
-// The walker goes from the first door to each goal, and back again. This also takes the steps that
-// it needs to check the walk, which compares each stop with every solid and every goal.
+// The walker goes from the first door to each goal that it hasn't been to, and back again. This
+// also takes the steps that it needs to check the walk, which compares each stop with every solid
+// and every goal.
 pub fn Floor.find_walk(self, edit budget: Budget) -> List<Point>? {
   region = try @find_region(edit budget)
   start = region.patches[0].intersection(@goals[0]).centre()
   var walk: List<Point> = [start]
   for goal in @goals {
+    if visits(walk, goal) { continue }
     way = region.way(start, goal)
     budget.spend(2 * way.size * (@solids + @goals.size))
     walk.extend(way[1..] + way.reversed()[1..])

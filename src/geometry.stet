@@ -95,6 +95,15 @@ pub fn Rect.moved(self, direction: Direction, distance: Int) -> Rect {
   Rect { left: low.x, bottom: low.y, right: high.x, top: high.y }
 }
 
+pub fn Rect.grown(self, margin: Int) -> Rect {
+  Rect {
+    left: @left - margin,
+    bottom: @bottom - margin,
+    right: @right + margin,
+    top: @top + margin,
+  }
+}
+
 pub fn Rect.including(self, point: Point) -> Rect {
   Rect {
     left: min(@left, point.x),

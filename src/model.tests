@@ -543,6 +543,45 @@ fn World.goals(self, placed: [Place], width: Int) -> List<List<Tile>> {
   )
 }
 
+// The line that a walker's centre follows is in half millimetres. It may end up between tiles, so
+// this works in rectangles.
+pub fn World.lets_through(self, line: [Point], furniture: [Rect], spaces: [Rect]) -> Bool {
+  width = @route_width() else return line.is_empty()
+  stops = line.map(centre => ((centre.x - width) / 2, (centre.y - width) / 2))
+  solids = furniture + @radiators.map(radiator => radiator.stretch.strip(radiator.depth))
+  goals = spaces + @doors.map(door => door.stretch.strip(width))
+  line.all(centre => (centre.x - width) % 2 == 0 and (centre.y - width) % 2 == 0)
+    and (every i, stop in stops { @can_slide(stops[max(i - 1, 0)], stop, width, solids) })
+    and goals.all(
+      goal => stops.any(
+        stop => overlaps_fully(
+          stop,
+          width,
+          (goal.left, goal.bottom),
+          (goal.right - 1, goal.top - 1),
+        )
+      )
+    )
+}
+
+fn World.can_slide(self, from: (Int, Int), to: (Int, Int), width: Int, solids: [Rect]) -> Bool {
+  (left, right) = (min(from.0, to.0), max(from.0, to.0) + width)
+  (bottom, top) = (min(from.1, to.1), max(from.1, to.1) + width)
+  for x in left..right + @tile_size by @tile_size {
+    for y in bottom..top + @tile_size by @tile_size {
+      if not @has_floor_at(min(x, right - 1), min(y, top - 1)) { return false }
+    }
+  }
+
+  (from.0 == to.0 or from.1 == to.1)
+    and solids.all(
+      solid => solid.right <= left
+        or right <= solid.left
+        or solid.top <= bottom
+        or top <= solid.bottom
+    )
+}
+
 // Tries a walker from each place at the first door, and moves it a tile at a time.
 pub fn World.has_route(self, placed: [Place]) -> Bool {
   width = @route else return true

@@ -4,11 +4,12 @@ import unicode
 import ./arrangement { Arrangement }
 import ./assessment { Assessment }
 import ./furniture { Footprint, Item }
-import ./geometry { Direction, Frame, Point, Rect }
+import ./geometry { Direction, Frame, Length, Point, Rect }
 import ./lanes { Lane }
 import ./outline { Wall }
 import ./report
 import ./room { Door, Room, Span }
+import ./walker { Walker }
 
 const plan_size = 680  // The room's longer side is drawn this long.
 const margin = 30
@@ -18,8 +19,12 @@ const line_height = 20
 const font_size = 13
 const char_width = 8  // This is generous for that font.
 const digit_height = 10
+const route_thickness = 3
+const dot_radius = 5
 
 const ink = "#26303a"
+const route_colour = "#7a3fc4"
+const floor_colour = "#fdfcf9"
 
 table Tint  | fill: Str | stroke: Str | title: Str {
   furniture | "#e9d8b8" | "#6b5633"   | "Furniture"
@@ -35,9 +40,11 @@ data Page { bounds: Rect, top: Int }
 fn Page.pixels(self, millimetres: Int) -> Int { @scale(F64(millimetres)) }
 
 fn Page.scale(self, millimetres: F64) -> Int {
-  longest = max(@bounds.width(), @bounds.height())
-  (millimetres * F64(plan_size) / F64(longest) + 0.5).floor().to_int()
-    else panic("a room has a size")
+  (@exact(millimetres) + 0.5).floor().to_int() else panic("a room has a size")
+}
+
+fn Page.exact(self, millimetres: F64) -> F64 {
+  millimetres * F64(plan_size) / F64(max(@bounds.width(), @bounds.height()))
 }
 
 fn Page.point(self, point: Point) -> Point { @at(F64(point.x), F64(point.y)) }
@@ -80,10 +87,21 @@ pub fn draw(assessment: Assessment) -> Text {
 
   var parts: List<Html> = [draw_heading(heading), page.draw_floor(room)]
   if evidence is some(arrangement) { parts.extend(page.draw_spaces(arrangement)) }
-  parts.extend(room.doors.map(door => page.draw_door_swing(door)))
+
+  // A route runs over the swings, and under all the writing.
+  reaches = evidence.map(arrangement => page.reaches(arrangement)) else []
+  measures = reaches.map(reach => reach.draw(Tint.standing.stroke))
+  swings = room.doors.map(door => page.draw_door_swing(door))
+  if evidence is some(arrangement) and arrangement.set.route is some(route) {
+    parts.extend(swings + page.draw_route(arrangement, route))
+    parts.extend(page.draw_backgrounds(arrangement, reaches) + measures)
+  } else {
+    parts.extend(measures + swings)
+  }
+
   if evidence is some(arrangement) { parts.extend(page.draw_furniture(arrangement)) }
   parts.extend(page.draw_walls(room))
-  parts.push(draw_key(page.bounds, key_y))
+  parts.push(draw_key(page.bounds, evidence?.set.route, key_y))
 
   rows = evidence.map(arrangement => report.measurements(arrangement)) else []
   (schedule, schedule_width) = draw_table(rows, key_y + 3 * line_height)
@@ -118,27 +136,39 @@ fn Page.draw_floor(self, room: Room) -> Html {
   clearances = room.windows.map(window => @draw_lanes(window.lanes, window.span, :window))
   """
     <polygon points="{points}" fill="none" stroke="{ink}" stroke-width="{2 * wall_thickness}"/>
-    <polygon points="{points}" fill="#fdfcf9"/>
+    <polygon points="{points}" fill="{floor_colour}"/>
     {clearances}
     """
 }
 
-// Each standing space is marked with how far it reaches from its item.
 fn Page.draw_spaces(self, evidence: Arrangement) -> List<Html> {
-  var areas = List<Html>(), measures = List<Html>()
+  spaces = evidence.footprints()
+    .flat_map(footprint => footprint.spaces.filter(space => not space.is_empty()))
+  spaces.map(space => @draw_rect(space, :standing))
+}
+
+// Each standing space is marked with how far it reaches from its item.
+fn Page.reaches(self, evidence: Arrangement) -> List<Measure> {
+  var measures = List<Measure>()
   for i, footprint in evidence.footprints() {
     frame = evidence.frames[i]
     for side, space in footprint.spaces {
       if space.is_empty() { continue }
-      areas.push(@draw_rect(space, :standing))
-      measures.push(@draw_reach(space, if side == 0 { frame.facing } else { frame.across() }))
+      measures.push(@reach(space, if side == 0 { frame.facing } else { frame.across() }))
     }
   }
 
-  areas + measures
+  route = @route_boxes(evidence)
+  for i in 0..measures.size {
+    if not measures[i].runs_into(route) { continue }
+    others = (measures[..i] + measures[i + 1..]).map(measure => measure.number_box())
+    measures[i] = measures[i].avoiding(others + route)
+  }
+
+  measures
 }
 
-fn Page.draw_reach(self, space: Rect, direction: Direction) -> Html {
+fn Page.reach(self, space: Rect, direction: Direction) -> Measure {
   Point { x, y } = space.centre()
   (from, to, length) = if direction.is_horizontal() {
     (Point { x: space.left, y }, Point { x: space.right, y }, space.width())
@@ -146,7 +176,52 @@ fn Page.draw_reach(self, space: Rect, direction: Direction) -> Html {
     (Point { x, y: space.bottom }, Point { x, y: space.top }, space.height())
   }
 
-  draw_measure(@point(from), @point(to), length, Tint.standing.stroke)
+  Measure { from: @point(from), to: @point(to), millimetres: length }
+}
+
+// The line that the walker's centre follows, with a dot where it reaches each door and standing
+// space.
+fn Page.draw_route(self, evidence: Arrangement, width: Length) -> List<Html> {
+  points = evidence.walk.map(stop => @centre_at(stop, width)).map(((x, y)) => "{x},{y}").join(" ")
+  line: Html = """
+    <polyline points="{points}" fill="none" stroke="{route_colour}" stroke-width="{route_thickness}" stroke-linejoin="round"/>
+
+    """
+  walker = Walker { width }
+  goals = evidence.room.doors.map(door => walker.goal_at(door))
+    + evidence.footprints().flat_map(footprint => walker.goals_by(footprint))
+  var parts: List<Html> = [line]
+  for goal in goals {
+    stop = evidence.walk.first_where(stop => goal.has(stop)) else panic("the walk was checked")
+    (x, y) = @centre_at(stop, width)
+    parts.push("<circle cx='{x}' cy='{y}' r='{dot_radius}' fill='{route_colour}'/>\n")
+  }
+
+  parts
+}
+
+// This isn't rounded to a pixel, since a walker may not have a millimetre to spare.
+fn Page.centre_at(self, stop: Point, width: Length) -> (Text, Text) {
+  x = F64(margin + border) + @exact(F64(stop.x - @bounds.left) + F64(width) / 2.0)
+  y = F64(@top) + @exact(F64(@bounds.top - stop.y) - F64(width) / 2.0)
+  (x.to_fixed(4), y.to_fixed(4))
+}
+
+// The parts of the page that the route's line and its dots may cover.
+fn Page.route_boxes(self, evidence: Arrangement) -> List<Rect> {
+  half = F64(evidence.set.route else return []) / 2.0
+  centres = evidence.walk.map(stop => @at(F64(stop.x) + half, F64(stop.y) + half))
+  List.filled_by(
+    centres.size,
+    i => Rect.between(centres[max(i - 1, 0)], centres[i]).grown(dot_radius + 1),
+  )
+}
+
+// The route passes behind any number that's still in its way.
+fn Page.draw_backgrounds(self, evidence: Arrangement, reaches: [Measure]) -> List<Html> {
+  route = @route_boxes(evidence)
+  measures = reaches + evidence.room.outline.walls.map(wall => @wall_length(wall))
+  measures.filter(measure => measure.runs_into(route)).map(measure => measure.draw_background())
 }
 
 fn Page.draw_lanes(self, found: [Lane], span: Span, tint: Tint) -> Html {
@@ -228,7 +303,7 @@ fn Page.draw_walls(self, room: Room) -> List<Html> {
   room.radiators.map(radiator => @draw_rect(radiator.body(), :radiator))
     + room.windows.map(window => @draw_opening(window.span, :window))
     + room.doors.map(door => @draw_opening(door.span, :door))
-    + room.outline.walls.map(wall => @draw_wall_length(wall))
+    + room.outline.walls.map(wall => @wall_length(wall).draw(ink))
 }
 
 fn Page.draw_opening(self, span: Span, tint: Tint) -> Html {
@@ -236,9 +311,13 @@ fn Page.draw_opening(self, span: Span, tint: Tint) -> Html {
   draw_box(Rect.between(@point(span.frame.origin), outside), tint, "1")
 }
 
-fn Page.draw_wall_length(self, wall: Wall) -> Html {
+fn Page.wall_length(self, wall: Wall) -> Measure {
   outward = wall.frame().facing.opposite()
-  draw_measure(@near(wall.start, outward, 32), @near(wall.end, outward, 32), wall.length(), ink)
+  Measure {
+    from: @near(wall.start, outward, 32),
+    to: @near(wall.end, outward, 32),
+    millimetres: wall.length(),
+  }
 }
 
 // Anything that's only kept clear is see-through, since such areas may overlap.
@@ -253,14 +332,60 @@ fn draw_box(box: Rect, tint: Tint, opacity: Str) -> Html {
     """
 }
 
-// A level or upright line with a tick at each end, and the length written along it.
-fn draw_measure(from: Point, to: Point, millimetres: Int, colour: Str) -> Html {
+// A level or upright line with a tick at each end, and the length written along it. The number is
+// `shift` pixels right of the middle, or below it.
+data Measure { from: Point, to: Point, millimetres: Int, shift: Int = 0 }
+
+fn Measure.anchor(self) -> Point {
+  Point { x, y } = Rect.between(@from, @to).centre()
+  if @from.y == @to.y { Point { x: x + @shift, y } } else { Point { x, y: y + @shift } }
+}
+
+// Moves the number along the line, as little as clears these boxes. It stays if nothing does.
+fn Measure.avoiding(self, boxes: [Rect]) -> Measure {
+  line = Rect.between(@from, @to)
+  slack = (line.width() + line.height() - text_width("{@millimetres}")) / 2 - 4
+  for distance in 0..=slack by 2 {
+    for shift in [-distance, distance] {
+      if not Measure { ..self, shift }.runs_into(boxes) { return Measure { ..self, shift } }
+    }
+  }
+
+  self
+}
+
+fn Measure.draw(self, colour: Str) -> Html {
+  Measure { from, to, millimetres, .. } = self
   ticks = [from, to].map(at => "M {at.x - 4} {at.y + 4} l 8 -8").join(" ")
-  middle = Rect.between(from, to).centre()
-  place = "translate({middle.x} {middle.y}) rotate({if from.y == to.y { 0 } else { -90 }})"
+  Point { x, y } = @anchor()
+  place = "translate({x} {y}) rotate({if from.y == to.y { 0 } else { -90 }})"
   """
     <path d="M {from.x} {from.y} L {to.x} {to.y} {ticks}" fill="none" stroke="{colour}"/>
     <g transform="{place}">{draw_centred(Point { x: 0, y: -5 }, "{millimetres}", colour)}</g>
+
+    """
+}
+
+// The number is above a level line, and to the left of an upright one.
+fn Measure.number_box(self) -> Rect {
+  Point { x, y } = @anchor()
+  (half, near, far) = (text_width("{@millimetres}") / 2 + 2, 2, digit_height + 8)
+  if @from.y == @to.y {
+    Rect { left: x - half, bottom: y - far, right: x + half, top: y - near }
+  } else {
+    Rect { left: x - far, bottom: y - half, right: x - near, top: y + half }
+  }
+}
+
+fn Measure.runs_into(self, boxes: [Rect]) -> Bool {
+  number = @number_box()
+  boxes.any(box => box.overlaps(number))
+}
+
+fn Measure.draw_background(self) -> Html {
+  box = @number_box()
+  """
+    <rect x="{box.left}" y="{box.bottom}" width="{box.width()}" height="{box.height()}" fill="{floor_colour}"/>
 
     """
 }
@@ -275,12 +400,19 @@ fn draw_text(x: Int, y: Int, text: Str) -> Html {
 
 fn text_width(text: Str) -> Int { unicode.display_width(text) * char_width }
 
-fn draw_key(bounds: Rect, y: Int) -> Html {
+fn draw_key(bounds: Rect, route: Length?, y: Int) -> Html {
   var parts = List<Html>(), x = margin
   for tint in Tint.all {
     parts.push(draw_box(Rect { left: x, bottom: y - 12, right: x + 14, top: y + 2 }, tint, "1"))
     parts.push(draw_text(x + 20, y, tint.title))
     x += 36 + text_width(tint.title)
+  }
+
+  if route is some(width) {
+    parts.push(
+      "<path d='M {x} {y - 5} h 14' stroke='{route_colour}' stroke-width='{route_thickness}'/>\n"
+    )
+    parts.push(draw_text(x + 20, y, "{width} mm route"))
   }
 
   note = "In millimetres. x runs right from {bounds.left} at the leftmost wall, "

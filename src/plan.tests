@@ -1,6 +1,6 @@
 import random
 import ./assessment { assess }
-import ./furniture
+import ./furniture { Space }
 import ./model { Fixture, Layout, Stretch, World }
 import ./printed { Row, assess_world, number, rows_of }
 import ./room as rooms
@@ -288,13 +288,91 @@ fn Drawing.expect_words(self, report_text: Str, rows: [Row]) {
     == List.filled_by(rows.first()?.cells.size else 0, i => rows.map(row => row.cells[i]))
 }
 
+fn decimal(text: Str) -> F64 { text.to_float() else panic("expected a decimal") }
+
+// The place in the room that's drawn here, in half millimetres.
+fn Drawing.place(self, x: Str, y: Str) -> Point {
+  longest = max(@bounds.right - @bounds.left, @bounds.top - @bounds.bottom)
+  halves = [decimal(x) - F64(@top_left.x), decimal(y) - F64(@top_left.y)].map(
+    pixels => (pixels * F64(2 * longest) / F64(plan_size)).round().to_int()
+      else panic("it's finite")
+  )
+  Point { x: 2 * @bounds.left + halves[0], y: 2 * @bounds.top - halves[1] }
+}
+
+fn Drawing.route(self) -> List<(Text, Text)> {
+  line = @lines.first_where(line => line.starts_with("<polyline")) else return []
+  attribute(line, "points").words().map(pair => ("{pair.cut(',').0}", "{pair.cut(',').1 else ""}"))
+}
+
+fn Drawing.expect_route(self, world: World, rows: [Row]) {
+  centres = @route().map(((x, y)) => @place(x, y))
+  keys = @lines.map(line => words_of(line)).filter(words => words.ends_with(" mm route"))
+  if rows.is_empty() or world.route_width() is none {
+    expect centres.is_empty() and keys.is_empty()
+    return
+  }
+
+  expect keys == ["{world.route_width() else 0} mm route"]
+  spaces = rows.flat_map(row => row.spaces).map(space => space.rect)
+  expect world.lets_through(centres, rows.map(row => row.body), spaces)
+
+  dots = @lines.filter(line => line.starts_with("<circle"))
+  expect dots.size == world.doors.size + spaces.size
+  expect dots.all(dot => centres.has(@place(attribute(dot, "cx"), attribute(dot, "cy"))))
+  @expect_numbers_readable()
+}
+
+// Where a measure's digits are. Each is about 0.6 of the font's size wide, and 0.7 of it high.
+fn digits_of(line: Str) -> Rect {
+  place = attribute(line, "transform").replace("(", " ").replace(")", " ")
+  [x, y, angle] = numbers_in(place) else panic("a measure is moved and turned")
+  half = 4 * words_of(line).size
+  if angle == 0 {
+    Rect { left: x - half, bottom: y - 15, right: x + half, top: y - 5 }
+  } else {
+    Rect { left: x - 15, bottom: y - half, right: x - 5, top: y + half }
+  }
+}
+
+// Every number is written after the route, and is clear of it or on a background that hides it.
+fn Drawing.expect_numbers_readable(self) {
+  pixels = @route().map(((x, y)) => Point {
+    x: decimal(x).round().to_int() else panic("it's finite"),
+    y: decimal(y).round().to_int() else panic("it's finite"),
+  })
+
+  last_dot = @lines.find_last_where(line => line.starts_with("<circle")) else panic("there's a dot")
+  var backgrounds = List<List<Int>>()
+  for i, line in @lines {
+    if i > last_dot and line.starts_with("<rect") and attribute(line, "fill") == floor_colour {
+      backgrounds.push(["x", "y", "width", "height"].map(name => number(attribute(line, name))))
+    }
+
+    if line.contains("text-anchor") { expect i > last_dot }
+    if not line.starts_with("<g transform") { continue }
+    digits = digits_of(line)
+    corners = [Point { x: digits.left, y: digits.bottom }, Point { x: digits.right, y: digits.top }]
+    is_clear = every j, to in pixels {
+      not Rect.between(pixels[max(j - 1, 0)], to).grown(dot_radius).overlaps(digits)
+    }
+
+    expect is_clear or backgrounds.any(box => corners.all(corner => is_in_box(box, corner)))
+  }
+}
+
 // main.tests holds the printed measurements against the model, and this holds the plan to them.
 test "in random rooms, the plan shows the room as listed and the furniture as printed" {
   set_time_limit(120s)
-  layout = each(Layout.all)
+  (layout, has_route) = (each(Layout.all), each(false, true))
   var rng = random.new(each(300..304)), furnished = 0
   for _ in 0..100 {
-    world = World.random(layout, edit rng)
+    world = if has_route {
+      World.random_with_route(layout, edit rng)
+    } else {
+      World.random(layout, edit rng)
+    }
+
     assessment = assess_world(world)
     report_text = report.write(assessment)
     rows = rows_of(report_text)
@@ -302,11 +380,35 @@ test "in random rooms, the plan shows the room as listed and the furniture as pr
     drawing.expect_walls(world.walls())
     drawing.expect_fixtures(world)
     drawing.expect_furniture(rows)
+    drawing.expect_route(world, rows)
     drawing.expect_words(report_text, rows)
     if rows.size > 1 { furnished += 1 }
   }
 
-  expect furnished >= 20
+  expect furnished >= if has_route { 5 } else { 20 }
+}
+
+// The walker has to go along the hall, through the middle of the bench's standing space.
+fn plan_of_hall(length: Int) -> Text {
+  room = rooms.read("""
+    \{"name": "Hall", "outline": [[0, 0], [{length}, 0], [{length}, 1000], [0, 1000]],
+     "doors": [\{"hinge": [0, 0], "latch": [0, 1000], "opens": "sliding"},
+       \{"hinge": [{length}, 0], "latch": [{length}, 1000], "opens": "sliding"}],
+     "windows": [], "radiators": []}
+    """)
+  bench = Item { name: "Bench", width: 1000, depth: 1, height: 400, space: Space { front: 999 } }
+  set = furniture.FurnitureSet { description: "hall", items: [bench], route: 999 }
+  draw(assess(room, [set], Limits { grid: 50, steps: 1_000_000 }))
+}
+
+fn count_backgrounds(svg: Str) -> Int {
+  svg.lines().count(line => line.starts_with("<rect") and attribute(line, "fill") == floor_colour)
+}
+
+test "a number moves out of the route's way, or has a plain background if there's no room to" {
+  roomy = plan_of_hall(3400)
+  expect roomy.contains("translate(310 190) rotate(-90)") and count_backgrounds(roomy) == 0
+  expect count_backgrounds(plan_of_hall(17_000)) == 1
 }
 
 test "a label is in the middle of its item, even where a millimetre is many pixels" {

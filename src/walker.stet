@@ -1,7 +1,7 @@
 // The square that has to get round a room. Its position is its lower left corner, so a Rect can
 // stand for a block of positions. Everything is in whole millimetres, so it never gains by stopping
 // between them.
-import ./furniture { Item }
+import ./furniture { Footprint, Item }
 import ./geometry { Frame, Length, Point, Rect }
 import ./room { Door, Room }
 import ./rules { is_at_door, is_route, is_walk, joins_doors, serves, sweeps, treads_on }
@@ -30,6 +30,11 @@ pub fn Walker.goal_at(self, door: Door) -> Rect {
   claim every stop: Point { result.has(stop) == is_at_door(door, @width, stop) }
 
   @goal_in(door.span.strip(@width))
+}
+
+// Its goal in each of an item's standing spaces.
+pub fn Walker.goals_by(self, footprint: Footprint) -> List<Rect> {
+  footprint.spaces.filter(space => not space.is_empty()).map(space => @goal_in(space))
 }
 
 // Whether this walk is a route through the room, with the items in these places.
@@ -82,4 +87,4 @@ fn can_slide_along(walk: [Point]) -> Bool {
     and every i in 1..walk.size { walk[i - 1].x == walk[i].x or walk[i - 1].y == walk[i].y }
 }
 
-fn visits(walk: [Point], goal: Rect) -> Bool { walk.any(stop => goal.has(stop)) }
+pub fn visits(walk: [Point], goal: Rect) -> Bool { walk.any(stop => goal.has(stop)) }
