@@ -91,6 +91,15 @@ pub fn Choices.certain_footprint(self, tracks: [Track]) -> Footprint? {
 
 // Its footprints at both ends of its run, once it's down to a single one.
 pub fn Choices.ends(self, tracks: [Track]) -> (Footprint, Footprint)? {
+  claim if result is some((first, last)) {
+    every spot: Spot {
+      if @has(spot) {
+        spot.0 < tracks.size
+          and tracks[spot.0].shape_at(spot.1).is_between(shape_of(first), shape_of(last))
+      }
+    }
+  }
+
   [run] = @runs else return none
   (tracks[run.track].footprint_at(run.from), tracks[run.track].footprint_at(run.to - 1))
 }

@@ -145,8 +145,16 @@ pub fn Rect.overlaps(self, other: Rect) -> Bool {
 
 // They overlap, or share some of an edge. Meeting at a corner isn't enough.
 pub fn Rect.adjoins(self, other: Rect) -> Bool {
+  claim result == @is_close_to(other)
+
   common = @intersection(other)
   min(common.width(), common.height()) >= 0 and max(common.width(), common.height()) > 0
+}
+
+pub spec fn Rect.is_close_to(self, other: Rect) -> Bool {
+  width = min(@right, other.right) - max(@left, other.left)
+  height = min(@top, other.top) - max(@bottom, other.bottom)
+  min(width, height) >= 0 and max(width, height) > 0
 }
 
 // One stands on the other, and together they make a rectangle.
@@ -156,6 +164,12 @@ pub fn Rect.is_stacked_with(self, other: Rect) -> Bool {
 
 // What's below, above and to each side of a hole that overlaps it. Some of those may be empty.
 pub fn Rect.around(self, hole: Rect) -> [Rect; 4] {
+  claim every x: Int, y: Int {
+    if @covers(x, y) and not hole.covers(x, y) {
+      any part in result { part.covers(x, y) }
+    }
+  }
+
   common = @intersection(hole)
   [
     Rect { ..self, top: common.bottom },

@@ -152,8 +152,30 @@ fn signed_area(walls: [Wall]) -> Int {
 pub fn Outline.area(self) -> Int { signed_area(@walls) }
 
 pub fn Outline.bounds(self) -> Rect {
+  claim every x: Int, y: Int {
+    if @covers(x, y) { result.covers(x, y) }
+  }
+
   var bounds = @walls[0].line()
-  for wall in @walls { bounds = bounds.including(wall.end) }
+  for i, wall in @walls {
+    invariant is_within(bounds, @walls[0].start)
+      and every j in 0..i { is_within(bounds, @walls[j].end) }
+
+    bounds = bounds.including(wall.end)
+  }
+
+  prove every i, wall in @walls {
+    is_within(bounds, wall.start) and is_within(bounds, wall.end)
+  } by {
+    prove i == 0 or @walls[i - 1].end == wall.start
+  }
+
+  prove every x: Int, y: Int {
+    if not bounds.covers(x, y) { not @covers(x, y) }
+  } by {
+    crossings_beyond(@walls, bounds, x, y, @walls.size)
+  }
+
   bounds
 }
 
@@ -249,6 +271,25 @@ proof fn crossings_agree(walls: [Wall], rect: Rect, x: Int, y: Int, count: Int) 
     == (is_in_band(walls[0].start, rect, y) == is_in_band(walls[count - 1].end, rect, y))
 
   if count > 1 { crossings_agree(walls, rect, x, y, count - 1) }
+}
+
+spec fn is_within(bounds: Rect, corner: Point) -> Bool {
+  bounds.left <= corner.x <= bounds.right and bounds.bottom <= corner.y <= bounds.top
+}
+
+// The way out from a square that's beyond all the walls crosses none of them, unless it's to their
+// right. Then it crosses each wall that passes its level, and a loop does that both ways.
+proof fn crossings_beyond(walls: [Wall], bounds: Rect, x: Int, y: Int, count: Int) {
+  require 1 <= count <= walls.size, not bounds.covers(x, y)
+  require every i in 1..walls.size { walls[i - 1].end == walls[i].start }
+  require every wall in walls {
+    is_within(bounds, wall.start) and is_within(bounds, wall.end)
+  }
+
+  claim (walls[..count].count(wall => wall.is_left_of(x, y)) % 2 == 1)
+    == (x >= bounds.right and (walls[0].start.y <= y) != (walls[count - 1].end.y <= y))
+
+  if count > 1 { crossings_beyond(walls, bounds, x, y, count - 1) }
 }
 
 spec fn is_in_band(corner: Point, rect: Rect, y: Int) -> Bool {

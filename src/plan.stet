@@ -162,7 +162,7 @@ fn Page.reaches(self, evidence: Arrangement) -> List<Measure> {
   for i in 0..measures.size {
     if not measures[i].runs_into(route) { continue }
     others = (measures[..i] + measures[i + 1..]).map(measure => measure.number_box())
-    measures[i] = measures[i].avoiding(others + route)
+    measures[i] = measures[i].avoiding(route, others)
   }
 
   measures
@@ -341,13 +341,15 @@ fn Measure.anchor(self) -> Point {
   if @from.y == @to.y { Point { x: x + @shift, y } } else { Point { x, y: y + @shift } }
 }
 
-// Moves the number along the line, as little as clears these boxes. It stays if nothing does.
-fn Measure.avoiding(self, boxes: [Rect]) -> Measure {
+// Moves the number along the line, as little as clears the route and the other numbers. It stays
+// where it is if nothing does.
+fn Measure.avoiding(self, route: [Rect], numbers: [Rect]) -> Measure {
   line = Rect.between(@from, @to)
   slack = (line.width() + line.height() - text_width("{@millimetres}")) / 2 - 4
   for distance in 0..=slack by 2 {
     for shift in [-distance, distance] {
-      if not Measure { ..self, shift }.runs_into(boxes) { return Measure { ..self, shift } }
+      moved = Measure { ..self, shift }
+      if not (moved.runs_into(route) or moved.runs_into(numbers)) { return moved }
     }
   }
 

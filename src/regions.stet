@@ -2,23 +2,31 @@
 // patches, so a large room costs no more than a small one.
 import ./budget { Budget }
 import ./geometry { Point, Rect }
+import ./walks { are_parted, is_in }
 
 // Each patch but the first adjoins an earlier one, whose index is in `came_from`.
 pub type Region { pub readonly patches: List<Rect>, came_from: List<Size> }
 
 // Takes one patch out of `rest`, along with all those that it leads to.
 pub fn Region.take_from(edit rest: List<Rect>, first: Size, edit budget: Budget) -> Region {
+  claim if succeeds {
+    are_parted(result.patches, rest) and every x: Int, y: Int {
+      if is_in(old rest, x, y) { is_in(result.patches, x, y) or is_in(rest, x, y) }
+    }
+  }
+
   var region = Region { patches: [rest.swap_remove(first)], came_from: [0] }, done = 0
   while done < region.patches.size {
-    budget.spend(rest.size)
-    current = region.patches[done]
-    for patch in rest {
-      if patch.adjoins(current) {
-        region.patches.push(patch)
-        region.came_from.push(done)
-      }
+    invariant 0 <= done <= region.patches.size
+    invariant every patch in old rest { region.patches.has(patch) or rest.has(patch) }
+    invariant every i in 0..done {
+      every patch in rest { not patch.is_close_to(region.patches[i]) }
     }
 
+    budget.spend(rest.size)
+    current = region.patches[done]
+    region.patches.extend(rest.filter(patch => patch.adjoins(current)))
+    region.came_from.grow_to(region.patches.size, done)
     rest.retain(patch => not patch.adjoins(current))
     done += 1
   }

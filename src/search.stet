@@ -10,8 +10,8 @@ import ./floor { Floor }
 import ./furniture { Footprint, FurnitureSet, Item }
 import ./geometry { Frame, Length, Point }
 import ./room { Room }
-import ./rules { fits_on_grid, is_on_grid, keeps_route, may_stand }
-import ./shapes { is_in_range, shape_for, shape_of, shapes_are_apart }
+import ./rules { fits_on_grid, is_on_grid, keeps_route, may_stand, serves }
+import ./shapes { is_in_range, shape_for, shape_is_served, shape_of, shapes_are_apart }
 import ./tracks { Track, is_repeat }
 import ./walker { Walker }
 
@@ -82,15 +82,22 @@ fn propose(room: Room, set: FurnitureSet, grid: Length, edit budget: Budget) -> 
     pieces.push(Piece { tracks: found, demand: item.demand(), first_twin })
   }
 
-  prove every frames: List<Frame> {
-    if fits_on_grid(room, items, frames, grid) {
-      any spots: List<Spot> { is_sought(pieces, spots) }
-    }
-  } by {
-    would_be_sought(pieces, room, items, grid, frames, [])
+  bare: Floor? = if set.route is some(width) {
+    Floor(room, Walker { width }, edit budget)
+  } else {
+    none
   }
 
-  bare = set.route.map(width => Floor(room, Walker { width }, edit budget))
+  prove every frames: List<Frame>, walk: List<Point> {
+    if fits_on_grid(room, items, frames, grid) and keeps_route(room, set, frames, walk) {
+      any spots: List<Spot> {
+        is_sought(pieces, spots) and leaves_way(pieces, spots, bare, walk)
+      }
+    }
+  } by {
+    would_be_sought(pieces, room, items, grid, frames, [], bare, walk)
+  }
+
   explore(pieces, bare, edit budget)
 }
 
@@ -113,6 +120,19 @@ spec fn is_sought(pieces: [Piece], spots: [Spot]) -> Bool {
   }
 }
 
+// If there has to be a route, this walk is one with the pieces at these spots.
+spec fn leaves_way(pieces: [Piece], spots: [Spot], bare: Floor?, walk: [Point]) -> Bool {
+  floor = bare else return true
+  floor.allows(walk) and spots.size == pieces.size and every i, piece in pieces {
+    is_served_at(piece.tracks, spots[i], floor.walker.width, walk)
+  }
+}
+
+spec fn is_served_at(found: [Track], spot: Spot, width: Int, walk: [Point]) -> Bool {
+  opaque
+  spot.0 < found.size and found[spot.0].shape_at(spot.1).is_served(width, walk)
+}
+
 spec fn allows(choices: [Choices], spots: [Spot]) -> Bool {
   spots.size == choices.size and every i, open in choices { open.has(spots[i]) }
 }
@@ -121,7 +141,9 @@ spec fn allows(choices: [Choices], spots: [Spot]) -> Bool {
 fn explore(pieces: [Piece], bare: Floor?, edit budget: Budget) -> Proposal? {
   claim fails == (Budget.spend failed _)
   claim if succeeds and result is none {
-    every spots: List<Spot> { not is_sought(pieces, spots) }
+    every spots: List<Spot>, walk: List<Point> {
+      not (is_sought(pieces, spots) and leaves_way(pieces, spots, bare, walk))
+    }
   }
 
   var pending: List<Branch> = [
@@ -131,8 +153,8 @@ fn explore(pieces: [Piece], bare: Floor?, edit budget: Budget) -> Proposal? {
     },
   ]
   while take pending.pop() is some(popped) {
-    invariant every spots: List<Spot> {
-      if is_sought(pieces, spots) {
+    invariant every spots: List<Spot>, walk: List<Point> {
+      if is_sought(pieces, spots) and leaves_way(pieces, spots, bare, walk) {
         any branch in pending { allows(branch.choices, spots) }
       }
     }
@@ -200,8 +222,16 @@ fn Branch.settle(edit self, pieces: [Piece], edit budget: Budget) -> Bool {
 
 // Whether what's already certain leaves no route, whichever of their choices the items are given.
 fn Branch.is_shut_in(self, pieces: [Piece], bare: Floor, edit budget: Budget) -> Bool {
+  claim every spots: List<Spot>, walk: List<Point> {
+    if succeeds and allows(@choices, spots) and leaves_way(pieces, spots, bare, walk) { not result }
+  }
+
   var floor = copy bare
   for i, choices in @choices {
+    invariant floor.walker == bare.walker and every spots: List<Spot>, walk: List<Point> {
+      if allows(@choices, spots) and leaves_way(pieces, spots, bare, walk) { floor.allows(walk) }
+    }
+
     if choices.ends(pieces[i].tracks) is some((first, last)) { floor.add(first, last, edit budget) }
   }
 
@@ -235,6 +265,8 @@ fn Branch.most_in_doubt(self, pieces: [Piece], is_suspect: fn(Size) -> Bool) -> 
 }
 
 fn Branch.first_walk(self, pieces: [Piece], bare: Floor, edit budget: Budget) -> List<Point>? {
+  claim fails == (Budget.spend failed _)
+
   var floor = copy bare
   for footprint in @first_footprints(pieces) { floor.add(footprint, footprint, edit budget) }
   floor.find_walk(edit budget)

@@ -1,13 +1,13 @@
 // Footprints as the search's claims speak of them, in exact numbers that can't overflow.
 import ./furniture { Footprint, Item }
-import ./geometry { Direction, Frame, Length, Rect }
+import ./geometry { Direction, Frame, Length, Point, Rect }
 import ./room { Room }
-import ./rules { is_on_grid, keeps_off }
+import ./rules { is_on_grid, keeps_off, nests, serves, treads_on }
 
 pub spec data Area { left: Int, bottom: Int, right: Int, top: Int }
 pub spec data Shape { body: Area, front: Area, one_side: Area, other_side: Area }
 
-spec fn area_of(rect: Rect) -> Area {
+pub spec fn area_of(rect: Rect) -> Area {
   Area { left: rect.left, bottom: rect.bottom, right: rect.right, top: rect.top }
 }
 
@@ -84,6 +84,45 @@ pub spec fn Shape.is_within(self, other: Shape) -> Bool {
     and @front.is_within(other.front)
     and @one_side.is_within(other.one_side)
     and @other_side.is_within(other.other_side)
+}
+
+// It's the same size as both, and somewhere on the way from one to the other.
+pub spec fn Area.is_between(self, first: Area, last: Area) -> Bool {
+  self == first.moved(@left - first.left, @bottom - first.bottom)
+    and self == last.moved(@left - last.left, @bottom - last.bottom)
+    and min(first.left, last.left) <= @left <= max(first.left, last.left)
+    and min(first.bottom, last.bottom) <= @bottom <= max(first.bottom, last.bottom)
+}
+
+pub spec fn Shape.is_between(self, first: Shape, last: Shape) -> Bool {
+  @body.is_between(first.body, last.body)
+    and @front.is_between(first.front, last.front)
+    and @one_side.is_between(first.one_side, last.one_side)
+    and @other_side.is_between(first.other_side, last.other_side)
+}
+
+pub spec fn Area.is_reached(self, width: Int, walk: [Point]) -> Bool {
+  @left >= @right or @bottom >= @top or any stop in walk {
+    nests(stop.x, width, @left, @right) and nests(stop.y, width, @bottom, @top)
+  }
+}
+
+pub spec fn Area.is_avoided(self, width: Int, walk: [Point]) -> Bool {
+  every x: Int, y: Int {
+    not (@left <= x < @right and @bottom <= y < @top and treads_on(width, walk, x, y))
+  }
+}
+
+pub spec fn Shape.is_served(self, width: Int, walk: [Point]) -> Bool {
+  @body.is_avoided(width, walk)
+    and @front.is_reached(width, walk)
+    and @one_side.is_reached(width, walk)
+    and @other_side.is_reached(width, walk)
+}
+
+pub proof fn shape_is_served(item: Item, frame: Frame, width: Length, walk: [Point]) {
+  require serves(item, frame, width, walk)
+  claim shape_for(item, frame).is_served(width, walk)
 }
 
 // A frame on the grid is near enough to the origin for code to work out the item's footprint.

@@ -1,5 +1,5 @@
 // Why an arrangement on the grid would have been found: each of its places has a spot on the item's
-// tracks, those spots don't clash, and twins can swap until they're in order.
+// tracks, those spots don't clash or spoil its walk, and twins can swap until they're in order.
 part of search
 
 // What `propose` knows of the pieces that it has made so far.
@@ -68,22 +68,34 @@ proof fn would_be_sought(
   grid: Length,
   frames: [Frame],
   spots: [Spot],
+  bare: Floor?,
+  walk: [Point],
 ) {
   require stand_for(pieces, room, items, grid) and pieces.size == items.size
   require fits_on_grid(room, items, frames, grid)
+  require if bare is some(floor) {
+    floor.allows(walk)
+      and every i, item in items { serves(item, frames[i], floor.walker.width, walk) }
+  }
+
   require spots.size <= items.size and items.size <= 1 << 48
   require every i, spot in spots { is_spot_for(pieces[i].tracks, spot, items[i], frames[i]) }
-  claim any sought: List<Spot> { is_sought(pieces, sought) }
+  claim any sought: List<Spot> {
+    is_sought(pieces, sought) and leaves_way(pieces, sought, bare, walk)
+  }
+
   decreases items.size - spots.size
 
   next = spots.size
   if next < items.size {
     prove every spot: Spot {
       if is_spot_for(pieces[next].tracks, spot, items[next], frames[next]) {
-        any sought: List<Spot> { is_sought(pieces, sought) }
+        any sought: List<Spot> {
+          is_sought(pieces, sought) and leaves_way(pieces, sought, bare, walk)
+        }
       }
     } by {
-      would_be_sought(pieces, room, items, grid, frames, spots + [spot])
+      would_be_sought(pieces, room, items, grid, frames, spots + [spot], bare, walk)
     }
   } else {
     prove every i in 0..items.size {
@@ -96,13 +108,22 @@ proof fn would_be_sought(
       }
     }
 
-    sort_twins(pieces, spots, 0, 1)
+    if bare is some(floor) {
+      prove every i, piece in pieces {
+        is_served_at(piece.tracks, spots[i], floor.walker.width, walk)
+      } by {
+        shape_is_served(items[i], frames[i], floor.walker.width, walk)
+      }
+    }
+
+    sort_twins(pieces, spots, 0, 1, bare, walk)
   }
 }
 
 // A selection sort, which has got as far as comparing `i` with `j`.
-proof fn sort_twins(pieces: [Piece], spots: [Spot], i: Int, j: Int) {
+proof fn sort_twins(pieces: [Piece], spots: [Spot], i: Int, j: Int, bare: Floor?, walk: [Point]) {
   require twins_are_alike(pieces) and is_solution(pieces, spots) and pieces.size <= 1 << 48
+  require leaves_way(pieces, spots, bare, walk)
   require 0 <= i < j <= pieces.size + 1
   require every b in 0..pieces.size {
     every a in 0..b {
@@ -112,17 +133,27 @@ proof fn sort_twins(pieces: [Piece], spots: [Spot], i: Int, j: Int) {
     }
   }
 
-  claim any sought: List<Spot> { is_sought(pieces, sought) }
+  claim any sought: List<Spot> {
+    is_sought(pieces, sought) and leaves_way(pieces, sought, bare, walk)
+  }
+
   decreases (pieces.size - i, pieces.size + 1 - j)
 
   if i == pieces.size {
     // Every pair has been compared.
     prove is_sought(pieces, spots)
   } else if j >= pieces.size {
-    sort_twins(pieces, spots, i + 1, i + 2)
+    sort_twins(pieces, spots, i + 1, i + 2, bare, walk)
   } else if pieces[i].first_twin == pieces[j].first_twin and spots[j] < spots[i] {
-    sort_twins(pieces, spots.with_item_at(i, spots[j]).with_item_at(j, spots[i]), i, j + 1)
+    sort_twins(
+      pieces,
+      spots.with_item_at(i, spots[j]).with_item_at(j, spots[i]),
+      i,
+      j + 1,
+      bare,
+      walk,
+    )
   } else {
-    sort_twins(pieces, spots, i, j + 1)
+    sort_twins(pieces, spots, i, j + 1, bare, walk)
   }
 }
