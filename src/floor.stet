@@ -185,8 +185,6 @@ pub fn Floor.find_region(self, edit budget: Budget) -> Region? {
       if @allows(walk) {
         every goal in @goals { leads_to(rest, goal) }
       }
-    } by {
-      leads_to_goals(walk, rest, @goals)
     }
 
     budget.spend(rest.size + @goals.size)

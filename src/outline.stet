@@ -157,12 +157,7 @@ pub fn Outline.bounds(self) -> Rect {
   }
 
   var bounds = @walls[0].line()
-  for i, wall in @walls {
-    invariant is_within(bounds, @walls[0].start)
-      and every j in 0..i { is_within(bounds, @walls[j].end) }
-
-    bounds = bounds.including(wall.end)
-  }
+  for wall in @walls { bounds = bounds.including(wall.end) }
 
   prove every i, wall in @walls {
     is_within(bounds, wall.start) and is_within(bounds, wall.end)

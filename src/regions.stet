@@ -17,8 +17,6 @@ pub fn Region.take_from(edit rest: List<Rect>, first: Size, edit budget: Budget)
 
   var region = Region { patches: [rest.swap_remove(first)], came_from: [0] }, done = 0
   while done < region.patches.size {
-    invariant 0 <= done <= region.patches.size
-    invariant every patch in old rest { region.patches.has(patch) or rest.has(patch) }
     invariant every i in 0..done {
       every patch in rest { not patch.is_close_to(region.patches[i]) }
     }

@@ -54,7 +54,6 @@ pub proof fn keeps_within(width: Length, walk: [Point], bounds: Rect, within: Re
   prove every x: Int, y: Int {
     if passes(walk, x, y) { within.covers(x, y) }
   } by {
-    covers_square(width, walk, x, y, x, y)
     covers_square(
       width,
       walk,
@@ -73,9 +72,6 @@ pub spec fn leads_to(patches: [Rect], goal: Rect) -> Bool {
 pub proof fn leads_to_goals(walk: [Point], patches: [Rect], goals: [Rect]) {
   require keeps_to(walk, patches) and every goal in goals { stops_in(walk, goal) }
   claim every goal in goals { leads_to(patches, goal) }
-
-  prove every i, stop in walk { sweeps(1, walk[max(i - 1, 0)], stop, stop.x, stop.y) }
-  prove every stop in walk { passes(walk, stop.x, stop.y) }
 }
 
 // A walker can't get from one lot of patches to another that's parted from it.
@@ -113,8 +109,6 @@ proof fn is_on_first_side(walk: [Point], patches: [Rect], others: [Rect], i: Int
   if x != from.x or y != from.y {
     back_x = if x > from.x { x - 1 } else if x < from.x { x + 1 } else { x }
     back_y = if y > from.y { y - 1 } else if y < from.y { y + 1 } else { y }
-    prove sweeps(1, from, walk[i], back_x, back_y)
-    prove passes(walk, x, y) and passes(walk, back_x, back_y)
     prove are_close(x, y, back_x, back_y) and are_close(back_x, back_y, x, y)
     is_on_first_side(walk, patches, others, i, back_x, back_y)
   } else if i > 0 {
