@@ -56,6 +56,8 @@ None.
 - A walker can't pass through a doorway to get from one part of the room to another.
 - The drawn route is one that works, and needn't be the shortest. It stops where the walker's centre
   does, which is half its width short of a door.
+- In the plan, a standing space's number moves along its line to keep clear of the route. Where it
+  can't, and for a wall's length, the route passes behind the number.
 - Names can't be blank or hold control characters.
 - Areas are rounded down, to a hundredth of a square metre.
 - If the room earns nothing, `--svg` draws it empty under that verdict, replacing any older plan. If

@@ -1,7 +1,8 @@
 # Will the Bed Fit
 
 `bedfit` tests a room against sets of furniture, leaving door swings, windows and standing space
-clear. It reports the most demanding set that it could place, and draws the arrangement as evidence.
+clear, with a walking route if the set asks for one. It reports the most demanding set that it could
+place, and draws the arrangement as evidence.
 
     stet build -o tmp/bedfit
     tmp/bedfit examples/back-bedroom.json examples/bedrooms.json --svg tmp/plan.svg
@@ -13,15 +14,15 @@ The report begins like this, and goes on to a sketch and a table of measurements
 
     The floor is 10.18 m².
     Set                   Asks for  Result
-    large double bedroom  10.63 m²  does not fit on a 50 mm grid
-    double bedroom         7.91 m²  fits
-    single bedroom         4.63 m²  fits
+    large double bedroom  10.63 m²  does not fit on a 50 mm grid with a 450 mm route
+    double bedroom         7.91 m²  fits with a 450 mm route
+    single bedroom         4.63 m²  fits with a 450 mm route
 
 | Option | Meaning |
 |-|-|
-| `--svg FILE` | Also save a plan to scale, with measurements |
+| `--svg FILE` | Also save a plan to scale, with measurements and any route |
 | `--grid MM` | The distance between the positions tried along a wall, from either end. 50 by default |
-| `--steps N` | The most steps to spend on each set. 100 million by default, which takes a few seconds |
+| `--steps N` | The most steps to spend on each set, its route included. 100 million by default, which takes a few seconds |
 
 | Exit code | Meaning |
 |-|-|
@@ -33,8 +34,8 @@ The report begins like this, and goes on to a sketch and a table of measurements
 
 Two things are **not checked**:
 
-- **A walking route.** Nothing says that you can get from the door to each standing space, so a plan
-  may put one behind a bed.
+- **A walking route, for a set that has no `route`.** Its plan may shut a standing space in behind a
+  bed.
 - **Items that stand together.** Each is placed by itself, so a side table may end up far from the
   bed.
 
@@ -69,7 +70,7 @@ Both are JSON, in whole millimetres. x runs right and y runs up. Coordinates go 
 
 ```json
 {"sets": [
-  {"description": "single bedroom", "items": [
+  {"description": "single bedroom", "route": 450, "items": [
     {"name": "Bed", "width": 900, "depth": 1900, "height": 550, "sideways": true,
      "space": {"one_side": 750, "setback": 400}},
     {"name": "Wardrobe", "width": 600, "depth": 600, "height": 2000, "space": {"front": 700}}
@@ -81,10 +82,35 @@ Both are JSON, in whole millimetres. x runs right and y runs up. Coordinates go 
   sides may be against the wall instead. To have two of an item, list it twice.
 - `space` is the standing space that it needs: `front`, `one_side` and `other_side`, each 0 by
   default. The sides are tried both ways round, and begin `setback` from the item's back.
-- The most demanding set is the one whose furniture and standing spaces add up to the most floor.
-  Of two that tie, it's the one listed first.
+- `route` is optional, and is the width of a [walking route](#walking-routes), from 1 to 1,000,000.
+- The most demanding set is the one whose furniture and standing spaces add up to the most floor. A
+  route adds nothing to that. Of two that tie, it's the one with the wider route, and no route is the
+  narrowest. If they still tie, it's the one listed first.
 
 The sizes in examples/ are illustrations, and not any official standard.
+
+## Walking routes
+
+A set with a `route` fits only if one *walker*, without leaving the room, can reach every door and
+every standing space. If one arrangement has no route, the search goes on to the others. A room with
+no door is refused if any set has a route.
+
+- The walker is a square of that width, with its sides along x and y. It slides along x or y by any
+  distance, whatever `--grid` is.
+- It stays inside the outline, and may touch furniture and radiators but not overlap them. It may
+  cross swings, landings, clearances and standing spaces.
+- It reaches a standing space when it overlaps it as fully as their sizes allow: along x, the shorter
+  of the two lies within the longer, and likewise along y. Each of an item's spaces counts separately.
+- It reaches a door when it stands against that wall, and the shorter of walker and doorway lies
+  within the longer. So a door that's narrower than the route is no obstacle.
+- Furniture may not part two doors. Windows, and items with no standing space, needn't be reached.
+
+**A square is stricter than a person at a diagonal gap.** Two corners that are 400 mm apart along
+both x and y leave 565 mm between them. A person could turn and walk through, but a 450 mm square
+can't. So a set may not fit where someone could in fact get round it.
+
+The plan draws the line that the walker's centre follows, with a dot where it reaches each door and
+standing space, and the key gives its width. The sketch in the report doesn't show it.
 
 ## What's proved and what's tested
 
@@ -97,24 +123,30 @@ its listed ends and sizes, and faces into the room. It's also **proved** that ea
 leaves out exactly the floor that a wall shelters, and that no room is accepted with a radiator that
 overlaps a doorway or reaches outside the outline.
 
-**"Fits".** The search only proposes places. They're checked on every call before they can be
-reported or drawn, and it's **proved** that the check passes exactly when these rules hold:
+**"Fits".** The search only proposes places, and a walk if the set has a route. They're checked on
+every call before they can be reported or drawn, and it's **proved** that the check passes exactly
+when these rules hold:
 
 - Every item of the set has a place, with its back against a wall, or a side if it may stand sideways.
 - No furniture overlaps other furniture or another item's standing space.
 - No furniture stands in a door's swing or landing, except on sheltered floor.
 - Furniture and standing space are inside the outline, and clear of the radiators.
 - Nothing higher than a window's sill stands within its clearance, except on sheltered floor.
+- If the set has a route, the walk reaches every door and every standing space. It only slides along
+  x or y, and all the way the walker is inside the outline and off the furniture and the radiators.
 
 **"Does not fit".** It's **proved** that a search ends this way only if no arrangement keeps those
 rules with each item a whole number of grid steps from one end of its wall. That says nothing of
-places between the steps. Sheltered floor counts as usable.
+places between the steps. Sheltered floor counts as usable. The route is one of those rules, and the
+proof covers every walk that stops on whole millimetres. Since all sizes are whole, stopping between
+them gains nothing, though that isn't proved.
 
 **The verdict.** It's **proved** that:
 
 - Every set that was read is tried, in the room that was read. The one that's awarded has such an
   arrangement, and no other set that was placed is more demanding. If any set was placed, one is
   awarded.
+- No set with a route is tried in a room with no door.
 - A search starts with the steps that `--steps` gives, and ends as undecided exactly when it asks
   for more than it has left.
 - The printed report begins with the verdict, which names just the undecided sets that rank above
@@ -122,24 +154,30 @@ places between the steps. Sheltered floor counts as usable.
   exit code is 3 exactly when there's such a set, 1 exactly when every set does not fit, and
   otherwise 0.
 - The rows that are made for the report's tables give each set's own outcome, the grid on which it
-  doesn't fit, and the x and y that each item covers. The report, the plan and the exit code come
-  from the same searches.
+  doesn't fit, the width of its route once it's decided, and the x and y that each item covers. The
+  report, the plan and the exit code come from the same searches.
 
 These are only **tested**, mostly against a model that tries every arrangement in small random
 rooms. Those have tiles of 1 mm to 600 mm, up to three corners, notches or partitions cut out, and
 up to three each of doors, windows and radiators.
 
 - That the search ends, and proposes only places that are on the grid and pass the check (6,000
-  rooms). If the check refused one, the command would panic and report nothing.
+  rooms, and 2,400 with routes). If the check refused one, the command would panic and report nothing.
+- That a walk is found exactly when there's one, and passes the check (2,000 rooms).
+- That the example sets are decided in ordinary bedrooms, 2.2 to 4.2 m each way, within a tenth of
+  the default steps (500 rooms).
 - Decoding the files, and joining the corners into walls. That no outline fails the check on its
   walls is tried on every loop of up to eight corners on a 4 by 4 grid.
 - That a room isn't refused for a radiator that can exist, and that a refusal gives the radiator's
   ends and its fault (1,000 rooms).
 - The rest of the printed report, including the areas, which way each item faces and what's kept
-  free. Read back by itself, it has to describe an arrangement that the model allows (800 rooms).
+  free. Read back by itself, it has to describe an arrangement that the model allows (1,600 rooms,
+  half with routes).
 - Both drawings. The plan is read back and compared to the pixel with the listed room and the printed
-  measurements (800 rooms), and the sketch a character at a time (those of 400 that earn anything).
-  A swing that a wall cuts short is compared at every ninth pixel. Other random rooms test that
-  crowded items' numbers stay apart, and that the sketch shows a thin partition.
+  measurements (1,600 rooms, half with routes), and the sketch a character at a time (those of 400
+  that earn anything). A swing that a wall cuts short is compared at every ninth pixel. Other random
+  rooms test that crowded items' numbers stay apart, and that the sketch shows a thin partition.
+- That the drawn route is one that a walker can follow to every door and standing space. It's read
+  back from those plans to the half millimetre, and may not run over a measurement's number.
 - On fixed examples only: that a tie goes to the set listed first, how many steps a search takes,
   the other error messages, and saving the plan.
