@@ -2,7 +2,9 @@
 
 ## Open questions about the spec
 
-None.
+- What should happen when an item can't stand `beside` the one that it names? The ticket doesn't say.
+  If the move would break one of rules 1 to 4 or 9, the item stays where the search put it, and the
+  report doesn't remark on it. It doesn't try the other side, since the ticket chooses the side.
 
 ## Rules that must always hold
 
@@ -25,6 +27,9 @@ None.
 9. A set with a route never fits unless one walker can reach every door and every standing space in
    its arrangement. If any set has a route, a room with no door is refused.
 10. A walker that follows the drawn route stays in the room, and overlaps no furniture or radiator.
+11. Adding a valid `beside` never changes any set's result, the description earned or the exit code.
+    Items without it stay just where they'd be if no item had it.
+12. The measurements, the sketch and the saved plan all show a moved item in the same place.
 
 ## Other rules
 
@@ -58,6 +63,11 @@ None.
   does, which is half its width short of a door.
 - In the plan, a standing space's number moves along its line to keep clear of the route. Where it
   can't, and for a wall's length, the route passes behind the number.
+- Items with `beside` that are in each other's way move together, so two may swap places. Of two
+  whose new places clash, the earlier in the set moves.
+- If the moves together leave no route, they're made in the set's order, each along with any that
+  are in its way, for as long as one of them leaves a route. The plan draws the route after the moves.
+- Moving items takes no steps, so `--steps` never decides whether a placed item moves.
 - Names can't be blank or hold control characters.
 - Areas are rounded down, to a hundredth of a square metre.
 - If the room earns nothing, `--svg` draws it empty under that verdict, replacing any older plan. If
