@@ -7,10 +7,27 @@ import ./rules { floor_asked, needs_free, stands_on }
 // An empty set would earn its description in any room. `route` is the width of a walker that has to
 // reach every door and standing space.
 pub data FurnitureSet is Json { description: Name, items: List<Item>, route: Length? = none }
-  where not items.is_empty(), "a set needs at least one item"
+  where not items.is_empty(), "a set needs at least one item",
+    hosts_come_first(items), "beside must be the number of an earlier item",
+    hosts_stay_put(items), "an item can't be beside one that has a beside of its own",
+    hosts_have_enough_sides(items), "no more than two items can be beside the same one"
+
+// An item's host is the one whose number it gives in `beside`.
+fn hosts_come_first(items: [Item]) -> Bool {
+  every i, item in items { item.beside is not some(number) or 1 <= number <= i }
+}
+
+fn hosts_stay_put(items: [Item]) -> Bool {
+  items.all(item => item.beside is not some(number) or items[number - 1].beside is none)
+}
+
+fn hosts_have_enough_sides(items: [Item]) -> Bool {
+  items.all(item => item.beside is none or items.count(other => other.beside == item.beside) <= 2)
+}
 
 // The width runs along its back, which stands against a wall. If it may stand `sideways`, as a
-// single bed can, one of its sides may be against the wall instead.
+// single bed can, one of its sides may be against the wall instead. `beside` is the number of the
+// item that it should be shown next to, counting from 1.
 pub data Item {
   name: Name,
   width: Length,
@@ -18,6 +35,7 @@ pub data Item {
   height: Length,
   space: Space = Space {},
   sideways: Bool = false,
+  beside: Int? = none,
 } where space.setback < depth, "the setback must be less than the item's depth"
 
 // How far the standing space reaches out from each edge. Either side can be `one_side`. The spaces

@@ -42,6 +42,13 @@ test "a route is a whole number of millimetres, up to a kilometre, and asks for 
   }
 }
 
+test "beside may be null, and asks for no floor" {
+  expect read(listing.replace(`"Chest"`, `"Chest", "beside": null`)) == read(listing)
+
+  set = read(listing.replace(`"Chest"`, `"Chest", "beside": 1`))[0]
+  expect set.items[1].beside == 1 and set.demand() == read(listing)[0].demand()
+}
+
 test "mistakes in the file are refused" {
   expect read(`{"sets": []}`) fails json.Error { .. }
   expect read(`{"sets": [{"description": "bedroom", "items": []}]}`) fails json.Error { .. }

@@ -393,6 +393,52 @@ test "a route of no width is refused" with scenarios {
   })
 }
 
+const narrow_room = """
+  \{"name": "Narrow room", "outline": [[0, 0], [1600, 0], [1600, 2800], [0, 2800]],
+   "doors": [\{"hinge": [100, 0], "latch": [860, 0], "opens": "inward"}],
+   "windows": [], "radiators": [\{"from": [0, 1200], "to": [0, 1800], "depth": 80}]}
+  """
+
+// There's a side table for each value of `beside`.
+fn bed_and_tables(besides: [Str]) -> Text {
+  var items: List<Text> = [
+    """
+      \{"name": "Bed", "width": 915, "depth": 1900, "height": 550,
+       "space": \{"other_side": 600, "setback": 400}}
+      """,
+  ]
+  for beside in besides {
+    items.push("""
+      \{"name": "Side table", "width": 400, "depth": 400, "height": 550, "beside": {beside}}
+      """)
+  }
+
+  set_json("single bedroom", none, items)
+}
+
+test "beside has to be the number of an earlier item" with scenarios {
+  with_tool(() => {
+    for number in ["2", "3", "4", "0", "-1", "9223372036854775807", "-9223372036854775808"] {
+      expect run_sets(narrow_room, [bed_and_tables([number, "null"])])
+        == refusal(`sets.json: "sets[0]": beside must be the number of an earlier item`)
+    }
+
+    for value in ["1.5", "1e30", `"1"`, "true", "[1]"] {
+      result = run_sets(narrow_room, [bed_and_tables([value])])
+      expect result.exit_code == 2 and result.stdout == "" and result.stderr.contains("beside")
+    }
+  })
+}
+
+test "an item can't be beside one that has a beside, or that already has two" with scenarios {
+  with_tool(() => {
+    expect run_sets(narrow_room, [bed_and_tables(["1", "2"])])
+      == refusal(`sets.json: "sets[0]": an item can't be beside one that has a beside of its own`)
+    expect run_sets(narrow_room, [bed_and_tables(["1", "1", "1"])])
+      == refusal(`sets.json: "sets[0]": no more than two items can be beside the same one`)
+  })
+}
+
 // How many of the world's things the largest set that fits has.
 fn most_that_fit(world: World) -> Size {
   places = world.places()
