@@ -75,7 +75,7 @@ pub fn suits_room(room: Room, item: Item, frame: Frame) -> Bool {
     and not room.windows.any(window => window.is_blocked_by(footprint.body, item.height))
 }
 
-fn has_wall(room: Room, item: Item, frame: Frame) -> Bool {
+pub fn has_wall(room: Room, item: Item, frame: Frame) -> Bool {
   claim result == is_against_wall(room, item, frame)
 
   behind = frame.rect(0, -1, item.width, 1)
@@ -84,7 +84,7 @@ fn has_wall(room: Room, item: Item, frame: Frame) -> Bool {
     or (item.sideways and sides.any(side => room.outline.excludes(side)))
 }
 
-fn are_apart(item: Item, frame: Frame, other: Item, other_frame: Frame) -> Bool {
+pub fn are_apart(item: Item, frame: Frame, other: Item, other_frame: Frame) -> Bool {
   claim result
     == (keeps_off(item, frame, other, other_frame) and keeps_off(other, other_frame, item, frame))
 

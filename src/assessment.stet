@@ -1,5 +1,6 @@
 // Tries every set in a room, and decides which description the room earns.
 import ./arrangement { Arrangement }
+import ./beside
 import ./furniture { FurnitureSet }
 import ./room { Room }
 import ./rules { outranks }
@@ -26,12 +27,16 @@ pub type Assessment {
 pub fn assess(room: Room, sets: [FurnitureSet], limits: Limits) -> Assessment {
   claim result.room == room and every set in sets { result.trials.any(trial => trial.set == set) }
   claim result.limits == limits and every trial in result.trials {
-    sets.has(trial.set) and trial.outcome == search.arrange(room, trial.set, limits)
+    sets.has(trial.set) and trial.outcome == tidied(search.arrange(room, trial.set, limits))
   }
 
   ranked = sets.sorted_by(set => (-set.demand(), -(set.route else 0)))
-  trials = ranked.map(set => Trial { set, outcome: search.arrange(room, set, limits) })
+  trials = ranked.map(set => Trial { set, outcome: tidied(search.arrange(room, set, limits)) })
   Assessment { room, limits, trials }
+}
+
+fn tidied(outcome: Outcome) -> Outcome {
+  if outcome is :fits(found) { :fits(beside.tidy(found)) } else { outcome }
 }
 
 // The evidence for the description that the room earns.

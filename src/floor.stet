@@ -220,3 +220,12 @@ pub fn Floor.find_walk(self, edit budget: Budget) -> List<Point>? {
 
   walk
 }
+
+// A walk on this floor, once it has this furniture on it too.
+pub fn Floor.find_walk_round(self, footprints: [Footprint], edit budget: Budget) -> List<Point>? {
+  claim fails == (Budget.spend failed _)
+
+  var floor = copy self
+  for footprint in footprints { floor.add(footprint, footprint, edit budget) }
+  floor.find_walk(edit budget)
+}

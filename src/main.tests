@@ -17,6 +17,9 @@ const box_route_report: Str = embed "../test/box-route.txt"
 const box_ranked_report: Str = embed "../test/box-ranked.txt"
 const closet_route_report: Str = embed "../test/closet-route.txt"
 const lobby_route_report: Str = embed "../test/lobby-route.txt"
+const narrow_beside_report: Str = embed "../test/narrow-beside.txt"
+const guest_beside_report: Str = embed "../test/guest-beside.txt"
+const spare_beside_report: Str = embed "../test/spare-beside.txt"
 
 fn with_tool(scene: fn()) {
   files = [("back.json", back_bedroom), ("box.json", box_room), ("sets.json", bedrooms)]
@@ -436,6 +439,49 @@ test "an item can't be beside one that has a beside, or that already has two" wi
       == refusal(`sets.json: "sets[0]": an item can't be beside one that has a beside of its own`)
     expect run_sets(narrow_room, [bed_and_tables(["1", "1", "1"])])
       == refusal(`sets.json: "sets[0]": no more than two items can be beside the same one`)
+  })
+}
+
+test "an item moves to the side with more standing space, even off the grid" with scenarios {
+  with_tool(() => {
+    expect run_sets(narrow_room, [bed_and_tables(["1"])], "--grid 100")
+      == CommandResult { stdout: narrow_beside_report }
+  })
+}
+
+test "where both sides are the same, the first item takes the lower one" with scenarios {
+  with_tool(() => {
+    guest_room = """
+      \{"name": "Guest room", "outline": [[0, 0], [3300, 0], [3300, 2350], [0, 2350]],
+       "doors": [\{"hinge": [3300, 100], "latch": [3300, 860], "opens": "inward"}],
+       "windows": [], "radiators": []}
+      """
+    items = """
+      \{"name": "Bed", "width": 1350, "depth": 1900, "height": 550,
+       "space": \{"front": 600, "one_side": 500, "other_side": 500, "setback": 400}},
+      \{"name": "Cabinet", "width": 450, "depth": 400, "height": 600, "beside": 1},
+      \{"name": "Side table", "width": 350, "depth": 350, "height": 550, "beside": 1}
+      """
+    expect run_sets(guest_room, [set_json("double bedroom", 450, [items])])
+      == CommandResult { stdout: guest_beside_report }
+  })
+}
+
+test "a moved item's one_side is the side away from its host" with scenarios {
+  with_tool(() => {
+    spare_room = """
+      \{"name": "Spare room", "outline": [[0, 0], [1800, 0], [1800, 3300], [0, 3300]],
+       "doors": [\{"hinge": [100, 0], "latch": [860, 0], "opens": "inward"}],
+       "windows": [\{"from": [450, 3300], "to": [1350, 3300], "sill": 900}], "radiators": []}
+      """
+    items = """
+      \{"name": "Bed", "width": 915, "depth": 1900, "height": 550,
+       "space": \{"front": 450, "one_side": 750, "setback": 400}},
+      \{"name": "Cabinet", "width": 380, "depth": 400, "height": 600,
+       "space": \{"front": 500, "one_side": 300}, "beside": 2}
+      """
+    expect run_sets(spare_room, [set_json("single bedroom", 450, [wardrobe(900, 700), items])])
+      == CommandResult { stdout: spare_beside_report }
   })
 }
 

@@ -164,7 +164,7 @@ fn explore(pieces: [Piece], bare: Floor?, edit budget: Budget) -> Proposal? {
     if bare is some(floor) and branch.is_shut_in(pieces, floor, edit budget) { continue }
     chosen = branch.item_to_split(pieces, edit budget) else {
       floor = bare else return Proposal { frames: branch.first_frames(pieces) }
-      if branch.first_walk(pieces, floor, edit budget) is some(walk) {
+      if floor.find_walk_round(branch.first_footprints(pieces), edit budget) is some(walk) {
         return Proposal { frames: branch.first_frames(pieces), walk }
       }
 
@@ -262,14 +262,6 @@ fn Branch.most_in_doubt(self, pieces: [Piece], is_suspect: fn(Size) -> Bool) -> 
     certain = @choices[i].certain_footprint(pieces[i].tracks)
     pieces[i].demand - (certain?.area() else 0)
   })
-}
-
-fn Branch.first_walk(self, pieces: [Piece], bare: Floor, edit budget: Budget) -> List<Point>? {
-  claim fails == (Budget.spend failed _)
-
-  var floor = copy bare
-  for footprint in @first_footprints(pieces) { floor.add(footprint, footprint, edit budget) }
-  floor.find_walk(edit budget)
 }
 
 fn Branch.first_footprints(self, pieces: [Piece]) -> List<Footprint> {
