@@ -1,7 +1,7 @@
 // These tests run the real main on a simulated machine.
 import random
 import server/scenarios { CommandResult, read_file, run_command, write_file }
-import ./model { Layout, World }
+import ./model { Layout, Place, World }
 import ./printed { cells_of, rows_of }
 
 const back_bedroom: Str = embed "../examples/back-bedroom.json"
@@ -537,10 +537,18 @@ fn expect_true_measurements(world: World, report: Str, placed: Size) {
     expect row.cells[..3] == ["{i + 1}", "Thing {i + 1}", size]
   }
 
-  expect rows.is_empty()
-    or world.allows(
-      rows.map(row => world.place_of(row.body, row.spaces.map(space => space.rect), row.facing))
-    )
+  expect rows.is_empty() or world.allows(places_in(world, report))
+}
+
+fn places_in(world: World, report: Str) -> List<Place> {
+  rows_of(report)
+    .map(row => world.place_of(row.body, row.spaces.map(space => space.rect), row.facing))
+}
+
+fn run_world(world: World, steps: Int) -> CommandResult {
+  write_file("room.json", world.room_json())
+  write_file("sets.json", world.sets_json())
+  run_command("room.json sets.json --grid {world.grid_size()} --steps {steps}")
 }
 
 test "in random rooms, the verdict is true and the printed measurements keep every rule"
@@ -556,10 +564,8 @@ test "in random rooms, the verdict is true and the printed measurements keep eve
         World.random(layout, edit rng)
       }
 
-      write_file("room.json", world.room_json())
-      write_file("sets.json", world.sets_json())
       steps = if rng.below(3) == 0 { rng.below(2000) } else { 100_000_000 }
-      result = run_command("room.json sets.json --grid {world.grid_size()} --steps {steps}")
+      result = run_world(world, steps)
       expect_true_measurements(world, result.stdout, expect_true_verdict(world, result))
       expect result.exit_code != 3 or steps < 2000
       exit_codes.add(result.exit_code)
@@ -567,4 +573,28 @@ test "in random rooms, the verdict is true and the printed measurements keep eve
   )
 
   expect exit_codes == Set.of([0, 1, 3])
+}
+
+test "in random rooms, beside changes no result, and moves just what the model does"
+    with scenarios {
+  set_time_limit(120s)
+  (layout, has_route) = (each(Layout.all), each(false, true))
+  var rng = random.new(each(1000..1002)), moved = 0, stayed = 0
+  with_tool(
+    () => for _ in 0..250 {
+      world = World.random_with_beside(layout, has_route, edit rng)
+      steps = if rng.below(3) == 0 { rng.below(5000) } else { 1_000_000 }
+      (before, after) = (run_world(world.without_beside(), steps), run_world(world, steps))
+      expect after.exit_code == before.exit_code and after.stderr == ""
+      expect after.stdout.cut_text("←").0 == before.stdout.cut_text("←").0
+
+      (found, shown) = (places_in(world, before.stdout), places_in(world, after.stdout))
+      expect found.is_empty() or world.tidied(found) == shown
+      for i, place in shown {
+        if place != found[i] { moved += 1 } else if world.things[i].host is not none { stayed += 1 }
+      }
+    }
+  )
+
+  expect moved >= 10 and stayed >= 10
 }

@@ -140,6 +140,7 @@ pub data Thing {
   sides: (Int, Int),
   setback: Int,
   sideways: Bool,
+  host: Size? = none,  // The index of the thing that it should stand beside.
 }
 
 // The floor that it and its standing spaces ask for.
@@ -191,6 +192,46 @@ pub fn World.random_with_route(layout: Layout, edit rng: Rng) -> World {
   world.radiators = world.radiators.filter(radiator => not world.is_across_door(radiator))
   world.route = [1, 1, 2, 2, 2, 3][rng.below(6)]
   world
+}
+
+// It has one or two hosts, each with one or two small things to stand beside it.
+pub fn World.random_with_beside(layout: Layout, has_route: Bool, edit rng: Rng) -> World {
+  var world = if has_route {
+    World.random_with_route(layout, edit rng)
+  } else {
+    World.random(layout, edit rng)
+  }
+
+  world.things.clear()
+  for _ in 0..=rng.below(2) {
+    host = world.things.size
+    world.things.push(Thing {
+      ..small_thing(edit rng),
+      depth: 2,
+      setback: 1,
+      sides: (rng.below(3), rng.below(2)),
+    })
+
+    for _ in 0..=rng.below(2) { world.things.push(Thing { ..small_thing(edit rng), host }) }
+  }
+
+  world
+}
+
+fn small_thing(edit rng: Rng) -> Thing {
+  Thing {
+    width: 1 + rng.below(4) / 3,
+    depth: 1 + rng.below(4) / 3,
+    height: 900 + rng.below(2),
+    front: rng.below(2),
+    sides: (rng.below(4) / 3, rng.below(8) / 7),
+    setback: 0,
+    sideways: rng.below(4) == 0,
+  }
+}
+
+pub fn World.without_beside(self) -> World {
+  World { ..self, things: @things.map(thing => Thing { ..thing, host: none }) }
 }
 
 pub fn World.route_width(self) -> Int? { @route.map(tiles => tiles * @tile_size) }
@@ -420,9 +461,10 @@ pub fn World.sets_json(self) -> Text {
 
 fn World.thing_json(self, index: Size) -> Text {
   thing = @things[index]
+  beside: Text = if thing.host is some(host) { "\"beside\": {host + 1}, " } else { "" }
   """
     \{"name": "Thing {index + 1}", "height": {thing.height}, "sideways": {thing.sideways},
-     "width": {thing.width * @tile_size}, "depth": {thing.depth * @tile_size},
+     {beside}"width": {thing.width * @tile_size}, "depth": {thing.depth * @tile_size},
      "space": \{"front": {thing.front * @tile_size}, "setback": {thing.setback * @tile_size},
        "one_side": {thing.sides.0 * @tile_size}, "other_side": {thing.sides.1 * @tile_size}}}
     """
@@ -495,6 +537,50 @@ pub fn World.allows(self, placed: [Place]) -> Bool {
   @has_route(placed) and every i, place in placed {
     places[i].has(place) and placed[..i].all(other => other.can_share_room_with(place))
   }
+}
+
+// The last of these tiles that you'd draw level with, going this way.
+fn reach(tiles: [Tile], heading: Tile) -> Int {
+  tiles.map(tile => tile.0 * heading.0 + tile.1 * heading.1).max() else panic("there's a tile")
+}
+
+// Where a thing would be beside its host. It's none if it has no host, or couldn't stand there even
+// alone.
+fn World.place_beside(self, index: Size, placed: [Place]) -> Place? {
+  thing = @things[index]
+  host = placed[try thing.host]
+  (body, back) = (host.body.keys(), step((0, 0), host.facing, -1))
+  sides = beside(host.facing)
+    .sorted_by(side => (reach(body, side) - reach(body + host.space.keys(), side), side))
+  side = sides[@things[..index].count(other => other.host == thing.host)]
+  corner =
+    body.max_by(tile => reach([tile], side) + reach([tile], back)) else panic("it has a body")
+  axes = Axes {
+    first: step(corner, side, thing.width),
+    across: step((0, 0), side, -1),
+    forward: host.facing,
+  }
+
+  World { ..self, grid: 1 }.place(thing, axes)
+}
+
+// Tries every choice of which things to move, and gives the first that keeps the rules. Moving an
+// earlier thing comes before moving any later ones.
+pub fn World.tidied(self, placed: [Place], chosen: [Place] = []) -> List<Place>? {
+  if chosen.size == placed.size {
+    return if @has_route(chosen) { copy chosen } else { none }
+  }
+
+  options: List<Place?> = [@place_beside(chosen.size, placed), placed[chosen.size]]
+  for option in options {
+    if option is some(place)
+        and chosen.all(other => other.can_share_room_with(place))
+        and @tidied(placed, chosen + [place]) is some(all) {
+      return all
+    }
+  }
+
+  none
 }
 
 fn Place.can_share_room_with(self, other: Place) -> Bool {

@@ -364,10 +364,12 @@ fn Drawing.expect_numbers_readable(self) {
 // main.tests holds the printed measurements against the model, and this holds the plan to them.
 test "in random rooms, the plan shows the room as listed and the furniture as printed" {
   set_time_limit(120s)
-  (layout, has_route) = (each(Layout.all), each(false, true))
+  (layout, has_route, has_beside) = (each(Layout.all), each(false, true), each(false, true))
   var rng = random.new(each(300..304)), furnished = 0
   for _ in 0..100 {
-    world = if has_route {
+    world = if has_beside {
+      World.random_with_beside(layout, has_route, edit rng)
+    } else if has_route {
       World.random_with_route(layout, edit rng)
     } else {
       World.random(layout, edit rng)

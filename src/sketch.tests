@@ -270,10 +270,15 @@ fn Scene.expect_shown_by(self, sketch: Str) {
 
 test "in random rooms, each character shows what the printed measurements put at its centre" {
   set_time_limit(120s)
-  layout = each(Layout.all)
+  (layout, has_beside) = (each(Layout.all), each(false, true))
   var rng = random.new(each(400..404)), furnished = 0
   for _ in 0..50 {
-    world = World.random(layout, edit rng)
+    world = if has_beside {
+      World.random_with_beside(layout, false, edit rng)
+    } else {
+      World.random(layout, edit rng)
+    }
+
     assessment = assess_world(world)
     evidence = assessment.earned() else continue
     (report_text, sketch) = (report.write(assessment), draw(evidence))
