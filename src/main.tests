@@ -485,6 +485,28 @@ test "a moved item's one_side is the side away from its host" with scenarios {
   })
 }
 
+test "beside asks for no more floor, in a set that doesn't fit" with scenarios {
+  with_tool(() => {
+    side_table = `{"name": "Side table", "width": 400, "depth": 400, "height": 550, "beside": 1}`
+    items: Text = """
+      \{"name": "Double bed", "width": 1350, "depth": 1900, "height": 550,
+       "space": \{"front": 600, "one_side": 750, "other_side": 450, "setback": 400}},
+      {side_table}, {side_table}, {wardrobe(1200, 700)},
+      \{"name": "Drawers", "width": 750, "depth": 450, "height": 800, "space": \{"front": 700}}
+      """
+    stdout = """
+      Box room: no description earned
+
+      The floor is 4.09 m².
+      Set             Asks for  Result
+      double bedroom   7.91 m²  does not fit on a 50 mm grid with a 450 mm route
+
+      """
+    expect run_sets(box_room, [set_json("double bedroom", 450, [items])])
+      == CommandResult { exit_code: 1, stdout }
+  })
+}
+
 // How many of the world's things the largest set that fits has.
 fn most_that_fit(world: World) -> Size {
   places = world.places()

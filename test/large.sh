@@ -70,6 +70,23 @@ with_door 0 < hall.json > entered.json
 sed 's/"height"/"space": {"front": 600}, &/g' hundred.json | with_route 450 > reached.json
 expect_verdict 0 'Room: store' entered.json reached.json
 
+# Many beds, each with two side tables. The door's swing keeps the first table from moving.
+{
+  printf '{"sets": [{"description": "dormitory", "route": 450, "items": ['
+  for i in $(seq 1 3 150); do
+    [ "$i" = 1 ] || printf ','
+    printf '{"name": "Bed", "width": 900, "depth": 1900, "height": 550,
+      "space": {"one_side": 800, "other_side": 800, "setback": 400}}'
+    printf ', {"name": "Table", "width": 400, "depth": 400, "height": 550, "beside": %d}' $i $i
+  done
+  echo ']}]}'
+} > dormitory.json
+expect_verdict 0 'Room: dormitory' entered.json dormitory.json --steps 1000000000
+grep -qE '^2 +Table .* 1700 to 2100 +0 to 400 ' out
+grep -qE '^148 +Bed .* 48100 to 50000 +37600 to 38500 ' out
+grep -qE '^149 +Table .* 49600 to 50000 +37200 to 37600 ' out
+grep -qE '^150 +Table .* 49600 to 50000 +38500 to 38900 ' out
+
 # One window faces 5,000 partitions of different lengths, so the room has 20,004 corners.
 {
   printf '{"name": "Comb", "outline": [[0, 5000], '
