@@ -36,6 +36,8 @@ pub fn assess(room: Room, sets: [FurnitureSet], limits: Limits) -> Assessment {
 }
 
 fn tidied(outcome: Outcome) -> Outcome {
+  claim if outcome is :fits(_) { result is :fits(_) } else { result == outcome }
+
   if outcome is :fits(found) { :fits(beside.tidy(found)) } else { outcome }
 }
 

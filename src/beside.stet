@@ -5,18 +5,35 @@ import ./budget { Budget, OutOfSteps }
 import ./floor { Floor }
 import ./furniture { Item }
 import ./geometry { Frame, Point }
+import ./rules { is_sound, keeps_route, serves, stands_beside_host }
+import ./shapes { shape_for, shape_is_served, shape_of }
 import ./walker { Walker }
 
 pub fn tidy(found: Arrangement) -> Arrangement {
   claim result.room == found.room and result.set == found.set
+  claim every i, item in found.set.items {
+    result.frames[i] == found.frames[i]
+      or (item.beside is not none and stands_beside_host(found.set.items, result.frames, i))
+  }
+
+  // If they can all move, they all do.
+  claim every walk: List<Point> {
+    if is_sound(found.room, found.set.items, wanted_frames(found))
+        and keeps_route(found.room, found.set, wanted_frames(found), walk) {
+      result.frames == wanted_frames(found)
+    }
+  }
+
+  wanted = wanted_frames(found)
 
   // The route is slow to find and seldom lost, so at first it's left until all the moves are made.
-  var frames = make_moves(found, _ => true), walk = found.walk
+  var frames = make_moves(found, wanted, _ => true), walk = List<Point>()
   if frames == found.frames { return found }
   if found.set.route is some(width) {
     bare = without_limit(budget => Floor(found.room, Walker { width }, edit budget))
     walk = walk_round(found.set.items, frames, bare) else {
-      frames = make_moves(found, tried => walk_round(found.set.items, tried, bare) is not none)
+      frames =
+        make_moves(found, wanted, tried => walk_round(found.set.items, tried, bare) is not none)
       walk_round(found.set.items, frames, bare) else panic("every move left a route")
     }
   }
@@ -26,12 +43,26 @@ pub fn tidy(found: Arrangement) -> Arrangement {
 
 // Earlier items go first. One move may open the route for another, so this goes round again until
 // nothing moves.
-fn make_moves(found: Arrangement, leaves_route: fn([Frame]) -> Bool) -> List<Frame> {
-  wanted = List.filled_by(found.frames.size, i => wanted_frame(found.set.items, found.frames, i))
-  var frames = copy found.frames, has_moved = true
-  while has_moved {
-    has_moved = false
+fn make_moves(
+  found: Arrangement,
+  wanted: [Frame],
+  leaves_route: fn([Frame]) -> Bool,
+) -> List<Frame> {
+  claim result.size == found.frames.size
+    and every i, frame in result { frame == found.frames[i] or wanted.get(i) == frame }
+
+  spec can_all_move = is_sound(found.room, found.set.items, wanted)
+    and every tried: List<Frame> { leaves_route(tried) }
+  claim if can_all_move { result == wanted }
+
+  var frames = copy found.frames
+  loop {
+    var has_moved = false
     for i in 0..wanted.size {
+      invariant if can_all_move {
+        every j in 0..i { frames[j] == wanted[j] }
+      }
+
       if frames[i] == wanted[i] { continue }
       tried = after_moving(i, found, frames, wanted) else continue
       if leaves_route(tried) {
@@ -39,18 +70,29 @@ fn make_moves(found: Arrangement, leaves_route: fn([Frame]) -> Bool) -> List<Fra
         has_moved = true
       }
     }
-  }
 
-  frames
+    if not has_moved { return frames }
+  }
 }
 
 // Moves one item, then any that are in its way, and so on. So two items can swap places. Returns
 // none if one of them can't stand where it's wanted, or is in the way and has nowhere to go.
 fn after_moving(first: Size, found: Arrangement, frames: [Frame], wanted: [Frame]) -> List<Frame>? {
+  claim if result is some(after) {
+    after.size == frames.size
+      and every i, frame in after { frame == frames[i] or wanted.get(i) == frame }
+  }
+
+  claim if is_sound(found.room, found.set.items, wanted) {
+    result is some(after) and after.get(first) == wanted.get(first)
+  }
+
   room = found.room
   items = found.set.items
   var moved = copy frames, pending: List<Size> = [first]
   while pending.pop() is some(i) {
+    invariant pending == [first] or moved.get(first) == wanted.get(first)
+
     moved[i] = wanted[i]
     if not (suits_room(room, items[i], moved[i]) and has_wall(room, items[i], moved[i])) {
       return none
@@ -66,8 +108,19 @@ fn after_moving(first: Size, found: Arrangement, frames: [Frame], wanted: [Frame
   moved
 }
 
-// An item with no `beside` is wanted where it is. A frame's origin is on its item's `one_side`, so
-// for any other it's the back corner that's further from the host.
+fn wanted_frames(found: Arrangement) -> List<Frame> {
+  claim result.size == found.frames.size and every i, item in found.set.items {
+    if item.beside is none {
+      result[i] == found.frames[i]
+    } else {
+      stands_beside_host(found.set.items, result, i)
+    }
+  }
+
+  List.filled_by(found.frames.size, i => wanted_frame(found.set.items, found.frames, i))
+}
+
+// A frame's origin is on its item's `one_side`, so it's the back corner further from the host.
 fn wanted_frame(items: [Item], frames: [Frame], index: Size) -> Frame {
   item = items[index]
   number = item.beside else return frames[index]
@@ -89,7 +142,26 @@ fn favours_one_side(host: Item, frame: Frame) -> Bool {
 }
 
 fn walk_round(items: [Item], frames: [Frame], bare: Floor) -> List<Point>? {
+  require frames.size == items.size
+  claim every walk: List<Point> {
+    if bare.allows(walk)
+        and (every i, item in items { serves(item, frames[i], bare.walker.width, walk) }) {
+      result is not none
+    }
+  }
+
   footprints = List.filled_by(items.size, i => items[i].footprint(frames[i]))
+  prove every i, item in items { shape_of(footprints[i]) == shape_for(item, frames[i]) }
+  prove every walk: List<Point> {
+    every i, item in items {
+      if serves(item, frames[i], bare.walker.width, walk) {
+        shape_of(footprints[i]).is_served(bare.walker.width, walk)
+      }
+    }
+  } by {
+    shape_is_served(item, frames[i], bare.walker.width, walk)
+  }
+
   without_limit(budget => bare.find_walk_round(footprints, edit budget))
 }
 

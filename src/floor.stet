@@ -224,8 +224,23 @@ pub fn Floor.find_walk(self, edit budget: Budget) -> List<Point>? {
 // A walk on this floor, once it has this furniture on it too.
 pub fn Floor.find_walk_round(self, footprints: [Footprint], edit budget: Budget) -> List<Point>? {
   claim fails == (Budget.spend failed _)
+  claim every walk: List<Point> {
+    if succeeds and @allows_round(footprints, walk) { result is not none }
+  }
 
   var floor = copy self
-  for footprint in footprints { floor.add(footprint, footprint, edit budget) }
+  for footprint in footprints {
+    invariant floor.walker == @walker and every walk: List<Point> {
+      if @allows_round(footprints, walk) { floor.allows(walk) }
+    }
+
+    floor.add(footprint, footprint, edit budget)
+  }
+
   floor.find_walk(edit budget)
+}
+
+pub spec fn Floor.allows_round(self, footprints: [Footprint], walk: [Point]) -> Bool {
+  @allows(walk)
+    and every footprint in footprints { shape_of(footprint).is_served(@walker.width, walk) }
 }

@@ -279,6 +279,33 @@ pub spec fn offset(from: Point, to: Point, direction: Direction) -> Int {
   }
 }
 
+// The item faces as its host does, with their backs in line. It begins where the host ends, on the
+// side that's its own, and has its `one_side` away from the host.
+pub spec fn stands_beside_host(items: [Item], frames: [Frame], index: Int) -> Bool {
+  (some(item), some(frame)) = (items.get(index), frames.get(index)) else return false
+  number = item.beside else return false
+  (some(host), some(host_frame)) = (items.get(number - 1), frames.get(number - 1)) else return false
+  is_second = any earlier in 0..index { items[earlier].beside == number }
+  side = if is_second {
+    first_side(host, host_frame).opposite()
+  } else {
+    first_side(host, host_frame)
+  }
+
+  corner = host_frame.origin
+  frame.facing == host_frame.facing
+    and begins(item, frame, corner, frame.facing) == 0
+    and begins(item, frame, corner, side) == -begins(host, host_frame, corner, side.opposite())
+    and frame.across() == side.opposite()
+}
+
+// Where the host's standing space reaches further, or else the side at the lower x or y.
+spec fn first_side(host: Item, frame: Frame) -> Direction {
+  if host.space.one_side > host.space.other_side { return frame.across().opposite() }
+  if host.space.one_side < host.space.other_side { return frame.across() }
+  if frame.facing is :up | :down { :left } else { :down }
+}
+
 // What makes one set more demanding than another. No route is narrower than any.
 pub spec fn outranks(set: FurnitureSet, other: FurnitureSet) -> Bool {
   floor_asked(set) > floor_asked(other)
