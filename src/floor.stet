@@ -181,6 +181,7 @@ pub fn Floor.find_region(self, edit budget: Budget) -> Region? {
       if @allows(walk) { keeps_to(walk, rest) }
     }
 
+    // So if what's left doesn't lead to the first door, there's no walk.
     prove every walk: List<Point> {
       if @allows(walk) {
         every goal in @goals { leads_to(rest, goal) }

@@ -159,6 +159,7 @@ pub fn Outline.bounds(self) -> Rect {
   var bounds = @walls[0].line()
   for wall in @walls { bounds = bounds.including(wall.end) }
 
+  // Each wall starts where the one before it ends, so the bounds hold the starts too.
   prove every i, wall in @walls {
     is_within(bounds, wall.start) and is_within(bounds, wall.end)
   } by {
