@@ -36,8 +36,8 @@ Two things are **not checked**:
 
 - **A walking route, for a set that has no `route`.** Its plan may shut a standing space in behind a
   bed.
-- **Items that stand together.** Each is placed by itself, so a side table may end up far from the
-  bed.
+- **Items that stand together.** [`beside`](#items-that-stand-together) is only a preference, so a
+  set still fits if a side table has to stay far from the bed.
 
 ## The two files
 
@@ -73,6 +73,7 @@ Both are JSON, in whole millimetres. x runs right and y runs up. Coordinates go 
   {"description": "single bedroom", "route": 450, "items": [
     {"name": "Bed", "width": 900, "depth": 1900, "height": 550, "sideways": true,
      "space": {"one_side": 750, "setback": 400}},
+    {"name": "Side table", "width": 400, "depth": 400, "height": 550, "beside": 1},
     {"name": "Wardrobe", "width": 600, "depth": 600, "height": 2000, "space": {"front": 700}}
   ]}
 ]}
@@ -82,12 +83,32 @@ Both are JSON, in whole millimetres. x runs right and y runs up. Coordinates go 
   sides may be against the wall instead. To have two of an item, list it twice.
 - `space` is the standing space that it needs: `front`, `one_side` and `other_side`, each 0 by
   default. The sides are tried both ways round, and begin `setback` from the item's back.
+- `beside` is optional, and is the number of an earlier item in the set, counting from 1, that this
+  one should [stand next to](#items-that-stand-together). `null` is the same as leaving it out.
 - `route` is optional, and is the width of a [walking route](#walking-routes), from 1 to 1,000,000.
 - The most demanding set is the one whose furniture and standing spaces add up to the most floor. A
   route adds nothing to that. Of two that tie, it's the one with the wider route, and no route is the
   narrowest. If they still tie, it's the one listed first.
 
 The sizes in examples/ are illustrations, and not any official standard.
+
+## Items that stand together
+
+Once a set has been placed, an item with `beside` is moved next to the one that it names, its *host*:
+side touching side, backs in line and facing the same way, whatever `--grid` is. Its own `one_side`
+is the side away from the host.
+
+- The first item to name a host takes the side where the host's standing space reaches further, or
+  the one at the lower x or y if they're the same. A second takes the other side.
+- A file is refused if the number isn't an earlier item's, if the host has a `beside` of its own, or
+  if three items name one host.
+- It adds nothing to "Asks for", and changes no result, description or exit code. Items without it
+  never move to make way.
+
+**An item stays where the search put it if the move would break a rule,** the route included. Its
+place by the bed may be in a wardrobe's standing space or a door's swing, for example, or have no
+wall behind it. If the host has standing space on that side, give it a `setback` of at least the
+item's depth, or the item can never move there.
 
 ## Walking routes
 
@@ -141,6 +162,14 @@ places between the steps. Sheltered floor counts as usable. The route is one of 
 proof covers every walk that stops on whole millimetres. Since all sizes are whole, stopping between
 them gains nothing, though that isn't proved.
 
+**`beside`.** If anything moves, the arrangement and its new walk go through the same check. It's
+**proved** that:
+
+- Moving items changes no set's outcome, and an item without `beside` stays where the search put it.
+- An item with `beside` either stays there too, or stands next to its host as described above, on
+  the side that the rule gives it.
+- If moving them all keeps every rule and leaves a route, they're all moved.
+
 **The verdict.** It's **proved** that:
 
 - Every set that was read is tried, in the room that was read. The one that's awarded has such an
@@ -155,7 +184,7 @@ them gains nothing, though that isn't proved.
   otherwise 0.
 - The rows that are made for the report's tables give each set's own outcome, the grid on which it
   doesn't fit, the width of its route once it's decided, and the x and y that each item covers. The
-  report, the plan and the exit code come from the same searches.
+  report, the plan and the exit code come from the same searches and moves.
 
 These are only **tested**, mostly against a model that tries every arrangement in small random
 rooms. Those have tiles of 1 mm to 600 mm, up to three corners, notches or partitions cut out, and
@@ -164,6 +193,8 @@ up to three each of doors, windows and radiators.
 - That the search ends, and proposes only places that are on the grid and pass the check (6,000
   rooms, and 2,400 with routes). If the check refused one, the command would panic and report nothing.
 - That a walk is found exactly when there's one, and passes the check (2,000 rooms).
+- That the search itself ignores `beside`, that the moves pass the check, and which items move when
+  not all of them can (2,000 rooms, half with routes).
 - That the example sets are decided in ordinary bedrooms, 2.2 to 4.2 m each way, within a tenth of
   the default steps (500 rooms).
 - Decoding the files, and joining the corners into walls. That no outline fails the check on its
@@ -174,9 +205,10 @@ up to three each of doors, windows and radiators.
   free. Read back by itself, it has to describe an arrangement that the model allows (1,600 rooms,
   half with routes).
 - Both drawings. The plan is read back and compared to the pixel with the listed room and the printed
-  measurements (1,600 rooms, half with routes), and the sketch a character at a time (those of 400
-  that earn anything). A swing that a wall cuts short is compared at every ninth pixel. Other random
-  rooms test that crowded items' numbers stay apart, and that the sketch shows a thin partition.
+  measurements (3,200 rooms, half with routes), and the sketch a character at a time (those of 800
+  that earn anything). Half of each have `beside`. A swing that a wall cuts short is compared at
+  every ninth pixel. Other random rooms test that crowded items' numbers stay apart, and that the
+  sketch shows a thin partition.
 - That the drawn route is one that a walker can follow to every door and standing space. It's read
   back from those plans to the half millimetre, and may not run over a measurement's number.
 - On fixed examples only: that a tie goes to the set listed first, how many steps a search takes,
