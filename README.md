@@ -140,8 +140,8 @@ runs that finish without a panic. src/rules.stet states the rules, for each squa
 
 **The room.** That every wall has floor on its inner side and none just behind it is **checked on
 every call**. From there it's **proved** that every listed door, window and radiator is kept, with
-its listed ends and sizes, and faces into the room. It's also **proved** that each door and window
-leaves out exactly the floor that a wall shelters, and that no room is accepted with a radiator that
+its listed ends and sizes, and faces into the room. It's also **proved** that each swing, landing and
+clearance stops at walls just as described above, and that no room is accepted with a radiator that
 overlaps a doorway or reaches outside the outline.
 
 **"Fits".** The search only proposes places, and a walk if the set has a route. They're checked on
@@ -162,29 +162,32 @@ places between the steps. Sheltered floor counts as usable. The route is one of 
 proof covers every walk that stops on whole millimetres. Since all sizes are whole, stopping between
 them gains nothing, though that isn't proved.
 
-**`beside`.** If anything moves, the arrangement and its new walk go through the same check. It's
-**proved** that:
+**`beside`.** Items are moved in a step after the search. If anything moves, the arrangement and its
+new walk go through the same check. Of that step, it's **proved** that:
 
 - Moving items changes no set's outcome, and an item without `beside` stays where the search put it.
 - An item with `beside` either stays there too, or stands next to its host as described above, on
   the side that the rule gives it.
 - If moving them all keeps every rule and leaves a route, they're all moved.
 
+Adding `beside` must never change a result, but that also needs the search to ignore it, which is
+only **tested**. So is that every placed set goes through this step.
+
 **The verdict.** It's **proved** that:
 
-- Every set that was read is tried, in the room that was read. The one that's awarded has such an
-  arrangement, and no other set that was placed is more demanding. If any set was placed, one is
-  awarded.
+- Every set that was read is tried, in the room that was read. If any set fits, the room earns the
+  description of one whose arrangement passed the check, and no set that was placed is more demanding.
 - No set with a route is tried in a room with no door.
-- A search starts with the steps that `--steps` gives, and ends as undecided exactly when it asks
-  for more than it has left.
-- The printed report begins with the verdict, which names just the undecided sets that rank above
-  all that were placed, and whose description isn't the one earned. Once the report is printed, the
-  exit code is 3 exactly when there's such a set, 1 exactly when every set does not fit, and
-  otherwise 0.
-- The rows that are made for the report's tables give each set's own outcome, the grid on which it
-  doesn't fit, the width of its route once it's decided, and the x and y that each item covers. The
-  report, the plan and the exit code come from the same searches and moves.
+- A set is undecided exactly when its search asks for more steps than `--steps` gives.
+- The report begins with the verdict. It says that more steps are needed for just the undecided sets
+  that could change the description: they rank above all that were placed, and their description
+  isn't the one earned.
+- Once the report is printed, the exit code is 3 if there's such a set, 1 if every set's result is
+  "does not fit", and otherwise 0.
+- Each set's row gives its own result, with the right grid and route, and each item's row gives the x
+  and y that it covers. Printing those rows as tables is only tested.
+- The report, the plan and the exit code come from the same searches and moves. What the plan draws
+  from them is only tested.
 
 These are only **tested**, mostly against a model that tries every arrangement in small random
 rooms. Those have tiles of 1 mm to 600 mm, up to three corners, notches or partitions cut out, and
