@@ -68,3 +68,86 @@ sets, 102 of 249 plans had no 450 mm route. A diagonal gap of 565 mm stops a 401
 - `--svg` naming an input through a link, a folder or a device, and a full disk for the report.
 - A room 500 m across on a 1 mm grid, sets of up to 5,000 items, and dormitories of up to 150 beds.
   Each ended within a second on the default steps, some as undecided. `beside` added at most 0.3 s.
+
+## 2027-01-07, a second review, at 9695bc9
+
+I looked where the first review didn't: at partitions, the sketch, and plans rendered as pictures. I
+found three bugs, and no wrong verdict, panic or slow run. For each, run
+`bedfit room.json examples/bedrooms.json --svg plan.svg`.
+
+### Bug 1: a wardrobe stands in the swing of a door in a partition
+
+```json
+{"name": "Bedroom",
+ "outline": [[0, 0], [1300, 0], [1300, 2000], [1400, 2000], [1400, 0], [4500, 0], [4500, 3500], [0, 3500]],
+ "doors": [{"hinge": [100, 0], "latch": [860, 0], "opens": "inward"},
+           {"hinge": [1400, 900], "latch": [1400, 1660], "opens": "outward"}],
+ "windows": [], "radiators": []}
+```
+
+**The right answer** keeps the second door's swing clear, or refuses the room. That door is in a
+100 mm partition, and opens onto the floor to the left of it, which is part of the same room. SPEC.md
+says that furniture never overlaps a door's swing.
+
+**The program** exits with 0, and puts the wardrobe at x 700 to 1300 and y 500 to 1700, with its back
+across the whole doorway. Only the side on which the door was listed is kept clear.
+
+Such doors are rare, and the owner may prefer to read README.md's rule on sheltered floor as allowing
+this. Listing the door again on the other face, as `inward`, gives a sound plan, but nothing tells a
+lister to. Doing so changed no description in 224 rooms like this one.
+
+### Bug 2: the sketch leaves out a radiator, and draws the bed in its place
+
+```json
+{"name": "Bedroom", "outline": [[0, 0], [2250, 0], [2250, 3220], [0, 3220]],
+ "doors": [{"hinge": [0, 2090], "latch": [0, 2850], "opens": "inward"}],
+ "windows": [{"from": [0, 390], "to": [0, 1590], "sill": 900}],
+ "radiators": [{"from": [670, 0], "to": [1470, 0], "depth": 100}]}
+```
+
+**The right answer** shows the radiator between the bed and the lower wall. NOTES.md says that "the
+sketch shows even a thin partition or a shallow radiator".
+
+**The program** prints no `░` outside the legend. The bed is at y 100 to 1000, but is drawn against
+the wall. No table lists radiators, so the report gives no sign that the bed is hard against one. The
+saved plan does show it. This happened in 2 of 3,717 furnished rectangular bedrooms.
+
+### Bug 3: a partition's measurements can't be read, and spoil an item's label
+
+Use the room of bug 1, without its second door.
+
+**The right answer** is a plan whose measurements and labels can be read, as in the first review's
+bug. That one was about two measurements that meet, and these meet no other measurement.
+
+**The program** writes the partition's "100" on the partition, in the same colour, so only the edges
+of the outer digits show. It also writes the partition's "2000" through the wardrobe's label, so that
+neither it nor the "600" of "1200 x 600" can be read. A wall's length crossed an item's label in 66
+of 5,496 furnished rooms, of which 1,453 had a partition.
+
+### For the owner to decide
+
+- **May a number hide the dot at the end of a route?** In a plain 9000 by 4000 room with bug 1's first
+  door, the drawers' dot is wholly under the background of their "700". README.md promises a dot for
+  each standing space, but NOTES.md lets the route pass behind a number. It never happened in the
+  rectangular bedrooms, which were up to 4.2 m each way.
+- **Should a name be refused for a right-to-left mark?** A Hebrew name with U+200F in it, as pasted
+  text may have, gets "can't have control characters". The message doesn't say which or where, and
+  the mark is invisible.
+
+### What I tried
+
+- 2,000 random rooms with up to three doors, and with chimney breasts, bays and partitions. I used
+  the example sets, a twin set, and a double with a route of 750 to 1200 mm. Each was run again turned,
+  mirrored and moved up to 480 m, with its doors, sets and items shuffled. No area changed, and no
+  "fits" became "does not fit", or the reverse. Five sets were undecided in the first run, and four
+  of those fitted in the second.
+- 10,000 more rooms, up to 12 m across, searched by script for hidden numbers and dots in the plan,
+  and for a sketch with no door, window or radiator. The 25 with no window had theirs in a thin
+  partition, where NOTES.md lets it be left out. I rendered five plans with librsvg to look at.
+- 800 values of `--steps` on the back bedroom. The plan's heading always matched the report's, and
+  more steps never undid a verdict.
+- Halls of 12 to 2,000 identical chairs, packed tightly and loosely. None took over 3 seconds, though
+  many were undecided, including all those of 600 or more.
+- 40 runs saving one plan at once, which left one whole plan and no stray file.
+- A byte order mark, misshapen corners, and names with characters that XML forbids. Every plan that
+  was saved was well-formed.
