@@ -20,6 +20,8 @@ const lobby_route_report: Str = embed "../test/lobby-route.txt"
 const narrow_beside_report: Str = embed "../test/narrow-beside.txt"
 const guest_beside_report: Str = embed "../test/guest-beside.txt"
 const spare_beside_report: Str = embed "../test/spare-beside.txt"
+const partition_door_report: Str = embed "../test/partition-door.txt"
+const thick_wall_door_report: Str = embed "../test/thick-wall-door.txt"
 
 fn with_tool(scene: fn()) {
   files = [("back.json", back_bedroom), ("box.json", box_room), ("sets.json", bedrooms)]
@@ -504,6 +506,50 @@ test "beside asks for no more floor, in a set that doesn't fit" with scenarios {
       """
     expect run_sets(box_room, [set_json("double bedroom", 450, [items])])
       == CommandResult { exit_code: 1, stdout }
+  })
+}
+
+// A wall stands out from the bottom of the room, from x = 1300 to `face`.
+fn write_divided_room(face: Int, doors: [Text] = [], windows: Str = "") {
+  entrance: List<Text> = [`{"hinge": [100, 0], "latch": [860, 0], "opens": "inward"}`]
+  write_file(
+    "room.json",
+    """
+      \{"name": "Bedroom", "doors": [{(entrance + doors).join(", ")}], "windows": [{windows}],
+       "radiators": [], "outline": [[0, 0], [1300, 0], [1300, 2000], [{face}, 2000], [{face}, 0],
+         [4500, 0], [4500, 3500], [0, 3500]]}
+      """,
+  )
+}
+
+fn door_at(x: Int, opens: Str) -> Text {
+  "\{\"hinge\": [{x}, 900], \"latch\": [{x}, 1660], \"opens\": \"{opens}\"}"
+}
+
+test "a door in a partition has to be listed on both faces" with scenarios {
+  with_tool(() => {
+    write_divided_room(1400, [door_at(1400, "outward")])
+    message = "room.json: the door from [1400, 900] to [1400, 1660] is in a partition, so list it "
+      + `on the other face too, as "inward", with hinge opposite hinge and latch opposite latch`
+    expect run_command("room.json sets.json --svg plan.svg") == refusal(message)
+    expect read_file("plan.svg") is none
+
+    write_divided_room(1400, [door_at(1400, "outward"), door_at(1300, "inward")])
+    expect run_command("room.json sets.json") == CommandResult { stdout: partition_door_report }
+  })
+}
+
+const partition_window = `{"from": [1600, 900], "to": [1600, 1660], "sill": 900}`
+
+test "a wall of 300 mm is a partition, and one of 301 isn't" with scenarios {
+  with_tool(() => {
+    write_divided_room(1600, windows: partition_window)
+    message = "room.json: the window from [1600, 900] to [1600, 1660] is in a partition, so list "
+      + "it on the other face too, with its ends straight opposite"
+    expect run_command("room.json sets.json") == refusal(message)
+
+    write_divided_room(1601, [door_at(1601, "sliding")])
+    expect run_command("room.json sets.json") == CommandResult { stdout: thick_wall_door_report }
   })
 }
 
