@@ -11,7 +11,7 @@ import ./geometry { Length }
 import ./plan
 import ./report
 import ./room
-import ./rules { outranks }
+import ./rules { lists_both_faces, outranks }
 import ./search { Limits }
 
 // Finds the most demanding furniture set that fits a room, and draws it.
@@ -89,6 +89,7 @@ fn run(options: Options) -> Exit {
     not tested.doors.is_empty() or every set in tried { set.route is none }
   }
 
+  claim before assess(tested, _, _) { lists_both_faces(tested) }
   claim before plan.draw(drawn) { last assess returned made and identical(made, drawn) }
   claim if succeeds {
     last assess returned made and io.printed() == report.write(made) and result == exit_for(made)

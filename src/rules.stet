@@ -64,6 +64,66 @@ spec fn share_wall(a: Span, b: Span) -> Bool {
     and any x: Int, y: Int { is_in_front_of(a, 1, x, y) and is_in_front_of(b, 1, x, y) }
 }
 
+// This square is floor that's straight behind the span, with at most 300 mm between them.
+pub spec fn is_close_behind(outline: Outline, span: Span, x: Int, y: Int) -> Bool {
+  0 <= span.frame.across_to(x, y) < span.width
+    and -300 <= span.frame.forward_to(x, y) + 1 <= 0
+    and outline.covers(x, y)
+}
+
+pub spec fn is_in_partition(outline: Outline, span: Span) -> Bool {
+  any x: Int, y: Int { is_close_behind(outline, span, x, y) }
+}
+
+// They're back to back with no floor between them, and their ends are opposite, in either order.
+pub spec fn are_opposite(outline: Outline, span: Span, other: Span) -> Bool {
+  frame = span.frame
+  thickness = offset(other.frame.origin, frame.origin, frame.facing)
+  other.frame.facing == frame.facing.opposite()
+    and other.width == span.width
+    and offset(frame.origin, other.frame.origin, frame.across())
+      == (if other.frame.across() == frame.across() { 0 } else { span.width })
+    and thickness > 0
+    and every x: Int, y: Int {
+      if 0 <= frame.across_to(x, y) < span.width and -thickness <= frame.forward_to(x, y) < 0 {
+        not outline.covers(x, y)
+      }
+    }
+}
+
+// Their hinges are at the same end. It swings toward just one face, or slides on both.
+pub spec fn are_one_door(outline: Outline, door: Door, other: Door) -> Bool {
+  are_opposite(outline, door.span, other.span)
+    and door.span.frame.across() == other.span.frame.across()
+    and (door.opens, other.opens) is (:inward, :outward)
+      | (:outward, :inward)
+      | (:sliding, :sliding)
+}
+
+// Each door and window that's in a partition is listed on its other face too.
+pub spec fn lists_both_faces(room: Room) -> Bool {
+  (every door in room.doors {
+    if is_in_partition(room.outline, door.span) {
+      any other in room.doors { are_one_door(room.outline, door, other) }
+    }
+  })
+    and every window in room.windows {
+      if is_in_partition(room.outline, window.span) {
+        any other in room.windows { are_opposite(room.outline, window.span, other.span) }
+      }
+    }
+}
+
+// This square is the first floor that you'd come to by going straight through a partition here.
+pub spec fn is_just_through(outline: Outline, span: Span, x: Int, y: Int) -> Bool {
+  is_close_behind(outline, span, x, y) and every way_x: Int, way_y: Int {
+    if span.frame.across_to(way_x, way_y) == span.frame.across_to(x, y)
+        and span.frame.forward_to(x, y) < span.frame.forward_to(way_x, way_y) < 0 {
+      not outline.covers(way_x, way_y)
+    }
+  }
+}
+
 // The item and its standing space are inside the room, and clear of the radiators.
 pub spec fn has_floor(room: Room, item: Item, frame: Frame) -> Bool {
   every x: Int, y: Int {
