@@ -2,11 +2,7 @@
 
 ## Open questions about the spec
 
-- What should happen when an item can't stand `beside` the one that it names? The ticket doesn't say.
-  If the move would break one of rules 1 to 4 or 9, the item stays where the search put it, and the
-  report doesn't remark on it. It doesn't try the other side, since the ticket chooses the side.
-  This is common: of 856 random ordinary rooms that earned a description, 357 still have a side
-  table over 300 mm from the bed, down from 720. Doing much better would mean moving other furniture.
+None.
 
 ## Rules that must always hold
 
@@ -32,6 +28,8 @@
 11. Adding a valid `beside` never changes any set's result, the description earned or the exit code.
     Items without it stay just where they'd be if no item had it.
 12. The measurements, the sketch and the saved plan all show a moved item in the same place.
+13. No furniture blocks a door in a partition, and nothing tall blocks a window in one, from either
+    side.
 
 ## Other rules
 
@@ -57,6 +55,11 @@
 - Radiators that overlap each other are accepted, and both are kept clear.
 - Only the first radiator that can't exist is named. If it has both faults, the message gives the
   doorway.
+- A refusal for a partition comes after every other, including those of the sets and of `--svg`. It
+  names only the first door that lacks its other face, or else the first window.
+- A partition's other face is where the floor first begins again. So a door or window that's only
+  partly in a partition, or has a step in the face behind it, is always refused.
+- A route has to reach a door in a partition from both sides.
 - A set with no items is refused. Two sets may share a description, as alternatives. Descriptions
   are the same only if they match exactly, even in capitals and spaces.
 - `"route": null` is the same as no route. An undecided set's result doesn't give its route.
@@ -65,6 +68,8 @@
   does, which is half its width short of a door.
 - In the plan, a standing space's number moves along its line to keep clear of the route. Where it
   can't, and for a wall's length, the route passes behind the number.
+- An item whose move would break a rule stays where the search put it. It doesn't try its host's
+  other side, and the report doesn't remark on it.
 - Items with `beside` that are in each other's way move together, so two may swap places. Of two
   whose new places clash, the earlier in the set moves.
 - If the moves together leave no route, they're made in the set's order, each along with any that

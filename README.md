@@ -64,6 +64,14 @@ Both are JSON, in whole millimetres. x runs right and y runs up. Coordinates go 
   from the doorway or the window, at right angles to it, without crossing a wall. So a partition
   *shelters* just the floor straight behind it. Radiators and furniture shelter nothing, and a door
   that can't open fully is accepted.
+- A door or window is *in a partition* if, straight behind any length of it, the room's floor begins
+  again within 300 mm. The room is refused unless it's listed on the partition's other face too,
+  straight opposite. Each listing then keeps its own side clear.
+  - A door has hinge opposite hinge, and latch opposite latch. Either one listing is `inward` and
+    the other `outward`, or both are `sliding`.
+  - A window has its ends opposite, in either order, with any `sill` and `clearance`.
+  - **Anything thicker than 300 mm isn't taken for a partition.** A door or window in it keeps clear
+    only the side on which it's listed.
 - A room is refused if a radiator shares any length of its wall with a door, or reaches outside the
   outline. It may end where a door begins, touch the wall opposite, sit under a window, or stand in
   the swing of a door on another wall.
@@ -144,6 +152,11 @@ its listed ends and sizes, and faces into the room. It's also **proved** that ea
 clearance stops at walls just as described above, and that no room is accepted with a radiator that
 overlaps a doorway or reaches outside the outline.
 
+**Partitions.** It's **proved** that the check on partitions passes exactly when every door and
+window in one is listed on both faces as described above, and that no set is tried in any other
+room. So, as is also **proved**, no furniture stands against either side of such a doorway, and
+nothing against such a window is higher than the sill that's listed on its side.
+
 **"Fits".** The search only proposes places, and a walk if the set has a route. They're checked on
 every call before they can be reported or drawn, and it's **proved** that the check passes exactly
 when these rules hold:
@@ -191,7 +204,7 @@ only **tested**. So is that every placed set goes through this step.
 
 These are only **tested**, mostly against a model that tries every arrangement in small random
 rooms. Those have tiles of 1 mm to 600 mm, up to three corners, notches or partitions cut out, and
-up to three each of doors, windows and radiators.
+up to three each of doors, windows and radiators. Those in partitions are listed on both faces.
 
 - That the search ends, and proposes only places that are on the grid and pass the check (6,000
   rooms, and 2,400 with routes). If the check refused one, the command would panic and report nothing.
@@ -204,6 +217,7 @@ up to three each of doors, windows and radiators.
   walls is tried on every loop of up to eight corners on a 4 by 4 grid.
 - That a room isn't refused for a radiator that can exist, and that a refusal gives the radiator's
   ends and its fault (1,000 rooms).
+- That a refusal for a partition gives the ends of the right door or window (4,000 rooms).
 - The rest of the printed report, including the areas, which way each item faces and what's kept
   free. Read back by itself, it has to describe an arrangement that the model allows (1,600 rooms,
   half with routes).
@@ -215,4 +229,4 @@ up to three each of doors, windows and radiators.
 - That the drawn route is one that a walker can follow to every door and standing space. It's read
   back from those plans to the half millimetre, and may not run over a measurement's number.
 - On fixed examples only: that a tie goes to the set listed first, how many steps a search takes,
-  the other error messages, and saving the plan.
+  the other error messages, which refusal comes first, and saving the plan.

@@ -6,11 +6,12 @@ import cli
 import io
 import system
 import ./assessment { Assessment, assess }
-import ./furniture
+import ./furniture { FurnitureSet }
 import ./geometry { Length }
+import ./partitions
 import ./plan
 import ./report
-import ./room
+import ./room { Room }
 import ./rules { lists_both_faces, outranks }
 import ./search { Limits }
 
@@ -42,15 +43,29 @@ fn load<T: Owned, E: Shown>(file: cli.File, parse: fn([u8]) -> T fails E) -> T {
   parse(source) catch e { fail Failure { exit: :bad_input, message: "{file}: {e}" } }
 }
 
-fn save_plan(assessment: Assessment, file: cli.File, inputs: [cli.File]) {
-  {
-    if inputs.any(input => io.is_same_file(file.path(), input.path())) {
-      fail Failure { exit: :bad_input, message: "--svg names one of the inputs" }
-    }
+fn plan_lost(error: io.Error) -> Failure {
+  Failure { exit: :output_lost, message: "the plan wasn't saved: {error}" }
+}
 
-    io.save(file.path(), plan.draw(assessment))
-  } catch io.Error(e) {
-    fail Failure { exit: :output_lost, message: "the plan wasn't saved: {e}" }
+// Refuses what's wrong with files that could be read. Only the first fault is named.
+fn check_inputs(options: Options, listed: Room, sets: [FurnitureSet]) {
+  if listed.doors.is_empty() and sets.first_where(set => set.route is not none) is some(set) {
+    message =
+      "{options.room}: the room has no door, but \"{set.description}\" needs a route from one"
+    fail Failure { exit: :bad_input, message }
+  }
+
+  if options.svg is some(file) {
+    for input in [options.room, options.sets] {
+      is_input = io.is_same_file(file.path(), input.path()) catch e { fail plan_lost(e) }
+      if is_input {
+        fail Failure { exit: :bad_input, message: "--svg names one of the inputs" }
+      }
+    }
+  }
+
+  partitions.check(listed) catch e {
+    fail Failure { exit: :bad_input, message: "{options.room}: {e}" }
   }
 }
 
@@ -99,14 +114,13 @@ fn run(options: Options) -> Exit {
 
   listed = load(options.room, source => room.read(source))
   sets = load(options.sets, source => furniture.read(source))
-  if listed.doors.is_empty() and sets.first_where(set => set.route is not none) is some(set) {
-    message =
-      "{options.room}: the room has no door, but \"{set.description}\" needs a route from one"
-    fail Failure { exit: :bad_input, message }
-  }
+  check_inputs(options, listed, sets)
 
   assessment = assess(listed, sets, Limits { grid: options.grid, steps: options.steps })
-  if options.svg is some(file) { save_plan(assessment, file, [options.room, options.sets]) }
+  if options.svg is some(file) {
+    io.save(file.path(), plan.draw(assessment)) catch e { fail plan_lost(e) }
+  }
+
   io.with_stdout(add => add(report.write(assessment))) catch e {
     fail Failure { exit: :output_lost, message: "the report is incomplete: {e}" }
   }

@@ -553,6 +553,23 @@ test "a wall of 300 mm is a partition, and one of 301 isn't" with scenarios {
   })
 }
 
+test "any other refusal comes before one about a partition" with scenarios {
+  with_tool(() => {
+    write_divided_room(1600, windows: partition_window)
+    listing = read_file("room.json") else panic("it was just written")
+    expect run_command("room.json x") == refusal(`"x": no such file or folder`)
+    expect run_command("room.json sets.json --svg room.json")
+      == refusal("--svg names one of the inputs")
+    expect run_sets(listing, []).stderr.contains("there must be at least one set")
+
+    sets = [single_set("single bedroom", 450)]
+    no_door = listing.replace(`{"hinge": [100, 0], "latch": [860, 0], "opens": "inward"}`, "")
+    expect run_sets(no_door, sets).stderr.contains("the room has no door")
+    radiator = `"radiators": [{"from": [0, 0], "to": [500, 0], "depth": 100}]`
+    expect run_sets(listing.replace(`"radiators": []`, radiator), sets).stderr.contains("a doorway")
+  })
+}
+
 // How many of the world's things the largest set that fits has.
 fn most_that_fit(world: World) -> Size {
   places = world.places()

@@ -6,6 +6,7 @@ import ./geometry { Point, Rect }
 // On 1 mm tiles, being out by a millimetre changes the answer.
 const tile_sizes = [1, 1, 75, 200, 300, 600]
 const landing_depth = 600
+const max_partition = 300
 const max_tiles = 8  // No room is wider or deeper than this.
 
 pub type Tile = (Int, Int)
@@ -27,6 +28,20 @@ fn Axes.block(self, across: Int, forward: Int, width: Int, depth: Int) -> List<T
   }
 
   tiles
+}
+
+// The same row of tiles, counted from its other end.
+fn Axes.reversed(self, width: Int) -> Axes {
+  Axes { ..self, first: step(@first, @across, width - 1), across: step((0, 0), @across, -1) }
+}
+
+// These face the other way, from the far side of a wall that's this many tiles thick.
+fn Axes.through(self, thickness: Int) -> Axes {
+  Axes {
+    ..self,
+    first: step(@first, @forward, -thickness - 1),
+    forward: step((0, 0), @forward, -1),
+  }
 }
 
 fn tiles_in(left: Int, bottom: Int, width: Int, depth: Int) -> List<Tile> {
@@ -121,13 +136,17 @@ pub fn Stretch.strip(self, depth: Int) -> Rect {
 }
 
 // A door, a window or a radiator. It keeps `tiles` clear, which reach up to `depth` mm into the
-// room. `in_view` is the floor within that depth that no wall hides from a door or a window.
+// room. `in_view` is the floor within that depth that no wall hides from a door or a window. If
+// that's in a partition, `opposite` is the same stretch of the other face, where there is one.
 pub data Fixture {
   stretch: Stretch,
   depth: Int,
   tiles: Set<Tile>,
   in_view: List<Rect> = [],
+  is_in_partition: Bool = false,
+  opposite: Stretch? = none,
   swings: Bool = false,
+  slides: Bool = false,
   sill: Int = 0,
   json: Text,
 }
@@ -161,7 +180,7 @@ pub type World {
   route: Int? = none,  // The walker's width, in tiles.
 }
 
-// It has up to three each of doors, windows and radiators.
+// It has up to three each of doors, windows and radiators. Those in partitions are listed twice.
 pub fn World.random(layout: Layout, edit rng: Rng) -> World {
   var world = World {
     tile_size: tile_sizes[rng.below(tile_sizes.size)],
@@ -310,22 +329,52 @@ fn World.every_axes(self) -> List<Axes> {
   all
 }
 
-// Also returns the stretch's axes, and its width in tiles.
-fn World.pick_wall(self, max_width: Int, edit rng: Rng) -> (Stretch, Axes, Int) {
+fn World.is_along_wall(self, axes: Axes, width: Int) -> Bool {
+  back = step((0, 0), axes.forward, -1)
+  @is_by_wall(axes.first, back) and axes.block(0, 0, width, 1).all(tile => @is_by_wall(tile, back))
+}
+
+// Returns the axes of a stretch of wall, and its width in tiles.
+fn World.pick_wall(self, max_width: Int, edit rng: Rng) -> (Axes, Int) {
   loop {
     width = 1 + rng.below(max_width)
-    on_walls = @every_axes().filter(
-      axes => @is_by_wall(axes.first, step((0, 0), axes.forward, -1))
-        and axes.block(0, 0, width, 1)
-          .all(tile => @is_by_wall(tile, step((0, 0), axes.forward, -1)))
-    )
-    axes = rng.choice(on_walls) else continue
-    end = step(axes.corner(), axes.across, width)
-    return (
-      Stretch { start: @point(axes.corner()), end: @point(end), inward: axes.forward },
-      axes,
-      width,
-    )
+    on_walls = @every_axes().filter(axes => @is_along_wall(axes, width))
+    if rng.choice(on_walls) is some(axes) { return (axes, width) }
+  }
+}
+
+fn World.stretch(self, axes: Axes, width: Int) -> Stretch {
+  end = step(axes.corner(), axes.across, width)
+  Stretch { start: @point(axes.corner()), end: @point(end), inward: axes.forward }
+}
+
+// How many tiles thick the partition is, behind each tile along a wall. It's none if there isn't
+// one.
+fn World.thicknesses(self, axes: Axes, width: Int) -> List<Size?> {
+  reach = min(max_partition / @tile_size + 1, max_tiles)
+  List.filled_by(
+    width,
+    u => axes.through(0).block(u, 0, 1, reach).find_where(tile => @floor.has(tile)),
+  )
+}
+
+fn World.is_in_partition(self, axes: Axes, width: Int) -> Bool {
+  @thicknesses(axes, width).any(thickness => thickness is not none)
+}
+
+fn World.other_face(self, axes: Axes, width: Int) -> Axes? {
+  thicknesses = @thicknesses(axes, width)
+  if thicknesses.any(thickness => thickness != thicknesses[0]) { return none }
+  axes.through(try thicknesses[0])
+}
+
+// Picks a place for a door or a window. A partition has to have one straight face behind it.
+fn World.pick_opening(self, max_width: Int, edit rng: Rng) -> (Axes, Int) {
+  loop {
+    (axes, width) = @pick_wall(max_width, edit rng)
+    if not @is_in_partition(axes, width) or @other_face(axes, width) is not none {
+      return (axes, width)
+    }
   }
 }
 
@@ -346,8 +395,16 @@ fn World.in_view(self, axes: Axes, width: Int, millimetres: Int) -> List<Rect> {
 }
 
 fn World.add_door(edit self, layout: Layout, edit rng: Rng) {
-  (stretch, axes, width) = @pick_wall(layout.max_door, edit rng)
-  opens = ["inward", "inward", "outward", "sliding"][rng.below(4)]
+  (axes, width) = @pick_opening(layout.max_door, edit rng)
+  way = rng.below(4)
+  @list_door(axes, width, ["inward", "inward", "outward", "sliding"][way])
+  if @other_face(axes, width) is some(other) {
+    @list_door(other, width, ["outward", "outward", "inward", "sliding"][way])
+  }
+}
+
+fn World.list_door(edit self, axes: Axes, width: Int, opens: Str) {
+  stretch = @stretch(axes, width)
   var tiles = Set<Tile>()
   for u in 0..width {
     for v in 0..@clear_run(axes, u) {
@@ -367,13 +424,25 @@ fn World.add_door(edit self, layout: Layout, edit rng: Rng) {
     depth,
     tiles,
     in_view: @in_view(axes, width, depth),
+    is_in_partition: @is_in_partition(axes, width),
+    opposite: @other_face(axes, width).map(other => @stretch(other, width)),
     swings: opens == "inward",
+    slides: opens == "sliding",
     json: "\{\"hinge\": {pair(stretch.start)}, \"latch\": {pair(stretch.end)}, \"opens\": \"{opens}\"}",
   })
 }
 
 fn World.add_window(edit self, layout: Layout, edit rng: Rng) {
-  (stretch, axes, width) = @pick_wall(layout.max_window, edit rng)
+  (axes, width) = @pick_opening(layout.max_window, edit rng)
+  @list_window(axes, width, layout, edit rng)
+  if @other_face(axes, width) is some(other) {
+    either_way = if rng.below(2) == 0 { other } else { other.reversed(width) }
+    @list_window(either_way, width, layout, edit rng)
+  }
+}
+
+fn World.list_window(edit self, axes: Axes, width: Int, layout: Layout, edit rng: Rng) {
+  stretch = @stretch(axes, width)
   sill = 899 + rng.below(3)
   depth = 1 + rng.below(layout.max_clearance)
   var tiles = Set<Tile>()
@@ -395,9 +464,61 @@ fn World.add_window(edit self, layout: Layout, edit rng: Rng) {
     depth: depth * @tile_size,
     tiles,
     in_view: @in_view(axes, width, depth * @tile_size),
+    is_in_partition: @is_in_partition(axes, width),
+    opposite: @other_face(axes, width).map(other => @stretch(other, width)),
     sill,
     json,
   })
+}
+
+// Lists a door or a window on any wall, and again on some wall behind that, if there is one. The
+// second listing may differ from the right one in any way.
+pub fn World.add_careless_listings(edit self, layout: Layout, edit rng: Rng) {
+  (axes, width) = @pick_wall(3, edit rng)
+  slips = [0, 0, 0, 0, 0, 0, 1, -1]
+  shifted = Axes { ..axes, first: step(axes.first, axes.across, slips[rng.below(slips.size)]) }
+  other_width = max(width + slips[rng.below(slips.size)], 1)
+  behind = List
+    .filled_by(max_tiles, thickness => shifted.through(thickness))
+    .filter(other => @is_along_wall(other, other_width))
+  var faces: List<(Axes, Int)> = [(axes, width)]
+  if rng.choice(behind) is some(other) {
+    faces.push((if rng.below(3) == 0 { other.reversed(other_width) } else { other }, other_width))
+  }
+
+  var is_door = rng.below(3) > 0
+  for (face, length) in faces {
+    if is_door {
+      @list_door(face, length, ["inward", "outward", "sliding"][rng.below(3)])
+    } else {
+      @list_window(face, length, layout, edit rng)
+    }
+
+    if rng.below(8) == 0 { is_door = not is_door }
+  }
+
+  @radiators = @radiators.filter(radiator => not @is_across_door(radiator))
+}
+
+// The doors and windows that are in partitions, and aren't rightly listed on the other face.
+pub fn World.one_sided(self) -> List<(Text, Stretch)> {
+  doors = @doors.filter(
+    door => door.is_in_partition
+      and not @doors.any(
+        other => other.stretch == door.opposite
+          and other.slides == door.slides
+          and (door.slides or other.swings != door.swings)
+      )
+  )
+  windows = @windows.filter(
+    window => window.is_in_partition and not @windows.any(other => {
+      Stretch { start, end, inward } = other.stretch
+      window.opposite == other.stretch
+        or window.opposite == Stretch { start: end, end: start, inward }
+    })
+  )
+
+  doors.map(door => ("door", door.stretch)) + windows.map(window => ("window", window.stretch))
 }
 
 // Two stretches of wall that only meet have a single point in common.
@@ -414,7 +535,8 @@ pub fn World.sticks_out(self, radiator: Fixture) -> Bool { not @floor.has_all(ra
 
 // It's on a wall, but may be one that can't exist.
 pub fn World.add_radiator(edit self, max_side: Int, edit rng: Rng) {
-  (stretch, axes, width) = @pick_wall(max_side, edit rng)
+  (axes, width) = @pick_wall(max_side, edit rng)
+  stretch = @stretch(axes, width)
   depth = 1 + rng.below(max_side)
   json = "\{\"from\": {pair(stretch.start)}, \"to\": {pair(stretch.end)}, \"depth\": {depth * @tile_size}}"
   @radiators.push(Fixture {

@@ -47,6 +47,8 @@ spec fn Span.reaches(self, found: [Lane], depth: Length, outline: Outline) -> Bo
 // The floor straight in front of it, whatever walls are in the way.
 pub fn Span.strip(self, depth: Length) -> Rect { @frame.rect(0, 0, @width, depth) }
 
+pub fn Span.behind(self, depth: Int) -> Rect { @frame.rect(0, -depth, @width, depth) }
+
 pub fn Span.end(self) -> Point { @frame.point(@width, 0) }
 
 fn Span.overlaps(self, other: Span) -> Bool {

@@ -142,7 +142,7 @@ fn Sheet.wall_symbol(self, room: Room, column: Int, row: Int) -> Char {
 }
 
 fn Sheet.is_in_wall(self, span: Span, spot: Rect) -> Bool {
-  span.frame.rect(0, -@thickness(span), span.width, @thickness(span)).overlaps(spot)
+  span.behind(@thickness(span)).overlaps(spot)
 }
 
 // Returns false, and writes nothing, if the number would be cut off or would touch another.

@@ -1,0 +1,35 @@
+import random
+import ./model { Layout, World }
+import ./room as rooms
+
+fn complaint_about(room: Room) -> Text? {
+  check(room) catch e { return "{e}" }
+  none
+}
+
+test "in random rooms, just the doors and windows that lack their other face are refused" {
+  set_time_limit(120s)
+  var rng = random.new(each(1100..1104)), outcomes = Map<Text, Int>()
+  for layout in Layout.all {
+    for _ in 0..500 {
+      var world = World.random(layout, edit rng)
+      in_partitions = (world.doors + world.windows).count(fixture => fixture.is_in_partition)
+      world.add_careless_listings(layout, edit rng)
+      complaint = complaint_about(rooms.read(world.room_json()))
+      if world.one_sided().first() is some((kind, stretch)) {
+        expect complaint is some(message)
+          and message.starts_with(
+            "the {kind} from {stretch.start} to {stretch.end} is in a partition"
+          )
+        outcomes.increment(kind)
+      } else {
+        expect complaint is none
+        if (world.doors + world.windows).count(fixture => fixture.is_in_partition) > in_partitions {
+          outcomes.increment("both faces")
+        }
+      }
+    }
+  }
+
+  expect outcomes.size == 3 and outcomes.values().all(count => count >= 10)
+}
