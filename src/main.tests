@@ -22,6 +22,7 @@ const guest_beside_report: Str = embed "../test/guest-beside.txt"
 const spare_beside_report: Str = embed "../test/spare-beside.txt"
 const partition_door_report: Str = embed "../test/partition-door.txt"
 const thick_wall_door_report: Str = embed "../test/thick-wall-door.txt"
+const bed_by_radiator_report: Str = embed "../test/bed-by-radiator.txt"
 
 fn with_tool(scene: fn()) {
   files = [("back.json", back_bedroom), ("box.json", box_room), ("sets.json", bedrooms)]
@@ -567,6 +568,19 @@ test "any other refusal comes before one about a partition" with scenarios {
     expect run_sets(no_door, sets).stderr.contains("the room has no door")
     radiator = `"radiators": [{"from": [0, 0], "to": [500, 0], "depth": 100}]`
     expect run_sets(listing.replace(`"radiators": []`, radiator), sets).stderr.contains("a doorway")
+  })
+}
+
+test "the sketch shows a radiator that a bed stands against" with scenarios {
+  with_tool(() => {
+    listing = """
+      \{"name": "Bedroom", "outline": [[0, 0], [2250, 0], [2250, 3220], [0, 3220]],
+       "doors": [\{"hinge": [0, 2090], "latch": [0, 2850], "opens": "inward"}],
+       "windows": [\{"from": [0, 390], "to": [0, 1590], "sill": 900}],
+       "radiators": [\{"from": [670, 0], "to": [1470, 0], "depth": 100}]}
+      """
+    write_file("room.json", listing)
+    expect run_command("room.json sets.json") == CommandResult { stdout: bed_by_radiator_report }
   })
 }
 
