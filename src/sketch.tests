@@ -159,6 +159,71 @@ test "a partition of any thickness is drawn without a gap, where it stands" {
   }
 }
 
+// Each wall has a radiator from end to end, apart from the one behind the crate. The crate stands
+// in a corner, or across the room, against the radiators or nearly so.
+fn crate_by_radiators(edit rng: random.Rng) -> Arrangement {
+  (width, depth) = (1000 + rng.below(8000), 1000 + rng.below(8000))
+  walls = bare_room(width, depth).outline.walls
+  (back, reach) = (walls[rng.below(4)], 1 + rng.below(120))
+  radiators = walls
+    .filter(wall => wall != back)
+    .map(wall => "\{\"from\": {wall.start}, \"to\": {wall.end}, \"depth\": {reach}}")
+  room = rooms.read("""
+    \{"name": "Warm", "outline": [{walls.map(wall => "{wall.start}").join(", ")}],
+     "doors": [], "windows": [], "radiators": [{radiators.join(", ")}]}
+    """)
+
+  gap = reach + rng.below(2) * rng.below(60)
+  (widest, deepest) = (back.length() - 2 * gap, width + depth - back.length() - gap)
+  sides =
+    [widest, deepest].map(most => [most, 1 + rng.below(most), 1 + rng.below(300)][rng.below(3)])
+  item = Item { name: "Crate", width: sides[0], depth: sides[1], height: 1 }
+  frame = back.frame().moved(back.direction(), gap + rng.below(2) * (widest - item.width))
+  Arrangement.of(room, FurnitureSet { description: "room", items: [item] }, [frame])
+    else panic("the crate is clear of the radiators")
+}
+
+test "an item's box is whole, and has just the characters of its floor that aren't a radiator's" {
+  set_time_limit(120s)
+  var rng = random.new(each(1200..1204)), shortened = 0
+  for _ in 0..100 {
+    evidence = crate_by_radiators(edit rng)
+    (room, body) = (evidence.room, evidence.footprints()[0].body)
+    sheet = Sheet.fitting(room.outline.bounds())
+    rows = draw(evidence).lines()[1..].map(line => line.char_list())
+    number = Point {
+      x: body.centre().x / sheet.scale + 1,
+      y: (sheet.bounds.top - body.centre().y) / (2 * sheet.scale) + 1,
+    }
+
+    expect rows[number.y][number.x] == '1'
+
+    var own = Set<Point>(), is_shortened = false
+    for y in 0..sheet.rows() {
+      for x in 0..sheet.columns() {
+        is_on_item = body.overlaps(sheet.sample(x, y))
+        if sheet.symbol(room, [], x, y) == '░' {
+          expect rows[y][x] == '░' or Point { x, y } == number
+          if is_on_item { is_shortened = true }
+        } else if is_on_item {
+          own.add(Point { x, y })
+        }
+      }
+    }
+
+    for at in own {
+      is_edge =
+        neighbours.map(((right, down)) => not own.has(Point { x: at.x + right, y: at.y + down }))
+      expect at == number
+        or rows[at.y][at.x] == box_symbol(is_edge[0], is_edge[1], is_edge[2], is_edge[3])
+    }
+
+    if is_shortened { shortened += 1 }
+  }
+
+  expect shortened >= 15
+}
+
 // What a sketch should show, going by the model's room and the printed measurements.
 data Scene { world: World, rows: List<Row>, bounds: Rect, scale: Int }
 
