@@ -30,6 +30,7 @@ None.
 12. The measurements, the sketch and the saved plan all show a moved item in the same place.
 13. No furniture blocks a door in a partition, and nothing tall blocks a window in one, from either
     side.
+14. The sketch never draws an item's box over a radiator.
 
 ## Other rules
 
@@ -43,6 +44,8 @@ None.
   gives the x or y that they run alongside.
 - The sketch shows even a thin partition or a shallow radiator. Anything else that misses the centre
   of every character isn't drawn there, though an item is still numbered or listed.
+- Where an item would cover any of a radiator's characters, it's drawn a row or column shorter on
+  that side, which may leave it no box. Its number stays at its true centre, even on a radiator.
 - In the sketch, a number that would touch an earlier one is left out, and listed underneath. In
   the plan, a number shrinks to fit its item.
 - A step is one comparison of a position, or of a run of them, with a wall, a fixture or another

@@ -224,8 +224,8 @@ up to three each of doors, windows and radiators. Those in partitions are listed
 - Both drawings. The plan is read back and compared to the pixel with the listed room and the printed
   measurements (3,200 rooms, half with routes), and the sketch a character at a time (those of 800
   that earn anything). Half of each have `beside`. A swing that a wall cuts short is compared at
-  every ninth pixel. Other random rooms test that crowded items' numbers stay apart, and that the
-  sketch shows a thin partition.
+  every ninth pixel. Other random rooms test that crowded items' numbers stay apart, that the
+  sketch shows a thin partition, and that it draws no item's box over a radiator (400 rooms).
 - That the drawn route is one that a walker can follow to every door and standing space. It's read
   back from those plans to the half millimetre, and may not run over a measurement's number.
 - On fixed examples only: that a tie goes to the set listed first, how many steps a search takes,

@@ -3,7 +3,7 @@
 import ./arrangement { Arrangement }
 import ./furniture { Footprint }
 import ./geometry { Point, Rect }
-import ./room { Room, Span }
+import ./room { Radiator, Room, Span }
 
 const max_columns = 70
 const max_rows = 32
@@ -47,11 +47,16 @@ fn Sheet.thickness(self, span: Span) -> Int {
 pub fn draw(evidence: Arrangement) -> Text {
   sheet = Sheet.fitting(evidence.room.outline.bounds())
   footprints = evidence.footprints()
+  drawn = footprints.map(footprint => Footprint {
+    ..footprint,
+    body: sheet.clear_of_radiators(evidence.room, footprint.body),
+  })
+
   var rows = List.filled_by(
     sheet.rows(),
     row => List.filled_by(
       sheet.columns(),
-      column => sheet.symbol(evidence.room, footprints, column, row),
+      column => sheet.symbol(evidence.room, drawn, column, row),
     ),
   )
   var unnumbered = List<Text>()
@@ -90,14 +95,32 @@ fn Sheet.symbol(self, room: Room, footprints: [Footprint], column: Int, row: Int
     return box_symbol(is_edge[0], is_edge[1], is_edge[2], is_edge[3])
   }
 
-  // A radiator may be too shallow to reach any character's centre.
-  is_radiator = room.radiators.any(
-    radiator => radiator.span.strip(max(radiator.depth, @thickness(radiator.span))).overlaps(spot)
-  )
-  if is_radiator { return '░' }
+  if room.radiators.any(radiator => @radiator_area(radiator).overlaps(spot)) { return '░' }
   if @has_thin_wall(room, column, row) { return '█' }
   if room.doors.any(door => door.is_obstructed_by(spot)) { return '/' }
   if footprints.any(footprint => footprint.is_obstructed_by(spot)) { '·' } else { ' ' }
+}
+
+// A radiator may be too shallow to reach any character's centre, so it's drawn at least one deep.
+fn Sheet.radiator_area(self, radiator: Radiator) -> Rect {
+  radiator.span.strip(max(radiator.depth, @thickness(radiator.span)))
+}
+
+// An item is drawn a row or a column shorter on each side where it would cover some of a radiator.
+fn Sheet.clear_of_radiators(self, room: Room, body: Rect) -> Rect {
+  var drawn = body
+  for radiator in room.radiators {
+    common = body.intersection(@radiator_area(radiator))
+    is_covered = not common.is_empty() and any row in 0..@rows() {
+      any column in 0..@columns() { @shows(room, common, column, row) }
+    }
+
+    if is_covered {
+      drawn = drawn.intersection(body.moved(radiator.span.frame.facing, @thickness(radiator.span)))
+    }
+  }
+
+  drawn
 }
 
 fn Sheet.shows(self, room: Room, body: Rect, column: Int, row: Int) -> Bool {

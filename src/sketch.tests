@@ -253,8 +253,22 @@ fn Scene.has_thin_wall(self, x: Int, y: Int) -> Bool {
   @scale == 1 and not @world.has_floor_at(x, y - 1) and @world.has_floor_at(x, y - 2)
 }
 
-fn Scene.shows(self, body: Rect, x: Int, y: Int) -> Bool {
+fn Scene.would_cover(self, body: Rect, x: Int, y: Int) -> Bool {
   has_square(body, x, y) and not @has_thin_wall(x, y)
+}
+
+fn Scene.is_radiator(self, radiator: Fixture, x: Int, y: Int) -> Bool {
+  is_in_strip(radiator, max(radiator.depth, @char_depth(radiator)), x, y)
+}
+
+// An item gives up the whole row or column in which it would cover any of a radiator.
+fn Scene.shows(self, body: Rect, x: Int, y: Int) -> Bool {
+  @would_cover(body, x, y) and not @world.radiators.any(radiator => {
+    (dx, dy) = if radiator.stretch.inward.0 == 0 { (@scale, 0) } else { (0, 2 * @scale) }
+    any i in -max_columns..max_columns {
+      @is_radiator(radiator, x + i * dx, y + i * dy) and @would_cover(body, x + i * dx, y + i * dy)
+    }
+  })
 }
 
 // The characters that may stand for the square millimetre at x, y.
@@ -271,12 +285,7 @@ fn Scene.symbols_for(self, x: Int, y: Int) -> Str {
     }
   }
 
-  if @world.radiators.any(
-    radiator => is_in_strip(radiator, max(radiator.depth, @char_depth(radiator)), x, y)
-  ) {
-    return "░"
-  }
-
+  if @world.radiators.any(radiator => @is_radiator(radiator, x, y)) { return "░" }
   if @has_thin_wall(x, y) { return "█" }
   if @world.doors.any(door => is_swept(door, x, y)) { return "/" }
   if @rows.any(row => row.spaces.any(space => has_square(space.rect, x, y))) { "·" } else { " " }
