@@ -113,6 +113,37 @@ test "whichever descriptions the sets share, just the better ones that differ ar
   })
 }
 
+test "a description that several undecided sets share is in doubt just once" with scenarios {
+  with_tool(() => {
+    listing = """
+      \{"name": "Bedroom", "outline": [[0, 0], [3700, 0], [3700, 3500], [0, 3500]],
+       "doors": [\{"hinge": [2600, 0], "latch": [3360, 0], "opens": "inward"}],
+       "windows": [\{"from": [2200, 3500], "to": [3400, 3500], "sill": 900}],
+       "radiators": [\{"from": [0, 1500], "to": [0, 2300], "depth": 80}]}
+      """
+    write_file("room.json", listing)
+    write_file(
+      "sets.json",
+      bedrooms
+        .replace("large double bedroom", "guest room")
+        .replace("single bedroom", "guest room"),
+    )
+    stdout = """
+      Bedroom: undecided
+      More steps are needed to decide on "guest room".
+      More steps are needed to decide on "double bedroom".
+
+      The floor is 12.95 m².
+      Set             Asks for  Result
+      guest room      10.63 m²  undecided after 2 steps
+      double bedroom   7.91 m²  undecided after 2 steps
+      guest room       4.63 m²  undecided after 2 steps
+
+      """
+    expect run_command("room.json sets.json --steps 2") == CommandResult { exit_code: 3, stdout }
+  })
+}
+
 fn refusal(message: Str) -> CommandResult {
   CommandResult { exit_code: 2, stderr: "bedfit: {message}\n" }
 }
