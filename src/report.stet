@@ -42,6 +42,10 @@ pub fn verdict(assessment: Assessment) -> List<Text> {
     }
   }
 
+  claim every later in 1..result.size {
+    every line in 1..later { result[line] != result[later] }
+  }
+
   open = assessment.open_questions()
   answer: Text = if assessment.earned() is some(evidence) {
     evidence.set.description
