@@ -65,6 +65,8 @@ None.
 - A route has to reach a door in a partition from both sides.
 - A set with no items is refused. Two sets may share a description, as alternatives. Descriptions
   are the same only if they match exactly, even in capitals and spaces.
+- "More steps are needed" is printed once for each description, in the place of its highest ranked
+  set that's in doubt. The table has a row for each set.
 - `"route": null` is the same as no route. An undecided set's result doesn't give its route.
 - A walker can't pass through a doorway to get from one part of the room to another.
 - The drawn route is one that works, and needn't be the shortest. It stops where the walker's centre

@@ -194,7 +194,7 @@ only **tested**. So is that every placed set goes through this step.
 - A set is undecided exactly when its search asks for more steps than `--steps` gives.
 - The report begins with the verdict. It says that more steps are needed for just the undecided sets
   that could change the description: they rank above all that were placed, and their description
-  isn't the one earned.
+  isn't the one earned. It says so once for each description.
 - Once the report is printed, the exit code is 3 if there's such a set, 1 if every set's result is
   "does not fit", and otherwise 0.
 - Each set's row gives its own result, with the right grid and route, and each item's row gives the x

@@ -103,7 +103,8 @@ test "whichever descriptions the sets share, just the better ones that differ ar
     sets = [desks(lesser, 1, width: 900), desks("study", 1), desks(best, 5), desks(better, 4)]
     write_file("offices.json", "\{\"sets\": [{sets.join(", ")}]}")
     result = run_command("back.json offices.json --steps 3000")
-    doubts = [best, better]
+    undecided: List<Text> = if best == better { [best] } else { [best, better] }
+    doubts = undecided
       .filter(name => name != "study")
       .map(name => "More steps are needed to decide on \"{name}\".\n")
     expect result.stdout.starts_with("Back bedroom: study\n{doubts.join("")}\n")

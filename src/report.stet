@@ -56,8 +56,8 @@ pub fn verdict(assessment: Assessment) -> List<Text> {
   }
 
   var lines: List<Text> = ["{assessment.room.name}: {answer}"]
-  for set in open {
-    lines.push("More steps are needed to decide on \"{set.description}\".")
+  for description in Set.of(open.map(set => set.description)).keys() {
+    lines.push("More steps are needed to decide on \"{description}\".")
   }
 
   lines
