@@ -6,6 +6,10 @@ import ./printed { Row, assess_world, number, rows_of }
 import ./room as rooms
 import ./search { Limits }
 
+const back_bedroom: Str = embed "../examples/back-bedroom.json"
+const box_room: Str = embed "../examples/box-room.json"
+const bedrooms: Str = embed "../examples/bedrooms.json"
+
 // The longer side is 3400 mm, so a pixel is 5 mm. The room's top left corner is at 90, 110.
 const listing = """
   \{
@@ -469,4 +473,143 @@ test "however small an item is drawn, its number stays within it" {
       expect words_of(label) == "{i + 1}" and is_written_within(box, label)
     }
   }
+}
+
+fn rect_of(line: Str) -> Rect {
+  (left, bottom) = (number(attribute(line, "x")), number(attribute(line, "y")))
+  (width, height) = (number(attribute(line, "width")), number(attribute(line, "height")))
+  Rect { left, bottom, right: left + width, top: bottom + height }
+}
+
+// A W is as wide as the font's size, and other characters are about 0.6 of that.
+fn letters_of(line: Str) -> Rect {
+  size = attribute(line, "font-size").to_int() else 13
+  words = words_of(line)
+  width = size * (6 * words.char_count() + 4 * words.count("W")) / 10
+  (x, y) = (number(attribute(line, "x")), number(attribute(line, "y")))
+  left = if attribute(line, "text-anchor") == "middle" { x - width / 2 } else { x }
+  Rect { left, bottom: y - 7 * size / 10, right: left + width, top: y }
+}
+
+fn dot_of(line: Str) -> Rect {
+  centre = ["cx", "cy"].map(
+    name => decimal(attribute(line, name)).round().to_int() else panic("it's finite")
+  )
+  Rect { left: centre[0], bottom: centre[1], right: centre[0], top: centre[1] }.grown(dot_radius)
+}
+
+// A measure's line, and its two ticks.
+fn strokes_of(path: Str) -> List<Rect> {
+  [x1, y1, x2, y2, ..] = numbers_in(attribute(path, "d")) else panic("a measure has a line")
+  (from, to) = (Point { x: x1, y: y1 }, Point { x: x2, y: y2 })
+  [
+    Rect.between(from, to).grown(1),
+    Rect.between(from, from).grown(4),
+    Rect.between(to, to).grown(4),
+  ]
+}
+
+// A wall shows wherever the floor doesn't hide it.
+fn is_on_wall(box: Rect, corners: [Point]) -> Bool {
+  walls =
+    List.filled_by(corners.size, i => Rect.between(corners[i], corners[(i + 1) % corners.size]))
+  crossings = walls.count(wall => wall.left <= box.left and wall.bottom <= box.bottom < wall.top)
+  if crossings % 2 == 1 {
+    walls.any(wall => wall.grown(1).overlaps(box.grown(-1)))
+  } else {
+    walls.any(wall => wall.grown(wall_thickness).overlaps(box))
+  }
+}
+
+// No measure's number or background is on anything that would spoil either of them.
+fn expect_legible(svg: Str) {
+  lines = svg.lines()
+  size =
+    numbers_in(attribute(lines.first_where(line => line.starts_with("<svg")) else "", "viewBox"))
+  page = Rect { left: 0, bottom: 0, right: size[2], top: size[3] }
+  corners = points_of(lines.first_where(line => line.starts_with("<polygon")) else "")
+  texts = lines.filter(line => line.starts_with("<text")).map(line => letters_of(line))
+  dots = lines.filter(line => line.starts_with("<circle")).map(line => dot_of(line))
+  rects = lines.filter(line => line.starts_with("<rect x"))
+  backgrounds = rects.filter(line => line.contains(floor_colour)).map(line => rect_of(line))
+  solids = rects
+    .filter(line => line.contains(Tint.furniture.fill) or line.contains(Tint.radiator.fill))
+    .map(line => rect_of(line))
+  measures = List
+    .filled_by(lines.size, i => i)
+    .filter(i => lines[i].starts_with("<g transform"))
+    .map(i => (digits_of(lines[i]).grown(1), strokes_of(lines[i - 1])))
+
+  expect backgrounds.all(box => measures.count(measure => measure.0.overlaps(box)) == 1)
+  for i, (digits, strokes) in measures {
+    expect not strokes.any(stroke => texts.any(text => text.overlaps(stroke)))
+
+    box = backgrounds.first_where(background => background.overlaps(digits))?.spanning(digits)
+      else digits
+    expect page.intersection(box) == box
+    expect not is_on_wall(box, corners)
+    expect not texts.any(text => text.overlaps(box))
+    expect not dots.any(dot => dot.overlaps(box))
+    expect not solids.any(solid => solid.overlaps(box))
+    for (other_digits, other_strokes) in measures[..i] + measures[i + 1..] {
+      expect not other_digits.overlaps(box)
+      expect not other_strokes.any(stroke => stroke.overlaps(box))
+    }
+  }
+}
+
+fn bedroom(outline: Str) -> Text {
+  """
+    \{"name": "Bedroom", "outline": [{outline}], "windows": [], "radiators": [],
+     "doors": [\{"hinge": [100, 0], "latch": [860, 0], "opens": "inward"}]}
+    """
+}
+
+fn assess_bedroom(room_json: Str, sets_json: Str = bedrooms) -> Assessment {
+  assess(rooms.read(room_json), furniture.read(sets_json), Limits { grid: 50, steps: 10_000_000 })
+}
+
+// The numbers in the drawing, smallest first.
+fn legible_numbers(room_json: Str) -> List<Int> {
+  svg = draw(assess_bedroom(room_json))
+  expect_legible(svg)
+  svg.lines().filter(line => line.starts_with("<g")).map(line => number(words_of(line))).sorted()
+}
+
+test "two standing spaces that share floor are both measured" {
+  room_json = """
+    \{"name": "Bedroom", "outline": [[0, 0], [3700, 0], [3700, 3500], [0, 3500]],
+     "doors": [\{"hinge": [2600, 0], "latch": [3360, 0], "opens": "inward"}],
+     "windows": [\{"from": [2200, 3500], "to": [3400, 3500], "sill": 900}],
+     "radiators": [\{"from": [0, 1500], "to": [0, 2300], "depth": 80}]}
+    """
+  expect legible_numbers(room_json) == [700, 700, 750, 750, 750, 800, 3500, 3500, 3700, 3700]
+}
+
+test "both walls of a boxed-in corner are measured" {
+  outline = "[0, 0], [3400, 0], [3400, 3100], [350, 3100], [350, 2780], [0, 2780]"
+  expect legible_numbers(bedroom(outline))
+    == [320, 350, 450, 600, 700, 700, 750, 2780, 3050, 3100, 3400]
+}
+
+test "the example rooms have all their measurements" {
+  expect legible_numbers(back_bedroom)
+    == [400, 450, 600, 700, 700, 750, 900, 2200, 3000, 3100, 3400]
+  expect legible_numbers(box_room) == [1950, 1950, 2100, 2100]
+}
+
+test "a partition's measurements are clear of it, and of the labels beside it" {
+  outline =
+    "[0, 0], [1300, 0], [1300, 2000], [1400, 2000], [1400, 0], [4500, 0], [4500, 3500], [0, 3500]"
+  both_faces = """
+    \{"hinge": [1400, 900], "latch": [1400, 1660], "opens": "outward"},
+    \{"hinge": [1300, 900], "latch": [1300, 1660], "opens": "inward"}
+    """
+  expect legible_numbers(bedroom(outline)).has(100)
+  expect legible_numbers(bedroom(outline).replace("}]}", "}, {both_faces}]}")).has(100)
+}
+
+test "in a large room, a number leaves its route's dot in view" {
+  expect legible_numbers(bedroom("[0, 0], [9000, 0], [9000, 4000], [0, 4000]"))
+    == [700, 700, 750, 750, 750, 800, 4000, 4000, 9000, 9000]
 }
