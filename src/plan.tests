@@ -2,6 +2,7 @@ import random
 import ./assessment { assess }
 import ./furniture { Space }
 import ./model { Fixture, Layout, Stretch, World }
+import ./outline { OutlineError }
 import ./printed { Row, assess_world, number, rows_of }
 import ./room as rooms
 import ./search { Limits }
@@ -76,7 +77,7 @@ fn points_of(polygon: Str) -> List<Point> {
   numbers_in(attribute(polygon, "points")).chunks(2).map(pair => Point { x: pair[0], y: pair[1] })
 }
 
-fn Drawing.read(svg: Str, world: World) -> Drawing {
+fn Drawing.read(svg: Str, bounds: Rect) -> Drawing {
   lines = svg.lines().map(line => "{line}")
   corners = points_of(lines.first_where(line => line.starts_with("<polygon")) else "")
   top_left = Point {
@@ -84,7 +85,7 @@ fn Drawing.read(svg: Str, world: World) -> Drawing {
     y: corners.map(at => at.y).sorted()[0],
   }
 
-  Drawing { lines, bounds: world.bounds(), top_left }
+  Drawing { lines, bounds, top_left }
 }
 
 fn Drawing.length(self, millimetres: Int) -> Int {
@@ -382,7 +383,9 @@ test "in random rooms, the plan shows the room as listed and the furniture as pr
     assessment = assess_world(world)
     report_text = report.write(assessment)
     rows = rows_of(report_text)
-    drawing = Drawing.read(draw(assessment), world)
+    svg = draw(assessment)
+    expect_legible(svg)
+    drawing = Drawing.read(svg, world.bounds())
     drawing.expect_walls(world.walls())
     drawing.expect_fixtures(world)
     drawing.expect_furniture(rows)
@@ -612,4 +615,60 @@ test "a partition's measurements are clear of it, and of the labels beside it" {
 test "in a large room, a number leaves its route's dot in view" {
   expect legible_numbers(bedroom("[0, 0], [9000, 0], [9000, 4000], [0, 4000]"))
     == [700, 700, 750, 750, 750, 800, 4000, 4000, 9000, 9000]
+}
+
+// It's 3 to 25 m across. Each side may have bays, steps, chimney breasts and partitions, down to a
+// millimetre in size.
+fn awkward_room(edit rng: random.Rng) -> Text {
+  loop {
+    largest = [2000, 2000, 7000, 22_000][rng.below(4)]
+    sides = [3000 + rng.below(largest), 3000 + rng.below(largest)]
+    var corners = List<Point>(), side = Frame { origin: Point { x: 0, y: 0 }, facing: :up }
+    for i in 0..4 {
+      corners.push(side.origin)
+      var from = 860 + rng.below(3000)
+      loop {
+        to = from + 1 + rng.below([150, 500, 1500][rng.below(3)])
+        if to >= sides[i % 2] { break }
+        depth = (1 + rng.below([150, 500, 2000][rng.below(3)])) * [1, 1, -1][rng.below(3)]
+        corners.extend([
+          side.point(from, 0),
+          side.point(from, depth),
+          side.point(to, depth),
+          side.point(to, 0),
+        ])
+        from = to + 1 + rng.below(sides[i % 2])
+      }
+
+      side = Frame { origin: side.point(sides[i % 2], 0), facing: side.facing.anticlockwise() }
+    }
+
+    room_json = bedroom(corners.map(corner => "{corner}").join(", "))
+    _ = rooms.read(room_json) catch OutlineError(_) { continue }
+    return room_json
+  }
+}
+
+test "in awkward rooms, every measurement can be read" {
+  set_time_limit(120s)
+  var rng = random.new(each(1300..1304)), furnished = 0
+  for i in 0..100 {
+    // A name in wide letters spills out of its item.
+    sets_json = bedrooms.replace("Wardrobe", if i % 4 == 0 { "WWWWWWWW" } else { "Wardrobe" })
+    assessment = assess_bedroom(awkward_room(edit rng), sets_json)
+    (svg, report_text) = (draw(assessment), report.write(assessment))
+    expect_legible(svg)
+
+    walls = assessment.room.outline.walls.map(wall => {
+      facing = wall.frame().facing
+      Stretch { start: wall.start, end: wall.end, inward: (facing.dx, facing.dy) }
+    })
+
+    drawing = Drawing.read(svg, assessment.room.outline.bounds())
+    drawing.expect_walls(walls)
+    drawing.expect_words(report_text, rows_of(report_text))
+    if assessment.earned() is not none { furnished += 1 }
+  }
+
+  expect furnished >= 80
 }
