@@ -31,6 +31,8 @@ None.
 13. No furniture blocks a door in a partition, and nothing tall blocks a window in one, from either
     side.
 14. The sketch never draws an item's box over a radiator.
+15. Every wall's length and every standing space's reach can be read on the saved plan, in the
+    drawing or under it.
 
 ## Other rules
 
@@ -71,8 +73,12 @@ None.
 - A walker can't pass through a doorway to get from one part of the room to another.
 - The drawn route is one that works, and needn't be the shortest. It stops where the walker's centre
   does, which is half its width short of a door.
-- In the plan, a standing space's number moves along its line to keep clear of the route. Where it
-  can't, and for a wall's length, the route passes behind the number.
+- In the plan, a measurement's number moves along its line to keep clear of the route. Where it
+  can't, the route passes behind it. It also keeps off furniture and radiators. It's above its line
+  or to the left, unless only the other side is clear.
+- A standing space's line may move anywhere across that space. A wall's stays close to it, outside
+  the room if it can and otherwise inside, and is never nearer to a wall straight across from it. No
+  line crosses an item's label, runs along another line, or is too short to draw.
 - An item whose move would break a rule stays where the search put it. It doesn't try its host's
   other side, and the report doesn't remark on it.
 - Items with `beside` that are in each other's way move together, so two may swap places. Of two

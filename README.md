@@ -39,6 +39,11 @@ Two things are **not checked**:
 - **Items that stand together.** [`beside`](#items-that-stand-together) is only a preference, so a
   set still fits if a side table has to stay far from the bed.
 
+On the saved plan, no measurement's number overlaps other text, a wall, another measurement's line
+or a route's dot. A number and its line move to make way, and a measurement with no clear place is
+left off the drawing. A wall's is then listed under the plan, with its two ends and its length. A
+standing space's is always in the table there.
+
 ## The two files
 
 Both are JSON, in whole millimetres. x runs right and y runs up. Coordinates go from -500,000 to
@@ -228,5 +233,8 @@ up to three each of doors, windows and radiators. Those in partitions are listed
   sketch shows a thin partition, and that it draws no item's box over a radiator (400 rooms).
 - That the drawn route is one that a walker can follow to every door and standing space. It's read
   back from those plans to the half millimetre, and may not run over a measurement's number.
+- That the plan's measurements are clear and on the page, and that each wall's is either drawn by
+  that wall or listed. They're read back from those plans, and from 400 rooms of up to 25 m with
+  bays, steps and thin partitions. Text sizes are estimates, since the viewer chooses the font.
 - On fixed examples only: that a tie goes to the set listed first, how many steps a search takes,
   the other error messages, which refusal comes first, and saving the plan.

@@ -1,4 +1,6 @@
 // A plan to scale, as an SVG file. Numbers that place things on the page are in pixels.
+part measures
+
 import markup
 import unicode
 import ./arrangement { Arrangement }
@@ -6,7 +8,7 @@ import ./assessment { Assessment }
 import ./furniture { Footprint, Item }
 import ./geometry { Direction, Frame, Length, Point, Rect }
 import ./lanes { Lane }
-import ./outline { Wall }
+import ./outline { Outline, Wall }
 import ./report
 import ./room { Door, Room, Span }
 import ./walker { Walker }
@@ -21,6 +23,10 @@ const char_width = 8  // This is generous for that font.
 const digit_height = 10
 const route_thickness = 3
 const dot_radius = 5
+
+// How far behind a wall its measurement's line may be, best first. The negative ones are in the
+// room.
+const wall_offsets = [32, 28, 36, 24, 40, 20, 16, -12, -16, -20, -24, -28, -32]
 
 const ink = "#26303a"
 const route_colour = "#7a3fc4"
@@ -88,28 +94,38 @@ pub fn draw(assessment: Assessment) -> Text {
   var parts: List<Html> = [draw_heading(heading), page.draw_floor(room)]
   if evidence is some(arrangement) { parts.extend(page.draw_spaces(arrangement)) }
 
+  (reaches, lengths) = page.measure(room, evidence)
+  drawn_lengths = lengths.filter_map(length => length)
+
   // A route runs over the swings, and under all the writing.
-  reaches = evidence.map(arrangement => page.reaches(arrangement)) else []
-  measures = reaches.map(reach => reach.draw(Tint.standing.stroke))
-  swings = room.doors.map(door => page.draw_door_swing(door))
+  parts.extend(room.doors.map(door => page.draw_door_swing(door)))
   if evidence is some(arrangement) and arrangement.set.route is some(route) {
-    parts.extend(swings + page.draw_route(arrangement, route))
-    parts.extend(page.draw_backgrounds(arrangement, reaches) + measures)
-  } else {
-    parts.extend(measures + swings)
+    parts.extend(page.draw_route(arrangement, route))
+    parts.extend(page.draw_backgrounds(arrangement, reaches + drawn_lengths))
   }
 
+  parts.extend(reaches.map(reach => reach.draw(Tint.standing.stroke)))
   if evidence is some(arrangement) { parts.extend(page.draw_furniture(arrangement)) }
-  parts.extend(page.draw_walls(room))
+  parts.extend(page.draw_fixtures(room) + drawn_lengths.map(length => length.draw(ink)))
   parts.push(draw_key(page.bounds, evidence?.set.route, key_y))
 
   rows = evidence.map(arrangement => report.measurements(arrangement)) else []
   (schedule, schedule_width) = draw_table(rows, key_y + 3 * line_height)
   parts.extend(schedule)
 
+  var bottom = key_y + (rows.size + 2) * line_height
+  if lengths.has(none) { bottom += line_height }
+  for i, wall in room.outline.walls {
+    if lengths[i] is not none { continue }
+    bottom += line_height
+    parts.push(
+      draw_text(margin, bottom, "Wall from {wall.start} to {wall.end}: {wall.length()} long")
+    )
+  }
+
   heading_width = (heading.map(line => text_width(line)).max() else 0) * 3 / 2
   width = 2 * margin + max(plan_size + 2 * border, max(schedule_width, heading_width))
-  height = key_y + (rows.size + 2) * line_height + margin
+  height = bottom + margin
   svg: Html = """
     <svg xmlns="http://www.w3.org/2000/svg" width="{width}" height="{height}" viewBox="0 0 {width} {height}" font-family="sans-serif" font-size="{font_size}">
     <rect width="{width}" height="{height}" fill="white"/>
@@ -147,36 +163,72 @@ fn Page.draw_spaces(self, evidence: Arrangement) -> List<Html> {
   spaces.map(space => @draw_rect(space, :standing))
 }
 
+// Returns the standing spaces' measurements that have a clear place, and each wall's if it has one.
+fn Page.measure(self, room: Room, evidence: Arrangement?) -> (List<Measure>, List<Measure?>) {
+  var clutter = Clutter {
+    area: @box(@bounds).grown(border),
+    solids: room.outline.walls.map(wall => @wall_box(wall))
+      + room.radiators.map(radiator => @box(radiator.body())),
+  }
+
+  var reaches = List<List<Measure>>()
+  if evidence is some(arrangement) {
+    for i, footprint in arrangement.footprints() {
+      clutter.solids.push(@box(footprint.body))
+      for line in @label(footprint, i + 1, arrangement.set.items[i]) {
+        clutter.labels.push(line.box())
+      }
+    }
+
+    clutter.solids.extend(@dot_boxes(arrangement))
+    clutter.route = @route_boxes(arrangement)
+    reaches = @reaches(arrangement)
+  }
+
+  placed = clutter.place(reaches + room.outline.walls.map(wall => @wall_length(wall, room.outline)))
+  (placed[..reaches.size].filter_map(reach => reach), copy placed[reaches.size..])
+}
+
 // Each standing space is marked with how far it reaches from its item.
-fn Page.reaches(self, evidence: Arrangement) -> List<Measure> {
-  var measures = List<Measure>()
+fn Page.reaches(self, evidence: Arrangement) -> List<List<Measure>> {
+  var choices = List<List<Measure>>()
   for i, footprint in evidence.footprints() {
     frame = evidence.frames[i]
     for side, space in footprint.spaces {
       if space.is_empty() { continue }
-      measures.push(@reach(space, if side == 0 { frame.facing } else { frame.across() }))
+      choices.push(@reach(space, if side == 0 { frame.facing } else { frame.across() }))
     }
   }
 
-  route = @route_boxes(evidence)
-  for i in 0..measures.size {
-    if not measures[i].runs_into(route) { continue }
-    others = (measures[..i] + measures[i + 1..]).map(measure => measure.number_box())
-    measures[i] = measures[i].avoiding(route, others)
-  }
-
-  measures
+  choices
 }
 
-fn Page.reach(self, space: Rect, direction: Direction) -> Measure {
-  Point { x, y } = space.centre()
-  (from, to, length) = if direction.is_horizontal() {
-    (Point { x: space.left, y }, Point { x: space.right, y }, space.width())
+// The lines that cross the space in this direction, from its middle outward.
+fn Page.reach(self, space: Rect, direction: Direction) -> List<Measure> {
+  (box, Point { x, y }) = (@box(space), @point(space.centre()))
+  if direction.is_horizontal() {
+    outward_from(y, box.bottom, box.top).map(at => Measure {
+      from: Point { x: box.left, y: at },
+      to: Point { x: box.right, y: at },
+      millimetres: space.width(),
+    })
   } else {
-    (Point { x, y: space.bottom }, Point { x, y: space.top }, space.height())
+    outward_from(x, box.left, box.right).map(at => Measure {
+      from: Point { x: at, y: box.top },
+      to: Point { x: at, y: box.bottom },
+      millimetres: space.height(),
+    })
+  }
+}
+
+// These stop short of both edges, where a line could be taken for the next space's.
+fn outward_from(middle: Int, low: Int, high: Int) -> List<Int> {
+  var places: List<Int> = [middle]
+  for distance in 4..high - low by 4 {
+    places.extend([middle + distance, middle - distance].filter(at => low + 4 <= at <= high - 4))
   }
 
-  Measure { from: @point(from), to: @point(to), millimetres: length }
+  places
 }
 
 // The line that the walker's centre follows, with a dot where it reaches each door and standing
@@ -187,17 +239,22 @@ fn Page.draw_route(self, evidence: Arrangement, width: Length) -> List<Html> {
     <polyline points="{points}" fill="none" stroke="{route_colour}" stroke-width="{route_thickness}" stroke-linejoin="round"/>
 
     """
-  walker = Walker { width }
-  goals = evidence.room.doors.map(door => walker.goal_at(door))
-    + evidence.footprints().flat_map(footprint => walker.goals_by(footprint))
   var parts: List<Html> = [line]
-  for goal in goals {
-    stop = evidence.walk.first_where(stop => goal.has(stop)) else panic("the walk was checked")
+  for stop in dotted_stops(evidence, width) {
     (x, y) = @centre_at(stop, width)
     parts.push("<circle cx='{x}' cy='{y}' r='{dot_radius}' fill='{route_colour}'/>\n")
   }
 
   parts
+}
+
+fn dotted_stops(evidence: Arrangement, width: Length) -> List<Point> {
+  walker = Walker { width }
+  goals = evidence.room.doors.map(door => walker.goal_at(door))
+    + evidence.footprints().flat_map(footprint => walker.goals_by(footprint))
+  goals.map(
+    goal => evidence.walk.first_where(stop => goal.has(stop)) else panic("the walk was checked")
+  )
 }
 
 // This isn't rounded to a pixel, since a walker may not have a millimetre to spare.
@@ -207,20 +264,27 @@ fn Page.centre_at(self, stop: Point, width: Length) -> (Text, Text) {
   (x.to_fixed(4), y.to_fixed(4))
 }
 
+// What a dot would cover at this stop.
+fn Page.dot_box(self, stop: Point, width: Length) -> Rect {
+  centre = @at(F64(stop.x) + F64(width) / 2.0, F64(stop.y) + F64(width) / 2.0)
+  Rect.between(centre, centre).grown(dot_radius + 1)
+}
+
+fn Page.dot_boxes(self, evidence: Arrangement) -> List<Rect> {
+  width = evidence.set.route else return []
+  dotted_stops(evidence, width).map(stop => @dot_box(stop, width))
+}
+
 // The parts of the page that the route's line and its dots may cover.
 fn Page.route_boxes(self, evidence: Arrangement) -> List<Rect> {
-  half = F64(evidence.set.route else return []) / 2.0
-  centres = evidence.walk.map(stop => @at(F64(stop.x) + half, F64(stop.y) + half))
-  List.filled_by(
-    centres.size,
-    i => Rect.between(centres[max(i - 1, 0)], centres[i]).grown(dot_radius + 1),
-  )
+  width = evidence.set.route else return []
+  stops = evidence.walk.map(stop => @dot_box(stop, width))
+  List.filled_by(stops.size, i => stops[max(i - 1, 0)].spanning(stops[i]))
 }
 
 // The route passes behind any number that's still in its way.
-fn Page.draw_backgrounds(self, evidence: Arrangement, reaches: [Measure]) -> List<Html> {
+fn Page.draw_backgrounds(self, evidence: Arrangement, measures: [Measure]) -> List<Html> {
   route = @route_boxes(evidence)
-  measures = reaches + evidence.room.outline.walls.map(wall => @wall_length(wall))
   measures.filter(measure => measure.runs_into(route)).map(measure => measure.draw_background())
 }
 
@@ -266,14 +330,26 @@ fn Page.draw_furniture(self, evidence: Arrangement) -> List<Html> {
   var parts = List<Html>()
   for i, footprint in evidence.footprints() {
     parts.push(@draw_rect(footprint.body, :furniture))
-    parts.extend(@draw_label(footprint, i + 1, evidence.set.items[i]))
+    for line in @label(footprint, i + 1, evidence.set.items[i]) {
+      parts.push(draw_centred(line.at, line.text, ink, line.size))
+    }
   }
 
   parts
 }
 
+// `at` is the middle of its baseline.
+data LabelLine { at: Point, text: Text, size: Int }
+
+// This allows for wide letters, which may spill out of their item.
+fn LabelLine.box(self) -> Rect {
+  wide = @text.char_list().count(c => c is not ' ' | '0'..='9' | 'a'..='l' | 'n'..='v' | 'x'..='z')
+  half = ((text_width(@text) + wide * (font_size - char_width)) * @size).ceil_div(2 * font_size)
+  Rect { left: @at.x - half, bottom: @at.y - @size, right: @at.x + half, top: @at.y + @size / 4 }
+}
+
 // The number is always shown, and the name and the size if there's room for them.
-fn Page.draw_label(self, footprint: Footprint, number: Int, item: Item) -> List<Html> {
+fn Page.label(self, footprint: Footprint, number: Int, item: Item) -> List<LabelLine> {
   var lines: List<Text> = ["{number}"]
   for line in [item.name, "{item.width} x {item.depth}"] {
     is_narrow_enough = text_width(line) <= @pixels(footprint.body.width())
@@ -286,10 +362,11 @@ fn Page.draw_label(self, footprint: Footprint, number: Int, item: Item) -> List<
   size = size_to_fit(lines[0], box)
   Point { x, y } = box.centre()
   baseline = y + digit_height * size / (2 * font_size) - 8 * (lines.size - 1)
-  List.filled_by(
-    lines.size,
-    i => draw_centred(Point { x, y: baseline + 16 * i }, lines[i], ink, size),
-  )
+  List.filled_by(lines.size, i => LabelLine {
+    at: Point { x, y: baseline + 16 * i },
+    text: lines[i],
+    size,
+  })
 }
 
 // A number that spilled out of a small item would run into its neighbour's, or be hidden under it.
@@ -299,11 +376,10 @@ fn size_to_fit(number: Str, box: Rect) -> Int {
   min(widest, tallest).clamp(1, font_size)
 }
 
-fn Page.draw_walls(self, room: Room) -> List<Html> {
+fn Page.draw_fixtures(self, room: Room) -> List<Html> {
   room.radiators.map(radiator => @draw_rect(radiator.body(), :radiator))
     + room.windows.map(window => @draw_opening(window.span, :window))
     + room.doors.map(door => @draw_opening(door.span, :door))
-    + room.outline.walls.map(wall => @wall_length(wall).draw(ink))
 }
 
 fn Page.draw_opening(self, span: Span, tint: Tint) -> Html {
@@ -311,13 +387,34 @@ fn Page.draw_opening(self, span: Span, tint: Tint) -> Html {
   draw_box(Rect.between(@point(span.frame.origin), outside), tint, "1")
 }
 
-fn Page.wall_length(self, wall: Wall) -> Measure {
+// What a wall may cover, along with the corner at each end.
+fn Page.wall_box(self, wall: Wall) -> Rect {
   outward = wall.frame().facing.opposite()
-  Measure {
-    from: @near(wall.start, outward, 32),
-    to: @near(wall.end, outward, 32),
-    millimetres: wall.length(),
+  faces = [0, wall_thickness].map(
+    depth => Rect.between(@near(wall.start, outward, depth), @near(wall.end, outward, depth))
+  )
+  faces[0].grown(wall_thickness).intersection(faces[1].grown(wall_thickness))
+}
+
+// The lines that could measure a wall. None is nearer to a wall that's straight across from this
+// one, or it would seem to measure that.
+fn Page.wall_length(self, wall: Wall, outline: Outline) -> List<Measure> {
+  frame = wall.frame()
+  longest = max(@bounds.width(), @bounds.height())
+  band = frame.rect(0, -longest - 1, wall.length(), 2 * longest + 2)
+  var behind = longest, ahead = longest
+  for other in outline.walls {
+    if not other.cuts(band) { continue }
+    gap = wall.start.distance_to(other.start, frame.facing)
+    if gap < 0 { behind = min(behind, -gap) } else if gap > 0 { ahead = min(ahead, gap) }
   }
+
+  offsets = wall_offsets.filter(offset => -@pixels(ahead) < 2 * offset < @pixels(behind))
+  offsets.map(offset => Measure {
+    from: @near(wall.start, frame.facing, -offset),
+    to: @near(wall.end, frame.facing, -offset),
+    millimetres: wall.length(),
+  })
 }
 
 // Anything that's only kept clear is see-through, since such areas may overlap.
@@ -328,66 +425,6 @@ fn Page.draw_rect(self, rect: Rect, tint: Tint) -> Html {
 fn draw_box(box: Rect, tint: Tint, opacity: Str) -> Html {
   """
     <rect x="{box.left}" y="{box.bottom}" width="{box.width()}" height="{box.height()}" fill="{tint.fill}" fill-opacity="{opacity}" stroke="{tint.stroke}"/>
-
-    """
-}
-
-// A level or upright line with a tick at each end, and the length written along it. The number is
-// `shift` pixels right of the middle, or below it.
-data Measure { from: Point, to: Point, millimetres: Int, shift: Int = 0 }
-
-fn Measure.anchor(self) -> Point {
-  Point { x, y } = Rect.between(@from, @to).centre()
-  if @from.y == @to.y { Point { x: x + @shift, y } } else { Point { x, y: y + @shift } }
-}
-
-// Moves the number along the line, as little as clears the route and the other numbers. It stays
-// where it is if nothing does.
-fn Measure.avoiding(self, route: [Rect], numbers: [Rect]) -> Measure {
-  line = Rect.between(@from, @to)
-  slack = (line.width() + line.height() - text_width("{@millimetres}")) / 2 - 4
-  for distance in 0..=slack by 2 {
-    for shift in [-distance, distance] {
-      moved = Measure { ..self, shift }
-      if not (moved.runs_into(route) or moved.runs_into(numbers)) { return moved }
-    }
-  }
-
-  self
-}
-
-fn Measure.draw(self, colour: Str) -> Html {
-  Measure { from, to, millimetres, .. } = self
-  ticks = [from, to].map(at => "M {at.x - 4} {at.y + 4} l 8 -8").join(" ")
-  Point { x, y } = @anchor()
-  place = "translate({x} {y}) rotate({if from.y == to.y { 0 } else { -90 }})"
-  """
-    <path d="M {from.x} {from.y} L {to.x} {to.y} {ticks}" fill="none" stroke="{colour}"/>
-    <g transform="{place}">{draw_centred(Point { x: 0, y: -5 }, "{millimetres}", colour)}</g>
-
-    """
-}
-
-// The number is above a level line, and to the left of an upright one.
-fn Measure.number_box(self) -> Rect {
-  Point { x, y } = @anchor()
-  (half, near, far) = (text_width("{@millimetres}") / 2 + 2, 2, digit_height + 8)
-  if @from.y == @to.y {
-    Rect { left: x - half, bottom: y - far, right: x + half, top: y - near }
-  } else {
-    Rect { left: x - far, bottom: y - half, right: x - near, top: y + half }
-  }
-}
-
-fn Measure.runs_into(self, boxes: [Rect]) -> Bool {
-  number = @number_box()
-  boxes.any(box => box.overlaps(number))
-}
-
-fn Measure.draw_background(self) -> Html {
-  box = @number_box()
-  """
-    <rect x="{box.left}" y="{box.bottom}" width="{box.width()}" height="{box.height()}" fill="{floor_colour}"/>
 
     """
 }

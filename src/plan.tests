@@ -141,17 +141,38 @@ fn Drawing.expect_walls(self, walls: [Stretch]) {
     expect drawn.size == expected.size and expected.all(wall => drawn.has(wall))
   }
 
-  // Each wall's length is written just outside it.
+  // Each wall's length is either in the drawing or listed under it.
   measures = @measures(ink)
-  expect measures.size == walls.size
-  for i, wall in walls {
-    ends = [expected[i].0, expected[i].1].map(at => Point {
-      x: at.x - 32 * wall.inward.0,
-      y: at.y + 32 * wall.inward.1,
-    })
-
-    expect measures.has((ends[0], ends[1], wall.length()))
+  listed = @lines.map(line => words_of(line)).filter(words => words.starts_with("Wall from"))
+  drawn = walls.filter(
+    wall => not listed.has("Wall from {wall.start} to {wall.end}: {wall.length()} long")
+  )
+  expect measures.size == drawn.size and listed.size == walls.size - drawn.size
+  expect walls.size > 4 or listed.is_empty()
+  for wall in drawn {
+    expect measures.count(measure => @is_length_of(wall, measure, walls)) == 1
   }
+}
+
+// The line runs from end to end of the wall, close by, and just outside it if the room is a
+// rectangle. No other wall that it runs alongside is nearer.
+fn Drawing.is_length_of(
+  self,
+  wall: Stretch,
+  measure: (Point, Point, Int),
+  walls: [Stretch],
+) -> Bool {
+  ends = [wall.start, wall.end].map(end => @point(end.x, end.y))
+  offset = (ends[0].x - measure.0.x) * wall.inward.0 + (measure.0.y - ends[0].y) * wall.inward.1
+  moved =
+    ends.map(at => Point { x: at.x - offset * wall.inward.0, y: at.y + offset * wall.inward.1 })
+  is_close = if walls.size == 4 { offset == 32 } else { wall_thickness < offset.abs() <= 40 }
+  measure == (moved[0], moved[1], wall.length()) and is_close and walls.all(other => {
+    face = Rect.between(@point(other.start.x, other.start.y), @point(other.end.x, other.end.y))
+    common = Rect.between(moved[0], moved[1]).intersection(face)
+    (shared, gap) = (max(common.width(), common.height()), -min(common.width(), common.height()))
+    shared <= 0 or gap >= offset.abs()
+  })
 }
 
 // This is positive if the three points go round clockwise on the page.
@@ -288,7 +309,8 @@ fn Drawing.expect_words(self, report_text: Str, rows: [Row]) {
   expect numbers_in(texts[note]) == [@bounds.left, @bounds.bottom]
 
   // The table is written a column at a time, each under its header.
-  columns = texts[note + 1..].chunks(rows.size + 1).map(column => copy column[1..])
+  cells = texts[note + 1..].filter(text => not text.starts_with("Wall from"))
+  columns = cells.chunks(rows.size + 1).map(column => copy column[1..])
   expect columns
     == List.filled_by(rows.first()?.cells.size else 0, i => rows.map(row => row.cells[i]))
 }
@@ -416,7 +438,7 @@ fn count_backgrounds(svg: Str) -> Int {
 
 test "a number moves out of the route's way, or has a plain background if there's no room to" {
   roomy = plan_of_hall(3400)
-  expect roomy.contains("translate(310 190) rotate(-90)") and count_backgrounds(roomy) == 0
+  expect roomy.contains("translate(318 190) rotate(-90)") and count_backgrounds(roomy) == 0
   expect count_backgrounds(plan_of_hall(17_000)) == 1
 }
 
@@ -524,7 +546,8 @@ fn is_on_wall(box: Rect, corners: [Point]) -> Bool {
   }
 }
 
-// No measure's number or background is on anything that would spoil either of them.
+// No measure's number or background is on anything that would spoil either of them. Each
+// number is by its own line, which doesn't lie along another's.
 fn expect_legible(svg: Str) {
   lines = svg.lines()
   size =
@@ -543,9 +566,11 @@ fn expect_legible(svg: Str) {
     .filter(i => lines[i].starts_with("<g transform"))
     .map(i => (digits_of(lines[i]).grown(1), strokes_of(lines[i - 1])))
 
+  expect texts.all(text => page.intersection(text) == text)
   expect backgrounds.all(box => measures.count(measure => measure.0.overlaps(box)) == 1)
   for i, (digits, strokes) in measures {
     expect not strokes.any(stroke => texts.any(text => text.overlaps(stroke)))
+    expect digits.grown(5).overlaps(strokes[0])
 
     box = backgrounds.first_where(background => background.overlaps(digits))?.spanning(digits)
       else digits
@@ -555,6 +580,8 @@ fn expect_legible(svg: Str) {
     expect not dots.any(dot => dot.overlaps(box))
     expect not solids.any(solid => solid.overlaps(box))
     for (other_digits, other_strokes) in measures[..i] + measures[i + 1..] {
+      shared = strokes[0].intersection(other_strokes[0])
+      expect shared.is_empty() or max(shared.width(), shared.height()) <= 2
       expect not other_digits.overlaps(box)
       expect not other_strokes.any(stroke => stroke.overlaps(box))
     }
@@ -610,6 +637,21 @@ test "a partition's measurements are clear of it, and of the labels beside it" {
     """
   expect legible_numbers(bedroom(outline)).has(100)
   expect legible_numbers(bedroom(outline).replace("}]}", "}, {both_faces}]}")).has(100)
+}
+
+test "a wall with no clear place for its length is listed under the plan" {
+  svg = draw(
+    assess_bedroom(
+      bedroom("[0, 0], [4000, 0], [4000, 3001], [2000, 3001], [2000, 3000], [0, 3000]")
+    )
+  )
+  expect svg.count(">Wall from") == 1
+  expect svg.contains(">Wall from [2000, 3001] to [2000, 3000]: 1 long<")
+}
+
+test "a room of any proportions has its numbers on the page" {
+  (x, y) = (each(860, 3000, 500_000), each(1, 40, 3000, 500_000))
+  expect legible_numbers(bedroom("[0, 0], [{x}, 0], [{x}, {y}], [0, {y}]")).has(max(x, y))
 }
 
 test "in a large room, a number leaves its route's dot in view" {

@@ -103,6 +103,9 @@ crates 1 > one.json
 expect_verdict 0 'Comb: store' comb.json one.json --grid 10000 --steps 1000000000
 expect_verdict 0 'Comb: store' comb.json narrowest.json --grid 10000 --steps 1000000000
 
+# Each of its walls is measured in the drawing, or listed under it.
+[ "$(grep -cE '^<g transform|>Wall from' plan.svg)" = 20004 ]
+
 # A hard search stops when it has used the default number of steps.
 square_room 0 3000 > small.json
 crates 14 > fourteen.json
