@@ -71,7 +71,7 @@ fn backs_onto(outline: Outline, span: Span, other: Span) -> Bool {
 
   thickness = other.frame.origin.distance_to(span.frame.origin, span.frame.facing)
   other.frame.facing == span.frame.facing.opposite()
-    and thickness > 0
+    and 0 < thickness <= max_thickness
     and span.behind(thickness) == other.behind(thickness)
     and outline.excludes(span.behind(thickness))
 }

@@ -75,7 +75,7 @@ pub spec fn is_in_partition(outline: Outline, span: Span) -> Bool {
   any x: Int, y: Int { is_close_behind(outline, span, x, y) }
 }
 
-// They're back to back with no floor between them, and their ends are opposite, in either order.
+// They're the two faces of one partition, and their ends are opposite, in either order.
 pub spec fn are_opposite(outline: Outline, span: Span, other: Span) -> Bool {
   frame = span.frame
   thickness = offset(other.frame.origin, frame.origin, frame.facing)
@@ -83,7 +83,7 @@ pub spec fn are_opposite(outline: Outline, span: Span, other: Span) -> Bool {
     and other.width == span.width
     and offset(frame.origin, other.frame.origin, frame.across())
       == (if other.frame.across() == frame.across() { 0 } else { span.width })
-    and thickness > 0
+    and 0 < thickness <= 300
     and every x: Int, y: Int {
       if 0 <= frame.across_to(x, y) < span.width and -thickness <= frame.forward_to(x, y) < 0 {
         not outline.covers(x, y)

@@ -106,6 +106,18 @@ expect_verdict 0 'Comb: store' comb.json narrowest.json --grid 10000 --steps 100
 # Each of its walls is measured in the drawing, or listed under it.
 [ "$(grep -cE '^<g transform|>Wall from' plan.svg)" = 20004 ]
 
+# Each partition has a window, which is listed on both faces.
+{
+  sed '$d' comb.json
+  printf '"windows": ['
+  for x in $(seq 40 20 200020); do
+    [ "$x" = 40 ] || printf ','
+    printf '{"from": [%d, 4500], "to": [%d, 4900], "sill": 900}' $x $x
+  done
+  echo ']}'
+} > glazed.json
+expect_verdict 0 'Comb: store' glazed.json one.json --grid 10000 --steps 1000000000
+
 # A hard search stops when it has used the default number of steps.
 square_room 0 3000 > small.json
 crates 14 > fourteen.json
