@@ -105,18 +105,6 @@ pub proof fn far_side_is_clear(evidence: Arrangement, index: Size, x: Int, y: In
   } by {
     comes_out_at(room.outline, door.span, other.span, x, y)
   }
-
-  prove every window in room.windows {
-    every other in room.windows {
-      if is_just_through(room.outline, window.span, x, y)
-          and are_opposite(room.outline, window.span, other.span) {
-        is_in_front_of(other.span, 1, x, y)
-          and not is_sheltered(room.outline, other.span.frame, x, y)
-      }
-    }
-  } by {
-    comes_out_at(room.outline, window.span, other.span, x, y)
-  }
 }
 
 // The way through a partition ends on a square that touches its other face.
