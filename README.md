@@ -8,7 +8,7 @@ place, and draws the arrangement as evidence.
     tmp/bedfit examples/back-bedroom.json examples/bedrooms.json --svg tmp/plan.svg
 
 The report begins like this, and goes on to a sketch and a table of measurements
-([all of it](test/back-bedroom.txt)):
+([all of it](test/expected/back-bedroom.txt)):
 
     Back bedroom: double bedroom
 

@@ -7,22 +7,15 @@ import ./printed { cells_of, rows_of }
 const back_bedroom: Str = embed "../examples/back-bedroom.json"
 const box_room: Str = embed "../examples/box-room.json"
 const bedrooms: Str = embed "../examples/bedrooms.json"
-const back_bedroom_report: Str = embed "../test/back-bedroom.txt"
-const attic_window_report: Str = embed "../test/attic-window.txt"
-const attic_landing_report: Str = embed "../test/attic-landing.txt"
-const attic_swing_report: Str = embed "../test/attic-swing.txt"
-const attic_radiators_report: Str = embed "../test/attic-radiators.txt"
-const attic_lockers_report: Str = embed "../test/attic-lockers.txt"
-const box_route_report: Str = embed "../test/box-route.txt"
-const box_ranked_report: Str = embed "../test/box-ranked.txt"
-const closet_route_report: Str = embed "../test/closet-route.txt"
-const lobby_route_report: Str = embed "../test/lobby-route.txt"
-const narrow_beside_report: Str = embed "../test/narrow-beside.txt"
-const guest_beside_report: Str = embed "../test/guest-beside.txt"
-const spare_beside_report: Str = embed "../test/spare-beside.txt"
-const partition_door_report: Str = embed "../test/partition-door.txt"
-const thick_wall_door_report: Str = embed "../test/thick-wall-door.txt"
-const bed_by_radiator_report: Str = embed "../test/bed-by-radiator.txt"
+const expected_files = embed "../test/expected/"
+
+fn expected(name: Str) -> Text {
+  (_, contents) = expected_files.first_where(file => file.0 == name) else panic("no such file")
+  contents.utf8() else panic("the file is text")
+}
+
+// The room earns a description, and the report is this file in test/expected/.
+fn success(name: Str) -> CommandResult { CommandResult { stdout: expected(name) } }
 
 fn with_tool(scene: fn()) {
   files = [("back.json", back_bedroom), ("box.json", box_room), ("sets.json", bedrooms)]
@@ -31,7 +24,7 @@ fn with_tool(scene: fn()) {
 
 test "a room that earns a description gets its evidence, and exits with 0" with scenarios {
   with_tool(() => {
-    expect run_command("back.json sets.json") == CommandResult { stdout: back_bedroom_report }
+    expect run_command("back.json sets.json") == success("back-bedroom.txt")
   })
 }
 
@@ -167,8 +160,7 @@ test "bad input is named, and exits with 2" with scenarios {
 
 test "--svg saves the plan, and an empty room replaces it when nothing is earned" with scenarios {
   with_tool(() => {
-    expect run_command("back.json sets.json --svg plan.svg")
-      == CommandResult { stdout: back_bedroom_report }
+    expect run_command("back.json sets.json --svg plan.svg") == success("back-bedroom.txt")
     expect read_file("plan.svg") is some(furnished) and furnished.contains(">Double bed<")
 
     expect run_command("box.json sets.json --svg plan.svg").exit_code == 1
@@ -215,7 +207,7 @@ fn write_attic(gap: Int = 500, side_door: Str = "", windows: Str = "", radiators
 test "a partition shelters the floor behind it from a window's clearance" with scenarios {
   with_tool(() => {
     write_attic(windows: `{"from": [0, 1200], "to": [0, 2400], "sill": 900, "clearance": 800}`)
-    expect run_command("attic.json sets.json") == CommandResult { stdout: attic_window_report }
+    expect run_command("attic.json sets.json") == success("attic-window.txt")
   })
 }
 
@@ -237,14 +229,14 @@ test "a millimetre of window that's clear of the partition keeps its clearance" 
 test "a partition shelters the floor behind it from a door's landing" with scenarios {
   with_tool(() => {
     write_attic(gap: 400, side_door: `{"hinge": [0, 2400], "latch": [0, 1640], "opens": "sliding"}`)
-    expect run_command("attic.json sets.json") == CommandResult { stdout: attic_landing_report }
+    expect run_command("attic.json sets.json") == success("attic-landing.txt")
   })
 }
 
 test "a partition shelters the floor behind it from a door's swing" with scenarios {
   with_tool(() => {
     write_attic(gap: 600, side_door: `{"hinge": [0, 2400], "latch": [0, 1640], "opens": "inward"}`)
-    expect run_command("attic.json sets.json") == CommandResult { stdout: attic_swing_report }
+    expect run_command("attic.json sets.json") == success("attic-swing.txt")
   })
 }
 
@@ -273,7 +265,7 @@ test "a radiator may touch a door or a wall, or be under a window or in a swing"
       \{"from": [0, 1500], "to": [0, 2100], "depth": 500}
       """
     write_attic(windows: `{"from": [0, 1200], "to": [0, 2400], "sill": 900}`, radiators: radiators)
-    expect run_command("attic.json sets.json") == CommandResult { stdout: attic_radiators_report }
+    expect run_command("attic.json sets.json") == success("attic-radiators.txt")
   })
 }
 
@@ -285,8 +277,7 @@ test "an undecided set casts no doubt on its own description, once that's earned
       """)
     locker_room = "\{\"description\": \"bunk room\", \"items\": [{lockers.join(", ")}]}"
     write_file("both.json", "\{\"sets\": [{bunk_room}, {locker_room}]}")
-    expect run_command("attic.json both.json --steps 100000")
-      == CommandResult { stdout: attic_lockers_report }
+    expect run_command("attic.json both.json --steps 100000") == success("attic-lockers.txt")
   })
 }
 
@@ -329,7 +320,7 @@ fn long_box_room(doors: Str = box_door) -> Text {
 test "the search goes on past an arrangement that has no route" with scenarios {
   with_tool(() => {
     expect run_sets(long_box_room(), [single_set("single bedroom", 500)], "--grid 100")
-      == CommandResult { stdout: box_route_report }
+      == success("box-route.txt")
   })
 }
 
@@ -341,8 +332,7 @@ test "of sets that ask for the same floor, a wider route is more demanding" with
       single_set("roomy single bedroom", 501),
       set_json("guest room", 400, [single_bed]),
     ]
-    expect run_sets(long_box_room(), sets, "--grid 100")
-      == CommandResult { stdout: box_ranked_report }
+    expect run_sets(long_box_room(), sets, "--grid 100") == success("box-ranked.txt")
   })
 }
 
@@ -359,8 +349,7 @@ test "a door that's narrower than the route is no obstacle" with scenarios {
        "doors": [\{"hinge": [250, 0], "latch": [936, 0], "opens": "inward"}],
        "windows": [], "radiators": []}
       """
-    expect run_sets(closet, dressing_rooms(900, 1200))
-      == CommandResult { stdout: closet_route_report }
+    expect run_sets(closet, dressing_rooms(900, 1200)) == success("closet-route.txt")
   })
 }
 
@@ -372,7 +361,7 @@ test "a walker that only overlaps part of a standing space hasn't reached it" wi
        "doors": [\{"hinge": [200, 0], "latch": [1000, 0], "opens": "inward"}],
        "windows": [], "radiators": []}
       """
-    expect run_sets(lobby, dressing_rooms(800, 800)) == CommandResult { stdout: lobby_route_report }
+    expect run_sets(lobby, dressing_rooms(800, 800)) == success("lobby-route.txt")
   })
 }
 
@@ -480,7 +469,7 @@ test "an item can't be beside one that has a beside, or that already has two" wi
 test "an item moves to the side with more standing space, even off the grid" with scenarios {
   with_tool(() => {
     expect run_sets(narrow_room, [bed_and_tables(["1"])], "--grid 100")
-      == CommandResult { stdout: narrow_beside_report }
+      == success("narrow-beside.txt")
   })
 }
 
@@ -498,7 +487,7 @@ test "where both sides are the same, the first item takes the lower one" with sc
       \{"name": "Side table", "width": 350, "depth": 350, "height": 550, "beside": 1}
       """
     expect run_sets(guest_room, [set_json("double bedroom", 450, [items])])
-      == CommandResult { stdout: guest_beside_report }
+      == success("guest-beside.txt")
   })
 }
 
@@ -516,7 +505,7 @@ test "a moved item's one_side is the side away from its host" with scenarios {
        "space": \{"front": 500, "one_side": 300}, "beside": 2}
       """
     expect run_sets(spare_room, [set_json("single bedroom", 450, [wardrobe(900, 700), items])])
-      == CommandResult { stdout: spare_beside_report }
+      == success("spare-beside.txt")
   })
 }
 
@@ -568,7 +557,7 @@ test "a door in a partition has to be listed on both faces" with scenarios {
     expect read_file("plan.svg") is none
 
     write_divided_room(1400, [door_at(1400, "outward"), door_at(1300, "inward")])
-    expect run_command("room.json sets.json") == CommandResult { stdout: partition_door_report }
+    expect run_command("room.json sets.json") == success("partition-door.txt")
   })
 }
 
@@ -582,7 +571,7 @@ test "a wall of 300 mm is a partition, and one of 301 isn't" with scenarios {
     expect run_command("room.json sets.json") == refusal(message)
 
     write_divided_room(1601, [door_at(1601, "sliding")])
-    expect run_command("room.json sets.json") == CommandResult { stdout: thick_wall_door_report }
+    expect run_command("room.json sets.json") == success("thick-wall-door.txt")
   })
 }
 
@@ -612,7 +601,7 @@ test "the sketch shows a radiator that a bed stands against" with scenarios {
        "radiators": [\{"from": [670, 0], "to": [1470, 0], "depth": 100}]}
       """
     write_file("room.json", listing)
-    expect run_command("room.json sets.json") == CommandResult { stdout: bed_by_radiator_report }
+    expect run_command("room.json sets.json") == success("bed-by-radiator.txt")
   })
 }
 

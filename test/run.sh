@@ -23,7 +23,7 @@ room=$project/examples/back-bedroom.json
 sets=$project/examples/bedrooms.json
 
 expect_exit 0 "$PROGRAM" "$room" "$sets"
-diff "$project/test/back-bedroom.txt" out
+diff "$project/test/expected/back-bedroom.txt" out
 
 expect_exit 1 "$PROGRAM" "$project/examples/box-room.json" "$sets"
 expect_text out 'no description earned'
