@@ -1,6 +1,6 @@
 import ./furniture { Space }
-import ./geometry { Direction, Point }
 import ./room as rooms
+import ./samples { at, set_of }
 
 const listing = """
   \{
@@ -20,13 +20,10 @@ const wardrobe = Item {
   space: Space { front: 900 },
 }
 
-fn at(x: Int, y: Int, facing: Direction) -> Frame { Frame { origin: Point { x, y }, facing } }
-
 fn wardrobe_with(front: Int) -> Item { Item { ..wardrobe, space: Space { front } } }
 
 fn is_accepted(items: [Item], frames: [Frame]) -> Bool {
-  set = FurnitureSet { description: "dressing room", items: copy items }
-  Arrangement.of(rooms.read(listing), set, frames) is not none
+  Arrangement.of(rooms.read(listing), set_of(items), frames) is not none
 }
 
 test "an arrangement needs one place for each item" {

@@ -1,10 +1,7 @@
 import ./furniture { Item }
+import ./listings { door_json, rectangle, room_json }
 import ./room as rooms
-
-const listing = """
-  \{"name": "Box room", "outline": [[0, 0], [2000, 0], [2000, 1000], [0, 1000]],
-   "doors": [], "windows": [], "radiators": []}
-  """
+import ./samples { bare_room }
 
 // A set of square crates.
 fn crates(description: Str, count: Size, side: Int) -> FurnitureSet {
@@ -13,7 +10,7 @@ fn crates(description: Str, count: Size, side: Int) -> FurnitureSet {
 }
 
 fn assess_box_room(sets: [FurnitureSet], steps: Size = 1_000_000) -> Assessment {
-  assess(rooms.read(listing), sets, Limits { grid: 500, steps })
+  assess(bare_room(2000, 1000), sets, Limits { grid: 500, steps })
 }
 
 test "the room earns the most demanding set that fits, however the sets are listed" {
@@ -33,8 +30,7 @@ test "a tie goes to the set that's listed first" {
 }
 
 test "a route only decides between sets that ask for the same floor, and the wider one wins" {
-  door = `"doors": [{"hinge": [0, 0], "latch": [500, 0], "opens": "inward"}]`
-  room = rooms.read(listing.replace(`"doors": []`, door))
+  room = rooms.read(room_json("Box room", rectangle(2000, 1000), [door_json((0, 0), (500, 0))]))
   sets = [
     crates("none", 1, 500),
     FurnitureSet { ..crates("smaller", 1, 499), route: 900 },

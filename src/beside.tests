@@ -1,6 +1,6 @@
-import ./furniture { FurnitureSet, Space }
-import ./geometry { Direction }
+import ./furniture { Space }
 import ./room as rooms
+import ./samples { at, set_of }
 
 const listing = """
   \{"name": "Long room", "outline": [[0, 0], [5000, 0], [5000, 2400], [0, 2400]],
@@ -19,13 +19,8 @@ const chest = Item {
 
 const stand = Item { name: "Stand", width: 400, depth: 400, height: 1000, beside: 1 }
 
-fn at(x: Int, y: Int = 0, facing: Direction = :up) -> Frame {
-  Frame { origin: Point { x, y }, facing }
-}
-
 fn tidied(items: [Item], frames: [Frame], route: Int? = none) -> List<Frame> {
-  (room, set) =
-    (rooms.read(listing), FurnitureSet { description: "room", items: copy items, route })
+  (room, set) = (rooms.read(listing), set_of(items, route))
   var walk = List<Point>()
   if route is some(width) {
     bare = without_limit(budget => Floor(room, Walker { width }, edit budget))

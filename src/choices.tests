@@ -1,11 +1,12 @@
 import ./furniture { Item, Space }
-import ./geometry { Direction, Frame, Point }
+import ./geometry { Direction, Frame }
+import ./samples { at }
 
 // Small numbers, so that things often touch and overlap.
 type Few = Int where 0 <= it <= 4
 data Sample { x: Few, y: Few, facing: Direction, width: Few, depth: Few, spaces: (Few, Few, Few) }
 
-fn Sample.frame(self) -> Frame { Frame { origin: Point { x: @x, y: @y }, facing: @facing } }
+fn Sample.frame(self) -> Frame { at(@x, @y, @facing) }
 
 fn Sample.footprint(self) -> Footprint {
   space = Space { front: @spaces.0, one_side: @spaces.1, other_side: @spaces.2 }

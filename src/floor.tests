@@ -4,6 +4,7 @@ import ./furniture { Item, Space }
 import ./geometry { Frame, Length }
 import ./model { Layout, World }
 import ./room as rooms
+import ./samples { at }
 import ./tracks
 
 fn find_walk(
@@ -39,11 +40,9 @@ const chest = Item {
   space: Space { front: 600 },
 }
 
-fn at_far_wall(x: Int) -> Frame { Frame { origin: Point { x, y: 2000 }, facing: :down } }
-
 test "a doorway may open on two parts of a room, but one walker only gets into one of them" {
   room = rooms.read(parted)
-  frames = [at_far_wall(600), at_far_wall(2000)]
+  frames = [at(600, 2000, :down), at(2000, 2000, :down)]
   expect find_walk(room, 101, [chest], [each(frames)]) is not none
   expect find_walk(room, 101, [chest, chest], frames) is none
   expect find_walk(room, 100, [chest, chest], frames) is not none
@@ -58,7 +57,7 @@ test "looking for a route uses up steps" {
     rooms.read(parted),
     100,
     [chest],
-    [at_far_wall(600)],
+    [at(600, 2000, :down)],
     steps: 20,
   ) fails OutOfSteps {}
 }

@@ -1,4 +1,4 @@
-import ./geometry { Point }
+import ./samples { at, rect }
 
 const listing = """
   \{"sets": [\{"description": "bedroom", "items": [
@@ -7,10 +7,6 @@ const listing = """
     \{"name": "Chest", "width": 800, "depth": 500, "height": 800, "space": \{"front": 700}}
   ]}]}
   """
-
-fn rect(left: Int, bottom: Int, right: Int, top: Int) -> Rect { Rect { left, bottom, right, top } }
-
-fn at(x: Int, y: Int) -> Frame { Frame { origin: Point { x, y }, facing: :up } }
 
 test "standing spaces lie along the front and the sides" {
   footprint = read(listing)[0].items[0].footprint(at(0, 0))

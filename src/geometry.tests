@@ -1,4 +1,4 @@
-fn rect(left: Int, bottom: Int, right: Int, top: Int) -> Rect { Rect { left, bottom, right, top } }
+import ./samples { rect }
 
 test "rectangles overlap only if they share some floor" {
   expect rect(0, 0, 10, 10).overlaps(rect(9, 9, 20, 20))

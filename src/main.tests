@@ -3,10 +3,8 @@ import random
 import server/scenarios { CommandResult, read_file, run_command, write_file }
 import ./model { Layout, Place, World }
 import ./printed { cells_of, rows_of }
+import ./samples { back_bedroom, bedrooms, box_room }
 
-const back_bedroom: Str = embed "../examples/back-bedroom.json"
-const box_room: Str = embed "../examples/box-room.json"
-const bedrooms: Str = embed "../examples/bedrooms.json"
 const expected_files = embed "../test/expected/"
 
 fn expected(name: Str) -> Text {

@@ -5,11 +5,8 @@ import ./model { Fixture, Layout, Stretch, World }
 import ./outline { OutlineError }
 import ./printed { Row, assess_world, number, rows_of }
 import ./room as rooms
+import ./samples { back_bedroom, bare_room, bedrooms, box_room, set_of }
 import ./search { Limits }
-
-const back_bedroom: Str = embed "../examples/back-bedroom.json"
-const box_room: Str = embed "../examples/box-room.json"
-const bedrooms: Str = embed "../examples/bedrooms.json"
 
 // The longer side is 3400 mm, so a pixel is 5 mm. The room's top left corner is at 90, 110.
 const listing = """
@@ -443,23 +440,15 @@ test "a number moves out of the route's way, or has a plain background if there'
 }
 
 test "a label is in the middle of its item, even where a millimetre is many pixels" {
-  room = rooms.read("""
-    \{"name": "Tiny", "outline": [[0, 0], [8, 0], [8, 4], [0, 4]],
-     "doors": [], "windows": [], "radiators": []}
-    """)
-  speck = `{"sets": [{"description": "d", "items": [{"name": "A", "width": 1, "depth": 1, "height": 1}]}]}`
-  svg = draw(assess(room, furniture.read(speck), Limits { grid: 1, steps: 1000 }))
+  speck = Item { name: "A", width: 1, depth: 1, height: 1 }
+  svg = draw(assess(bare_room(8, 4), [set_of([speck])], Limits { grid: 1, steps: 1000 }))
   expect has_box(svg, 90, 365, 85, 85, :furniture) and svg.contains("<text x='132' y='396'")
 }
 
 fn plan_of_crates(room_side: Int, crates: [(Int, Int)]) -> Text {
-  room = rooms.read("""
-    \{"name": "Hall", "outline": [[0, 0], [{room_side}, 0], [{room_side}, {room_side}], [0, {room_side}]],
-     "doors": [], "windows": [], "radiators": []}
-    """)
   items = crates.map(((width, depth)) => Item { name: "Crate", width, depth, height: 1 })
-  set = furniture.FurnitureSet { description: "store", items }
-  draw(assess(room, [set], Limits { grid: 1, steps: 10_000_000 }))
+  room = bare_room(room_side, room_side)
+  draw(assess(room, [set_of(items)], Limits { grid: 1, steps: 10_000_000 }))
 }
 
 test "a number shrinks to fit a small item, so that it stays off its neighbour's" {

@@ -1,6 +1,4 @@
-import ./furniture { FurnitureSet }
-import ./geometry { Point }
-import ./room as rooms
+import ./samples { at, bare_room, set_of }
 
 const bed = Item {
   name: "Bed",
@@ -11,26 +9,22 @@ const bed = Item {
 }
 
 // What the table says is kept free, with the item alone in a bare room.
-fn kept_free(item: Item, x: Int, y: Int, facing: Direction) -> Text {
-  room = rooms.read("""
-    \{"name": "Bare", "outline": [[0, 0], [4000, 0], [4000, 4000], [0, 4000]],
-     "doors": [], "windows": [], "radiators": []}
-    """)
-  set = FurnitureSet { description: "room", items: [item] }
-  frame = Frame { origin: Point { x, y }, facing }
-  measurements(Arrangement.of(room, set, [frame]) else panic("the item is against a wall"))[1][6]
+fn kept_free(item: Item, frame: Frame) -> Text {
+  evidence = Arrangement.of(bare_room(4000, 4000), set_of([item]), [frame])
+    else panic("the item is against a wall")
+  measurements(evidence)[1][6]
 }
 
 test "a side space that's set back says where it runs, since furniture may stand behind it" {
-  expect kept_free(bed, 1000, 0, :up) == "600 above, 750 to the left (alongside y 400 to 1900)"
-  expect kept_free(bed, 4000, 1000, :left)
+  expect kept_free(bed, at(1000, 0, :up)) == "600 above, 750 to the left (alongside y 400 to 1900)"
+  expect kept_free(bed, at(4000, 1000, :left))
     == "600 to the left, 750 below (alongside x 2100 to 3600)"
 }
 
 test "a space that runs the whole length of its edge only says how far it reaches" {
   whole_side = Item { ..bed, space: Space { one_side: 750 } }
-  expect kept_free(whole_side, 1000, 0, :up) == "750 to the left"
+  expect kept_free(whole_side, at(1000, 0, :up)) == "750 to the left"
 
   no_sides = Item { ..bed, space: Space { front: 600, setback: 400 } }
-  expect kept_free(no_sides, 1000, 0, :up) == "600 above"
+  expect kept_free(no_sides, at(1000, 0, :up)) == "600 above"
 }

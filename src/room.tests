@@ -1,6 +1,7 @@
 import random
 import ./model { Layout, World }
 import ./outline { OutlineError }
+import ./samples { rect }
 
 const listing = """
   \{
@@ -11,8 +12,6 @@ const listing = """
     "radiators": [\{"from": [0, 1000], "to": [0, 1800], "depth": 100}]
   }
   """
-
-fn rect(left: Int, bottom: Int, right: Int, top: Int) -> Rect { Rect { left, bottom, right, top } }
 
 test "a radiator stands out from its wall into the room" {
   expect read(listing).radiators[0].body() == rect(0, 1000, 100, 1800)

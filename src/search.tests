@@ -1,19 +1,10 @@
 import random { Rng }
 import ./furniture { Space }
+import ./listings { Pair, door_json, radiator_json, rectangle, room_json, window_json }
 import ./model { Layout, Place, World, can_place_all }
 import ./outline { Wall }
 import ./room as rooms
-
-const bedrooms: Str = embed "../examples/bedrooms.json"
-
-fn bare_room(width: Int, depth: Int) -> Room {
-  rooms.read("""
-    \{"name": "Bare", "outline": [[0, 0], [{width}, 0], [{width}, {depth}], [0, {depth}]],
-     "doors": [], "windows": [], "radiators": []}
-    """)
-}
-
-fn set_of(items: [Item]) -> FurnitureSet { FurnitureSet { description: "room", items: copy items } }
+import ./samples { bare_room, bedrooms, set_of }
 
 const bed = Item {
   name: "Bed",
@@ -152,37 +143,37 @@ test "with a route, the search finds an arrangement exactly when trying everythi
 fn ordinary_bedroom(edit rng: Rng) -> Room {
   (width, depth) = (2200 + rng.below(2001), 2200 + rng.below(2001))
   (x, y) = (width - 300 - rng.below(700), depth - 300 - rng.below(700))
-  corner: Text = if rng.below(3) == 0 {
-    "[{width}, {y}], [{x}, {y}], [{x}, {depth}]"
+  corners: List<Pair> = if rng.below(3) == 0 {
+    [(0, 0), (width, 0), (width, y), (x, y), (x, depth), (0, depth)]
   } else {
-    "[{width}, {depth}]"
+    rectangle(width, depth)
   }
 
-  start = "\{\"name\": \"Bedroom\", \"outline\": [[0, 0], [{width}, 0], {corner}, [0, {depth}]]"
-  walls = rooms.read("{start}, \"doors\": [], \"windows\": [], \"radiators\": []}").outline.walls
+  walls = rooms.read(room_json("Bedroom", corners)).outline.walls
   loop {
     doors = List.filled_by(1 + rng.below(4) / 3, _ => {
       (hinge, latch) = stretch_of_wall(walls, 760, edit rng)
-      "\{\"hinge\": {hinge}, \"latch\": {latch}, \"opens\": \"inward\"}"
+      door_json(hinge, latch)
     })
 
     window = stretch_of_wall(walls, 600 + rng.below(1200), edit rng)
     radiator = stretch_of_wall(walls, 500 + rng.below(700), edit rng)
-    return rooms.read("""
-      {start}, "doors": [{doors.join(", ")}],
-       "windows": [\{"from": {window.0}, "to": {window.1}, "sill": 900}],
-       "radiators": [\{"from": {radiator.0}, "to": {radiator.1}, "depth": 100}]}
-      """) catch rooms.ImpossibleRadiator(_) {
-      continue
-    }
+    listing = room_json(
+      "Bedroom",
+      corners,
+      doors,
+      [window_json(window.0, window.1)],
+      [radiator_json(radiator.0, radiator.1, 100)],
+    )
+    return rooms.read(listing) catch rooms.ImpossibleRadiator(_) { continue }
   }
 }
 
-fn stretch_of_wall(walls: [Wall], length: Int, edit rng: Rng) -> (Point, Point) {
+fn stretch_of_wall(walls: [Wall], length: Int, edit rng: Rng) -> (Pair, Pair) {
   wall = rng.choice(walls.filter(wall => wall.length() >= length)) else panic("two walls are long")
   from = rng.below(wall.length() - length + 1)
-  ends = (wall.frame().point(from, 0), wall.frame().point(from + length, 0))
-  if rng.below(2) == 0 { ends } else { (ends.1, ends.0) }
+  ends = [from, from + length].map(along => wall.frame().point(along, 0)).map(end => (end.x, end.y))
+  if rng.below(2) == 0 { (ends[0], ends[1]) } else { (ends[1], ends[0]) }
 }
 
 test "ordinary bedrooms are decided with the example sets, in a tenth of the default steps" {

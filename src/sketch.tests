@@ -1,17 +1,12 @@
 import random
-import ./furniture { FurnitureSet, Item, Space }
+import ./furniture { Item, Space }
 import ./geometry { Frame }
+import ./listings { Pair, radiator_json, rectangle, room_json }
 import ./model { Fixture, Layout, World }
 import ./printed { Row, assess_world, rows_of }
 import ./report
 import ./room as rooms
-
-fn bare_room(width: Int, depth: Int) -> Room {
-  rooms.read("""
-    \{"name": "Bare", "outline": [[0, 0], [{width}, 0], [{width}, {depth}], [0, {depth}]],
-     "doors": [], "windows": [], "radiators": []}
-    """)
-}
+import ./samples { bare_room, set_of }
 
 // The items stand side by side along the bottom wall, starting in its left corner.
 fn sketch_of_row(room: Room, items: [Item]) -> Text {
@@ -20,8 +15,7 @@ fn sketch_of_row(room: Room, items: [Item]) -> Text {
     facing: :up,
   })
 
-  set = FurnitureSet { description: "room", items: copy items }
-  draw(Arrangement.of(room, set, frames) else panic("the items fit along the wall"))
+  draw(Arrangement.of(room, set_of(items), frames) else panic("the items fit along the wall"))
 }
 
 fn sketch_of(width: Int, depth: Int, item: Item) -> Text {
@@ -112,16 +106,13 @@ test "in a crowded row, every number is on its own item, and any that's left out
 // A bare room with a partition, which stands out from its left wall or from its top one.
 fn divided_room(width: Int, depth: Int, partition: Rect) -> Room {
   Rect { left, bottom, right, top } = partition
-  corners = if left == 0 {
+  corners: List<Pair> = if left == 0 {
     [(0, depth), (0, top), (right, top), (right, bottom), (0, bottom)]
   } else {
     [(right, depth), (right, bottom), (left, bottom), (left, depth), (0, depth)]
   }
 
-  rooms.read("""
-    \{"name": "Divided", "doors": [], "windows": [], "radiators": [], "outline": [[0, 0],
-     [{width}, 0], [{width}, {depth}], {corners.map(((x, y)) => "[{x}, {y}]").join(", ")}]}
-    """)
+  rooms.read(room_json("Divided", [(0, 0), (width, 0), (width, depth)] + corners))
 }
 
 test "a partition is drawn, though it's thinner than a character" {
@@ -167,11 +158,8 @@ fn crate_by_radiators(edit rng: random.Rng) -> Arrangement {
   (back, reach) = (walls[rng.below(4)], 1 + rng.below(120))
   radiators = walls
     .filter(wall => wall != back)
-    .map(wall => "\{\"from\": {wall.start}, \"to\": {wall.end}, \"depth\": {reach}}")
-  room = rooms.read("""
-    \{"name": "Warm", "outline": [{walls.map(wall => "{wall.start}").join(", ")}],
-     "doors": [], "windows": [], "radiators": [{radiators.join(", ")}]}
-    """)
+    .map(wall => radiator_json((wall.start.x, wall.start.y), (wall.end.x, wall.end.y), reach))
+  room = rooms.read(room_json("Warm", rectangle(width, depth), radiators: radiators))
 
   gap = reach + rng.below(2) * rng.below(60)
   (widest, deepest) = (back.length() - 2 * gap, width + depth - back.length() - gap)
@@ -179,8 +167,7 @@ fn crate_by_radiators(edit rng: random.Rng) -> Arrangement {
     [widest, deepest].map(most => [most, 1 + rng.below(most), 1 + rng.below(300)][rng.below(3)])
   item = Item { name: "Crate", width: sides[0], depth: sides[1], height: 1 }
   frame = back.frame().moved(back.direction(), gap + rng.below(2) * (widest - item.width))
-  Arrangement.of(room, FurnitureSet { description: "room", items: [item] }, [frame])
-    else panic("the crate is clear of the radiators")
+  Arrangement.of(room, set_of([item]), [frame]) else panic("the crate is clear of the radiators")
 }
 
 test "an item's box is whole, and has just the characters of its floor that aren't a radiator's" {

@@ -1,5 +1,6 @@
 import ./furniture { Space }
 import ./room as rooms
+import ./samples { at }
 
 // The partition leaves a gap of 500 mm at the top, and the radiator takes 50 mm of that.
 const listing = """
@@ -23,9 +24,8 @@ const wardrobe = Item {
 }
 
 fn is_accepted(stops: [(Int, Int)], width: Length = 450, item: Item = wardrobe) -> Bool {
-  frame = Frame { origin: Point { x: 2000, y: 0 }, facing: :up }
   walk = stops.map(((x, y)) => Point { x, y })
-  Walker { width }.can_follow(walk, rooms.read(listing), [item], [frame])
+  Walker { width }.can_follow(walk, rooms.read(listing), [item], [at(2000, 0)])
 }
 
 const to_wardrobe: List<(Int, Int)> = [(100, 0), (100, 1500), (2000, 1500), (2000, 850)]
