@@ -1,9 +1,14 @@
 // These tests run the real main on a simulated machine.
 import random
 import server/scenarios { CommandResult, read_file, run_command, write_file }
+import ./listings {
+  door_json, radiator_json, rectangle, room_json, set_json, sets_json, window_json,
+}
 import ./model { Layout, Place, World }
 import ./printed { cells_of, rows_of }
-import ./samples { back_bedroom, bedrooms, box_room }
+import ./samples {
+  back_bedroom, bedrooms, box_room, divided_outline, dividing_door, entrance, large_bedroom,
+}
 
 const expected_files = embed "../test/expected/"
 
@@ -15,14 +20,18 @@ fn expected(name: Str) -> Text {
 // The room earns a description, and the report is this file in test/expected/.
 fn success(name: Str) -> CommandResult { CommandResult { stdout: expected(name) } }
 
-fn with_tool(scene: fn()) {
-  files = [("back.json", back_bedroom), ("box.json", box_room), ("sets.json", bedrooms)]
-  scenarios.run(main, autostart: false, files: files.map(x => (x.0, x.1.bytes)), scene)
+fn with_tool(scene: fn()) { scenarios.run(main, autostart: false, scene: scene) }
+
+// Saves the two files as room.json and sets.json, and runs the tool on them.
+fn run_on(listing: Str, sets: Str, options: Str = "") -> CommandResult {
+  write_file("room.json", listing)
+  write_file("sets.json", sets)
+  run_command("room.json sets.json {options}".trim())
 }
 
 test "a room that earns a description gets its evidence, and exits with 0" with scenarios {
   with_tool(() => {
-    expect run_command("back.json sets.json") == success("back-bedroom.txt")
+    expect run_on(back_bedroom, bedrooms) == success("back-bedroom.txt")
   })
 }
 
@@ -38,7 +47,7 @@ test "a room that holds no set earns nothing, and exits with 1" with scenarios {
       single bedroom         4.63 m²  does not fit on a 20 mm grid with a 450 mm route
 
       """
-    expect run_command("box.json sets.json --grid 20") == CommandResult { exit_code: 1, stdout }
+    expect run_on(box_room, bedrooms, "--grid 20") == CommandResult { exit_code: 1, stdout }
   })
 }
 
@@ -57,23 +66,14 @@ test "a search that runs out of steps is undecided, and exits with 3" with scena
       single bedroom         4.63 m²  undecided after 1,000 steps
 
       """
-    expect run_command("back.json sets.json --steps 1000") == CommandResult { exit_code: 3, stdout }
+    expect run_on(back_bedroom, bedrooms, "--steps 1000") == CommandResult { exit_code: 3, stdout }
   })
 }
 
 test "a description is still earned while a better one is undecided" with scenarios {
   with_tool(() => {
-    desk = `{"name": "Desk", "width": 1000, "depth": 500, "height": 750}`
-    write_file(
-      "offices.json",
-      """
-        \{"sets": [
-          \{"description": "study", "items": [{desk}]},
-          \{"description": "office", "items": [{desk}, {desk}, {desk}, {desk}]}
-        ]}
-        """,
-    )
-    result = run_command("back.json offices.json --steps 3000")
+    sets = sets_json([desks("study", 1), desks("office", 4)])
+    result = run_on(back_bedroom, sets, "--steps 3000")
     expect result.exit_code == 3
     expect result.stdout.starts_with(
       "Back bedroom: study\nMore steps are needed to decide on \"office\".\n\n"
@@ -83,7 +83,7 @@ test "a description is still earned while a better one is undecided" with scenar
 
 fn desks(description: Str, count: Size, width: Int = 1000) -> Text {
   desk: Text = "\{\"name\": \"Desk\", \"width\": {width}, \"depth\": 500, \"height\": 750}"
-  "\{\"description\": \"{description}\", \"items\": [{List.filled(count, desk).join(", ")}]}"
+  set_json(description, List.filled(count, desk))
 }
 
 test "whichever descriptions the sets share, just the better ones that differ are in doubt"
@@ -92,8 +92,7 @@ test "whichever descriptions the sets share, just the better ones that differ ar
   (best, better, lesser) = (each(names), each(names), each(names))
   with_tool(() => {
     sets = [desks(lesser, 1, width: 900), desks("study", 1), desks(best, 5), desks(better, 4)]
-    write_file("offices.json", "\{\"sets\": [{sets.join(", ")}]}")
-    result = run_command("back.json offices.json --steps 3000")
+    result = run_on(back_bedroom, sets_json(sets), "--steps 3000")
     undecided: List<Text> = if best == better { [best] } else { [best, better] }
     doubts = undecided
       .filter(name => name != "study")
@@ -107,19 +106,8 @@ test "whichever descriptions the sets share, just the better ones that differ ar
 
 test "a description that several undecided sets share is in doubt just once" with scenarios {
   with_tool(() => {
-    listing = """
-      \{"name": "Bedroom", "outline": [[0, 0], [3700, 0], [3700, 3500], [0, 3500]],
-       "doors": [\{"hinge": [2600, 0], "latch": [3360, 0], "opens": "inward"}],
-       "windows": [\{"from": [2200, 3500], "to": [3400, 3500], "sill": 900}],
-       "radiators": [\{"from": [0, 1500], "to": [0, 2300], "depth": 80}]}
-      """
-    write_file("room.json", listing)
-    write_file(
-      "sets.json",
-      bedrooms
-        .replace("large double bedroom", "guest room")
-        .replace("single bedroom", "guest room"),
-    )
+    sets =
+      bedrooms.replace("large double bedroom", "guest room").replace("single bedroom", "guest room")
     stdout = """
       Bedroom: undecided
       More steps are needed to decide on "guest room".
@@ -132,7 +120,7 @@ test "a description that several undecided sets share is in doubt just once" wit
       guest room       4.63 m²  undecided after 2 steps
 
       """
-    expect run_command("room.json sets.json --steps 2") == CommandResult { exit_code: 3, stdout }
+    expect run_on(large_bedroom, sets, "--steps 2") == CommandResult { exit_code: 3, stdout }
   })
 }
 
@@ -143,25 +131,23 @@ fn refusal(message: Str) -> CommandResult {
 test "bad input is named, and exits with 2" with scenarios {
   with_tool(() => {
     expect run_command("x sets.json") == refusal(`"x": no such file or folder`)
-    expect run_command("back.json sets.json --grid 0")
+    expect run_on(back_bedroom, bedrooms, "--grid 0")
       == refusal("--grid must be 1 to 1000000 (see --help)")
 
-    write_file("bad.json", back_bedroom.replace("[860, 0]", "[860, 5]"))
-    expect run_command("bad.json sets.json")
-      == refusal("bad.json: the door from [100, 0] to [860, 5] doesn't run along a wall")
+    expect run_on(back_bedroom.replace("[860, 0]", "[860, 5]"), bedrooms)
+      == refusal("room.json: the door from [100, 0] to [860, 5] doesn't run along a wall")
 
-    write_file("bad.json", bedrooms.replace(`"setback": 400`, `"setback": 4000`))
-    expect run_command("back.json bad.json")
-      == refusal(`bad.json: "sets[0].items[0]": the setback must be less than the item's depth`)
+    expect run_on(back_bedroom, bedrooms.replace(`"setback": 400`, `"setback": 4000`))
+      == refusal(`sets.json: "sets[0].items[0]": the setback must be less than the item's depth`)
   })
 }
 
 test "--svg saves the plan, and an empty room replaces it when nothing is earned" with scenarios {
   with_tool(() => {
-    expect run_command("back.json sets.json --svg plan.svg") == success("back-bedroom.txt")
+    expect run_on(back_bedroom, bedrooms, "--svg plan.svg") == success("back-bedroom.txt")
     expect read_file("plan.svg") is some(furnished) and furnished.contains(">Double bed<")
 
-    expect run_command("box.json sets.json --svg plan.svg").exit_code == 1
+    expect run_on(box_room, bedrooms, "--svg plan.svg").exit_code == 1
     expect read_file("plan.svg") is some(empty)
       and empty.contains(">Box room: no description earned<")
       and not empty.contains("bed<")
@@ -170,48 +156,50 @@ test "--svg saves the plan, and an empty room replaces it when nothing is earned
 
 test "the plan never overwrites an input, and exits with 4 if it can't be saved" with scenarios {
   with_tool(() => {
-    for input in ["back.json", "sets.json"] {
-      expect run_command("back.json sets.json --svg ./{input}")
+    for input in ["room.json", "sets.json"] {
+      expect run_on(back_bedroom, bedrooms, "--svg ./{input}")
         == refusal("--svg names one of the inputs")
     }
 
-    expect read_file("back.json") == back_bedroom and read_file("sets.json") == bedrooms
-    expect run_command("back.json sets.json --svg missing/plan.svg").exit_code == 4
+    expect read_file("room.json") == back_bedroom and read_file("sets.json") == bedrooms
+    expect run_on(back_bedroom, bedrooms, "--svg missing/plan.svg").exit_code == 4
   })
 }
 
-const bunk_room = """
-  \{"description": "bunk room",
-   "items": [\{"name": "Bunk bed", "width": 900, "depth": 1900, "height": 1600}]}
-  """
+const bunk_bed = `{"name": "Bunk bed", "width": 900, "depth": 1900, "height": 1600}`
+const bunk_room = set_json("bunk room", [bunk_bed])
 
 // A partition comes down to y = 1200, `gap` from the left wall. The bunk bed only fits behind it.
-fn write_attic(gap: Int = 500, side_door: Str = "", windows: Str = "", radiators: Str = "") {
-  var doors: Text = """
-    \{"hinge": [{gap + 960}, 0], "latch": [{gap + 200}, 0], "opens": "inward"}
-    """
-  if not side_door.is_empty() { doors += ", {side_door}" }
-  write_file("sets.json", "\{\"sets\": [{bunk_room}]}")
-  write_file(
-    "attic.json",
-    """
-      \{"name": "Attic", "doors": [{doors}], "windows": [{windows}], "radiators": [{radiators}],
-       "outline": [[0, 0], [{gap + 1000}, 0], [{gap + 1000}, 2700], [{gap + 100}, 2700],
-         [{gap + 100}, 1200], [{gap}, 1200], [{gap}, 2700], [0, 2700]]}
-      """,
-  )
+fn attic(
+  gap: Int = 500,
+  side_doors: [Text] = [],
+  windows: [Text] = [],
+  radiators: [Text] = [],
+) -> Text {
+  partition = [(gap + 100, 2700), (gap + 100, 1200), (gap, 1200), (gap, 2700)]
+  outline = rectangle(gap + 1000, 2700)[..3] + partition + [(0, 2700)]
+  doors: List<Text> = [door_json((gap + 960, 0), (gap + 200, 0))]
+  room_json("Attic", outline, doors + side_doors, windows, radiators)
+}
+
+// In the attic, this set is still undecided after 100,000 steps.
+fn lockers(description: Str) -> Text {
+  items = List.filled_by(16, i => """
+    \{"name": "Locker {i + 1}", "width": {400 + i}, "depth": 400, "height": 900}
+    """)
+  set_json(description, items)
 }
 
 test "a partition shelters the floor behind it from a window's clearance" with scenarios {
   with_tool(() => {
-    write_attic(windows: `{"from": [0, 1200], "to": [0, 2400], "sill": 900, "clearance": 800}`)
-    expect run_command("attic.json sets.json") == success("attic-window.txt")
+    listing = attic(windows: [window_json((0, 1200), (0, 2400), clearance: 800)])
+    expect run_on(listing, sets_json([bunk_room])) == success("attic-window.txt")
   })
 }
 
 test "a millimetre of window that's clear of the partition keeps its clearance" with scenarios {
   with_tool(() => {
-    write_attic(windows: `{"from": [0, 1199], "to": [0, 2400], "sill": 900, "clearance": 800}`)
+    listing = attic(windows: [window_json((0, 1199), (0, 2400), clearance: 800)])
     stdout = """
       Attic: no description earned
 
@@ -220,62 +208,57 @@ test "a millimetre of window that's clear of the partition keeps its clearance" 
       bunk room   1.71 m²  does not fit on a 50 mm grid
 
       """
-    expect run_command("attic.json sets.json") == CommandResult { exit_code: 1, stdout }
+    expect run_on(listing, sets_json([bunk_room])) == CommandResult { exit_code: 1, stdout }
   })
 }
 
 test "a partition shelters the floor behind it from a door's landing" with scenarios {
   with_tool(() => {
-    write_attic(gap: 400, side_door: `{"hinge": [0, 2400], "latch": [0, 1640], "opens": "sliding"}`)
-    expect run_command("attic.json sets.json") == success("attic-landing.txt")
+    listing = attic(gap: 400, side_doors: [door_json((0, 2400), (0, 1640), "sliding")])
+    expect run_on(listing, sets_json([bunk_room])) == success("attic-landing.txt")
   })
 }
 
 test "a partition shelters the floor behind it from a door's swing" with scenarios {
   with_tool(() => {
-    write_attic(gap: 600, side_door: `{"hinge": [0, 2400], "latch": [0, 1640], "opens": "inward"}`)
-    expect run_command("attic.json sets.json") == success("attic-swing.txt")
+    listing = attic(gap: 600, side_doors: [door_json((0, 2400), (0, 1640))])
+    expect run_on(listing, sets_json([bunk_room])) == success("attic-swing.txt")
   })
 }
 
 test "a radiator that overlaps a doorway by a millimetre is refused" with scenarios {
   with_tool(() => {
-    write_attic(radiators: `{"from": [100, 0], "to": [701, 0], "depth": 100}`)
-    expect run_command("attic.json sets.json")
-      == refusal("attic.json: the radiator from [100, 0] to [701, 0] overlaps a doorway")
+    listing = attic(radiators: [radiator_json((100, 0), (701, 0), 100)])
+    expect run_on(listing, sets_json([bunk_room]))
+      == refusal("room.json: the radiator from [100, 0] to [701, 0] overlaps a doorway")
   })
 }
 
 test "a radiator that runs into the wall opposite, or right through it, is refused" with scenarios {
   depth = each(501, 700)
   with_tool(() => {
-    write_attic(radiators: "\{\"from\": [0, 1500], \"to\": [0, 2100], \"depth\": {depth}}")
-    expect run_command("attic.json sets.json")
-      == refusal("attic.json: the radiator from [0, 1500] to [0, 2100] reaches outside the outline")
+    listing = attic(radiators: [radiator_json((0, 1500), (0, 2100), depth)])
+    expect run_on(listing, sets_json([bunk_room]))
+      == refusal("room.json: the radiator from [0, 1500] to [0, 2100] reaches outside the outline")
   })
 }
 
 test "a radiator may touch a door or a wall, or be under a window or in a swing" with scenarios {
   with_tool(() => {
-    radiators = """
-      \{"from": [100, 0], "to": [700, 0], "depth": 100},
-      \{"from": [1500, 200], "to": [1500, 700], "depth": 100},
-      \{"from": [0, 1500], "to": [0, 2100], "depth": 500}
-      """
-    write_attic(windows: `{"from": [0, 1200], "to": [0, 2400], "sill": 900}`, radiators: radiators)
-    expect run_command("attic.json sets.json") == success("attic-radiators.txt")
+    radiators = [
+      radiator_json((100, 0), (700, 0), 100),
+      radiator_json((1500, 200), (1500, 700), 100),
+      radiator_json((0, 1500), (0, 2100), 500),
+    ]
+    listing = attic(windows: [window_json((0, 1200), (0, 2400))], radiators: radiators)
+    expect run_on(listing, sets_json([bunk_room])) == success("attic-radiators.txt")
   })
 }
 
 test "an undecided set casts no doubt on its own description, once that's earned" with scenarios {
   with_tool(() => {
-    write_attic()
-    lockers = List.filled_by(16, i => """
-      \{"name": "Locker {i + 1}", "width": {400 + i}, "depth": 400, "height": 900}
-      """)
-    locker_room = "\{\"description\": \"bunk room\", \"items\": [{lockers.join(", ")}]}"
-    write_file("both.json", "\{\"sets\": [{bunk_room}, {locker_room}]}")
-    expect run_command("attic.json both.json --steps 100000") == success("attic-lockers.txt")
+    expect run_on(attic(), sets_json([bunk_room, lockers("bunk room")]), "--steps 100000")
+      == success("attic-lockers.txt")
   })
 }
 
@@ -290,34 +273,25 @@ fn wardrobe(width: Int, front: Int) -> Text {
     """
 }
 
-fn set_json(description: Str, route: Int?, items: [Text]) -> Text {
-  field: Text = if route is some(width) { "\"route\": {width}, " } else { "" }
-  "\{\"description\": \"{description}\", {field}\"items\": [{items.join(", ")}]}"
-}
-
 fn single_set(description: Str, route: Int?) -> Text {
-  set_json(description, route, [single_bed, wardrobe(1200, 700)])
+  set_json(description, [single_bed, wardrobe(1200, 700)], route)
 }
 
-fn run_sets(room_json: Str, sets: [Text], options: Str = "") -> CommandResult {
-  write_file("room.json", room_json)
-  write_file("sets.json", "\{\"sets\": [{sets.join(", ")}]}")
-  run_command("room.json sets.json {options}".trim())
-}
+const box_door = door_json((900, 0), (100, 0))
 
-const box_door = `{"hinge": [900, 0], "latch": [100, 0], "opens": "inward"}`
-
-fn long_box_room(doors: Str = box_door) -> Text {
-  """
-    \{"name": "Box room", "outline": [[0, 0], [2100, 0], [2100, 3100], [0, 3100]], "doors": [{doors}],
-     "windows": [\{"from": [900, 3100], "to": [1800, 3100], "sill": 900}],
-     "radiators": [\{"from": [2100, 800], "to": [2100, 1400], "depth": 100}]}
-    """
+fn long_box_room(doors: [Text] = [box_door]) -> Text {
+  room_json(
+    "Box room",
+    rectangle(2100, 3100),
+    doors,
+    [window_json((900, 3100), (1800, 3100))],
+    [radiator_json((2100, 800), (2100, 1400), 100)],
+  )
 }
 
 test "the search goes on past an arrangement that has no route" with scenarios {
   with_tool(() => {
-    expect run_sets(long_box_room(), [single_set("single bedroom", 500)], "--grid 100")
+    expect run_on(long_box_room(), sets_json([single_set("single bedroom", 500)]), "--grid 100")
       == success("box-route.txt")
   })
 }
@@ -328,51 +302,45 @@ test "of sets that ask for the same floor, a wider route is more demanding" with
       single_set("small bedroom", none),
       single_set("single bedroom", 500),
       single_set("roomy single bedroom", 501),
-      set_json("guest room", 400, [single_bed]),
+      set_json("guest room", [single_bed], route: 400),
     ]
-    expect run_sets(long_box_room(), sets, "--grid 100") == success("box-ranked.txt")
+    expect run_on(long_box_room(), sets_json(sets), "--grid 100") == success("box-ranked.txt")
   })
 }
 
 // The second set's route is a millimetre wider than the first's.
 fn dressing_rooms(route: Int, wardrobe_width: Int) -> List<Text> {
   items: List<Text> = [wardrobe(wardrobe_width, 600)]
-  [set_json("dressing room", route, items), set_json("large dressing room", route + 1, items)]
+  [set_json("dressing room", items, route), set_json("large dressing room", items, route + 1)]
 }
 
 test "a door that's narrower than the route is no obstacle" with scenarios {
   with_tool(() => {
-    closet = """
-      \{"name": "Closet", "outline": [[0, 0], [1200, 0], [1200, 1500], [0, 1500]],
-       "doors": [\{"hinge": [250, 0], "latch": [936, 0], "opens": "inward"}],
-       "windows": [], "radiators": []}
-      """
-    expect run_sets(closet, dressing_rooms(900, 1200)) == success("closet-route.txt")
+    closet = room_json("Closet", rectangle(1200, 1500), [door_json((250, 0), (936, 0))])
+    expect run_on(closet, sets_json(dressing_rooms(900, 1200))) == success("closet-route.txt")
   })
 }
 
 test "a walker that only overlaps part of a standing space hasn't reached it" with scenarios {
   with_tool(() => {
-    lobby = """
-      \{"name": "Lobby", "outline": [[0, 0], [1200, 0], [1200, 1000], [1000, 1000], [1000, 1900],
-         [200, 1900], [200, 1000], [0, 1000]],
-       "doors": [\{"hinge": [200, 0], "latch": [1000, 0], "opens": "inward"}],
-       "windows": [], "radiators": []}
-      """
-    expect run_sets(lobby, dressing_rooms(800, 800)) == success("lobby-route.txt")
+    alcove = [(1000, 1000), (1000, 1900), (200, 1900), (200, 1000)]
+    outline = rectangle(1200, 1000)[..3] + alcove + [(0, 1000)]
+    lobby = room_json("Lobby", outline, [door_json((200, 0), (1000, 0))])
+    expect run_on(lobby, sets_json(dressing_rooms(800, 800))) == success("lobby-route.txt")
   })
 }
 
 // The bed can only lie across the room, between its two doors.
-fn run_middle_room(width: Int, radiators: Str = "") -> CommandResult {
-  listing = """
-    \{"name": "Middle room", "outline": [[0, 0], [{width}, 0], [{width}, 3200], [0, 3200]],
-     "doors": [\{"hinge": [800, 0], "latch": [1560, 0], "opens": "inward"},
-       \{"hinge": [1560, 3200], "latch": [800, 3200], "opens": "sliding"}],
-     "windows": [], "radiators": [{radiators}]}
-    """
-  run_sets(listing, [set_json("single bedroom", 450, [single_bed])])
+fn middle_room(width: Int, radiators: [Text] = []) -> Text {
+  room_json(
+    "Middle room",
+    rectangle(width, 3200),
+    [door_json((800, 0), (1560, 0)), door_json((1560, 3200), (800, 3200), "sliding")],
+    radiators: radiators,
+  )
 }
+
+const bed_with_route = set_json("single bedroom", [single_bed], route: 450)
 
 fn parted(area: Str) -> CommandResult {
   stdout = """
@@ -388,41 +356,40 @@ fn parted(area: Str) -> CommandResult {
 
 test "furniture may not part two doors" with scenarios {
   with_tool(() => {
-    expect run_middle_room(2349) == parted("7.51")
-    expect run_middle_room(2350).exit_code == 0
+    expect run_on(middle_room(2349), sets_json([bed_with_route])) == parted("7.51")
+    expect run_on(middle_room(2350), sets_json([bed_with_route])).exit_code == 0
   })
 }
 
 test "a radiator narrows a route" with scenarios {
   with_tool(() => {
-    radiator = `{"from": [2400, 600], "to": [2400, 2600], "depth": 51}`
-    expect run_middle_room(2400, radiator) == parted("7.68")
-    expect run_middle_room(2400, radiator.replace("51", "50")).exit_code == 0
+    deep = radiator_json((2400, 600), (2400, 2600), 51)
+    shallow = radiator_json((2400, 600), (2400, 2600), 50)
+    expect run_on(middle_room(2400, [deep]), sets_json([bed_with_route])) == parted("7.68")
+    expect run_on(middle_room(2400, [shallow]), sets_json([bed_with_route])).exit_code == 0
   })
 }
 
 test "a room with no door is refused if any set has a route" with scenarios {
   with_tool(() => {
-    sets = [single_set("small bedroom", none), set_json("guest room", 400, [single_bed])]
-    expect run_sets(long_box_room(doors: ""), sets, "--svg plan.svg")
+    sets = [single_set("small bedroom", none), set_json("guest room", [single_bed], route: 400)]
+    expect run_on(long_box_room(doors: []), sets_json(sets), "--svg plan.svg")
       == refusal(`room.json: the room has no door, but "guest room" needs a route from one`)
     expect read_file("plan.svg") is none
-    expect run_sets(long_box_room(doors: ""), sets[..1]).exit_code == 0
+    expect run_on(long_box_room(doors: []), sets_json(sets[..1])).exit_code == 0
   })
 }
 
 test "a route of no width is refused" with scenarios {
   with_tool(() => {
-    expect run_sets(long_box_room(), [single_set("single bedroom", 0)])
+    expect run_on(long_box_room(), sets_json([single_set("single bedroom", 0)]))
       == refusal(`sets.json: "sets[0].route": must be 1 to 1000000`)
   })
 }
 
-const narrow_room = """
-  \{"name": "Narrow room", "outline": [[0, 0], [1600, 0], [1600, 2800], [0, 2800]],
-   "doors": [\{"hinge": [100, 0], "latch": [860, 0], "opens": "inward"}],
-   "windows": [], "radiators": [\{"from": [0, 1200], "to": [0, 1800], "depth": 80}]}
-  """
+const narrow_room = room_json("Narrow room", rectangle(1600, 2800), [entrance], radiators: [
+  radiator_json((0, 1200), (0, 1800), 80),
+])
 
 // There's a side table for each value of `beside`.
 fn bed_and_tables(besides: [Str]) -> Text {
@@ -438,18 +405,18 @@ fn bed_and_tables(besides: [Str]) -> Text {
       """)
   }
 
-  set_json("single bedroom", none, items)
+  set_json("single bedroom", items)
 }
 
 test "beside has to be the number of an earlier item" with scenarios {
   with_tool(() => {
     for number in ["2", "3", "4", "0", "-1", "9223372036854775807", "-9223372036854775808"] {
-      expect run_sets(narrow_room, [bed_and_tables([number, "null"])])
+      expect run_on(narrow_room, sets_json([bed_and_tables([number, "null"])]))
         == refusal(`sets.json: "sets[0]": beside must be the number of an earlier item`)
     }
 
     for value in ["1.5", "1e30", `"1"`, "true", "[1]"] {
-      result = run_sets(narrow_room, [bed_and_tables([value])])
+      result = run_on(narrow_room, sets_json([bed_and_tables([value])]))
       expect result.exit_code == 2 and result.stdout == "" and result.stderr.contains("beside")
     }
   })
@@ -457,53 +424,51 @@ test "beside has to be the number of an earlier item" with scenarios {
 
 test "an item can't be beside one that has a beside, or that already has two" with scenarios {
   with_tool(() => {
-    expect run_sets(narrow_room, [bed_and_tables(["1", "2"])])
+    expect run_on(narrow_room, sets_json([bed_and_tables(["1", "2"])]))
       == refusal(`sets.json: "sets[0]": an item can't be beside one that has a beside of its own`)
-    expect run_sets(narrow_room, [bed_and_tables(["1", "1", "1"])])
+    expect run_on(narrow_room, sets_json([bed_and_tables(["1", "1", "1"])]))
       == refusal(`sets.json: "sets[0]": no more than two items can be beside the same one`)
   })
 }
 
 test "an item moves to the side with more standing space, even off the grid" with scenarios {
   with_tool(() => {
-    expect run_sets(narrow_room, [bed_and_tables(["1"])], "--grid 100")
+    expect run_on(narrow_room, sets_json([bed_and_tables(["1"])]), "--grid 100")
       == success("narrow-beside.txt")
   })
 }
 
 test "where both sides are the same, the first item takes the lower one" with scenarios {
   with_tool(() => {
-    guest_room = """
-      \{"name": "Guest room", "outline": [[0, 0], [3300, 0], [3300, 2350], [0, 2350]],
-       "doors": [\{"hinge": [3300, 100], "latch": [3300, 860], "opens": "inward"}],
-       "windows": [], "radiators": []}
-      """
+    guest_room =
+      room_json("Guest room", rectangle(3300, 2350), [door_json((3300, 100), (3300, 860))])
     items = """
       \{"name": "Bed", "width": 1350, "depth": 1900, "height": 550,
        "space": \{"front": 600, "one_side": 500, "other_side": 500, "setback": 400}},
       \{"name": "Cabinet", "width": 450, "depth": 400, "height": 600, "beside": 1},
       \{"name": "Side table", "width": 350, "depth": 350, "height": 550, "beside": 1}
       """
-    expect run_sets(guest_room, [set_json("double bedroom", 450, [items])])
+    expect run_on(guest_room, sets_json([set_json("double bedroom", [items], route: 450)]))
       == success("guest-beside.txt")
   })
 }
 
 test "a moved item's one_side is the side away from its host" with scenarios {
   with_tool(() => {
-    spare_room = """
-      \{"name": "Spare room", "outline": [[0, 0], [1800, 0], [1800, 3300], [0, 3300]],
-       "doors": [\{"hinge": [100, 0], "latch": [860, 0], "opens": "inward"}],
-       "windows": [\{"from": [450, 3300], "to": [1350, 3300], "sill": 900}], "radiators": []}
-      """
+    spare_room = room_json(
+      "Spare room",
+      rectangle(1800, 3300),
+      [entrance],
+      [window_json((450, 3300), (1350, 3300))],
+    )
     items = """
       \{"name": "Bed", "width": 915, "depth": 1900, "height": 550,
        "space": \{"front": 450, "one_side": 750, "setback": 400}},
       \{"name": "Cabinet", "width": 380, "depth": 400, "height": 600,
        "space": \{"front": 500, "one_side": 300}, "beside": 2}
       """
-    expect run_sets(spare_room, [set_json("single bedroom", 450, [wardrobe(900, 700), items])])
-      == success("spare-beside.txt")
+    set = set_json("single bedroom", [wardrobe(900, 700), items], route: 450)
+    expect run_on(spare_room, sets_json([set])) == success("spare-beside.txt")
   })
 }
 
@@ -524,82 +489,69 @@ test "beside asks for no more floor, in a set that doesn't fit" with scenarios {
       double bedroom   7.91 m²  does not fit on a 50 mm grid with a 450 mm route
 
       """
-    expect run_sets(box_room, [set_json("double bedroom", 450, [items])])
+    expect run_on(box_room, sets_json([set_json("double bedroom", [items], route: 450)]))
       == CommandResult { exit_code: 1, stdout }
   })
 }
 
-// A wall stands out from the bottom of the room, from x = 1300 to `face`.
-fn write_divided_room(face: Int, doors: [Text] = [], windows: Str = "") {
-  entrance: List<Text> = [`{"hinge": [100, 0], "latch": [860, 0], "opens": "inward"}`]
-  write_file(
-    "room.json",
-    """
-      \{"name": "Bedroom", "doors": [{(entrance + doors).join(", ")}], "windows": [{windows}],
-       "radiators": [], "outline": [[0, 0], [1300, 0], [1300, 2000], [{face}, 2000], [{face}, 0],
-         [4500, 0], [4500, 3500], [0, 3500]]}
-      """,
-  )
-}
-
-fn door_at(x: Int, opens: Str) -> Text {
-  "\{\"hinge\": [{x}, 900], \"latch\": [{x}, 1660], \"opens\": \"{opens}\"}"
+fn divided_room(face: Int, doors: [Text], windows: [Text] = [], radiators: [Text] = []) -> Text {
+  room_json("Bedroom", divided_outline(face), doors, windows, radiators)
 }
 
 test "a door in a partition has to be listed on both faces" with scenarios {
   with_tool(() => {
-    write_divided_room(1400, [door_at(1400, "outward")])
+    one_face = divided_room(1400, [entrance, dividing_door(1400, "outward")])
     message = "room.json: the door from [1400, 900] to [1400, 1660] is in a partition, so list it "
       + `on the other face too, as "inward", with hinge opposite hinge and latch opposite latch`
-    expect run_command("room.json sets.json --svg plan.svg") == refusal(message)
+    expect run_on(one_face, bedrooms, "--svg plan.svg") == refusal(message)
     expect read_file("plan.svg") is none
 
-    write_divided_room(1400, [door_at(1400, "outward"), door_at(1300, "inward")])
-    expect run_command("room.json sets.json") == success("partition-door.txt")
+    both_faces =
+      divided_room(1400, [entrance, dividing_door(1400, "outward"), dividing_door(1300, "inward")])
+    expect run_on(both_faces, bedrooms) == success("partition-door.txt")
   })
 }
 
-const partition_window = `{"from": [1600, 900], "to": [1600, 1660], "sill": 900}`
+const partition_window = window_json((1600, 900), (1600, 1660))
 
 test "a wall of 300 mm is a partition, and one of 301 isn't" with scenarios {
   with_tool(() => {
-    write_divided_room(1600, windows: partition_window)
+    thin = divided_room(1600, [entrance], [partition_window])
     message = "room.json: the window from [1600, 900] to [1600, 1660] is in a partition, so list "
       + "it on the other face too, with its ends straight opposite"
-    expect run_command("room.json sets.json") == refusal(message)
+    expect run_on(thin, bedrooms) == refusal(message)
 
-    write_divided_room(1601, [door_at(1601, "sliding")])
-    expect run_command("room.json sets.json") == success("thick-wall-door.txt")
+    thick = divided_room(1601, [entrance, dividing_door(1601, "sliding")])
+    expect run_on(thick, bedrooms) == success("thick-wall-door.txt")
   })
 }
 
 test "any other refusal comes before one about a partition" with scenarios {
   with_tool(() => {
-    write_divided_room(1600, windows: partition_window)
-    listing = read_file("room.json") else panic("it was just written")
+    listing = divided_room(1600, [entrance], [partition_window])
+    expect run_on(listing, bedrooms, "--svg room.json") == refusal("--svg names one of the inputs")
     expect run_command("room.json x") == refusal(`"x": no such file or folder`)
-    expect run_command("room.json sets.json --svg room.json")
-      == refusal("--svg names one of the inputs")
-    expect run_sets(listing, []).stderr.contains("there must be at least one set")
+    expect run_on(listing, sets_json([])).stderr.contains("there must be at least one set")
 
-    sets = [single_set("single bedroom", 450)]
-    no_door = listing.replace(`{"hinge": [100, 0], "latch": [860, 0], "opens": "inward"}`, "")
-    expect run_sets(no_door, sets).stderr.contains("the room has no door")
-    radiator = `"radiators": [{"from": [0, 0], "to": [500, 0], "depth": 100}]`
-    expect run_sets(listing.replace(`"radiators": []`, radiator), sets).stderr.contains("a doorway")
+    no_door = divided_room(1600, [], [partition_window])
+    expect run_on(no_door, bedrooms).stderr.contains("the room has no door")
+
+    blocked =
+      divided_room(1600, [entrance], [partition_window], [radiator_json((0, 0), (500, 0), 100)])
+    expect run_on(blocked, bedrooms).stderr.contains("a doorway")
   })
 }
 
 test "the sketch shows a radiator that a bed stands against" with scenarios {
   with_tool(() => {
-    listing = """
-      \{"name": "Bedroom", "outline": [[0, 0], [2250, 0], [2250, 3220], [0, 3220]],
-       "doors": [\{"hinge": [0, 2090], "latch": [0, 2850], "opens": "inward"}],
-       "windows": [\{"from": [0, 390], "to": [0, 1590], "sill": 900}],
-       "radiators": [\{"from": [670, 0], "to": [1470, 0], "depth": 100}]}
-      """
-    write_file("room.json", listing)
-    expect run_command("room.json sets.json") == success("bed-by-radiator.txt")
+    listing = room_json(
+      "Bedroom",
+      rectangle(2250, 3220),
+      [door_json((0, 2090), (0, 2850))],
+      [window_json((0, 390), (0, 1590))],
+      [radiator_json((670, 0), (1470, 0), 100)],
+    )
+    expect run_on(listing, bedrooms) == success("bed-by-radiator.txt")
   })
 }
 
@@ -664,9 +616,7 @@ fn places_in(world: World, report: Str) -> List<Place> {
 }
 
 fn run_world(world: World, steps: Int) -> CommandResult {
-  write_file("room.json", world.room_json())
-  write_file("sets.json", world.sets_json())
-  run_command("room.json sets.json --grid {world.grid_size()} --steps {steps}")
+  run_on(world.room_json(), world.sets_json(), "--grid {world.grid_size()} --steps {steps}")
 }
 
 test "in random rooms, the verdict is true and the printed measurements keep every rule"
