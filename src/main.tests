@@ -10,6 +10,17 @@ import ./samples {
   back_bedroom, bedrooms, box_room, divided_outline, dividing_door, entrance, large_bedroom,
 }
 
+// ---- Running the tool ----
+
+fn with_tool(scene: fn()) { scenarios.run(main, autostart: false, scene: scene) }
+
+// Saves the two files as room.json and sets.json, and runs the tool on them.
+fn run_on(listing: Str, sets: Str, options: Str = "") -> CommandResult {
+  write_file("room.json", listing)
+  write_file("sets.json", sets)
+  run_command("room.json sets.json {options}".trim())
+}
+
 const expected_files = embed "../test/expected/"
 
 fn expected(name: Str) -> Text {
@@ -20,14 +31,77 @@ fn expected(name: Str) -> Text {
 // The room earns a description, and the report is this file in test/expected/.
 fn success(name: Str) -> CommandResult { CommandResult { stdout: expected(name) } }
 
-fn with_tool(scene: fn()) { scenarios.run(main, autostart: false, scene: scene) }
-
-// Saves the two files as room.json and sets.json, and runs the tool on them.
-fn run_on(listing: Str, sets: Str, options: Str = "") -> CommandResult {
-  write_file("room.json", listing)
-  write_file("sets.json", sets)
-  run_command("room.json sets.json {options}".trim())
+fn refusal(message: Str) -> CommandResult {
+  CommandResult { exit_code: 2, stderr: "bedfit: {message}\n" }
 }
+
+// ---- Rooms and furniture for several sections ----
+
+// A partition comes down to y = 1200, `gap` from the left wall. The bunk bed only fits behind it.
+fn attic(
+  gap: Int = 500,
+  side_doors: [Text] = [],
+  windows: [Text] = [],
+  radiators: [Text] = [],
+) -> Text {
+  partition = [(gap + 100, 2700), (gap + 100, 1200), (gap, 1200), (gap, 2700)]
+  outline = rectangle(gap + 1000, 2700)[..3] + partition + [(0, 2700)]
+  doors: List<Text> = [door_json((gap + 960, 0), (gap + 200, 0))]
+  room_json("Attic", outline, doors + side_doors, windows, radiators)
+}
+
+const box_door = door_json((900, 0), (100, 0))
+
+fn long_box_room(doors: [Text] = [box_door]) -> Text {
+  room_json(
+    "Box room",
+    rectangle(2100, 3100),
+    doors,
+    [window_json((900, 3100), (1800, 3100))],
+    [radiator_json((2100, 800), (2100, 1400), 100)],
+  )
+}
+
+const narrow_room = room_json("Narrow room", rectangle(1600, 2800), [entrance], radiators: [
+  radiator_json((0, 1200), (0, 1800), 80),
+])
+
+const bunk_bed = `{"name": "Bunk bed", "width": 900, "depth": 1900, "height": 1600}`
+const bunk_room = set_json("bunk room", [bunk_bed])
+
+const single_bed = """
+  \{"name": "Bed", "width": 900, "depth": 1900, "height": 550,
+   "space": \{"one_side": 600, "setback": 400}}
+  """
+
+fn wardrobe(width: Int, front: Int) -> Text {
+  """
+    \{"name": "Wardrobe", "width": {width}, "depth": 600, "height": 2000, "space": \{"front": {front}}}
+    """
+}
+
+fn single_set(description: Str, route: Int?) -> Text {
+  set_json(description, [single_bed, wardrobe(1200, 700)], route)
+}
+
+// There's a side table for each value of `beside`.
+fn bed_and_tables(besides: [Str]) -> Text {
+  var items: List<Text> = [
+    """
+      \{"name": "Bed", "width": 915, "depth": 1900, "height": 550,
+       "space": \{"other_side": 600, "setback": 400}}
+      """,
+  ]
+  for beside in besides {
+    items.push("""
+      \{"name": "Side table", "width": 400, "depth": 400, "height": 550, "beside": {beside}}
+      """)
+  }
+
+  set_json("single bedroom", items)
+}
+
+// ---- The verdict ----
 
 test "a room that earns a description gets its evidence, and exits with 0" with scenarios {
   with_tool(() => {
@@ -51,6 +125,20 @@ test "a room that holds no set earns nothing, and exits with 1" with scenarios {
   })
 }
 
+test "of sets that ask for the same floor, a wider route is more demanding" with scenarios {
+  with_tool(() => {
+    sets = [
+      single_set("small bedroom", none),
+      single_set("single bedroom", 500),
+      single_set("roomy single bedroom", 501),
+      set_json("guest room", [single_bed], route: 400),
+    ]
+    expect run_on(long_box_room(), sets_json(sets), "--grid 100") == success("box-ranked.txt")
+  })
+}
+
+// ---- Running out of steps ----
+
 test "a search that runs out of steps is undecided, and exits with 3" with scenarios {
   with_tool(() => {
     stdout = """
@@ -70,6 +158,11 @@ test "a search that runs out of steps is undecided, and exits with 3" with scena
   })
 }
 
+fn desks(description: Str, count: Size, width: Int = 1000) -> Text {
+  desk: Text = "\{\"name\": \"Desk\", \"width\": {width}, \"depth\": 500, \"height\": 750}"
+  set_json(description, List.filled(count, desk))
+}
+
 test "a description is still earned while a better one is undecided" with scenarios {
   with_tool(() => {
     sets = sets_json([desks("study", 1), desks("office", 4)])
@@ -79,11 +172,6 @@ test "a description is still earned while a better one is undecided" with scenar
       "Back bedroom: study\nMore steps are needed to decide on \"office\".\n\n"
     )
   })
-}
-
-fn desks(description: Str, count: Size, width: Int = 1000) -> Text {
-  desk: Text = "\{\"name\": \"Desk\", \"width\": {width}, \"depth\": 500, \"height\": 750}"
-  set_json(description, List.filled(count, desk))
 }
 
 test "whichever descriptions the sets share, just the better ones that differ are in doubt"
@@ -124,64 +212,6 @@ test "a description that several undecided sets share is in doubt just once" wit
   })
 }
 
-fn refusal(message: Str) -> CommandResult {
-  CommandResult { exit_code: 2, stderr: "bedfit: {message}\n" }
-}
-
-test "bad input is named, and exits with 2" with scenarios {
-  with_tool(() => {
-    expect run_command("x sets.json") == refusal(`"x": no such file or folder`)
-    expect run_on(back_bedroom, bedrooms, "--grid 0")
-      == refusal("--grid must be 1 to 1000000 (see --help)")
-
-    expect run_on(back_bedroom.replace("[860, 0]", "[860, 5]"), bedrooms)
-      == refusal("room.json: the door from [100, 0] to [860, 5] doesn't run along a wall")
-
-    expect run_on(back_bedroom, bedrooms.replace(`"setback": 400`, `"setback": 4000`))
-      == refusal(`sets.json: "sets[0].items[0]": the setback must be less than the item's depth`)
-  })
-}
-
-test "--svg saves the plan, and an empty room replaces it when nothing is earned" with scenarios {
-  with_tool(() => {
-    expect run_on(back_bedroom, bedrooms, "--svg plan.svg") == success("back-bedroom.txt")
-    expect read_file("plan.svg") is some(furnished) and furnished.contains(">Double bed<")
-
-    expect run_on(box_room, bedrooms, "--svg plan.svg").exit_code == 1
-    expect read_file("plan.svg") is some(empty)
-      and empty.contains(">Box room: no description earned<")
-      and not empty.contains("bed<")
-  })
-}
-
-test "the plan never overwrites an input, and exits with 4 if it can't be saved" with scenarios {
-  with_tool(() => {
-    for input in ["room.json", "sets.json"] {
-      expect run_on(back_bedroom, bedrooms, "--svg ./{input}")
-        == refusal("--svg names one of the inputs")
-    }
-
-    expect read_file("room.json") == back_bedroom and read_file("sets.json") == bedrooms
-    expect run_on(back_bedroom, bedrooms, "--svg missing/plan.svg").exit_code == 4
-  })
-}
-
-const bunk_bed = `{"name": "Bunk bed", "width": 900, "depth": 1900, "height": 1600}`
-const bunk_room = set_json("bunk room", [bunk_bed])
-
-// A partition comes down to y = 1200, `gap` from the left wall. The bunk bed only fits behind it.
-fn attic(
-  gap: Int = 500,
-  side_doors: [Text] = [],
-  windows: [Text] = [],
-  radiators: [Text] = [],
-) -> Text {
-  partition = [(gap + 100, 2700), (gap + 100, 1200), (gap, 1200), (gap, 2700)]
-  outline = rectangle(gap + 1000, 2700)[..3] + partition + [(0, 2700)]
-  doors: List<Text> = [door_json((gap + 960, 0), (gap + 200, 0))]
-  room_json("Attic", outline, doors + side_doors, windows, radiators)
-}
-
 // In the attic, this set is still undecided after 100,000 steps.
 fn lockers(description: Str) -> Text {
   items = List.filled_by(16, i => """
@@ -189,6 +219,15 @@ fn lockers(description: Str) -> Text {
     """)
   set_json(description, items)
 }
+
+test "an undecided set casts no doubt on its own description, once that's earned" with scenarios {
+  with_tool(() => {
+    expect run_on(attic(), sets_json([bunk_room, lockers("bunk room")]), "--steps 100000")
+      == success("attic-lockers.txt")
+  })
+}
+
+// ---- Walls, doors, windows and radiators ----
 
 test "a partition shelters the floor behind it from a window's clearance" with scenarios {
   with_tool(() => {
@@ -226,23 +265,6 @@ test "a partition shelters the floor behind it from a door's swing" with scenari
   })
 }
 
-test "a radiator that overlaps a doorway by a millimetre is refused" with scenarios {
-  with_tool(() => {
-    listing = attic(radiators: [radiator_json((100, 0), (701, 0), 100)])
-    expect run_on(listing, sets_json([bunk_room]))
-      == refusal("room.json: the radiator from [100, 0] to [701, 0] overlaps a doorway")
-  })
-}
-
-test "a radiator that runs into the wall opposite, or right through it, is refused" with scenarios {
-  depth = each(501, 700)
-  with_tool(() => {
-    listing = attic(radiators: [radiator_json((0, 1500), (0, 2100), depth)])
-    expect run_on(listing, sets_json([bunk_room]))
-      == refusal("room.json: the radiator from [0, 1500] to [0, 2100] reaches outside the outline")
-  })
-}
-
 test "a radiator may touch a door or a wall, or be under a window or in a swing" with scenarios {
   with_tool(() => {
     radiators = [
@@ -255,56 +277,62 @@ test "a radiator may touch a door or a wall, or be under a window or in a swing"
   })
 }
 
-test "an undecided set casts no doubt on its own description, once that's earned" with scenarios {
+// ---- Doors and windows in partitions ----
+
+fn divided_room(face: Int, doors: [Text], windows: [Text] = [], radiators: [Text] = []) -> Text {
+  room_json("Bedroom", divided_outline(face), doors, windows, radiators)
+}
+
+test "a door in a partition has to be listed on both faces" with scenarios {
   with_tool(() => {
-    expect run_on(attic(), sets_json([bunk_room, lockers("bunk room")]), "--steps 100000")
-      == success("attic-lockers.txt")
+    one_face = divided_room(1400, [entrance, dividing_door(1400, "outward")])
+    message = "room.json: the door from [1400, 900] to [1400, 1660] is in a partition, so list it "
+      + `on the other face too, as "inward", with hinge opposite hinge and latch opposite latch`
+    expect run_on(one_face, bedrooms, "--svg plan.svg") == refusal(message)
+    expect read_file("plan.svg") is none
+
+    both_faces =
+      divided_room(1400, [entrance, dividing_door(1400, "outward"), dividing_door(1300, "inward")])
+    expect run_on(both_faces, bedrooms) == success("partition-door.txt")
   })
 }
 
-const single_bed = """
-  \{"name": "Bed", "width": 900, "depth": 1900, "height": 550,
-   "space": \{"one_side": 600, "setback": 400}}
-  """
+const partition_window = window_json((1600, 900), (1600, 1660))
 
-fn wardrobe(width: Int, front: Int) -> Text {
-  """
-    \{"name": "Wardrobe", "width": {width}, "depth": 600, "height": 2000, "space": \{"front": {front}}}
-    """
+test "a wall of 300 mm is a partition, and one of 301 isn't" with scenarios {
+  with_tool(() => {
+    thin = divided_room(1600, [entrance], [partition_window])
+    message = "room.json: the window from [1600, 900] to [1600, 1660] is in a partition, so list "
+      + "it on the other face too, with its ends straight opposite"
+    expect run_on(thin, bedrooms) == refusal(message)
+
+    thick = divided_room(1601, [entrance, dividing_door(1601, "sliding")])
+    expect run_on(thick, bedrooms) == success("thick-wall-door.txt")
+  })
 }
 
-fn single_set(description: Str, route: Int?) -> Text {
-  set_json(description, [single_bed, wardrobe(1200, 700)], route)
+test "any other refusal comes before one about a partition" with scenarios {
+  with_tool(() => {
+    listing = divided_room(1600, [entrance], [partition_window])
+    expect run_on(listing, bedrooms, "--svg room.json") == refusal("--svg names one of the inputs")
+    expect run_command("room.json x") == refusal(`"x": no such file or folder`)
+    expect run_on(listing, sets_json([])).stderr.contains("there must be at least one set")
+
+    no_door = divided_room(1600, [], [partition_window])
+    expect run_on(no_door, bedrooms).stderr.contains("the room has no door")
+
+    blocked =
+      divided_room(1600, [entrance], [partition_window], [radiator_json((0, 0), (500, 0), 100)])
+    expect run_on(blocked, bedrooms).stderr.contains("a doorway")
+  })
 }
 
-const box_door = door_json((900, 0), (100, 0))
-
-fn long_box_room(doors: [Text] = [box_door]) -> Text {
-  room_json(
-    "Box room",
-    rectangle(2100, 3100),
-    doors,
-    [window_json((900, 3100), (1800, 3100))],
-    [radiator_json((2100, 800), (2100, 1400), 100)],
-  )
-}
+// ---- Walking routes ----
 
 test "the search goes on past an arrangement that has no route" with scenarios {
   with_tool(() => {
     expect run_on(long_box_room(), sets_json([single_set("single bedroom", 500)]), "--grid 100")
       == success("box-route.txt")
-  })
-}
-
-test "of sets that ask for the same floor, a wider route is more demanding" with scenarios {
-  with_tool(() => {
-    sets = [
-      single_set("small bedroom", none),
-      single_set("single bedroom", 500),
-      single_set("roomy single bedroom", 501),
-      set_json("guest room", [single_bed], route: 400),
-    ]
-    expect run_on(long_box_room(), sets_json(sets), "--grid 100") == success("box-ranked.txt")
   })
 }
 
@@ -370,66 +398,7 @@ test "a radiator narrows a route" with scenarios {
   })
 }
 
-test "a room with no door is refused if any set has a route" with scenarios {
-  with_tool(() => {
-    sets = [single_set("small bedroom", none), set_json("guest room", [single_bed], route: 400)]
-    expect run_on(long_box_room(doors: []), sets_json(sets), "--svg plan.svg")
-      == refusal(`room.json: the room has no door, but "guest room" needs a route from one`)
-    expect read_file("plan.svg") is none
-    expect run_on(long_box_room(doors: []), sets_json(sets[..1])).exit_code == 0
-  })
-}
-
-test "a route of no width is refused" with scenarios {
-  with_tool(() => {
-    expect run_on(long_box_room(), sets_json([single_set("single bedroom", 0)]))
-      == refusal(`sets.json: "sets[0].route": must be 1 to 1000000`)
-  })
-}
-
-const narrow_room = room_json("Narrow room", rectangle(1600, 2800), [entrance], radiators: [
-  radiator_json((0, 1200), (0, 1800), 80),
-])
-
-// There's a side table for each value of `beside`.
-fn bed_and_tables(besides: [Str]) -> Text {
-  var items: List<Text> = [
-    """
-      \{"name": "Bed", "width": 915, "depth": 1900, "height": 550,
-       "space": \{"other_side": 600, "setback": 400}}
-      """,
-  ]
-  for beside in besides {
-    items.push("""
-      \{"name": "Side table", "width": 400, "depth": 400, "height": 550, "beside": {beside}}
-      """)
-  }
-
-  set_json("single bedroom", items)
-}
-
-test "beside has to be the number of an earlier item" with scenarios {
-  with_tool(() => {
-    for number in ["2", "3", "4", "0", "-1", "9223372036854775807", "-9223372036854775808"] {
-      expect run_on(narrow_room, sets_json([bed_and_tables([number, "null"])]))
-        == refusal(`sets.json: "sets[0]": beside must be the number of an earlier item`)
-    }
-
-    for value in ["1.5", "1e30", `"1"`, "true", "[1]"] {
-      result = run_on(narrow_room, sets_json([bed_and_tables([value])]))
-      expect result.exit_code == 2 and result.stdout == "" and result.stderr.contains("beside")
-    }
-  })
-}
-
-test "an item can't be beside one that has a beside, or that already has two" with scenarios {
-  with_tool(() => {
-    expect run_on(narrow_room, sets_json([bed_and_tables(["1", "2"])]))
-      == refusal(`sets.json: "sets[0]": an item can't be beside one that has a beside of its own`)
-    expect run_on(narrow_room, sets_json([bed_and_tables(["1", "1", "1"])]))
-      == refusal(`sets.json: "sets[0]": no more than two items can be beside the same one`)
-  })
-}
+// ---- Items that stand together ----
 
 test "an item moves to the side with more standing space, even off the grid" with scenarios {
   with_tool(() => {
@@ -494,53 +463,80 @@ test "beside asks for no more floor, in a set that doesn't fit" with scenarios {
   })
 }
 
-fn divided_room(face: Int, doors: [Text], windows: [Text] = [], radiators: [Text] = []) -> Text {
-  room_json("Bedroom", divided_outline(face), doors, windows, radiators)
+// ---- Input that is refused ----
+
+test "bad input is named, and exits with 2" with scenarios {
+  with_tool(() => {
+    expect run_command("x sets.json") == refusal(`"x": no such file or folder`)
+    expect run_on(back_bedroom, bedrooms, "--grid 0")
+      == refusal("--grid must be 1 to 1000000 (see --help)")
+
+    expect run_on(back_bedroom.replace("[860, 0]", "[860, 5]"), bedrooms)
+      == refusal("room.json: the door from [100, 0] to [860, 5] doesn't run along a wall")
+
+    expect run_on(back_bedroom, bedrooms.replace(`"setback": 400`, `"setback": 4000`))
+      == refusal(`sets.json: "sets[0].items[0]": the setback must be less than the item's depth`)
+  })
 }
 
-test "a door in a partition has to be listed on both faces" with scenarios {
+test "a radiator that overlaps a doorway by a millimetre is refused" with scenarios {
   with_tool(() => {
-    one_face = divided_room(1400, [entrance, dividing_door(1400, "outward")])
-    message = "room.json: the door from [1400, 900] to [1400, 1660] is in a partition, so list it "
-      + `on the other face too, as "inward", with hinge opposite hinge and latch opposite latch`
-    expect run_on(one_face, bedrooms, "--svg plan.svg") == refusal(message)
+    listing = attic(radiators: [radiator_json((100, 0), (701, 0), 100)])
+    expect run_on(listing, sets_json([bunk_room]))
+      == refusal("room.json: the radiator from [100, 0] to [701, 0] overlaps a doorway")
+  })
+}
+
+test "a radiator that runs into the wall opposite, or right through it, is refused" with scenarios {
+  depth = each(501, 700)
+  with_tool(() => {
+    listing = attic(radiators: [radiator_json((0, 1500), (0, 2100), depth)])
+    expect run_on(listing, sets_json([bunk_room]))
+      == refusal("room.json: the radiator from [0, 1500] to [0, 2100] reaches outside the outline")
+  })
+}
+
+test "a room with no door is refused if any set has a route" with scenarios {
+  with_tool(() => {
+    sets = [single_set("small bedroom", none), set_json("guest room", [single_bed], route: 400)]
+    expect run_on(long_box_room(doors: []), sets_json(sets), "--svg plan.svg")
+      == refusal(`room.json: the room has no door, but "guest room" needs a route from one`)
     expect read_file("plan.svg") is none
-
-    both_faces =
-      divided_room(1400, [entrance, dividing_door(1400, "outward"), dividing_door(1300, "inward")])
-    expect run_on(both_faces, bedrooms) == success("partition-door.txt")
+    expect run_on(long_box_room(doors: []), sets_json(sets[..1])).exit_code == 0
   })
 }
 
-const partition_window = window_json((1600, 900), (1600, 1660))
-
-test "a wall of 300 mm is a partition, and one of 301 isn't" with scenarios {
+test "a route of no width is refused" with scenarios {
   with_tool(() => {
-    thin = divided_room(1600, [entrance], [partition_window])
-    message = "room.json: the window from [1600, 900] to [1600, 1660] is in a partition, so list "
-      + "it on the other face too, with its ends straight opposite"
-    expect run_on(thin, bedrooms) == refusal(message)
-
-    thick = divided_room(1601, [entrance, dividing_door(1601, "sliding")])
-    expect run_on(thick, bedrooms) == success("thick-wall-door.txt")
+    expect run_on(long_box_room(), sets_json([single_set("single bedroom", 0)]))
+      == refusal(`sets.json: "sets[0].route": must be 1 to 1000000`)
   })
 }
 
-test "any other refusal comes before one about a partition" with scenarios {
+test "beside has to be the number of an earlier item" with scenarios {
   with_tool(() => {
-    listing = divided_room(1600, [entrance], [partition_window])
-    expect run_on(listing, bedrooms, "--svg room.json") == refusal("--svg names one of the inputs")
-    expect run_command("room.json x") == refusal(`"x": no such file or folder`)
-    expect run_on(listing, sets_json([])).stderr.contains("there must be at least one set")
+    for number in ["2", "3", "4", "0", "-1", "9223372036854775807", "-9223372036854775808"] {
+      expect run_on(narrow_room, sets_json([bed_and_tables([number, "null"])]))
+        == refusal(`sets.json: "sets[0]": beside must be the number of an earlier item`)
+    }
 
-    no_door = divided_room(1600, [], [partition_window])
-    expect run_on(no_door, bedrooms).stderr.contains("the room has no door")
-
-    blocked =
-      divided_room(1600, [entrance], [partition_window], [radiator_json((0, 0), (500, 0), 100)])
-    expect run_on(blocked, bedrooms).stderr.contains("a doorway")
+    for value in ["1.5", "1e30", `"1"`, "true", "[1]"] {
+      result = run_on(narrow_room, sets_json([bed_and_tables([value])]))
+      expect result.exit_code == 2 and result.stdout == "" and result.stderr.contains("beside")
+    }
   })
 }
+
+test "an item can't be beside one that has a beside, or that already has two" with scenarios {
+  with_tool(() => {
+    expect run_on(narrow_room, sets_json([bed_and_tables(["1", "2"])]))
+      == refusal(`sets.json: "sets[0]": an item can't be beside one that has a beside of its own`)
+    expect run_on(narrow_room, sets_json([bed_and_tables(["1", "1", "1"])]))
+      == refusal(`sets.json: "sets[0]": no more than two items can be beside the same one`)
+  })
+}
+
+// ---- The sketch and the saved plan ----
 
 test "the sketch shows a radiator that a bed stands against" with scenarios {
   with_tool(() => {
@@ -553,6 +549,36 @@ test "the sketch shows a radiator that a bed stands against" with scenarios {
     )
     expect run_on(listing, bedrooms) == success("bed-by-radiator.txt")
   })
+}
+
+test "--svg saves the plan, and an empty room replaces it when nothing is earned" with scenarios {
+  with_tool(() => {
+    expect run_on(back_bedroom, bedrooms, "--svg plan.svg") == success("back-bedroom.txt")
+    expect read_file("plan.svg") is some(furnished) and furnished.contains(">Double bed<")
+
+    expect run_on(box_room, bedrooms, "--svg plan.svg").exit_code == 1
+    expect read_file("plan.svg") is some(empty)
+      and empty.contains(">Box room: no description earned<")
+      and not empty.contains("bed<")
+  })
+}
+
+test "the plan never overwrites an input, and exits with 4 if it can't be saved" with scenarios {
+  with_tool(() => {
+    for input in ["room.json", "sets.json"] {
+      expect run_on(back_bedroom, bedrooms, "--svg ./{input}")
+        == refusal("--svg names one of the inputs")
+    }
+
+    expect read_file("room.json") == back_bedroom and read_file("sets.json") == bedrooms
+    expect run_on(back_bedroom, bedrooms, "--svg missing/plan.svg").exit_code == 4
+  })
+}
+
+// ---- Random rooms, against the model ----
+
+fn run_world(world: World, steps: Int) -> CommandResult {
+  run_on(world.room_json(), world.sets_json(), "--grid {world.grid_size()} --steps {steps}")
 }
 
 // How many of the world's things the largest set that fits has.
@@ -613,10 +639,6 @@ fn expect_true_measurements(world: World, report: Str, placed: Size) {
 fn places_in(world: World, report: Str) -> List<Place> {
   rows_of(report)
     .map(row => world.place_of(row.body, row.spaces.map(space => space.rect), row.facing))
-}
-
-fn run_world(world: World, steps: Int) -> CommandResult {
-  run_on(world.room_json(), world.sets_json(), "--grid {world.grid_size()} --steps {steps}")
 }
 
 test "in random rooms, the verdict is true and the printed measurements keep every rule"
