@@ -50,6 +50,13 @@ fn attic(
   room_json("Attic", outline, doors + side_doors, windows, radiators)
 }
 
+const nook = room_json(
+  "Nook",
+  rectangle(1200, 1500),
+  [door_json((250, 0), (936, 0))],
+  [window_json((300, 1500), (900, 1500))],
+)
+
 const box_door = door_json((900, 0), (100, 0))
 
 fn long_box_room(doors: [Text] = [box_door]) -> Text {
@@ -82,6 +89,17 @@ fn wardrobe(width: Int, front: Int) -> Text {
 
 fn single_set(description: Str, route: Int?) -> Text {
   set_json(description, [single_bed, wardrobe(1200, 700)], route)
+}
+
+// Three sets of one chest each, which differ only in its height.
+fn chests() -> Text {
+  heights = [("store", 901), ("linen room", 900), ("dressing room", 800)]
+  sets_json(heights.map(((description, height)) => {
+    chest: Text = """
+      \{"name": "Chest", "width": 1200, "depth": 600, "height": {height}, "space": \{"front": 600}}
+      """
+    set_json(description, [chest])
+  }))
 }
 
 // There's a side table for each value of `beside`.
@@ -123,6 +141,10 @@ test "a room that holds no set earns nothing, and exits with 1" with scenarios {
       """
     expect run_on(box_room, bedrooms, "--grid 20") == CommandResult { exit_code: 1, stdout }
   })
+}
+
+test "an item may be as high as the sill, and a tie goes to the set listed first" with scenarios {
+  with_tool(() => { expect run_on(nook, chests()) == success("nook-sill.txt") })
 }
 
 test "of sets that ask for the same floor, a wider route is more demanding" with scenarios {
@@ -220,6 +242,13 @@ fn lockers(description: Str) -> Text {
   set_json(description, items)
 }
 
+test "the report gives the evidence for a lesser description, while it's in doubt" with scenarios {
+  with_tool(() => {
+    expect run_on(attic(), sets_json([bunk_room, lockers("locker room")]), "--steps 100000")
+      == CommandResult { exit_code: 3, stdout: expected("attic-undecided.txt") }
+  })
+}
+
 test "an undecided set casts no doubt on its own description, once that's earned" with scenarios {
   with_tool(() => {
     expect run_on(attic(), sets_json([bunk_room, lockers("bunk room")]), "--steps 100000")
@@ -228,6 +257,32 @@ test "an undecided set casts no doubt on its own description, once that's earned
 }
 
 // ---- Walls, doors, windows and radiators ----
+
+test "an outline may go clockwise with spare corners, and a bed may lie sideways" with scenarios {
+  with_tool(() => {
+    outline = [
+      (0, -1300),
+      (-800, -1300),
+      (-800, 1305),
+      (-800, 1305),
+      (800, 1305),
+      (800, -1300),
+      (0, -1300),
+    ]
+    door = door_json((-400, -1300), (360, -1300), "outward")
+    radiators = [
+      radiator_json((-800, 1305), (800, 1305), 105),
+      radiator_json((800, 900), (800, 1200), 100),
+    ]
+    bed = """
+      \{"name": "Bed", "width": 900, "depth": 1900, "height": 550, "sideways": true,
+       "space": \{"one_side": 700, "setback": 400}}
+      """
+    cabin = room_json("Cabin", outline, [door], radiators: radiators)
+    expect run_on(cabin, sets_json([set_json("single bedroom", [bed])]))
+      == success("cabin-sideways.txt")
+  })
+}
 
 test "a partition shelters the floor behind it from a window's clearance" with scenarios {
   with_tool(() => {
@@ -283,17 +338,62 @@ fn divided_room(face: Int, doors: [Text], windows: [Text] = [], radiators: [Text
   room_json("Bedroom", divided_outline(face), doors, windows, radiators)
 }
 
+const lone_door_message =
+  "room.json: the door from [1400, 900] to [1400, 1660] is in a partition, so list it "
+    + `on the other face too, as "inward", with hinge opposite hinge and latch opposite latch`
+
 test "a door in a partition has to be listed on both faces" with scenarios {
   with_tool(() => {
     one_face = divided_room(1400, [entrance, dividing_door(1400, "outward")])
-    message = "room.json: the door from [1400, 900] to [1400, 1660] is in a partition, so list it "
-      + `on the other face too, as "inward", with hinge opposite hinge and latch opposite latch`
-    expect run_on(one_face, bedrooms, "--svg plan.svg") == refusal(message)
+    expect run_on(one_face, bedrooms, "--svg plan.svg") == refusal(lone_door_message)
     expect read_file("plan.svg") is none
 
     both_faces =
       divided_room(1400, [entrance, dividing_door(1400, "outward"), dividing_door(1300, "inward")])
     expect run_on(both_faces, bedrooms) == success("partition-door.txt")
+  })
+}
+
+test "a sliding door and a window keep both sides of a partition clear" with scenarios {
+  with_tool(() => {
+    outline = [
+      (0, 0),
+      (1300, 0),
+      (1300, 2400),
+      (1400, 2400),
+      (1400, 0),
+      (3500, 0),
+      (3500, 3200),
+      (0, 3200),
+    ]
+    doors = [
+      entrance,
+      door_json((1300, 1500), (1300, 2260), "sliding"),
+      door_json((1400, 1500), (1400, 2260), "sliding"),
+    ]
+    windows = [
+      window_json((1300, 200), (1300, 1000)),
+      window_json((1400, 1000), (1400, 200), sill: 1200, clearance: 300),
+    ]
+    items = """
+      \{"name": "Single bed", "width": 900, "depth": 1900, "height": 550, "sideways": true,
+       "space": \{"one_side": 750, "setback": 400}},
+      \{"name": "Side table", "width": 400, "depth": 400, "height": 550, "beside": 1},
+      {wardrobe(600, 700)},
+      \{"name": "Drawers", "width": 750, "depth": 450, "height": 800, "space": \{"front": 700}}
+      """
+    listing = room_json("Divided room", outline, doors, windows)
+    sets = sets_json([set_json("single bedroom", [items], route: 450)])
+    expect run_on(listing, sets, "--grid 100 --svg plan.svg") == success("partition-sliding.txt")
+    expect read_file("plan.svg") == expected("partition-sliding.svg")
+  })
+}
+
+test "a door that's only partly in a partition is refused" with scenarios {
+  with_tool(() => {
+    outline = [(0, 1000), (1300, 1000)] + divided_outline(1400)[2..]
+    doors = [dividing_door(1400, "outward"), door_json((1300, 1000), (1300, 1660))]
+    expect run_on(room_json("Stepped room", outline, doors), chests()) == refusal(lone_door_message)
   })
 }
 
@@ -479,6 +579,16 @@ test "bad input is named, and exits with 2" with scenarios {
   })
 }
 
+test "an outline that touches itself is refused" with scenarios {
+  with_tool(() => {
+    outline = rectangle(2000, 2000)[..3]
+      + [(4000, 2000), (4000, 4000), (2000, 4000), (2000, 2000), (0, 2000)]
+    message = "room.json: the wall from [2000, 0] to [2000, 2000] runs into the wall from "
+      + "[2000, 4000] to [2000, 2000]"
+    expect run_on(room_json("Pinched", outline), chests()) == refusal(message)
+  })
+}
+
 test "a radiator that overlaps a doorway by a millimetre is refused" with scenarios {
   with_tool(() => {
     listing = attic(radiators: [radiator_json((100, 0), (701, 0), 100)])
@@ -551,6 +661,15 @@ test "the sketch shows a radiator that a bed stands against" with scenarios {
   })
 }
 
+test "the sketch lists the numbers that it has no room for" with scenarios {
+  with_tool(() => {
+    chair: Text = `{"name": "Folded chair", "width": 60, "depth": 450, "height": 900}`
+    sets = sets_json([set_json("store", List.filled(4, chair))])
+    expect run_on(room_json("Store", rectangle(2000, 1000)), sets, "--grid 60")
+      == success("store-crowded.txt")
+  })
+}
+
 test "--svg saves the plan, and an empty room replaces it when nothing is earned" with scenarios {
   with_tool(() => {
     expect run_on(back_bedroom, bedrooms, "--svg plan.svg") == success("back-bedroom.txt")
@@ -564,14 +683,14 @@ test "--svg saves the plan, and an empty room replaces it when nothing is earned
 }
 
 test "the plan never overwrites an input, and exits with 4 if it can't be saved" with scenarios {
+  (listing, sets): (Text, Text) = each((back_bedroom, bedrooms), (nook, chests()))
   with_tool(() => {
-    for input in ["room.json", "sets.json"] {
-      expect run_on(back_bedroom, bedrooms, "--svg ./{input}")
-        == refusal("--svg names one of the inputs")
+    for input in ["room.json", "sets.json", "./room.json", "./sets.json"] {
+      expect run_on(listing, sets, "--svg {input}") == refusal("--svg names one of the inputs")
+      expect read_file("room.json") == listing and read_file("sets.json") == sets
     }
 
-    expect read_file("room.json") == back_bedroom and read_file("sets.json") == bedrooms
-    expect run_on(back_bedroom, bedrooms, "--svg missing/plan.svg").exit_code == 4
+    expect run_on(listing, sets, "--svg missing/plan.svg").exit_code == 4
   })
 }
 
