@@ -206,7 +206,7 @@ pub fn Floor.find_region(self, edit budget: Budget) -> Region? {
 // The walker goes from the first door to each goal that it hasn't been to, and back again. This
 // also takes the steps that it needs to check the walk, which compares each stop with every solid
 // and every goal.
-pub fn Floor.find_walk(self, edit budget: Budget) -> List<Point>? {
+fn Floor.find_walk(self, edit budget: Budget) -> List<Point>? {
   claim fails == (Budget.spend failed _)
 
   region = try @find_region(edit budget)

@@ -7,20 +7,18 @@ import ./room as rooms
 import ./samples { at }
 import ./tracks
 
-fn find_walk(
+// Any walk that the floor finds has to be one that the walker can follow.
+fn checked_walk(
   room: Room,
   width: Length,
   items: [Item],
   frames: [Frame],
   steps: Size = 1_000_000,
 ) -> List<Point>? {
-  var budget = Budget(steps), floor = Floor(room, Walker { width }, edit budget)
-  for i, item in items {
-    footprint = item.footprint(frames[i])
-    floor.add(footprint, footprint, edit budget)
-  }
-
-  walk = try floor.find_walk(edit budget)
+  var budget = Budget(steps)
+  bare = Floor(room, Walker { width }, edit budget)
+  footprints = List.filled_by(items.size, i => items[i].footprint(frames[i]))
+  walk = try bare.find_walk_round(footprints, edit budget)
   expect Walker { width }.can_follow(walk, room, items, frames)
   walk
 }
@@ -43,23 +41,18 @@ const chest = Item {
 test "a doorway may open on two parts of a room, but one walker only gets into one of them" {
   room = rooms.read(parted)
   frames = [at(600, 2000, :down), at(2000, 2000, :down)]
-  expect find_walk(room, 101, [chest], [each(frames)]) is not none
-  expect find_walk(room, 101, [chest, chest], frames) is none
-  expect find_walk(room, 100, [chest, chest], frames) is not none
+  expect checked_walk(room, 101, [chest], [each(frames)]) is not none
+  expect checked_walk(room, 101, [chest, chest], frames) is none
+  expect checked_walk(room, 100, [chest, chest], frames) is not none
 }
 
 test "a walker that's larger than the room has no route" {
-  expect find_walk(rooms.read(parted), each(2001, 1_000_000), [], []) is none
+  expect checked_walk(rooms.read(parted), each(2001, 1_000_000), [], []) is none
 }
 
 test "looking for a route uses up steps" {
-  expect find_walk(
-    rooms.read(parted),
-    100,
-    [chest],
-    [at(600, 2000, :down)],
-    steps: 20,
-  ) fails OutOfSteps {}
+  room = rooms.read(parted)
+  expect checked_walk(room, 100, [chest], [at(600, 2000, :down)], steps: 20) fails OutOfSteps {}
 }
 
 test "partitions of many lengths don't slice the floor up" {
@@ -96,7 +89,7 @@ test "a walk is found exactly when moving a tile at a time finds one" {
       placed.push(
         world.place_of(footprint.body, footprint.spaces, (frame.facing.dx, frame.facing.dy))
       )
-      walk = find_walk(room, world.route_width() else panic("it has a route"), items, frames)
+      walk = checked_walk(room, world.route_width() else panic("it has a route"), items, frames)
       expect (walk is not none) == world.has_route(placed)
       if walk is none { shut += 1 } else { open += 1 }
     }
