@@ -2,7 +2,8 @@ import random
 import ./budget { OutOfSteps }
 import ./furniture { Item, Space }
 import ./geometry { Frame, Length }
-import ./model { Layout, World }
+import ./model { Layout, Place, random_world }
+import ./model/bridge { largest_set_of, place_of, room_of }
 import ./room as rooms
 import ./samples { at }
 import ./tracks
@@ -77,18 +78,15 @@ test "a walk is found exactly when moving a tile at a time finds one" {
   layout = each(Layout.all)
   var rng = random.new(each(700..704)), open = 0, shut = 0
   for _ in 0..250 {
-    world = World.random_with_route(layout, edit rng)
-    room = rooms.read(world.room_json())
-    var items = List<Item>(), frames = List<Frame>(), placed = List<model.Place>()
-    for item in furniture.read(world.sets_json())[world.things.size - 1].items {
+    world = random_world(edit rng, layout, has_route: true)
+    room = room_of(world)
+    var items = List<Item>(), frames = List<Frame>(), placed = List<Place>()
+    for item in largest_set_of(world).items {
       track = rng.choice(tracks.find(room, item, world.tile_size)) else continue
       frame = track.frame_at(rng.below(track.count))
-      footprint = item.footprint(frame)
       items.push(item)
       frames.push(frame)
-      placed.push(
-        world.place_of(footprint.body, footprint.spaces, (frame.facing.dx, frame.facing.dy))
-      )
+      placed.push(place_of(world, item.footprint(frame), frame))
       walk = checked_walk(room, world.route_width() else panic("it has a route"), items, frames)
       expect (walk is not none) == world.has_route(placed)
       if walk is none { shut += 1 } else { open += 1 }

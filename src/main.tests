@@ -4,7 +4,7 @@ import server/scenarios { CommandResult, read_file, run_command, write_file }
 import ./listings {
   door_json, radiator_json, rectangle, room_json, set_json, sets_json, window_json,
 }
-import ./model { Layout, Place, World }
+import ./model { Layout, Place, World, random_world }
 import ./printed { cells_of, rows_of }
 import ./samples {
   back_bedroom, bedrooms, box_room, divided_outline, dividing_door, entrance, large_bedroom,
@@ -767,12 +767,7 @@ test "in random rooms, the verdict is true and the printed measurements keep eve
   var rng = random.new(each(200..204)), exit_codes = Set<Int>()
   with_tool(
     () => for _ in 0..100 {
-      world = if has_route {
-        World.random_with_route(layout, edit rng)
-      } else {
-        World.random(layout, edit rng)
-      }
-
+      world = random_world(edit rng, layout, has_route)
       steps = if rng.below(3) == 0 { rng.below(2000) } else { 100_000_000 }
       result = run_world(world, steps)
       expect_true_measurements(world, result.stdout, expect_true_verdict(world, result))
@@ -791,7 +786,7 @@ test "in random rooms, beside changes no result, and moves just what the model d
   var rng = random.new(each(1000..1002)), moved = 0, stayed = 0
   with_tool(
     () => for _ in 0..250 {
-      world = World.random_with_beside(layout, has_route, edit rng)
+      world = random_world(edit rng, layout, has_route, has_beside: true)
       steps = if rng.below(3) == 0 { rng.below(5000) } else { 1_000_000 }
       (before, after) = (run_world(world.without_beside(), steps), run_world(world, steps))
       expect after.exit_code == before.exit_code and after.stderr == ""

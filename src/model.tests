@@ -181,7 +181,12 @@ pub type World {
 }
 
 // It has up to three each of doors, windows and radiators. Those in partitions are listed twice.
-pub fn World.random(layout: Layout, edit rng: Rng) -> World {
+pub fn random_world(
+  edit rng: Rng,
+  layout: Layout,
+  has_route: Bool = false,
+  has_beside: Bool = false,
+) -> World {
   var world = World {
     tile_size: tile_sizes[rng.below(tile_sizes.size)],
     origin: (rng.below(2001) - 1000, rng.below(2001) - 1000),
@@ -200,41 +205,34 @@ pub fn World.random(layout: Layout, edit rng: Rng) -> World {
   }
 
   for _ in 0..=rng.below(5) { world.add_thing(edit rng) }
+  if has_route { world.add_route(layout, edit rng) }
+  if has_beside { world.things = things_with_hosts(edit rng) }
 
   world
 }
 
-// Every set has a route, so the room has a door.
-pub fn World.random_with_route(layout: Layout, edit rng: Rng) -> World {
-  var world = World.random(layout, edit rng)
-  if world.doors.is_empty() { world.add_door(layout, edit rng) }
-  world.radiators = world.radiators.filter(radiator => not world.is_across_door(radiator))
-  world.route = [1, 1, 2, 2, 2, 3][rng.below(6)]
-  world
+// Every set gets the route, so the room needs a door.
+fn World.add_route(edit self, layout: Layout, edit rng: Rng) {
+  if @doors.is_empty() { @add_door(layout, edit rng) }
+  @clear_doorways()
+  @route = [1, 1, 2, 2, 2, 3][rng.below(6)]
 }
 
-// It has one or two hosts, each with one or two small things to stand beside it.
-pub fn World.random_with_beside(layout: Layout, has_route: Bool, edit rng: Rng) -> World {
-  var world = if has_route {
-    World.random_with_route(layout, edit rng)
-  } else {
-    World.random(layout, edit rng)
-  }
+fn World.clear_doorways(edit self) {
+  @radiators = @radiators.filter(radiator => not @is_across_door(radiator))
+}
 
-  world.things.clear()
+// One or two hosts, each with one or two small things to stand beside it.
+fn things_with_hosts(edit rng: Rng) -> List<Thing> {
+  var things = List<Thing>()
   for _ in 0..=rng.below(2) {
-    host = world.things.size
-    world.things.push(Thing {
-      ..small_thing(edit rng),
-      depth: 2,
-      setback: 1,
-      sides: (rng.below(3), rng.below(2)),
-    })
-
-    for _ in 0..=rng.below(2) { world.things.push(Thing { ..small_thing(edit rng), host }) }
+    host = things.size
+    small = small_thing(edit rng)
+    things.push(Thing { ..small, depth: 2, setback: 1, sides: (rng.below(3), rng.below(2)) })
+    for _ in 0..=rng.below(2) { things.push(Thing { ..small_thing(edit rng), host }) }
   }
 
-  world
+  things
 }
 
 fn small_thing(edit rng: Rng) -> Thing {
@@ -497,7 +495,7 @@ pub fn World.add_careless_listings(edit self, layout: Layout, edit rng: Rng) {
     if rng.below(8) == 0 { is_door = not is_door }
   }
 
-  @radiators = @radiators.filter(radiator => not @is_across_door(radiator))
+  @clear_doorways()
 }
 
 // The doors and windows that are in partitions, and aren't rightly listed on the other face.

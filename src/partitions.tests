@@ -1,6 +1,6 @@
 import random
-import ./model { Layout, World }
-import ./room as rooms
+import ./model { Layout, random_world }
+import ./model/bridge { room_of }
 
 fn complaint_about(room: Room) -> Text? {
   check(room) catch e { return "{e}" }
@@ -12,10 +12,10 @@ test "in random rooms, just the doors and windows that lack their other face are
   var rng = random.new(each(1100..1104)), outcomes = Map<Text, Int>()
   for layout in Layout.all {
     for _ in 0..500 {
-      var world = World.random(layout, edit rng)
+      var world = random_world(edit rng, layout)
       in_partitions = (world.doors + world.windows).count(fixture => fixture.is_in_partition)
       world.add_careless_listings(layout, edit rng)
-      complaint = complaint_about(rooms.read(world.room_json()))
+      complaint = complaint_about(room_of(world))
       if world.one_sided().first() is some((kind, stretch)) {
         expect complaint is some(message)
           and message.starts_with(

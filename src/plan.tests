@@ -1,9 +1,10 @@
 import random
 import ./assessment { assess }
 import ./furniture { Space }
-import ./model { Fixture, Layout, Stretch, World }
+import ./model { Fixture, Layout, Stretch, World, random_world }
+import ./model/bridge { assess_world }
 import ./outline { OutlineError }
-import ./printed { Row, assess_world, number, rows_of }
+import ./printed { Row, number, rows_of }
 import ./room as rooms
 import ./samples { back_bedroom, bare_room, bedrooms, box_room, set_of }
 import ./search { Limits }
@@ -391,14 +392,7 @@ test "in random rooms, the plan shows the room as listed and the furniture as pr
   (layout, has_route, has_beside) = (each(Layout.all), each(false, true), each(false, true))
   var rng = random.new(each(300..304)), furnished = 0
   for _ in 0..100 {
-    world = if has_beside {
-      World.random_with_beside(layout, has_route, edit rng)
-    } else if has_route {
-      World.random_with_route(layout, edit rng)
-    } else {
-      World.random(layout, edit rng)
-    }
-
+    world = random_world(edit rng, layout, has_route, has_beside)
     assessment = assess_world(world)
     report_text = report.write(assessment)
     rows = rows_of(report_text)

@@ -1,10 +1,6 @@
 // Reads the table of measurements back from a report, as someone with a tape measure would.
-import ./assessment { Assessment, assess }
-import ./furniture
 import ./geometry { Rect }
-import ./model { Tile, World }
-import ./room
-import ./search { Limits }
+import ./model { Tile }
 
 const headings: Map<Text, Tile> = Map.of_pairs([
   ("up", (0, 1)),
@@ -19,11 +15,6 @@ const headings: Map<Text, Tile> = Map.of_pairs([
 
 pub data Row { cells: List<Text>, body: Rect, facing: Tile, spaces: List<Space> }
 pub data Space { rect: Rect, toward: Tile, reach: Int }
-
-pub fn assess_world(world: World) -> Assessment {
-  limits = Limits { grid: world.grid_size(), steps: 10_000_000 }
-  assess(room.read(world.room_json()), furniture.read(world.sets_json()), limits)
-}
 
 pub fn number(text: Str) -> Int { text.to_int() else panic("expected a number") }
 

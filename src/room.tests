@@ -1,5 +1,5 @@
 import random
-import ./model { Layout, World }
+import ./model { Layout, random_world }
 import ./outline { OutlineError }
 import ./samples { rect }
 
@@ -84,7 +84,7 @@ test "in random rooms, just the radiators that can't exist are refused, each for
   layout = each(Layout.all)
   var rng = random.new(800), faults = Map<Text, Int>()
   for _ in 0..500 {
-    var world = World.random(layout, edit rng)
+    var world = random_world(edit rng, layout)
     world.add_radiator(5, edit rng)
     radiator = world.radiators[world.radiators.size - 1]
     fault = if world.is_across_door(radiator) {

@@ -1,7 +1,8 @@
 import random { Rng }
 import ./furniture { Space }
 import ./listings { Pair, door_json, radiator_json, rectangle, room_json, window_json }
-import ./model { Layout, Place, World, can_place_all }
+import ./model { Layout, Place, World, can_place_all, random_world }
+import ./model/bridge { largest_set_of, limits_of, place_of, room_of }
 import ./outline { Wall }
 import ./room as rooms
 import ./samples { bare_room, bedrooms, set_of }
@@ -54,10 +55,6 @@ test "many identical items don't make the search try every order" {
   expect arrange(room, set_of(List.filled(9, crate)), limits) is :does_not_fit
 }
 
-fn place_of(world: World, footprint: Footprint, frame: Frame) -> Place {
-  world.place_of(footprint.body, footprint.spaces, (frame.facing.dx, frame.facing.dy))
-}
-
 fn places_of(world: World, arrangement: Arrangement) -> List<Place> {
   footprints = arrangement.footprints()
   List.filled_by(footprints.size, i => place_of(world, footprints[i], arrangement.frames[i]))
@@ -69,9 +66,9 @@ test "an item's tracks hold just the places where it could stand alone" {
   layout = each(Layout.all)
   var rng = random.new(each(100..110))
   for _ in 0..100 {
-    world = World.random(layout, edit rng)
-    room = rooms.read(world.room_json())
-    items = furniture.read(world.sets_json())[world.things.size - 1].items
+    world = random_world(edit rng, layout)
+    room = room_of(world)
+    items = largest_set_of(world).items
     for i, expected in world.places() {
       found = tracks.find(room, items[i], world.grid_size()).flat_map(
         track => List.filled_by(
@@ -89,13 +86,10 @@ test "the search finds an arrangement exactly when trying everything does" {
   layout = each(Layout.all)
   var rng = random.new(each(0..12)), fitting = 0, too_crowded = 0
   for _ in 0..250 {
-    world = World.random(layout, edit rng)
+    world = random_world(edit rng, layout)
     places = world.places()
-    set = furniture.read(world.sets_json())[world.things.size - 1]
-    match arrange(rooms.read(world.room_json()), set, Limits {
-      ..plenty,
-      grid: world.grid_size(),
-    }) {
+    set = largest_set_of(world)
+    match arrange(room_of(world), set, limits_of(world)) {
       :fits(arrangement) => {
         fitting += 1
         expect world.allows(places_of(world, arrangement))
@@ -117,9 +111,9 @@ test "with a route, the search finds an arrangement exactly when trying everythi
   layout = each(Layout.all)
   var rng = random.new(each(800..808)), fitting = 0, rearranged = 0, shut_in = 0
   for _ in 0..150 {
-    world = World.random_with_route(layout, edit rng)
-    (room, limits) = (rooms.read(world.room_json()), Limits { ..plenty, grid: world.grid_size() })
-    set = furniture.read(world.sets_json())[world.things.size - 1]
+    world = random_world(edit rng, layout, has_route: true)
+    (room, limits) = (room_of(world), limits_of(world))
+    set = largest_set_of(world)
     without_route = arrange(room, FurnitureSet { ..set, route: none }, limits)
     match arrange(room, set, limits) {
       :fits(arrangement) => {

@@ -2,8 +2,9 @@ import random
 import ./furniture { Item, Space }
 import ./geometry { Frame }
 import ./listings { Pair, radiator_json, rectangle, room_json }
-import ./model { Fixture, Layout, World }
-import ./printed { Row, assess_world, rows_of }
+import ./model { Fixture, Layout, World, random_world }
+import ./model/bridge { assess_world }
+import ./printed { Row, rows_of }
 import ./report
 import ./room as rooms
 import ./samples { bare_room, set_of }
@@ -334,12 +335,7 @@ test "in random rooms, each character shows what the printed measurements put at
   (layout, has_beside) = (each(Layout.all), each(false, true))
   var rng = random.new(each(400..404)), furnished = 0
   for _ in 0..50 {
-    world = if has_beside {
-      World.random_with_beside(layout, false, edit rng)
-    } else {
-      World.random(layout, edit rng)
-    }
-
+    world = random_world(edit rng, layout, has_beside: has_beside)
     assessment = assess_world(world)
     evidence = assessment.earned() else continue
     (report_text, sketch) = (report.write(assessment), draw(evidence))

@@ -1,0 +1,25 @@
+// Carries a world over to the program, and the program's places back. The rest of the model never
+// imports this.
+import ../assessment { Assessment, assess }
+import ../furniture { Footprint, FurnitureSet }
+import ../geometry { Frame }
+import ../model { Place, World }
+import ../room { Room }
+import ../search { Limits }
+
+pub fn room_of(world: World) -> Room { room.read(world.room_json()) }
+
+// The set that has all its things.
+pub fn largest_set_of(world: World) -> FurnitureSet {
+  furniture.read(world.sets_json())[world.things.size - 1]
+}
+
+pub fn limits_of(world: World) -> Limits { Limits { grid: world.grid_size(), steps: 10_000_000 } }
+
+pub fn assess_world(world: World) -> Assessment {
+  assess(room_of(world), furniture.read(world.sets_json()), limits_of(world))
+}
+
+pub fn place_of(world: World, footprint: Footprint, frame: Frame) -> Place {
+  world.place_of(footprint.body, footprint.spaces, (frame.facing.dx, frame.facing.dy))
+}
