@@ -697,7 +697,7 @@ test "the plan never overwrites an input, and exits with 4 if it can't be saved"
 // ---- Random rooms, against the model ----
 
 fn run_world(world: World, steps: Int) -> CommandResult {
-  run_on(world.room_json(), world.sets_json(), "--grid {world.grid_size()} --steps {steps}")
+  run_on(world.room_file(), world.sets_file(), "--grid {world.grid_size()} --steps {steps}")
 }
 
 // How many of the world's things the largest set that fits has.

@@ -2,10 +2,14 @@
 // place every item, and calls none of the program's code.
 import random { Rng }
 import ./geometry { Point, Rect }
+import ./listings {
+  Pair, door_json, optional_field, radiator_json, room_json, set_json, sets_json, window_json,
+}
 
 // On 1 mm tiles, being out by a millimetre changes the answer.
 const tile_sizes = [1, 1, 75, 200, 300, 600]
 const landing_depth = 600
+const default_clearance = 600
 const max_partition = 300
 const max_tiles = 8  // No room is wider or deeper than this.
 
@@ -16,10 +20,14 @@ fn step(tile: Tile, heading: Tile, count: Int = 1) -> Tile {
   (tile.0 + heading.0 * count, tile.1 + heading.1 * count)
 }
 
-fn beside(heading: Tile) -> [Tile; 2] { [(heading.1, heading.0), (-heading.1, -heading.0)] }
+fn opposite(heading: Tile) -> Tile { (-heading.0, -heading.1) }
+
+fn at_right_angles(heading: Tile) -> [Tile; 2] {
+  [(heading.1, heading.0), (-heading.1, -heading.0)]
+}
 
 // Tiles counted across and forward from a first tile.
-data Axes { first: Tile, across: Tile, forward: Tile }
+pub data Axes { first: Tile, across: Tile, forward: Tile }
 
 fn Axes.block(self, across: Int, forward: Int, width: Int, depth: Int) -> List<Tile> {
   var tiles = List<Tile>()
@@ -30,19 +38,14 @@ fn Axes.block(self, across: Int, forward: Int, width: Int, depth: Int) -> List<T
   tiles
 }
 
-// The same row of tiles, counted from its other end.
-fn Axes.reversed(self, width: Int) -> Axes {
-  Axes { ..self, first: step(@first, @across, width - 1), across: step((0, 0), @across, -1) }
-}
+fn Axes.shifted(self, across: Int) -> Axes { Axes { ..self, first: step(@first, @across, across) } }
 
 // These face the other way, from the far side of a wall that's this many tiles thick.
 fn Axes.through(self, thickness: Int) -> Axes {
-  Axes {
-    ..self,
-    first: step(@first, @forward, -thickness - 1),
-    forward: step((0, 0), @forward, -1),
-  }
+  Axes { ..self, first: step(@first, @forward, -thickness - 1), forward: opposite(@forward) }
 }
+
+fn overlap(tiles: [Tile], others: [Tile]) -> Bool { tiles.any(tile => others.has(tile)) }
 
 fn tiles_in(left: Int, bottom: Int, width: Int, depth: Int) -> List<Tile> {
   Axes { first: (0, 0), across: (1, 0), forward: (0, 1) }.block(left, bottom, width, depth)
@@ -135,22 +138,30 @@ pub fn Stretch.strip(self, depth: Int) -> Rect {
   }
 }
 
-// A door, a window or a radiator. It keeps `tiles` clear, which reach up to `depth` mm into the
-// room. `in_view` is the floor within that depth that no wall hides from a door or a window. If
-// that's in a partition, `opposite` is the same stretch of the other face, where there is one.
-pub data Fixture {
-  stretch: Stretch,
-  depth: Int,
-  tiles: Set<Tile>,
-  in_view: List<Rect> = [],
-  is_in_partition: Bool = false,
-  opposite: Stretch? = none,
-  swings: Bool = false,
-  slides: Bool = false,
-  sill: Int = 0,
-  json: Text,
+// Where a door, a window or a radiator is: the first `width` tiles across these axes, which face
+// into the room.
+pub data Site { axes: Axes, width: Int }
+
+// Its hinge is at the start of its site.
+pub data Door { site: Site, opens: Opening }
+pub type Opening = inward | outward | sliding
+
+// The sill is in millimetres, and the clearance and the depth are in tiles.
+pub data Window { site: Site, sill: Int, clearance: Int }
+pub data Radiator { site: Site, depth: Int }
+
+// The same tiles, counted from the other end.
+fn Site.reversed(self) -> Site {
+  Axes { first, across, forward } = @axes
+  Site {
+    ..self,
+    axes: Axes { first: step(first, across, @width - 1), across: opposite(across), forward },
+  }
 }
 
+fn Radiator.tiles(self) -> List<Tile> { @site.axes.block(0, 0, @site.width, @depth) }
+
+// An item of furniture. Its height is in millimetres, and its other sizes are in tiles.
 pub data Thing {
   width: Int,
   depth: Int,
@@ -167,16 +178,17 @@ pub fn Thing.tile_count(self) -> Int {
   @width * @depth + @width * @front + (@sides.0 + @sides.1) * (@depth - @setback)
 }
 
-pub type World {
-  pub readonly tile_size: Int,
+// A room, and the things to place in it.
+pub data World {
+  tile_size: Int,      // In millimetres.
   origin: (Int, Int),  // Where corner (0, 0) is, in millimetres.
-  pub readonly floor: Set<Tile>,
-  corners: List<Tile> = [],
-  pub readonly doors: List<Fixture> = [],
-  pub readonly windows: List<Fixture> = [],
-  pub readonly radiators: List<Fixture> = [],
-  pub readonly things: List<Thing> = [],
-  grid: Int,
+  floor: Set<Tile>,
+  corners: List<Tile> = [],  // The outline, as it's listed.
+  doors: List<Door> = [],
+  windows: List<Window> = [],
+  radiators: List<Radiator> = [],
+  things: List<Thing> = [],
+  grid: Int,           // In tiles.
   route: Int? = none,  // The walker's width, in tiles.
 }
 
@@ -199,9 +211,9 @@ pub fn random_world(
   for _ in 0..counts[rng.below(counts.size)] { world.add_door(layout, edit rng) }
   for _ in 0..counts[rng.below(counts.size)] { world.add_window(layout, edit rng) }
   for _ in 0..counts[rng.below(counts.size)] {
-    world.add_radiator(2, edit rng)
-    added = world.radiators[world.radiators.size - 1]
-    if world.is_across_door(added) or world.sticks_out(added) { _ = world.radiators.pop() }
+    radiator = world.random_radiator(2, edit rng)
+    if world.is_across_door(radiator) or world.sticks_out(radiator) { continue }
+    world.radiators.push(radiator)
   }
 
   for _ in 0..=rng.below(5) { world.add_thing(edit rng) }
@@ -301,15 +313,27 @@ pub fn World.walls(self) -> List<Stretch> {
   })
 }
 
-fn pair(point: Point) -> Text { "[{point.x}, {point.y}]" }
+fn pair(point: Point) -> Pair { (point.x, point.y) }
 
-pub fn World.room_json(self) -> Text {
-  """
-    \{"name": "Model", "outline": [{@corners.map(corner => pair(@point(corner))).join(", ")}],
-     "doors": [{@doors.map(door => door.json).join(", ")}],
-     "windows": [{@windows.map(window => window.json).join(", ")}],
-     "radiators": [{@radiators.map(radiator => radiator.json).join(", ")}]}
-    """
+pub fn World.room_file(self) -> Text {
+  doors = @doors.map(door => {
+    Stretch { start, end, .. } = @stretch(door.site)
+    door_json(pair(start), pair(end), door.opens.name)
+  })
+
+  windows = @windows.map(window => {
+    Stretch { start, end, .. } = @stretch(window.site)
+    clearance = window.clearance * @tile_size
+    listed: Int? = if clearance == default_clearance { none } else { clearance }
+    window_json(pair(start), pair(end), window.sill, listed)
+  })
+
+  radiators = @radiators.map(radiator => {
+    Stretch { start, end, .. } = @stretch(radiator.site)
+    radiator_json(pair(start), pair(end), radiator.depth * @tile_size)
+  })
+
+  room_json("Model", @corners.map(corner => pair(@point(corner))), doors, windows, radiators)
 }
 
 fn World.is_by_wall(self, tile: Tile, toward: Tile) -> Bool {
@@ -320,176 +344,167 @@ fn World.every_axes(self) -> List<Axes> {
   var all = List<Axes>()
   for first in @floor {
     for forward in headings {
-      for across in beside(forward) { all.push(Axes { first, across, forward }) }
+      for across in at_right_angles(forward) { all.push(Axes { first, across, forward }) }
     }
   }
 
   all
 }
 
-fn World.is_along_wall(self, axes: Axes, width: Int) -> Bool {
-  back = step((0, 0), axes.forward, -1)
-  @is_by_wall(axes.first, back) and axes.block(0, 0, width, 1).all(tile => @is_by_wall(tile, back))
+fn World.is_along_wall(self, site: Site) -> Bool {
+  Axes { first, across, forward } = site.axes
+  every u in 0..site.width { @is_by_wall(step(first, across, u), opposite(forward)) }
 }
 
-// Returns the axes of a stretch of wall, and its width in tiles.
-fn World.pick_wall(self, max_width: Int, edit rng: Rng) -> (Axes, Int) {
+fn World.pick_site(self, max_width: Int, edit rng: Rng) -> Site {
   loop {
     width = 1 + rng.below(max_width)
-    on_walls = @every_axes().filter(axes => @is_along_wall(axes, width))
-    if rng.choice(on_walls) is some(axes) { return (axes, width) }
+    on_walls = @every_axes().filter(axes => @is_along_wall(Site { axes, width }))
+    if rng.choice(on_walls) is some(axes) { return Site { axes, width } }
   }
 }
 
-fn World.stretch(self, axes: Axes, width: Int) -> Stretch {
-  end = step(axes.corner(), axes.across, width)
-  Stretch { start: @point(axes.corner()), end: @point(end), inward: axes.forward }
+pub fn World.stretch(self, site: Site) -> Stretch {
+  start = site.axes.corner()
+  end = step(start, site.axes.across, site.width)
+  Stretch { start: @point(start), end: @point(end), inward: site.axes.forward }
 }
 
-// How many tiles thick the partition is, behind each tile along a wall. It's none if there isn't
-// one.
-fn World.thicknesses(self, axes: Axes, width: Int) -> List<Size?> {
-  reach = min(max_partition / @tile_size + 1, max_tiles)
-  List.filled_by(
-    width,
-    u => axes.through(0).block(u, 0, 1, reach).find_where(tile => @floor.has(tile)),
-  )
+pub fn World.body_of(self, radiator: Radiator) -> Rect {
+  @stretch(radiator.site).strip(radiator.depth * @tile_size)
 }
 
-fn World.is_in_partition(self, axes: Axes, width: Int) -> Bool {
-  @thicknesses(axes, width).any(thickness => thickness is not none)
+// How many tiles thick the partition is, behind each tile of a site. It's none if there isn't one.
+fn World.thicknesses(self, site: Site) -> List<Size?> {
+  depth = min(max_partition / @tile_size + 1, max_tiles)
+  behind = site.axes.through(0)
+  List.filled_by(site.width, u => behind.block(u, 0, 1, depth).find_where(tile => @floor.has(tile)))
 }
 
-fn World.other_face(self, axes: Axes, width: Int) -> Axes? {
-  thicknesses = @thicknesses(axes, width)
-  if thicknesses.any(thickness => thickness != thicknesses[0]) { return none }
-  axes.through(try thicknesses[0])
+pub fn World.is_in_partition(self, site: Site) -> Bool {
+  @thicknesses(site).any(thickness => thickness is not none)
 }
 
-// Picks a place for a door or a window. A partition has to have one straight face behind it.
-fn World.pick_opening(self, max_width: Int, edit rng: Rng) -> (Axes, Int) {
+// The site straight opposite. It's none unless all of this one is in a partition of one thickness.
+fn World.other_face(self, site: Site) -> Site? {
+  found = @thicknesses(site)
+  if found.any(thickness => thickness != found[0]) { return none }
+  Site { ..site, axes: site.axes.through(try found[0]) }
+}
+
+// Picks a site for a door or a window. A partition has to have one straight face behind it.
+fn World.pick_opening(self, max_width: Int, edit rng: Rng) -> Site {
   loop {
-    (axes, width) = @pick_wall(max_width, edit rng)
-    if not @is_in_partition(axes, width) or @other_face(axes, width) is not none {
-      return (axes, width)
+    site = @pick_site(max_width, edit rng)
+    if not @is_in_partition(site) or @other_face(site) is not none { return site }
+  }
+}
+
+// How many tiles you can walk straight forward from a site, `across` tiles along it.
+fn World.clear_run(self, site: Site, across: Int) -> Int {
+  site.axes.block(across, 0, 1, max_tiles).find_where(tile => not @floor.has(tile)) else max_tiles
+}
+
+// The tiles in front of a site that no wall hides, chosen by how far across and forward they are.
+fn World.tiles_in_view(self, site: Site, is_chosen: fn(Int, Int) -> Bool) -> List<Tile> {
+  var tiles = List<Tile>()
+  for u in 0..site.width {
+    for v in 0..@clear_run(site, u) {
+      if is_chosen(u, v) { tiles.extend(site.axes.block(u, v, 1, 1)) }
     }
   }
+
+  tiles
 }
 
-// How many tiles you can walk straight forward from a wall, `across` tiles along it.
-fn World.clear_run(self, axes: Axes, across: Int) -> Int {
-  axes.block(across, 0, 1, max_tiles).find_where(tile => not @floor.has(tile)) else max_tiles
+// No furniture stands on these.
+fn World.door_tiles(self, door: Door) -> List<Tile> {
+  radius = door.site.width
+  @tiles_in_view(door.site, (across, forward) => match door.opens {
+    :inward => across * across + forward * forward < radius * radius
+    :outward | :sliding => forward * @tile_size < landing_depth
+  })
 }
 
-// Neighbouring runs that are equally long make one rectangle.
-fn World.in_view(self, axes: Axes, width: Int, millimetres: Int) -> List<Rect> {
-  runs = List.filled_by(width, u => (u, min(@clear_run(axes, u) * @tile_size, millimetres)))
+// Nothing higher than the sill stands on these.
+fn World.window_tiles(self, window: Window) -> List<Tile> {
+  @tiles_in_view(window.site, (_, forward) => forward < window.clearance)
+}
+
+// The floor within some millimetres of a site that no wall hides. Neighbouring runs that are
+// equally long make one rectangle.
+fn World.rects_in_view(self, site: Site, millimetres: Int) -> List<Rect> {
+  runs = List.filled_by(site.width, u => (u, min(@clear_run(site, u) * @tile_size, millimetres)))
   runs.chunks_by(run => run.1).map(alike => {
     (u, length) = alike[0]
-    start = @point(step(axes.corner(), axes.across, u))
-    end = @point(step(axes.corner(), axes.across, u + alike.size))
-    Stretch { start, end, inward: axes.forward }.strip(length)
+    @stretch(Site { axes: site.axes.shifted(u), width: alike.size }).strip(length)
   })
+}
+
+// What the walls leave of its landing, or of the square that it swings in.
+pub fn World.door_rects(self, door: Door) -> List<Rect> {
+  depth = if door.opens is :inward { door.site.width * @tile_size } else { landing_depth }
+  @rects_in_view(door.site, depth)
+}
+
+// What the walls leave of its clearance.
+pub fn World.window_rects(self, window: Window) -> List<Rect> {
+  @rects_in_view(window.site, window.clearance * @tile_size)
 }
 
 fn World.add_door(edit self, layout: Layout, edit rng: Rng) {
-  (axes, width) = @pick_opening(layout.max_door, edit rng)
-  way = rng.below(4)
-  @list_door(axes, width, ["inward", "inward", "outward", "sliding"][way])
-  if @other_face(axes, width) is some(other) {
-    @list_door(other, width, ["outward", "outward", "inward", "sliding"][way])
-  }
+  site = @pick_opening(layout.max_door, edit rng)
+  opens = [Opening.inward, :inward, :outward, :sliding][rng.below(4)]
+  door = Door { site, opens }
+  @doors.push(door)
+  if @from_other_face(door) is some(other) { @doors.push(other) }
 }
 
-fn World.list_door(edit self, axes: Axes, width: Int, opens: Str) {
-  stretch = @stretch(axes, width)
-  var tiles = Set<Tile>()
-  for u in 0..width {
-    for v in 0..@clear_run(axes, u) {
-      is_needed = if opens == "inward" {
-        u * u + v * v < width * width
-      } else {
-        v * @tile_size < landing_depth
-      }
-
-      if is_needed { tiles.extend(axes.block(u, v, 1, 1)) }
-    }
+// How a door in a partition has to be listed on the other face.
+fn World.from_other_face(self, door: Door) -> Door? {
+  opens: Opening = match door.opens {
+    :inward => :outward
+    :outward => :inward
+    :sliding => :sliding
   }
 
-  depth = if opens == "inward" { stretch.length() } else { landing_depth }
-  @doors.push(Fixture {
-    stretch,
-    depth,
-    tiles,
-    in_view: @in_view(axes, width, depth),
-    is_in_partition: @is_in_partition(axes, width),
-    opposite: @other_face(axes, width).map(other => @stretch(other, width)),
-    swings: opens == "inward",
-    slides: opens == "sliding",
-    json: "\{\"hinge\": {pair(stretch.start)}, \"latch\": {pair(stretch.end)}, \"opens\": \"{opens}\"}",
-  })
+  Door { site: try @other_face(door.site), opens }
 }
 
 fn World.add_window(edit self, layout: Layout, edit rng: Rng) {
-  (axes, width) = @pick_opening(layout.max_window, edit rng)
-  @list_window(axes, width, layout, edit rng)
-  if @other_face(axes, width) is some(other) {
-    either_way = if rng.below(2) == 0 { other } else { other.reversed(width) }
-    @list_window(either_way, width, layout, edit rng)
+  site = @pick_opening(layout.max_window, edit rng)
+  @windows.push(random_window(site, layout, edit rng))
+  if @other_face(site) is some(other) {
+    either_way = if rng.below(2) == 0 { other } else { other.reversed() }
+    @windows.push(random_window(either_way, layout, edit rng))
   }
 }
 
-fn World.list_window(edit self, axes: Axes, width: Int, layout: Layout, edit rng: Rng) {
-  stretch = @stretch(axes, width)
-  sill = 899 + rng.below(3)
-  depth = 1 + rng.below(layout.max_clearance)
-  var tiles = Set<Tile>()
-  for u in 0..width {
-    tiles.extend(axes.block(u, 0, 1, min(depth, @clear_run(axes, u))))
-  }
-
-  // The default clearance is left out.
-  clearance: Text = if depth * @tile_size == 600 {
-    ""
-  } else {
-    ", \"clearance\": {depth * @tile_size}"
-  }
-
-  json =
-    "\{\"from\": {pair(stretch.start)}, \"to\": {pair(stretch.end)}, \"sill\": {sill}{clearance}}"
-  @windows.push(Fixture {
-    stretch,
-    depth: depth * @tile_size,
-    tiles,
-    in_view: @in_view(axes, width, depth * @tile_size),
-    is_in_partition: @is_in_partition(axes, width),
-    opposite: @other_face(axes, width).map(other => @stretch(other, width)),
-    sill,
-    json,
-  })
+fn random_window(site: Site, layout: Layout, edit rng: Rng) -> Window {
+  Window { site, sill: 899 + rng.below(3), clearance: 1 + rng.below(layout.max_clearance) }
 }
 
 // Lists a door or a window on any wall, and again on some wall behind that, if there is one. The
 // second listing may differ from the right one in any way.
 pub fn World.add_careless_listings(edit self, layout: Layout, edit rng: Rng) {
-  (axes, width) = @pick_wall(3, edit rng)
+  first = @pick_site(3, edit rng)
   slips = [0, 0, 0, 0, 0, 0, 1, -1]
-  shifted = Axes { ..axes, first: step(axes.first, axes.across, slips[rng.below(slips.size)]) }
-  other_width = max(width + slips[rng.below(slips.size)], 1)
+  shifted = first.axes.shifted(slips[rng.below(slips.size)])
+  width = max(first.width + slips[rng.below(slips.size)], 1)
   behind = List
-    .filled_by(max_tiles, thickness => shifted.through(thickness))
-    .filter(other => @is_along_wall(other, other_width))
-  var faces: List<(Axes, Int)> = [(axes, width)]
+    .filled_by(max_tiles, thickness => Site { axes: shifted.through(thickness), width })
+    .filter(other => @is_along_wall(other))
+  var sites: List<Site> = [first]
   if rng.choice(behind) is some(other) {
-    faces.push((if rng.below(3) == 0 { other.reversed(other_width) } else { other }, other_width))
+    sites.push(if rng.below(3) == 0 { other.reversed() } else { other })
   }
 
   var is_door = rng.below(3) > 0
-  for (face, length) in faces {
+  for site in sites {
     if is_door {
-      @list_door(face, length, ["inward", "outward", "sliding"][rng.below(3)])
+      @doors.push(Door { site, opens: Opening.all[rng.below(3)] })
     } else {
-      @list_window(face, length, layout, edit rng)
+      @windows.push(random_window(site, layout, edit rng))
     }
 
     if rng.below(8) == 0 { is_door = not is_door }
@@ -500,49 +515,38 @@ pub fn World.add_careless_listings(edit self, layout: Layout, edit rng: Rng) {
 
 // The doors and windows that are in partitions, and aren't rightly listed on the other face.
 pub fn World.one_sided(self) -> List<(Text, Stretch)> {
-  doors = @doors.filter(
-    door => door.is_in_partition
-      and not @doors.any(
-        other => other.stretch == door.opposite
-          and other.slides == door.slides
-          and (door.slides or other.swings != door.swings)
-      )
-  )
-  windows = @windows.filter(
-    window => window.is_in_partition and not @windows.any(other => {
-      Stretch { start, end, inward } = other.stretch
-      window.opposite == other.stretch
-        or window.opposite == Stretch { start: end, end: start, inward }
-    })
-  )
+  doors = @doors.filter(door => {
+    wanted = @from_other_face(door)
+    @is_in_partition(door.site) and not @doors.any(other => wanted == other)
+  })
 
-  doors.map(door => ("door", door.stretch)) + windows.map(window => ("window", window.stretch))
+  windows = @windows.filter(window => {
+    wanted = @other_face(window.site)
+    @is_in_partition(window.site)
+      and not @windows.any(other => wanted == other.site or wanted == other.site.reversed())
+  })
+
+  doors.map(door => ("door", @stretch(door.site)))
+    + windows.map(window => ("window", @stretch(window.site)))
 }
 
 // Two stretches of wall that only meet have a single point in common.
-pub fn World.is_across_door(self, radiator: Fixture) -> Bool {
+pub fn World.is_across_door(self, radiator: Radiator) -> Bool {
   @doors.any(door => {
-    (a, b) = (door.stretch.strip(0), radiator.stretch.strip(0))
+    (a, b) = (@stretch(door.site).strip(0), @stretch(radiator.site).strip(0))
     xs = min(a.right, b.right) - max(a.left, b.left)
     ys = min(a.top, b.top) - max(a.bottom, b.bottom)
     min(xs, ys) == 0 and max(xs, ys) > 0
   })
 }
 
-pub fn World.sticks_out(self, radiator: Fixture) -> Bool { not @floor.has_all(radiator.tiles) }
+pub fn World.sticks_out(self, radiator: Radiator) -> Bool {
+  radiator.tiles().any(tile => not @floor.has(tile))
+}
 
 // It's on a wall, but may be one that can't exist.
-pub fn World.add_radiator(edit self, max_side: Int, edit rng: Rng) {
-  (axes, width) = @pick_wall(max_side, edit rng)
-  stretch = @stretch(axes, width)
-  depth = 1 + rng.below(max_side)
-  json = "\{\"from\": {pair(stretch.start)}, \"to\": {pair(stretch.end)}, \"depth\": {depth * @tile_size}}"
-  @radiators.push(Fixture {
-    stretch,
-    depth: depth * @tile_size,
-    tiles: Set.of(axes.block(0, 0, width, depth)),
-    json,
-  })
+pub fn World.random_radiator(self, max_side: Int, edit rng: Rng) -> Radiator {
+  Radiator { site: @pick_site(max_side, edit rng), depth: 1 + rng.below(max_side) }
 }
 
 // Some things repeat an earlier one, either exactly or with one difference.
@@ -570,41 +574,46 @@ fn World.add_thing(edit self, edit rng: Rng) {
 }
 
 // One set has the first thing, the next has two, and so on. So the last is the most demanding.
-pub fn World.sets_json(self) -> Text {
+pub fn World.sets_file(self) -> Text {
   items = List.filled_by(@things.size, i => @thing_json(i))
-  route: Text = if @route_width() is some(width) { "\"route\": {width}, " } else { "" }
-  sets = List.filled_by(items.size, i => """
-    \{"description": "room for {i + 1}", {route}"items": [{items[..i + 1].join(", ")}]}
-    """)
-  "\{\"sets\": [{sets.join(", ")}]}"
+  route = @route_width()
+  sets_json(List.filled_by(items.size, i => set_json("room for {i + 1}", items[..i + 1], route)))
 }
 
 fn World.thing_json(self, index: Size) -> Text {
   thing = @things[index]
-  beside: Text = if thing.host is some(host) { "\"beside\": {host + 1}, " } else { "" }
+  beside = optional_field("beside", thing.host.map(host => host + 1))
   """
-    \{"name": "Thing {index + 1}", "height": {thing.height}, "sideways": {thing.sideways},
-     {beside}"width": {thing.width * @tile_size}, "depth": {thing.depth * @tile_size},
+    \{"name": "Thing {index + 1}", "height": {thing.height}, "sideways": {thing.sideways}{beside},
+     "width": {thing.width * @tile_size}, "depth": {thing.depth * @tile_size},
      "space": \{"front": {thing.front * @tile_size}, "setback": {thing.setback * @tile_size},
        "one_side": {thing.sides.0 * @tile_size}, "other_side": {thing.sides.1 * @tile_size}}}
     """
 }
 
-// `spaces` has the first and last tile of each standing space, and `space` has all their tiles.
-pub data Place { body: Set<Tile>, space: Set<Tile>, spaces: Set<(Tile, Tile)>, facing: Tile }
+// A rectangle of tiles, from its lower left one to its upper right.
+pub data Block { first: Tile, last: Tile }
+
+fn Block.of(tiles: [Tile]) -> Block? { Block { first: try tiles.min(), last: try tiles.max() } }
+
+fn Block.tiles(self) -> List<Tile> {
+  tiles_in(@first.0, @first.1, @last.0 + 1 - @first.0, @last.1 + 1 - @first.1)
+}
+
+fn Block.has(self, tile: Tile) -> Bool {
+  @first.0 <= tile.0 <= @last.0 and @first.1 <= tile.1 <= @last.1
+}
+
+// Where a thing stands, and where its standing spaces then are.
+pub data Place { body: Set<Tile>, spaces: Set<Block>, facing: Tile }
 
 fn Place.new(body: [Tile], spaces: [List<Tile>], facing: Tile) -> Place {
-  Place {
-    body: Set.of(body),
-    space: Set.of(spaces.flat_map(space => space)),
-    spaces: Set.of(spaces.filter_map(space => (try space.min(), try space.max()))),
-    facing,
-  }
+  Place { body: Set.of(body), spaces: Set.of(spaces.filter_map(space => Block.of(space))), facing }
 }
 
 // Whether this row of tiles is against a wall, a whole number of grid steps from either end of it.
 fn World.is_on_grid(self, edge: [Tile], toward: Tile) -> Bool {
-  edge.all(tile => @is_by_wall(tile, toward)) and beside(toward).any(along => {
+  edge.all(tile => @is_by_wall(tile, toward)) and at_right_angles(toward).any(along => {
     var tile = edge[0], gap = 0
     while @is_by_wall(tile, toward) {
       if not edge.has(tile) { gap += 1 }
@@ -617,14 +626,15 @@ fn World.is_on_grid(self, edge: [Tile], toward: Tile) -> Bool {
 
 // For each thing, every place where it could stand alone.
 pub fn World.places(self) -> List<List<Place>> {
-  @things.map(thing => @every_axes().filter_map(axes => @place(thing, axes)))
+  @things.map(thing => @every_axes().filter_map(axes => @place_alone(thing, axes)))
 }
 
-fn World.place(self, thing: Thing, axes: Axes) -> Place? {
+// It's none if the thing couldn't stand here even with the room to itself.
+fn World.place_alone(self, thing: Thing, axes: Axes) -> Place? {
   Thing { width, depth, front, sides, setback, .. } = thing
-  has_back_to_wall = @is_on_grid(axes.block(0, 0, width, 1), step((0, 0), axes.forward, -1))
+  has_back_to_wall = @is_on_grid(axes.block(0, 0, width, 1), opposite(axes.forward))
   has_side_to_wall = thing.sideways
-    and (@is_on_grid(axes.block(0, 0, 1, depth), step((0, 0), axes.across, -1))
+    and (@is_on_grid(axes.block(0, 0, 1, depth), opposite(axes.across))
       or @is_on_grid(axes.block(width - 1, 0, 1, depth), axes.across))
   if not (has_back_to_wall or has_side_to_wall) { return none }
 
@@ -634,14 +644,13 @@ fn World.place(self, thing: Thing, axes: Axes) -> Place? {
     axes.block(-sides.0, setback, sides.0, depth - setback),
     axes.block(width, setback, sides.1, depth - setback),
   ]
-  if (body + spaces.flat_map(space => space)).any(
-    tile => not @floor.has(tile) or @radiators.any(radiator => radiator.tiles.has(tile))
-  ) {
+  taken = body + spaces.flat_map(space => space)
+  if taken.any(tile => not @floor.has(tile)) { return none }
+  if @radiators.any(radiator => overlap(taken, radiator.tiles())) { return none }
+  if @doors.any(door => overlap(body, @door_tiles(door))) { return none }
+  if @windows.any(window => thing.height > window.sill and overlap(body, @window_tiles(window))) {
     return none
   }
-
-  in_the_way = @doors + @windows.filter(window => thing.height > window.sill)
-  if in_the_way.any(fixture => body.any(tile => fixture.tiles.has(tile))) { return none }
 
   Place(body, spaces, axes.forward)
 }
@@ -655,7 +664,7 @@ pub fn World.place_of(self, body: Rect, spaces: [Rect], facing: Tile) -> Place {
 pub fn World.allows(self, placed: [Place]) -> Bool {
   places = @places()
   @has_route(placed) and every i, place in placed {
-    places[i].has(place) and placed[..i].all(other => other.can_share_room_with(place))
+    places[i].has(place) and placed[..i].all(other => can_share_room(other, place))
   }
 }
 
@@ -669,19 +678,20 @@ fn reach(tiles: [Tile], heading: Tile) -> Int {
 fn World.place_beside(self, index: Size, placed: [Place]) -> Place? {
   thing = @things[index]
   host = placed[try thing.host]
-  (body, back) = (host.body.keys(), step((0, 0), host.facing, -1))
-  sides = beside(host.facing)
-    .sorted_by(side => (reach(body, side) - reach(body + host.space.keys(), side), side))
+  (body, back) = (host.body.keys(), opposite(host.facing))
+  taken = body + host.spaces.keys().flat_map(space => space.tiles())
+  sides =
+    at_right_angles(host.facing).sorted_by(side => (reach(body, side) - reach(taken, side), side))
   side = sides[@things[..index].count(other => other.host == thing.host)]
   corner =
     body.max_by(tile => reach([tile], side) + reach([tile], back)) else panic("it has a body")
   axes = Axes {
     first: step(corner, side, thing.width),
-    across: step((0, 0), side, -1),
+    across: opposite(side),
     forward: host.facing,
   }
 
-  World { ..self, grid: 1 }.place(thing, axes)
+  World { ..self, grid: 1 }.place_alone(thing, axes)
 }
 
 // Tries every choice of which things to move, and gives the first that keeps the rules. Moving an
@@ -694,7 +704,7 @@ pub fn World.tidied(self, placed: [Place], chosen: [Place] = []) -> List<Place>?
   options: List<Place?> = [@place_beside(chosen.size, placed), placed[chosen.size]]
   for option in options {
     if option is some(place)
-        and chosen.all(other => other.can_share_room_with(place))
+        and chosen.all(other => can_share_room(other, place))
         and @tidied(placed, chosen + [place]) is some(all) {
       return all
     }
@@ -703,8 +713,13 @@ pub fn World.tidied(self, placed: [Place], chosen: [Place] = []) -> List<Place>?
   none
 }
 
-fn Place.can_share_room_with(self, other: Place) -> Bool {
-  not (@body.has_any(other.body) or @body.has_any(other.space) or @space.has_any(other.body))
+// Two standing spaces may share floor, but nothing else may.
+fn can_share_room(place: Place, other: Place) -> Bool {
+  keeps_off(place, other) and keeps_off(other, place)
+}
+
+fn keeps_off(place: Place, other: Place) -> Bool {
+  not place.body.any(tile => other.body.has(tile) or other.spaces.any(space => space.has(tile)))
 }
 
 pub fn can_place_all(places: [List<Place>]) -> Bool {
@@ -712,7 +727,7 @@ pub fn can_place_all(places: [List<Place>]) -> Bool {
   places.all(options => not options.is_empty())
     and first.any(
       chosen => can_place_all(
-        places[1..].map(options => options.filter(place => place.can_share_room_with(chosen)))
+        places[1..].map(options => options.filter(place => can_share_room(place, chosen)))
       )
     )
 }
@@ -723,14 +738,15 @@ pub fn World.can_furnish(self, places: [List<Place>], placed: [Place] = []) -> B
   first = places.first() else return true
   first.any(
     chosen => @can_furnish(
-      places[1..].map(options => options.filter(place => place.can_share_room_with(chosen))),
+      places[1..].map(options => options.filter(place => can_share_room(place, chosen))),
       placed + [chosen],
     )
   )
 }
 
 // The walker has as many columns, and as many rows, in common with a block as the smaller one has.
-fn overlaps_fully(walker: Tile, width: Int, first: Tile, last: Tile) -> Bool {
+fn overlaps_fully(walker: Tile, width: Int, block: Block) -> Bool {
+  Block { first, last } = block
   [(walker.0, first.0, last.0), (walker.1, first.1, last.1)].all(
     ((start, low, high)) => min(start + width, high + 1) - max(start, low)
       == min(width, high + 1 - low)
@@ -739,35 +755,26 @@ fn overlaps_fully(walker: Tile, width: Int, first: Tile, last: Tile) -> Bool {
 
 // For each door and each standing space, where the walker reaches it. It's named by its first tile.
 fn World.goals(self, placed: [Place], width: Int) -> List<List<Tile>> {
-  thresholds = @doors.map(door => {
-    tiles = @tiles_of(door.stretch.strip(width * @tile_size))
-    (tiles[0], tiles[tiles.size - 1])
-  })
-
-  (thresholds + placed.flat_map(place => place.spaces.keys())).map(
-    ((first, last)) => @floor.keys().filter(tile => overlaps_fully(tile, width, first, last))
-  )
+  thresholds =
+    @doors.filter_map(door => Block.of(door.site.axes.block(0, 0, door.site.width, width)))
+  blocks = thresholds + placed.flat_map(place => place.spaces.keys())
+  blocks.map(block => @floor.keys().filter(tile => overlaps_fully(tile, width, block)))
 }
 
 // The line that a walker's centre follows is in half millimetres. It may end up between tiles, so
-// this works in rectangles.
+// this works in millimetres.
 pub fn World.lets_through(self, line: [Point], furniture: [Rect], spaces: [Rect]) -> Bool {
   width = @route_width() else return line.is_empty()
   stops = line.map(centre => ((centre.x - width) / 2, (centre.y - width) / 2))
-  solids = furniture + @radiators.map(radiator => radiator.stretch.strip(radiator.depth))
-  goals = spaces + @doors.map(door => door.stretch.strip(width))
+  solids = furniture + @radiators.map(radiator => @body_of(radiator))
+  goals = (spaces + @doors.map(door => @stretch(door.site).strip(width))).map(goal => Block {
+    first: (goal.left, goal.bottom),
+    last: (goal.right - 1, goal.top - 1),
+  })
+
   line.all(centre => (centre.x - width) % 2 == 0 and (centre.y - width) % 2 == 0)
     and (every i, stop in stops { @can_slide(stops[max(i - 1, 0)], stop, width, solids) })
-    and goals.all(
-      goal => stops.any(
-        stop => overlaps_fully(
-          stop,
-          width,
-          (goal.left, goal.bottom),
-          (goal.right - 1, goal.top - 1),
-        )
-      )
-    )
+    and goals.all(goal => stops.any(stop => overlaps_fully(stop, width, goal)))
 }
 
 fn World.can_slide(self, from: (Int, Int), to: (Int, Int), width: Int, solids: [Rect]) -> Bool {
@@ -791,8 +798,9 @@ fn World.can_slide(self, from: (Int, Int), to: (Int, Int), width: Int, solids: [
 // Tries a walker from each place at the first door, and moves it a tile at a time.
 pub fn World.has_route(self, placed: [Place]) -> Bool {
   width = @route else return true
-  solids = placed.map(place => place.body) + @radiators.map(radiator => radiator.tiles)
-  free = @floor.difference(Set.of(solids.flat_map(solid => solid.keys())))
+  solid =
+    placed.flat_map(place => place.body.keys()) + @radiators.flat_map(radiator => radiator.tiles())
+  free = @floor.difference(Set.of(solid))
   goals = @goals(placed, width)
   goals[0].any(start => {
     var reached = Set<Tile>(), pending: List<Tile> = [start]

@@ -1,10 +1,15 @@
 import random
-import ./model { Layout, random_world }
+import ./model { Layout, World, random_world }
 import ./model/bridge { room_of }
 
 fn complaint_about(room: Room) -> Text? {
   check(room) catch e { return "{e}" }
   none
+}
+
+fn count_in_partitions(world: World) -> Size {
+  sites = world.doors.map(door => door.site) + world.windows.map(window => window.site)
+  sites.count(site => world.is_in_partition(site))
 }
 
 test "in random rooms, just the doors and windows that lack their other face are refused" {
@@ -13,7 +18,7 @@ test "in random rooms, just the doors and windows that lack their other face are
   for layout in Layout.all {
     for _ in 0..500 {
       var world = random_world(edit rng, layout)
-      in_partitions = (world.doors + world.windows).count(fixture => fixture.is_in_partition)
+      in_partitions = count_in_partitions(world)
       world.add_careless_listings(layout, edit rng)
       complaint = complaint_about(room_of(world))
       if world.one_sided().first() is some((kind, stretch)) {
@@ -24,9 +29,7 @@ test "in random rooms, just the doors and windows that lack their other face are
         outcomes.increment(kind)
       } else {
         expect complaint is none
-        if (world.doors + world.windows).count(fixture => fixture.is_in_partition) > in_partitions {
-          outcomes.increment("both faces")
-        }
+        if count_in_partitions(world) > in_partitions { outcomes.increment("both faces") }
       }
     }
   }

@@ -1,7 +1,7 @@
 import random
 import ./assessment { assess }
 import ./furniture { Space }
-import ./model { Fixture, Layout, Stretch, World, random_world }
+import ./model { Layout, Stretch, World, random_world }
 import ./model/bridge { assess_world }
 import ./outline { OutlineError }
 import ./printed { Row, number, rows_of }
@@ -102,9 +102,9 @@ fn Drawing.box(self, rect: Rect) -> List<Int> {
 }
 
 // The gap in the wall that a door or a window fills.
-fn Drawing.opening(self, fixture: Fixture) -> List<Int> {
-  var box = @box(fixture.stretch.strip(0))
-  (x, y) = fixture.stretch.inward
+fn Drawing.opening(self, stretch: Stretch) -> List<Int> {
+  var box = @box(stretch.strip(0))
+  (x, y) = stretch.inward
   box[if x == 0 { 3 } else { 2 }] = wall_thickness
   if x == 1 { box[0] -= wall_thickness }
   if y == -1 { box[1] -= wall_thickness }
@@ -181,13 +181,13 @@ fn turn(a: Point, b: Point, c: Point) -> Int {
 fn distance(a: Point, b: Point) -> Int { ((a.x - b.x).pow(2) + (a.y - b.y).pow(2)).isqrt() }
 
 // The arc has to bulge away from the hinge, so it runs clockwise if the door shuts that way.
-fn Drawing.swing(self, door: Fixture) -> List<Int> {
-  Stretch { start, end, inward } = door.stretch
+fn Drawing.swing(self, doorway: Stretch) -> List<Int> {
+  Stretch { start, end, inward } = doorway
   hinge = @point(start.x, start.y)
-  open = @point(start.x + inward.0 * door.depth, start.y + inward.1 * door.depth)
+  open = @point(start.x + inward.0 * doorway.length(), start.y + inward.1 * doorway.length())
   shut = @point(end.x, end.y)
   sweep = max(turn(hinge, open, shut).sign(), 0)
-  radius = @length(door.depth)
+  radius = @length(doorway.length())
   [hinge.x, hinge.y, open.x, open.y, radius, radius, 0, 0, sweep, shut.x, shut.y]
 }
 
@@ -227,11 +227,11 @@ fn is_filled(edges: [Edge], hinge: Point, radius: Int, at: Point) -> Bool {
 
 // Tries pixels all over the door's square, apart from those that rounding could put on either side
 // of an edge.
-fn Drawing.expect_swept(self, door: Fixture, path: Str) {
-  (hinge, radius) = (@point(door.stretch.start.x, door.stretch.start.y), @length(door.depth))
+fn Drawing.expect_swept(self, doorway: Stretch, open_floor: [Rect], path: Str) {
+  (hinge, radius) = (@point(doorway.start.x, doorway.start.y), @length(doorway.length()))
   edges = edges_of(path, hinge, radius)
-  in_view = door.in_view.map(rect => @box(rect))
-  square = @box(door.stretch.strip(door.depth))
+  in_view = open_floor.map(rect => @box(rect))
+  square = @box(doorway.strip(doorway.length()))
   for x in square[0]..square[0] + square[2] by 9 {
     for y in square[1]..square[1] + square[3] by 9 {
       at = Point { x, y }
@@ -244,25 +244,28 @@ fn Drawing.expect_swept(self, door: Fixture, path: Str) {
 }
 
 fn Drawing.expect_fixtures(self, world: World) {
-  expect @boxes(:radiator)
-    == world.radiators.map(radiator => @box(radiator.stretch.strip(radiator.depth)))
+  expect @boxes(:radiator) == world.radiators.map(radiator => @box(world.body_of(radiator)))
   expect @boxes(:window)
-    == world.windows.flat_map(window => window.in_view).map(rect => @box(rect))
-      + world.windows.map(window => @opening(window))
+    == world.windows.flat_map(window => world.window_rects(window)).map(rect => @box(rect))
+      + world.windows.map(window => @opening(world.stretch(window.site)))
 
   landings = world.doors
-    .filter(door => not door.swings)
-    .flat_map(door => door.in_view)
+    .filter(door => door.opens is not :inward)
+    .flat_map(door => world.door_rects(door))
     .map(rect => @box(rect))
-  expect @boxes(:door) == landings + world.doors.map(door => @opening(door))
+  expect @boxes(:door) == landings + world.doors.map(door => @opening(world.stretch(door.site)))
   arcs =
     @lines.filter(line => line.starts_with("<path") and attribute(line, "fill") == Tint.door.fill)
-  swinging = world.doors.filter(door => door.swings)
+  swinging = world.doors.filter(door => door.opens is :inward)
   expect arcs.size == swinging.size
   for i, door in swinging {
     path = attribute(arcs[i], "d")
-    if door.in_view == [door.stretch.strip(door.depth)] { expect numbers_in(path) == @swing(door) }
-    @expect_swept(door, path)
+    (doorway, open_floor) = (world.stretch(door.site), world.door_rects(door))
+    if open_floor == [doorway.strip(doorway.length())] {
+      expect numbers_in(path) == @swing(doorway)
+    }
+
+    @expect_swept(doorway, open_floor, path)
   }
 }
 

@@ -85,8 +85,8 @@ test "in random rooms, just the radiators that can't exist are refused, each for
   var rng = random.new(800), faults = Map<Text, Int>()
   for _ in 0..500 {
     var world = random_world(edit rng, layout)
-    world.add_radiator(5, edit rng)
-    radiator = world.radiators[world.radiators.size - 1]
+    radiator = world.random_radiator(5, edit rng)
+    world.radiators.push(radiator)
     fault = if world.is_across_door(radiator) {
       "overlaps a doorway"
     } else if world.sticks_out(radiator) {
@@ -95,12 +95,12 @@ test "in random rooms, just the radiators that can't exist are refused, each for
       ""
     }
 
-    complaint = complaint_about(world.room_json())
+    complaint = complaint_about(world.room_file())
     if fault.is_empty() {
       expect complaint is none
     } else {
-      expect complaint
-        == "the radiator from {radiator.stretch.start} to {radiator.stretch.end} {fault}"
+      stretch = world.stretch(radiator.site)
+      expect complaint == "the radiator from {stretch.start} to {stretch.end} {fault}"
     }
 
     faults.increment(fault)

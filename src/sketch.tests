@@ -2,7 +2,7 @@ import random
 import ./furniture { Item, Space }
 import ./geometry { Frame }
 import ./listings { Pair, radiator_json, rectangle, room_json }
-import ./model { Fixture, Layout, World, random_world }
+import ./model { Layout, Site, World, random_world }
 import ./model/bridge { assess_world }
 import ./printed { Row, rows_of }
 import ./report
@@ -219,21 +219,24 @@ fn has_square(rect: Rect, x: Int, y: Int) -> Bool {
   rect.left <= x < rect.right and rect.bottom <= y < rect.top
 }
 
-// The strip reaches behind the wall if the depth is negative.
-fn is_in_strip(fixture: Fixture, depth: Int, x: Int, y: Int) -> Bool {
-  has_square(fixture.stretch.strip(depth), x, y)
+fn Scene.is_in_wall(self, site: Site, x: Int, y: Int) -> Bool {
+  has_square(@world.stretch(site).strip(-@char_depth(site)), x, y)
 }
 
-fn is_swept(door: Fixture, x: Int, y: Int) -> Bool {
-  hinge = door.stretch.start
+fn Scene.is_swept(self, door: model.Door, x: Int, y: Int) -> Bool {
+  doorway = @world.stretch(door.site)
+  (hinge, radius) = (doorway.start, doorway.length())
   (dx, dy) = (max(x - hinge.x, hinge.x - x - 1), max(y - hinge.y, hinge.y - y - 1))
-  door.in_view.any(rect => has_square(rect, x, y))
-    and (not door.swings or dx * dx + dy * dy < door.depth * door.depth)
+  (door.opens is not :inward or dx * dx + dy * dy < radius * radius)
+    and @world.door_rects(door).any(rect => has_square(rect, x, y))
 }
 
-fn Scene.char_depth(self, fixture: Fixture) -> Int {
-  if fixture.stretch.inward.0 == 0 { 2 * @scale } else { @scale }
+fn Scene.char_depth(self, site: Site) -> Int {
+  if is_level(site) { 2 * @scale } else { @scale }
 }
+
+// Whether its wall runs along x.
+fn is_level(site: Site) -> Bool { site.axes.forward.0 == 0 }
 
 // Only a wall of 1 mm tiles is thin enough to pass between two centres. A character is then 2 mm
 // high, and the wall is in its lower half.
@@ -245,14 +248,15 @@ fn Scene.would_cover(self, body: Rect, x: Int, y: Int) -> Bool {
   has_square(body, x, y) and not @has_thin_wall(x, y)
 }
 
-fn Scene.is_radiator(self, radiator: Fixture, x: Int, y: Int) -> Bool {
-  is_in_strip(radiator, max(radiator.depth, @char_depth(radiator)), x, y)
+fn Scene.is_radiator(self, radiator: model.Radiator, x: Int, y: Int) -> Bool {
+  depth = max(radiator.depth * @world.tile_size, @char_depth(radiator.site))
+  has_square(@world.stretch(radiator.site).strip(depth), x, y)
 }
 
 // An item gives up the whole row or column in which it would cover any of a radiator.
 fn Scene.shows(self, body: Rect, x: Int, y: Int) -> Bool {
   @would_cover(body, x, y) and not @world.radiators.any(radiator => {
-    (dx, dy) = if radiator.stretch.inward.0 == 0 { (@scale, 0) } else { (0, 2 * @scale) }
+    (dx, dy) = if is_level(radiator.site) { (@scale, 0) } else { (0, 2 * @scale) }
     any i in -max_columns..max_columns {
       @is_radiator(radiator, x + i * dx, y + i * dy) and @would_cover(body, x + i * dx, y + i * dy)
     }
@@ -275,15 +279,14 @@ fn Scene.symbols_for(self, x: Int, y: Int) -> Str {
 
   if @world.radiators.any(radiator => @is_radiator(radiator, x, y)) { return "░" }
   if @has_thin_wall(x, y) { return "█" }
-  if @world.doors.any(door => is_swept(door, x, y)) { return "/" }
+  if @world.doors.any(door => @is_swept(door, x, y)) { return "/" }
   if @rows.any(row => row.spaces.any(space => has_square(space.rect, x, y))) { "·" } else { " " }
 }
 
 fn Scene.wall_symbols_for(self, x: Int, y: Int) -> Str {
-  if @world.doors.any(door => is_in_strip(door, -@char_depth(door), x, y)) { return " " }
-  if @world.windows.first_where(window => is_in_strip(window, -@char_depth(window), x, y))
-      is some(window) {
-    return if window.stretch.inward.0 == 0 { "═" } else { "║" }
+  if @world.doors.any(door => @is_in_wall(door.site, x, y)) { return " " }
+  if @world.windows.first_where(window => @is_in_wall(window.site, x, y)) is some(window) {
+    return if is_level(window.site) { "═" } else { "║" }
   }
 
   is_by_floor = [-1, 0, 1].any(
