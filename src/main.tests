@@ -5,6 +5,7 @@ import ./listings {
   door_json, radiator_json, rectangle, room_json, set_json, sets_json, window_json,
 }
 import ./model { Layout, Place, World, random_world }
+import ./model/files { room_file, sets_file }
 import ./printed { cells_of, rows_of }
 import ./samples {
   back_bedroom, bedrooms, box_room, divided_outline, dividing_door, entrance, large_bedroom,
@@ -697,7 +698,7 @@ test "the plan never overwrites an input, and exits with 4 if it can't be saved"
 // ---- Random rooms, against the model ----
 
 fn run_world(world: World, steps: Int) -> CommandResult {
-  run_on(world.room_file(), world.sets_file(), "--grid {world.grid_size()} --steps {steps}")
+  run_on(room_file(world), sets_file(world), "--grid {world.grid_size()} --steps {steps}")
 }
 
 // How many of the world's things the largest set that fits has.

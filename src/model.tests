@@ -2,85 +2,16 @@
 // place every item, and calls none of the program's code.
 import random { Rng }
 import ./geometry { Point, Rect }
-import ./listings {
-  Pair, door_json, optional_field, radiator_json, room_json, set_json, sets_json, window_json,
+import ./model/tiles {
+  Axes, Block, Tile, at_right_angles, headings, opposite, overlap, step, tiles_in, trace_edge,
+  turns_at,
 }
 
 // On 1 mm tiles, being out by a millimetre changes the answer.
 const tile_sizes = [1, 1, 75, 200, 300, 600]
 const landing_depth = 600
-const default_clearance = 600
 const max_partition = 300
 const max_tiles = 8  // No room is wider or deeper than this.
-
-pub type Tile = (Int, Int)
-const headings: List<Tile> = [(0, 1), (1, 0), (0, -1), (-1, 0)]
-
-fn step(tile: Tile, heading: Tile, count: Int = 1) -> Tile {
-  (tile.0 + heading.0 * count, tile.1 + heading.1 * count)
-}
-
-fn opposite(heading: Tile) -> Tile { (-heading.0, -heading.1) }
-
-fn at_right_angles(heading: Tile) -> [Tile; 2] {
-  [(heading.1, heading.0), (-heading.1, -heading.0)]
-}
-
-// Tiles counted across and forward from a first tile.
-pub data Axes { first: Tile, across: Tile, forward: Tile }
-
-fn Axes.block(self, across: Int, forward: Int, width: Int, depth: Int) -> List<Tile> {
-  var tiles = List<Tile>()
-  for u in across..across + width {
-    for v in forward..forward + depth { tiles.push(step(step(@first, @across, u), @forward, v)) }
-  }
-
-  tiles
-}
-
-fn Axes.shifted(self, across: Int) -> Axes { Axes { ..self, first: step(@first, @across, across) } }
-
-// These face the other way, from the far side of a wall that's this many tiles thick.
-fn Axes.through(self, thickness: Int) -> Axes {
-  Axes { ..self, first: step(@first, @forward, -thickness - 1), forward: opposite(@forward) }
-}
-
-fn overlap(tiles: [Tile], others: [Tile]) -> Bool { tiles.any(tile => others.has(tile)) }
-
-fn tiles_in(left: Int, bottom: Int, width: Int, depth: Int) -> List<Tile> {
-  Axes { first: (0, 0), across: (1, 0), forward: (0, 1) }.block(left, bottom, width, depth)
-}
-
-// The corner of the first tile that the axes start from. A corner is named after the tile that's
-// above it and to its right.
-fn Axes.corner(self) -> Tile {
-  (@first.0 + (1 - @across.0 - @forward.0) / 2, @first.1 + (1 - @across.1 - @forward.1) / 2)
-}
-
-// Every tile corner round the edge of the floor, anticlockwise. It's none unless that's one loop
-// that never touches itself.
-fn trace_edge(floor: Set<Tile>) -> List<Tile>? {
-  var next = Map<Tile, Tile>()
-  for first in floor {
-    for forward in headings {
-      if floor.has(step(first, forward, -1)) { continue }
-      axes = Axes { first, across: (forward.1, -forward.0), forward }
-      if next.put(axes.corner(), step(axes.corner(), axes.across)) is not none { return none }
-    }
-  }
-
-  var corners: List<Tile> = [try next.keys().first()]
-  while next[corners[corners.size - 1]] != corners[0] {
-    corners.push(next[corners[corners.size - 1]])
-  }
-
-  if corners.size == next.size { corners } else { none }
-}
-
-fn turns_at(edge: [Tile], index: Size) -> Bool {
-  (before, after) = (edge[(index + edge.size - 1) % edge.size], edge[(index + 1) % edge.size])
-  before.0 != after.0 and before.1 != after.1
-}
 
 // A rectangle with up to three bites out of it, which may make an L, a U, a T or a Z.
 fn random_floor(edit rng: Rng) -> Set<Tile> {
@@ -298,7 +229,7 @@ fn World.list_corners(edit self, edit rng: Rng) {
   if rng.below(2) == 0 { @corners.reverse() }
 }
 
-fn World.point(self, corner: Tile) -> Point {
+pub fn World.point(self, corner: Tile) -> Point {
   Point { x: @origin.0 + corner.0 * @tile_size, y: @origin.1 + corner.1 * @tile_size }
 }
 
@@ -311,29 +242,6 @@ pub fn World.walls(self) -> List<Stretch> {
     inward = ((start.1 - end.1).sign(), (end.0 - start.0).sign())
     Stretch { start: @point(start), end: @point(end), inward }
   })
-}
-
-fn pair(point: Point) -> Pair { (point.x, point.y) }
-
-pub fn World.room_file(self) -> Text {
-  doors = @doors.map(door => {
-    Stretch { start, end, .. } = @stretch(door.site)
-    door_json(pair(start), pair(end), door.opens.name)
-  })
-
-  windows = @windows.map(window => {
-    Stretch { start, end, .. } = @stretch(window.site)
-    clearance = window.clearance * @tile_size
-    listed: Int? = if clearance == default_clearance { none } else { clearance }
-    window_json(pair(start), pair(end), window.sill, listed)
-  })
-
-  radiators = @radiators.map(radiator => {
-    Stretch { start, end, .. } = @stretch(radiator.site)
-    radiator_json(pair(start), pair(end), radiator.depth * @tile_size)
-  })
-
-  room_json("Model", @corners.map(corner => pair(@point(corner))), doors, windows, radiators)
 }
 
 fn World.is_by_wall(self, tile: Tile, toward: Tile) -> Bool {
@@ -571,37 +479,6 @@ fn World.add_thing(edit self, edit rng: Rng) {
     3 => Thing { ..earlier, sideways: not earlier.sideways }
     else => earlier
   })
-}
-
-// One set has the first thing, the next has two, and so on. So the last is the most demanding.
-pub fn World.sets_file(self) -> Text {
-  items = List.filled_by(@things.size, i => @thing_json(i))
-  route = @route_width()
-  sets_json(List.filled_by(items.size, i => set_json("room for {i + 1}", items[..i + 1], route)))
-}
-
-fn World.thing_json(self, index: Size) -> Text {
-  thing = @things[index]
-  beside = optional_field("beside", thing.host.map(host => host + 1))
-  """
-    \{"name": "Thing {index + 1}", "height": {thing.height}, "sideways": {thing.sideways}{beside},
-     "width": {thing.width * @tile_size}, "depth": {thing.depth * @tile_size},
-     "space": \{"front": {thing.front * @tile_size}, "setback": {thing.setback * @tile_size},
-       "one_side": {thing.sides.0 * @tile_size}, "other_side": {thing.sides.1 * @tile_size}}}
-    """
-}
-
-// A rectangle of tiles, from its lower left one to its upper right.
-pub data Block { first: Tile, last: Tile }
-
-fn Block.of(tiles: [Tile]) -> Block? { Block { first: try tiles.min(), last: try tiles.max() } }
-
-fn Block.tiles(self) -> List<Tile> {
-  tiles_in(@first.0, @first.1, @last.0 + 1 - @first.0, @last.1 + 1 - @first.1)
-}
-
-fn Block.has(self, tile: Tile) -> Bool {
-  @first.0 <= tile.0 <= @last.0 and @first.1 <= tile.1 <= @last.1
 }
 
 // Where a thing stands, and where its standing spaces then are.

@@ -1,6 +1,6 @@
 // Reads the table of measurements back from a report, as someone with a tape measure would.
 import ./geometry { Rect }
-import ./model { Tile }
+import ./model/tiles { Tile }
 
 const headings: Map<Text, Tile> = Map.of_pairs([
   ("up", (0, 1)),

@@ -1,5 +1,6 @@
 import random
 import ./model { Layout, random_world }
+import ./model/files { room_file }
 import ./outline { OutlineError }
 import ./samples { rect }
 
@@ -95,7 +96,7 @@ test "in random rooms, just the radiators that can't exist are refused, each for
       ""
     }
 
-    complaint = complaint_about(world.room_file())
+    complaint = complaint_about(room_file(world))
     if fault.is_empty() {
       expect complaint is none
     } else {

@@ -6,18 +6,19 @@ import ../geometry { Frame }
 import ../model { Place, World }
 import ../room { Room }
 import ../search { Limits }
+import ./files { room_file, sets_file }
 
-pub fn room_of(world: World) -> Room { room.read(world.room_file()) }
+pub fn room_of(world: World) -> Room { room.read(room_file(world)) }
 
 // The set that has all its things.
 pub fn largest_set_of(world: World) -> FurnitureSet {
-  furniture.read(world.sets_file())[world.things.size - 1]
+  furniture.read(sets_file(world))[world.things.size - 1]
 }
 
 pub fn limits_of(world: World) -> Limits { Limits { grid: world.grid_size(), steps: 10_000_000 } }
 
 pub fn assess_world(world: World) -> Assessment {
-  assess(room_of(world), furniture.read(world.sets_file()), limits_of(world))
+  assess(room_of(world), furniture.read(sets_file(world)), limits_of(world))
 }
 
 pub fn place_of(world: World, footprint: Footprint, frame: Frame) -> Place {
