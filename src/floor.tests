@@ -2,8 +2,9 @@ import random
 import ./budget { OutOfSteps }
 import ./furniture { Item, Space }
 import ./geometry { Frame, Length }
-import ./model { Layout, Place, random_world }
+import ./model { Layout, random_world }
 import ./model/bridge { largest_set_of, place_of, room_of }
+import ./model/rules as model_rules { Place }
 import ./room as rooms
 import ./samples { at }
 import ./tracks
@@ -88,7 +89,7 @@ test "a walk is found exactly when moving a tile at a time finds one" {
       frames.push(frame)
       placed.push(place_of(world, item.footprint(frame), frame))
       walk = checked_walk(room, world.route_width() else panic("it has a route"), items, frames)
-      expect (walk is not none) == world.has_route(placed)
+      expect (walk is not none) == model_rules.has_route(world, placed)
       if walk is none { shut += 1 } else { open += 1 }
     }
   }

@@ -4,8 +4,9 @@ import server/scenarios { CommandResult, read_file, run_command, write_file }
 import ./listings {
   door_json, radiator_json, rectangle, room_json, set_json, sets_json, window_json,
 }
-import ./model { Layout, Place, World, random_world }
+import ./model { Layout, World, random_world }
 import ./model/files { room_file, sets_file }
+import ./model/rules as model_rules { Place }
 import ./printed { cells_of, rows_of }
 import ./samples {
   back_bedroom, bedrooms, box_room, divided_outline, dividing_door, entrance, large_bedroom,
@@ -703,8 +704,10 @@ fn run_world(world: World, steps: Int) -> CommandResult {
 
 // How many of the world's things the largest set that fits has.
 fn most_that_fit(world: World) -> Size {
-  places = world.places()
-  List.filled_by(places.size, i => i + 1).count(count => world.can_furnish(places[..count]))
+  places = model_rules.every_place(world)
+  List
+    .filled_by(places.size, i => i + 1)
+    .count(count => model_rules.can_furnish(world, places[..count]))
 }
 
 fn square_metres(world: World, tiles: Int) -> Text {
@@ -753,12 +756,13 @@ fn expect_true_measurements(world: World, report: Str, placed: Size) {
     expect row.cells[..3] == ["{i + 1}", "Thing {i + 1}", size]
   }
 
-  expect rows.is_empty() or world.allows(places_in(world, report))
+  expect rows.is_empty() or model_rules.allows(world, places_in(world, report))
 }
 
 fn places_in(world: World, report: Str) -> List<Place> {
-  rows_of(report)
-    .map(row => world.place_of(row.body, row.spaces.map(space => space.rect), row.facing))
+  rows_of(report).map(
+    row => model_rules.place_at(world, row.body, row.spaces.map(space => space.rect), row.facing)
+  )
 }
 
 test "in random rooms, the verdict is true and the printed measurements keep every rule"
@@ -794,7 +798,7 @@ test "in random rooms, beside changes no result, and moves just what the model d
       expect after.stdout.cut_text("←").0 == before.stdout.cut_text("←").0
 
       (found, shown) = (places_in(world, before.stdout), places_in(world, after.stdout))
-      expect found.is_empty() or world.tidied(found) == shown
+      expect found.is_empty() or model_rules.tidied(world, found) == shown
       for i, place in shown {
         if place != found[i] { moved += 1 } else if world.things[i].host is not none { stayed += 1 }
       }

@@ -1,6 +1,7 @@
 import random
 import ./model { Layout, World, random_world }
 import ./model/bridge { room_of }
+import ./model/rules as model_rules
 
 fn complaint_about(room: Room) -> Text? {
   check(room) catch e { return "{e}" }
@@ -9,7 +10,7 @@ fn complaint_about(room: Room) -> Text? {
 
 fn count_in_partitions(world: World) -> Size {
   sites = world.doors.map(door => door.site) + world.windows.map(window => window.site)
-  sites.count(site => world.is_in_partition(site))
+  sites.count(site => model_rules.is_in_partition(world, site))
 }
 
 test "in random rooms, just the doors and windows that lack their other face are refused" {
@@ -21,7 +22,7 @@ test "in random rooms, just the doors and windows that lack their other face are
       in_partitions = count_in_partitions(world)
       world.add_careless_listings(layout, edit rng)
       complaint = complaint_about(room_of(world))
-      if world.one_sided().first() is some((kind, stretch)) {
+      if model_rules.one_sided(world).first() is some((kind, stretch)) {
         expect complaint is some(message)
           and message.starts_with(
             "the {kind} from {stretch.start} to {stretch.end} is in a partition"

@@ -3,6 +3,7 @@ import ./assessment { assess }
 import ./furniture { Space }
 import ./model { Layout, Stretch, World, random_world }
 import ./model/bridge { assess_world }
+import ./model/rules as model_rules
 import ./outline { OutlineError }
 import ./printed { Row, number, rows_of }
 import ./room as rooms
@@ -246,12 +247,14 @@ fn Drawing.expect_swept(self, doorway: Stretch, open_floor: [Rect], path: Str) {
 fn Drawing.expect_fixtures(self, world: World) {
   expect @boxes(:radiator) == world.radiators.map(radiator => @box(world.body_of(radiator)))
   expect @boxes(:window)
-    == world.windows.flat_map(window => world.window_rects(window)).map(rect => @box(rect))
+    == world.windows
+        .flat_map(window => model_rules.window_rects(world, window))
+        .map(rect => @box(rect))
       + world.windows.map(window => @opening(world.stretch(window.site)))
 
   landings = world.doors
     .filter(door => door.opens is not :inward)
-    .flat_map(door => world.door_rects(door))
+    .flat_map(door => model_rules.door_rects(world, door))
     .map(rect => @box(rect))
   expect @boxes(:door) == landings + world.doors.map(door => @opening(world.stretch(door.site)))
   arcs =
@@ -260,7 +263,7 @@ fn Drawing.expect_fixtures(self, world: World) {
   expect arcs.size == swinging.size
   for i, door in swinging {
     path = attribute(arcs[i], "d")
-    (doorway, open_floor) = (world.stretch(door.site), world.door_rects(door))
+    (doorway, open_floor) = (world.stretch(door.site), model_rules.door_rects(world, door))
     if open_floor == [doorway.strip(doorway.length())] {
       expect numbers_in(path) == @swing(doorway)
     }
@@ -343,7 +346,7 @@ fn Drawing.expect_route(self, world: World, rows: [Row]) {
 
   expect keys == ["{world.route_width() else 0} mm route"]
   spaces = rows.flat_map(row => row.spaces).map(space => space.rect)
-  expect world.lets_through(centres, rows.map(row => row.body), spaces)
+  expect model_rules.lets_through(world, centres, rows.map(row => row.body), spaces)
 
   dots = @lines.filter(line => line.starts_with("<circle"))
   expect dots.size == world.doors.size + spaces.size

@@ -1,6 +1,7 @@
 import random
 import ./model { Layout, random_world }
 import ./model/files { room_file }
+import ./model/rules as model_rules
 import ./outline { OutlineError }
 import ./samples { rect }
 
@@ -88,9 +89,9 @@ test "in random rooms, just the radiators that can't exist are refused, each for
     var world = random_world(edit rng, layout)
     radiator = world.random_radiator(5, edit rng)
     world.radiators.push(radiator)
-    fault = if world.is_across_door(radiator) {
+    fault = if model_rules.is_across_door(world, radiator) {
       "overlaps a doorway"
-    } else if world.sticks_out(radiator) {
+    } else if model_rules.sticks_out(world, radiator) {
       "reaches outside the outline"
     } else {
       ""

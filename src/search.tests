@@ -1,8 +1,9 @@
 import random { Rng }
 import ./furniture { Space }
 import ./listings { Pair, door_json, radiator_json, rectangle, room_json, window_json }
-import ./model { Layout, Place, World, can_place_all, random_world }
+import ./model { Layout, World, random_world }
 import ./model/bridge { largest_set_of, limits_of, place_of, room_of }
+import ./model/rules as model_rules { Place }
 import ./outline { Wall }
 import ./room as rooms
 import ./samples { bare_room, bedrooms, set_of }
@@ -69,7 +70,7 @@ test "an item's tracks hold just the places where it could stand alone" {
     world = random_world(edit rng, layout)
     room = room_of(world)
     items = largest_set_of(world).items
-    for i, expected in world.places() {
+    for i, expected in model_rules.every_place(world) {
       found = tracks.find(room, items[i], world.grid_size()).flat_map(
         track => List.filled_by(
           track.count,
@@ -87,15 +88,15 @@ test "the search finds an arrangement exactly when trying everything does" {
   var rng = random.new(each(0..12)), fitting = 0, too_crowded = 0
   for _ in 0..250 {
     world = random_world(edit rng, layout)
-    places = world.places()
+    places = model_rules.every_place(world)
     set = largest_set_of(world)
     match arrange(room_of(world), set, limits_of(world)) {
       :fits(arrangement) => {
         fitting += 1
-        expect world.allows(places_of(world, arrangement))
+        expect model_rules.allows(world, places_of(world, arrangement))
       }
       :does_not_fit => {
-        expect not can_place_all(places)
+        expect not model_rules.can_place_all(places)
         if places.all(options => not options.is_empty()) { too_crowded += 1 }
       }
       :undecided => panic("a small room ran out of steps")
@@ -117,12 +118,12 @@ test "with a route, the search finds an arrangement exactly when trying everythi
     without_route = arrange(room, FurnitureSet { ..set, route: none }, limits)
     match arrange(room, set, limits) {
       :fits(arrangement) => {
-        expect world.allows(places_of(world, arrangement))
+        expect model_rules.allows(world, places_of(world, arrangement))
         fitting += 1
         if without_route is :fits(first) and first.frames != arrangement.frames { rearranged += 1 }
       }
       :does_not_fit => {
-        expect not world.can_furnish(world.places())
+        expect not model_rules.can_furnish(world, model_rules.every_place(world))
         if without_route is :fits(_) { shut_in += 1 }
       }
       :undecided => panic("a small room ran out of steps")

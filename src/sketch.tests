@@ -4,6 +4,7 @@ import ./geometry { Frame }
 import ./listings { Pair, radiator_json, rectangle, room_json }
 import ./model { Layout, Site, World, random_world }
 import ./model/bridge { assess_world }
+import ./model/rules as model_rules
 import ./printed { Row, rows_of }
 import ./report
 import ./room as rooms
@@ -228,7 +229,7 @@ fn Scene.is_swept(self, door: model.Door, x: Int, y: Int) -> Bool {
   (hinge, radius) = (doorway.start, doorway.length())
   (dx, dy) = (max(x - hinge.x, hinge.x - x - 1), max(y - hinge.y, hinge.y - y - 1))
   (door.opens is not :inward or dx * dx + dy * dy < radius * radius)
-    and @world.door_rects(door).any(rect => has_square(rect, x, y))
+    and model_rules.door_rects(@world, door).any(rect => has_square(rect, x, y))
 }
 
 fn Scene.char_depth(self, site: Site) -> Int {

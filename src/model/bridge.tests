@@ -3,10 +3,11 @@
 import ../assessment { Assessment, assess }
 import ../furniture { Footprint, FurnitureSet }
 import ../geometry { Frame }
-import ../model { Place, World }
+import ../model { World }
 import ../room { Room }
 import ../search { Limits }
 import ./files { room_file, sets_file }
+import ./rules { Place, place_at }
 
 pub fn room_of(world: World) -> Room { room.read(room_file(world)) }
 
@@ -22,5 +23,5 @@ pub fn assess_world(world: World) -> Assessment {
 }
 
 pub fn place_of(world: World, footprint: Footprint, frame: Frame) -> Place {
-  world.place_of(footprint.body, footprint.spaces, (frame.facing.dx, frame.facing.dy))
+  place_at(world, footprint.body, footprint.spaces, (frame.facing.dx, frame.facing.dy))
 }
