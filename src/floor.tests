@@ -2,8 +2,8 @@ import random
 import ./budget { OutOfSteps }
 import ./furniture { Item, Space }
 import ./geometry { Frame, Length }
-import ./model { Layout, random_world }
 import ./model/bridge { largest_set_of, place_of, room_of }
+import ./model/generator { Layout, random_world }
 import ./model/rules as model_rules { Place }
 import ./room as rooms
 import ./samples { at }

@@ -4,9 +4,10 @@ import server/scenarios { CommandResult, read_file, run_command, write_file }
 import ./listings {
   door_json, radiator_json, rectangle, room_json, set_json, sets_json, window_json,
 }
-import ./model { Layout, World, random_world }
 import ./model/files { room_file, sets_file }
+import ./model/generator { Layout, random_world }
 import ./model/rules as model_rules { Place }
+import ./model/world { World }
 import ./printed { cells_of, rows_of }
 import ./samples {
   back_bedroom, bedrooms, box_room, divided_outline, dividing_door, entrance, large_bedroom,

@@ -1,7 +1,8 @@
 import random
-import ./model { Layout, World, random_world }
 import ./model/bridge { room_of }
+import ./model/generator { Layout, add_careless_listings, random_world }
 import ./model/rules as model_rules
+import ./model/world { World }
 
 fn complaint_about(room: Room) -> Text? {
   check(room) catch e { return "{e}" }
@@ -20,7 +21,7 @@ test "in random rooms, just the doors and windows that lack their other face are
     for _ in 0..500 {
       var world = random_world(edit rng, layout)
       in_partitions = count_in_partitions(world)
-      world.add_careless_listings(layout, edit rng)
+      add_careless_listings(edit world, layout, edit rng)
       complaint = complaint_about(room_of(world))
       if model_rules.one_sided(world).first() is some((kind, stretch)) {
         expect complaint is some(message)

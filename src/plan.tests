@@ -1,9 +1,10 @@
 import random
 import ./assessment { assess }
 import ./furniture { Space }
-import ./model { Layout, Stretch, World, random_world }
 import ./model/bridge { assess_world }
+import ./model/generator { Layout, random_world }
 import ./model/rules as model_rules
+import ./model/world { Stretch, World }
 import ./outline { OutlineError }
 import ./printed { Row, number, rows_of }
 import ./room as rooms

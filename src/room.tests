@@ -1,6 +1,6 @@
 import random
-import ./model { Layout, random_world }
 import ./model/files { room_file }
+import ./model/generator { Layout, random_radiator, random_world }
 import ./model/rules as model_rules
 import ./outline { OutlineError }
 import ./samples { rect }
@@ -87,7 +87,7 @@ test "in random rooms, just the radiators that can't exist are refused, each for
   var rng = random.new(800), faults = Map<Text, Int>()
   for _ in 0..500 {
     var world = random_world(edit rng, layout)
-    radiator = world.random_radiator(5, edit rng)
+    radiator = random_radiator(world, 5, edit rng)
     world.radiators.push(radiator)
     fault = if model_rules.is_across_door(world, radiator) {
       "overlaps a doorway"

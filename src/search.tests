@@ -1,9 +1,10 @@
 import random { Rng }
 import ./furniture { Space }
 import ./listings { Pair, door_json, radiator_json, rectangle, room_json, window_json }
-import ./model { Layout, World, random_world }
 import ./model/bridge { largest_set_of, limits_of, place_of, room_of }
+import ./model/generator { Layout, random_world }
 import ./model/rules as model_rules { Place }
+import ./model/world { World }
 import ./outline { Wall }
 import ./room as rooms
 import ./samples { bare_room, bedrooms, set_of }

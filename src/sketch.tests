@@ -2,9 +2,10 @@ import random
 import ./furniture { Item, Space }
 import ./geometry { Frame }
 import ./listings { Pair, radiator_json, rectangle, room_json }
-import ./model { Layout, Site, World, random_world }
 import ./model/bridge { assess_world }
+import ./model/generator { Layout, random_world }
 import ./model/rules as model_rules
+import ./model/world as model { Site, World }
 import ./printed { Row, rows_of }
 import ./report
 import ./room as rooms

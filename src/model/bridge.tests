@@ -3,11 +3,11 @@
 import ../assessment { Assessment, assess }
 import ../furniture { Footprint, FurnitureSet }
 import ../geometry { Frame }
-import ../model { World }
 import ../room { Room }
 import ../search { Limits }
 import ./files { room_file, sets_file }
 import ./rules { Place, place_at }
+import ./world { World }
 
 pub fn room_of(world: World) -> Room { room.read(room_file(world)) }
 

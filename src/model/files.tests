@@ -3,7 +3,7 @@ import ../geometry { Point }
 import ../listings {
   Pair, door_json, optional_field, radiator_json, room_json, set_json, sets_json, window_json,
 }
-import ../model { Stretch, World }
+import ./world { Stretch, World }
 
 // A window that has this clearance is listed without one.
 const default_clearance = 600

@@ -1,8 +1,8 @@
 // The spec's rules, stated slowly and plainly for small rooms laid with square tiles. This tries
 // every way to place every thing, and calls none of the program's code.
 import ../geometry { Point, Rect }
-import ../model { Door, Opening, Radiator, Site, Stretch, Thing, Window, World, max_tiles }
 import ./tiles { Axes, Block, Tile, at_right_angles, headings, opposite, overlap, step, tiles_in }
+import ./world { Door, Opening, Radiator, Site, Stretch, Thing, Window, World, max_tiles }
 
 const landing_depth = 600
 const max_partition = 300
