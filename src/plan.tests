@@ -6,9 +6,11 @@ import ./model/generator { Layout, random_world }
 import ./model/rules as model_rules
 import ./model/world { Stretch, World }
 import ./outline { OutlineError }
+import ./plan/drawn { is_within }
+import ./plan/legibility { expect_legible }
 import ./printed { Row, number, rows_of }
 import ./room as rooms
-import ./samples { back_bedroom, bare_room, bedrooms, box_room, set_of }
+import ./samples { back_bedroom, bare_room, bedrooms, box_room, rect, set_of }
 import ./search { Limits }
 
 // The longer side is 3400 mm, so a pixel is 5 mm. The room's top left corner is at 90, 110.
@@ -32,21 +34,18 @@ fn plan_of(room_json: Str) -> Text {
   draw(assess(rooms.read(room_json), furniture.read(sets), Limits { grid: 50, steps: 100_000 }))
 }
 
-fn has_box(svg: Str, x: Int, y: Int, width: Int, height: Int, tint: Tint) -> Bool {
-  svg.contains("""
-    <rect x="{x}" y="{y}" width="{width}" height="{height}" fill="{tint.fill}"
-    """)
-}
-
 test "everything is drawn to scale, where it stands" {
   svg = plan_of(listing)
+  drawing = drawn.read(svg)
   expect svg.contains(`points="90,310 770,310 770,110 90,110"`)
-  expect has_box(svg, 90, 210, 240, 100, :furniture)
-  expect has_box(svg, 90, 120, 240, 90, :standing)
-  expect has_box(svg, 390, 110, 200, 120, :window)
-  expect has_box(svg, 390, 290, 100, 20, :radiator)
+  expect drawing.boxes(:furniture).has(rect(90, 210, 330, 310))
+  expect drawing.boxes(:standing).has(rect(90, 120, 330, 210))
+  expect drawing.boxes(:window).has(rect(390, 110, 590, 230))
+  expect drawing.boxes(:radiator).has(rect(390, 290, 490, 310))
   expect svg.contains("M 770 310 L 770 150 A 160 160 0 0 0 610 310 Z")
-  expect has_box(plan_of(listing.replace("inward", "sliding")), 610, 190, 160, 120, :door)
+
+  sliding = drawn.read(plan_of(listing.replace("inward", "sliding")))
+  expect sliding.boxes(:door).has(rect(610, 190, 770, 310))
 }
 
 test "the walls, the furniture and the standing space are measured" {
@@ -352,45 +351,6 @@ fn Drawing.expect_route(self, world: World, rows: [Row]) {
   dots = @lines.filter(line => line.starts_with("<circle"))
   expect dots.size == world.doors.size + spaces.size
   expect dots.all(dot => centres.has(@place(attribute(dot, "cx"), attribute(dot, "cy"))))
-  @expect_numbers_readable()
-}
-
-// Where a measure's digits are. Each is about 0.6 of the font's size wide, and 0.7 of it high.
-fn digits_of(line: Str) -> Rect {
-  place = attribute(line, "transform").replace("(", " ").replace(")", " ")
-  [x, y, angle] = numbers_in(place) else panic("a measure is moved and turned")
-  half = 4 * words_of(line).size
-  if angle == 0 {
-    Rect { left: x - half, bottom: y - 15, right: x + half, top: y - 5 }
-  } else {
-    Rect { left: x - 15, bottom: y - half, right: x - 5, top: y + half }
-  }
-}
-
-// Every number is written after the route, and is clear of it or on a background that hides it.
-fn Drawing.expect_numbers_readable(self) {
-  pixels = @route().map(((x, y)) => Point {
-    x: decimal(x).round().to_int() else panic("it's finite"),
-    y: decimal(y).round().to_int() else panic("it's finite"),
-  })
-
-  last_dot = @lines.find_last_where(line => line.starts_with("<circle")) else panic("there's a dot")
-  var backgrounds = List<List<Int>>()
-  for i, line in @lines {
-    if i > last_dot and line.starts_with("<rect") and attribute(line, "fill") == floor_colour {
-      backgrounds.push(["x", "y", "width", "height"].map(name => number(attribute(line, name))))
-    }
-
-    if line.contains("text-anchor") { expect i > last_dot }
-    if not line.starts_with("<g transform") { continue }
-    digits = digits_of(line)
-    corners = [Point { x: digits.left, y: digits.bottom }, Point { x: digits.right, y: digits.top }]
-    is_clear = every j, to in pixels {
-      not Rect.between(pixels[max(j - 1, 0)], to).grown(dot_radius).overlaps(digits)
-    }
-
-    expect is_clear or backgrounds.any(box => corners.all(corner => is_in_box(box, corner)))
-  }
 }
 
 // main.tests holds the printed measurements against the model, and this holds the plan to them.
@@ -404,7 +364,7 @@ test "in random rooms, the plan shows the room as listed and the furniture as pr
     report_text = report.write(assessment)
     rows = rows_of(report_text)
     svg = draw(assessment)
-    expect_legible(svg)
+    expect_legible(drawn.read(svg))
     drawing = Drawing.read(svg, world.bounds())
     drawing.expect_walls(world.walls())
     drawing.expect_fixtures(world)
@@ -430,20 +390,19 @@ fn plan_of_hall(length: Int) -> Text {
   draw(assess(room, [set], Limits { grid: 50, steps: 1_000_000 }))
 }
 
-fn count_backgrounds(svg: Str) -> Int {
-  svg.lines().count(line => line.starts_with("<rect") and attribute(line, "fill") == floor_colour)
-}
-
 test "a number moves out of the route's way, or has a plain background if there's no room to" {
   roomy = plan_of_hall(3400)
-  expect roomy.contains("translate(318 190) rotate(-90)") and count_backgrounds(roomy) == 0
-  expect count_backgrounds(plan_of_hall(17_000)) == 1
+  expect roomy.contains("translate(318 190) rotate(-90)")
+  expect drawn.read(roomy).backgrounds().is_empty()
+  expect drawn.read(plan_of_hall(17_000)).backgrounds().size == 1
 }
 
 test "a label is in the middle of its item, even where a millimetre is many pixels" {
   speck = Item { name: "A", width: 1, depth: 1, height: 1 }
-  svg = draw(assess(bare_room(8, 4), [set_of([speck])], Limits { grid: 1, steps: 1000 }))
-  expect has_box(svg, 90, 365, 85, 85, :furniture) and svg.contains("<text x='132' y='396'")
+  drawing =
+    drawn.read(draw(assess(bare_room(8, 4), [set_of([speck])], Limits { grid: 1, steps: 1000 })))
+  expect drawing.boxes(:furniture) == [rect(90, 365, 175, 450)]
+  expect drawing.texts.any(text => text.at == Point { x: 132, y: 396 })
 }
 
 fn plan_of_crates(room_side: Int, crates: [(Int, Int)]) -> Text {
@@ -454,126 +413,24 @@ fn plan_of_crates(room_side: Int, crates: [(Int, Int)]) -> Text {
 
 test "a number shrinks to fit a small item, so that it stays off its neighbour's" {
   // Each crate is 10 pixels square, and two digits are usually 16 wide.
-  svg = plan_of_crates(680, List.filled(11, (10, 10)))
-  sizes = svg.lines()
-    .filter(line => attribute(line, "text-anchor") == "middle" and words_of(line) is "10" | "11")
-    .map(line => attribute(line, "font-size"))
-  expect sizes == ["8", "8"]
-}
-
-// A digit is about 0.6 of the font's size wide, and 0.7 of it high. This allows a pixel for
-// rounding.
-fn is_written_within(box: [Int], label: Str) -> Bool {
-  size = attribute(label, "font-size").to_int() else 13
-  (x, y) = (number(attribute(label, "x")), number(attribute(label, "y")))
-  half_width = 3 * size * words_of(label).size
-  size >= 1
-    and 10 * (box[0] - 1) <= 10 * x - half_width
-    and 10 * x + half_width <= 10 * (box[0] + box[2] + 1)
-    and 10 * (box[1] - 1) <= 10 * y - 7 * size
-    and y <= box[1] + box[3] + 1
+  drawing = drawn.read(plan_of_crates(680, List.filled(11, (10, 10))))
+  labels = drawing.texts.filter(text => text.is_centred and text.words is "10" | "11")
+  expect labels.map(text => text.size) == [8, 8]
 }
 
 test "however small an item is drawn, its number stays within it" {
   var rng = random.new(each(600..604))
   for _ in 0..10 {
     crates = List.filled_by(1 + rng.below(15), _ => (1 + rng.below(100), 1 + rng.below(100)))
-    lines = plan_of_crates(2000 + rng.below(3000), crates).lines().map(line => "{line}")
-    boxes = List
-      .filled_by(lines.size, i => i)
-      .filter(i => attribute(lines[i], "fill") == Tint.furniture.fill)
-    for i in 0..crates.size {
-      box = ["x", "y", "width", "height"].map(name => number(attribute(lines[boxes[i]], name)))
-      label = lines[boxes[i] + 1]
-      expect words_of(label) == "{i + 1}" and is_written_within(box, label)
-    }
-  }
-}
+    drawing = drawn.read(plan_of_crates(2000 + rng.below(3000), crates))
+    bodies = drawing.patches.filter(patch => patch.paint is :furniture)
+    for i, body in bodies[..crates.size] {
+      label = drawing.texts.first_where(text => text.layer == body.layer + 1)
+        else panic("an item's number is drawn straight after it")
+      expect label.words == "{i + 1}" and label.size >= 1
 
-fn rect_of(line: Str) -> Rect {
-  (left, bottom) = (number(attribute(line, "x")), number(attribute(line, "y")))
-  (width, height) = (number(attribute(line, "width")), number(attribute(line, "height")))
-  Rect { left, bottom, right: left + width, top: bottom + height }
-}
-
-// A W is as wide as the font's size, and other characters are about 0.6 of that.
-fn letters_of(line: Str) -> Rect {
-  size = attribute(line, "font-size").to_int() else 13
-  words = words_of(line)
-  width = size * (6 * words.char_count() + 4 * words.count("W")) / 10
-  (x, y) = (number(attribute(line, "x")), number(attribute(line, "y")))
-  left = if attribute(line, "text-anchor") == "middle" { x - width / 2 } else { x }
-  Rect { left, bottom: y - 7 * size / 10, right: left + width, top: y }
-}
-
-fn dot_of(line: Str) -> Rect {
-  centre = ["cx", "cy"].map(
-    name => decimal(attribute(line, name)).round().to_int() else panic("it's finite")
-  )
-  Rect { left: centre[0], bottom: centre[1], right: centre[0], top: centre[1] }.grown(dot_radius)
-}
-
-// A measure's line, and its two ticks.
-fn strokes_of(path: Str) -> List<Rect> {
-  [x1, y1, x2, y2, ..] = numbers_in(attribute(path, "d")) else panic("a measure has a line")
-  (from, to) = (Point { x: x1, y: y1 }, Point { x: x2, y: y2 })
-  [
-    Rect.between(from, to).grown(1),
-    Rect.between(from, from).grown(4),
-    Rect.between(to, to).grown(4),
-  ]
-}
-
-// A wall shows wherever the floor doesn't hide it.
-fn is_on_wall(box: Rect, corners: [Point]) -> Bool {
-  walls =
-    List.filled_by(corners.size, i => Rect.between(corners[i], corners[(i + 1) % corners.size]))
-  crossings = walls.count(wall => wall.left <= box.left and wall.bottom <= box.bottom < wall.top)
-  if crossings % 2 == 1 {
-    walls.any(wall => wall.grown(1).overlaps(box.grown(-1)))
-  } else {
-    walls.any(wall => wall.grown(wall_thickness).overlaps(box))
-  }
-}
-
-// No measure's number or background is on anything that would spoil either of them. Each
-// number is by its own line, which doesn't lie along another's.
-fn expect_legible(svg: Str) {
-  lines = svg.lines()
-  size =
-    numbers_in(attribute(lines.first_where(line => line.starts_with("<svg")) else "", "viewBox"))
-  page = Rect { left: 0, bottom: 0, right: size[2], top: size[3] }
-  corners = points_of(lines.first_where(line => line.starts_with("<polygon")) else "")
-  texts = lines.filter(line => line.starts_with("<text")).map(line => letters_of(line))
-  dots = lines.filter(line => line.starts_with("<circle")).map(line => dot_of(line))
-  rects = lines.filter(line => line.starts_with("<rect x"))
-  backgrounds = rects.filter(line => line.contains(floor_colour)).map(line => rect_of(line))
-  solids = rects
-    .filter(line => line.contains(Tint.furniture.fill) or line.contains(Tint.radiator.fill))
-    .map(line => rect_of(line))
-  measures = List
-    .filled_by(lines.size, i => i)
-    .filter(i => lines[i].starts_with("<g transform"))
-    .map(i => (digits_of(lines[i]).grown(1), strokes_of(lines[i - 1])))
-
-  expect texts.all(text => page.intersection(text) == text)
-  expect backgrounds.all(box => measures.count(measure => measure.0.overlaps(box)) == 1)
-  for i, (digits, strokes) in measures {
-    expect not strokes.any(stroke => texts.any(text => text.overlaps(stroke)))
-    expect digits.grown(5).overlaps(strokes[0])
-
-    box = backgrounds.first_where(background => background.overlaps(digits))?.spanning(digits)
-      else digits
-    expect page.intersection(box) == box
-    expect not is_on_wall(box, corners)
-    expect not texts.any(text => text.overlaps(box))
-    expect not dots.any(dot => dot.overlaps(box))
-    expect not solids.any(solid => solid.overlaps(box))
-    for (other_digits, other_strokes) in measures[..i] + measures[i + 1..] {
-      shared = strokes[0].intersection(other_strokes[0])
-      expect shared.is_empty() or max(shared.width(), shared.height()) <= 2
-      expect not other_digits.overlaps(box)
-      expect not other_strokes.any(stroke => stroke.overlaps(box))
+      // This allows a pixel for rounding.
+      expect is_within(label.box, body.box.grown(1))
     }
   }
 }
@@ -591,9 +448,9 @@ fn assess_bedroom(room_json: Str, sets_json: Str = bedrooms) -> Assessment {
 
 // The numbers in the drawing, smallest first.
 fn legible_numbers(room_json: Str) -> List<Int> {
-  svg = draw(assess_bedroom(room_json))
-  expect_legible(svg)
-  svg.lines().filter(line => line.starts_with("<g")).map(line => number(words_of(line))).sorted()
+  drawing = drawn.read(draw(assess_bedroom(room_json)))
+  expect_legible(drawing)
+  drawing.measures.map(measure => measure.millimetres()).sorted()
 }
 
 test "two standing spaces that share floor are both measured" {
@@ -689,7 +546,7 @@ test "in awkward rooms, every measurement can be read" {
     sets_json = bedrooms.replace("Wardrobe", if i % 4 == 0 { "WWWWWWWW" } else { "Wardrobe" })
     assessment = assess_bedroom(awkward_room(edit rng), sets_json)
     (svg, report_text) = (draw(assessment), report.write(assessment))
-    expect_legible(svg)
+    expect_legible(drawn.read(svg))
 
     walls = assessment.room.outline.walls.map(wall => {
       facing = wall.frame().facing
