@@ -3,6 +3,9 @@
 import ../geometry { Point, Rect }
 import ../printed { number }
 
+// A wall is drawn this far out from the floor.
+pub const wall_thickness = 9
+
 pub data Drawing {
   page: Rect,
   outlines: List<List<Point>> = [],  // The corners of the walls, and those of the floor.
@@ -83,6 +86,8 @@ pub fn Drawing.boxes(self, paint: Paint) -> List<Rect> {
 pub fn Drawing.backgrounds(self) -> List<Patch> {
   @patches.filter(patch => patch.paint is :background)
 }
+
+pub fn Drawing.words(self) -> List<Text> { @texts.map(text => text.words) }
 
 pub fn Position.pixel(self) -> Point { Point { x: rounded(@x), y: rounded(@y) } }
 
@@ -177,7 +182,7 @@ fn attribute(line: Str, name: Str) -> Text { (line.cut_text(" {name}=\"").1 else
 
 const separators = ascii_set(" ,()")
 
-fn numbers_in(text: Str) -> List<Int> {
+pub fn numbers_in(text: Str) -> List<Int> {
   text.split_in(separators).filter_map(word => word.to_int())
 }
 

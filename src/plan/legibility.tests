@@ -1,8 +1,6 @@
 // Checks that the numbers on a saved plan can be read, going by the drawing alone.
 import ../geometry { Point, Rect }
-import ./drawn { Drawing, Measure, is_within }
-
-pub const wall_thickness = 9
+import ./drawn { Drawing, Measure, is_within, wall_thickness }
 
 // A number keeps this far from the middle of the route's line.
 const route_margin = 5
