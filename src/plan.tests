@@ -1,6 +1,6 @@
 import random
 import ./assessment { assess }
-import ./furniture { Space }
+import ./furniture { Item, Space }
 import ./listings { Pair, door_json, rectangle, room_json }
 import ./model/bridge { assess_world }
 import ./model/generator { Layout, random_world }
