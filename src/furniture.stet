@@ -64,7 +64,8 @@ pub fn Item.is_twin_of(self, other: Item) -> Bool {
     == (other.width, other.depth, other.height, other.space, other.sideways)
 }
 
-// The floor that an item takes up. A standing space that it doesn't need is empty.
+// The floor that an item takes up. Its standing spaces are the one in front, `one_side` and
+// `other_side`, and any that it doesn't need is empty.
 pub data Footprint { body: Rect, spaces: [Rect; 3] }
 
 // The frame's origin is the back corner on the item's `one_side`.
@@ -83,6 +84,11 @@ pub fn Item.footprint(self, frame: Frame) -> Footprint {
       frame.rect(@width, setback, other_side, @depth - setback),
     ],
   }
+}
+
+// Which way each of a footprint's standing spaces reaches from an item in this frame.
+pub fn space_directions(frame: Frame) -> [Direction; 3] {
+  [frame.facing, frame.across().opposite(), frame.across()]
 }
 
 pub fn Footprint.area(self) -> Int { @body.area() + @spaces.sum(space => space.area()) }

@@ -1,16 +1,14 @@
 // A plan to scale, as an SVG file. Numbers that place things on the page are in pixels.
-part measures
-
 import markup
 import ./arrangement { Arrangement }
 import ./assessment { Assessment }
-import ./geometry { Direction, Frame, Length, Point, Rect }
+import ./geometry { Length, Point, Rect }
 import ./lanes { Lane }
-import ./outline { Outline, Wall }
+import ./outline { Wall }
 import ./plan/labels { label }
+import ./plan/measures { Measure, Measures }
 import ./plan/page {
-  Page, PixelRect, border, char_width, digit_height, font_size, margin, plan_size, text_width,
-  wall_thickness,
+  Page, PixelRect, border, char_width, font_size, margin, plan_size, text_width, wall_thickness,
 }
 import ./plan/route { Centre, Route, dot_radius }
 import ./report
@@ -18,10 +16,6 @@ import ./room { Door, Room, Span }
 
 const line_height = 20
 const route_thickness = 3
-
-// How far behind a wall its measurement's line may be, best first. The negative ones are in the
-// room.
-const wall_offsets = [32, 28, 36, 24, 40, 20, 16, -12, -16, -20, -24, -28, -32]
 
 const ink = "#26303a"
 const route_colour = "#7a3fc4"
@@ -47,19 +41,18 @@ pub fn draw(assessment: Assessment) -> Text {
   var parts: List<Html> = [draw_heading(heading), draw_floor(page, room)]
   if evidence is some(arrangement) { parts.extend(draw_spaces(page, arrangement)) }
 
-  (reaches, lengths) = place_measures(page, room, evidence, route)
-  drawn_lengths = lengths.filter_map(length => length)
+  Measures { reaches, lengths, unmeasured } = Measures.place(page, room, evidence, route)
 
   // A route runs over the swings, and under all the writing.
   parts.extend(room.doors.map(door => draw_door_swing(page, door)))
   if route is some(walked) {
     parts.extend(draw_route(page, walked))
-    parts.extend(draw_backgrounds(page, walked, reaches + drawn_lengths))
+    parts.extend(draw_backgrounds(page, walked, reaches + lengths))
   }
 
-  parts.extend(reaches.map(reach => reach.draw(Tint.standing.stroke)))
+  parts.extend(reaches.map(reach => draw_measure(reach, Tint.standing.stroke)))
   if evidence is some(arrangement) { parts.extend(draw_furniture(page, arrangement)) }
-  parts.extend(draw_fixtures(page, room) + drawn_lengths.map(length => length.draw(ink)))
+  parts.extend(draw_fixtures(page, room) + lengths.map(length => draw_measure(length, ink)))
   parts.push(draw_key(page.bounds, evidence?.set.route, key_y))
 
   rows = evidence.map(arrangement => report.measurements(arrangement)) else []
@@ -67,9 +60,8 @@ pub fn draw(assessment: Assessment) -> Text {
   parts.extend(schedule)
 
   var bottom = key_y + (rows.size + 2) * line_height
-  if lengths.has(none) { bottom += line_height }
-  for i, wall in room.outline.walls {
-    if lengths[i] is not none { continue }
+  if not unmeasured.is_empty() { bottom += line_height }
+  for wall in unmeasured {
     bottom += line_height
     parts.push(
       draw_text(margin, bottom, "Wall from {wall.start} to {wall.end}: {wall.length()} long")
@@ -117,83 +109,6 @@ fn draw_spaces(page: Page, evidence: Arrangement) -> List<Html> {
   spaces.map(space => draw_rect(page, space, :standing))
 }
 
-// Returns the standing spaces' measurements that have a clear place, and each wall's if it has one.
-fn place_measures(
-  page: Page,
-  room: Room,
-  evidence: Arrangement?,
-  route: Route?,
-) -> (List<Measure>, List<Measure?>) {
-  var clutter = Clutter {
-    area: page.area(),
-    solids: room.outline.walls.map(wall => wall_box(page, wall))
-      + room.radiators.map(radiator => page.box(radiator.body())),
-  }
-
-  var reaches = List<List<Measure>>()
-  if evidence is some(arrangement) {
-    for i, footprint in arrangement.footprints() {
-      clutter.solids.push(page.box(footprint.body))
-      for line in label(page, footprint.body, i + 1, arrangement.set.items[i]) {
-        clutter.labels.push(line.box())
-      }
-    }
-
-    reaches = reach_lines(page, arrangement)
-  }
-
-  if route is some(walked) {
-    clutter.solids.extend(walked.dot_boxes(page))
-    clutter.route = walked.boxes(page)
-  }
-
-  placed =
-    clutter.place(reaches + room.outline.walls.map(wall => lines_along(page, wall, room.outline)))
-  (placed[..reaches.size].filter_map(reach => reach), copy placed[reaches.size..])
-}
-
-// Each standing space is marked with how far it reaches from its item.
-fn reach_lines(page: Page, evidence: Arrangement) -> List<List<Measure>> {
-  var choices = List<List<Measure>>()
-  for i, footprint in evidence.footprints() {
-    frame = evidence.frames[i]
-    for side, space in footprint.spaces {
-      if space.is_empty() { continue }
-      choices.push(lines_across(page, space, if side == 0 { frame.facing } else { frame.across() }))
-    }
-  }
-
-  choices
-}
-
-// The lines that cross the space in this direction, from its middle outward.
-fn lines_across(page: Page, space: Rect, direction: Direction) -> List<Measure> {
-  (box, Point { x, y }) = (page.box(space), page.point(space.centre()))
-  if direction.is_horizontal() {
-    outward_from(y, box.bottom, box.top).map(at => Measure {
-      from: Point { x: box.left, y: at },
-      to: Point { x: box.right, y: at },
-      millimetres: space.width(),
-    })
-  } else {
-    outward_from(x, box.left, box.right).map(at => Measure {
-      from: Point { x: at, y: box.top },
-      to: Point { x: at, y: box.bottom },
-      millimetres: space.height(),
-    })
-  }
-}
-
-// These stop short of both edges, where a line could be taken for the next space's.
-fn outward_from(middle: Int, low: Int, high: Int) -> List<Int> {
-  var places: List<Int> = [middle]
-  for distance in 4..high - low by 4 {
-    places.extend([middle + distance, middle - distance].filter(at => low + 4 <= at <= high - 4))
-  }
-
-  places
-}
-
 fn draw_route(page: Page, route: Route) -> List<Html> {
   points = route.line.map(centre => coordinates(page, centre)).map(((x, y)) => "{x},{y}").join(" ")
   line: Html = """
@@ -218,7 +133,28 @@ fn coordinates(page: Page, centre: Centre) -> (Text, Text) {
 // The route passes behind any number that's still in its way.
 fn draw_backgrounds(page: Page, route: Route, measures: [Measure]) -> List<Html> {
   boxes = route.boxes(page)
-  measures.filter(measure => measure.runs_into(boxes)).map(measure => measure.draw_background())
+  measures
+    .filter(measure => measure.runs_into(boxes))
+    .map(measure => draw_background(measure.number_box()))
+}
+
+fn draw_background(box: PixelRect) -> Html {
+  """
+    <rect x="{box.left}" y="{box.bottom}" width="{box.width()}" height="{box.height()}" fill="{floor_colour}"/>
+
+    """
+}
+
+fn draw_measure(measure: Measure, colour: Str) -> Html {
+  Measure { from, to, millimetres, .. } = measure
+  ticks = [from, to].map(at => "M {at.x - 4} {at.y + 4} l 8 -8").join(" ")
+  Point { x, y } = measure.anchor()
+  place = "translate({x} {y}) rotate({if measure.is_level() { 0 } else { -90 }})"
+  """
+    <path d="M {from.x} {from.y} L {to.x} {to.y} {ticks}" fill="none" stroke="{colour}"/>
+    <g transform="{place}">{draw_centred(Point { x: 0, y: -5 }, "{millimetres}", colour)}</g>
+
+    """
 }
 
 fn draw_lanes(page: Page, found: [Lane], span: Span, tint: Tint) -> Html {
@@ -280,39 +216,6 @@ fn draw_fixtures(page: Page, room: Room) -> List<Html> {
 fn draw_opening(page: Page, span: Span, tint: Tint) -> Html {
   outside = page.near(span.end(), span.frame.facing.opposite(), wall_thickness)
   draw_box(Rect.between(page.point(span.frame.origin), outside), tint, "1")
-}
-
-// What a wall may cover, along with the corner at each end.
-fn wall_box(page: Page, wall: Wall) -> Rect {
-  outward = wall.frame().facing.opposite()
-  faces = [0, wall_thickness].map(
-    depth => Rect.between(
-      page.near(wall.start, outward, depth),
-      page.near(wall.end, outward, depth),
-    )
-  )
-  faces[0].grown(wall_thickness).intersection(faces[1].grown(wall_thickness))
-}
-
-// The lines that could measure a wall. None is nearer to a wall that's straight across from this
-// one, or it would seem to measure that.
-fn lines_along(page: Page, wall: Wall, outline: Outline) -> List<Measure> {
-  frame = wall.frame()
-  longest = max(page.bounds.width(), page.bounds.height())
-  band = frame.rect(0, -longest - 1, wall.length(), 2 * longest + 2)
-  var behind = longest, ahead = longest
-  for other in outline.walls {
-    if not other.cuts(band) { continue }
-    gap = wall.start.distance_to(other.start, frame.facing)
-    if gap < 0 { behind = min(behind, -gap) } else if gap > 0 { ahead = min(ahead, gap) }
-  }
-
-  offsets = wall_offsets.filter(offset => -page.pixels(ahead) < 2 * offset < page.pixels(behind))
-  offsets.map(offset => Measure {
-    from: page.near(wall.start, frame.facing, -offset),
-    to: page.near(wall.end, frame.facing, -offset),
-    millimetres: wall.length(),
-  })
 }
 
 // Anything that's only kept clear is see-through, since such areas may overlap.

@@ -1,6 +1,7 @@
 import random
 import ./assessment { assess }
 import ./furniture { Item, Space }
+import ./geometry { Frame }
 import ./listings { Pair, door_json, rectangle, room_json }
 import ./model/bridge { assess_world }
 import ./model/generator { Layout, random_world }
