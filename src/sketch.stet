@@ -1,24 +1,34 @@
 // A rough plan in characters, for the terminal. Each character shows what's at its centre, unless
 // that would lose a wall or a radiator.
 import ./arrangement { Arrangement }
-import ./furniture { Footprint }
-import ./geometry { Point, Rect }
+import ./geometry { Direction, Point, Rect }
 import ./room { Radiator, Room, Span }
 
 const max_columns = 70
 const max_rows = 32
 const legend = "· standing space   / door   ░ radiator   ═ window"
 
-// The columns and rows to the characters on the left, on the right, above and below.
-const neighbours = [(-1, 0), (1, 0), (0, -1), (0, 1)]
+// The place of one character. Rows are counted downward.
+data Cell { column: Int, row: Int }
+
+fn Cell.moved(self, right: Int, down: Int) -> Cell {
+  Cell { column: @column + right, row: @row + down }
+}
+
+fn Cell.next(self, direction: Direction) -> Cell { @moved(direction.dx, -direction.dy) }
 
 // The room's bounds, with one character to spare all round for the walls. A character is about
 // twice as high as it's wide, so it stands for `scale` millimetres across and twice that down.
-data Sheet { bounds: Rect, scale: Int }
+data Sheet { room: read Room, bounds: Rect, scale: Int }
 
-fn Sheet.fitting(bounds: Rect) -> Sheet {
+fn Sheet.new(room: Room) -> Sheet {
+  bounds = room.outline.bounds()
+  Sheet { room, bounds, scale: scale_for(bounds) }
+}
+
+fn scale_for(bounds: Rect) -> Int {
   least = max(bounds.width().ceil_div(max_columns), bounds.height().ceil_div(2 * max_rows))
-  Sheet { bounds, scale: if least < 25 { least } else { least.round_up(25) } }
+  if least < 25 { least } else { least.round_up(25) }
 }
 
 fn Sheet.columns(self) -> Int { @bounds.width().ceil_div(@scale) + 2 }
@@ -26,18 +36,20 @@ fn Sheet.columns(self) -> Int { @bounds.width().ceil_div(@scale) + 2 }
 fn Sheet.rows(self) -> Int { @bounds.height().ceil_div(2 * @scale) + 2 }
 
 // The square millimetre at a character's centre.
-fn Sheet.sample(self, column: Int, row: Int) -> Rect {
-  left = @bounds.left + (column - 1) * @scale + @scale / 2
-  bottom = @bounds.top - (2 * row - 1) * @scale
+fn Sheet.sample(self, cell: Cell) -> Rect {
+  left = @bounds.left + (cell.column - 1) * @scale + @scale / 2
+  bottom = @bounds.top - (2 * cell.row - 1) * @scale
   Rect { left, bottom, right: left + 1, top: bottom + 1 }
 }
 
 // All that a character stands for.
-fn Sheet.cell(self, column: Int, row: Int) -> Rect {
-  left = @bounds.left + (column - 1) * @scale
-  bottom = @bounds.top - 2 * row * @scale
+fn Sheet.extent(self, cell: Cell) -> Rect {
+  left = @bounds.left + (cell.column - 1) * @scale
+  bottom = @bounds.top - 2 * cell.row * @scale
   Rect { left, bottom, right: left + @scale, top: bottom + 2 * @scale }
 }
+
+fn Sheet.is_on_floor(self, cell: Cell) -> Bool { @room.outline.contains(@sample(cell)) }
 
 // How many millimetres a character reaches at right angles to this stretch of wall.
 fn Sheet.thickness(self, span: Span) -> Int {
@@ -45,20 +57,14 @@ fn Sheet.thickness(self, span: Span) -> Int {
 }
 
 pub fn draw(evidence: Arrangement) -> Text {
-  sheet = Sheet.fitting(evidence.room.outline.bounds())
+  sheet = Sheet(evidence.room)
   footprints = evidence.footprints()
-  drawn = footprints.map(footprint => Footprint {
-    ..footprint,
-    body: sheet.clear_of_radiators(evidence.room, footprint.body),
+  boxes = footprints.map(footprint => sheet.box_for(footprint.body))
+  spaces = footprints.flat_map(footprint => footprint.spaces.filter(space => not space.is_empty()))
+  var rows = List.filled_by(sheet.rows(), row => {
+    List.filled_by(sheet.columns(), column => sheet.symbol(Cell { column, row }, boxes, spaces))
   })
 
-  var rows = List.filled_by(
-    sheet.rows(),
-    row => List.filled_by(
-      sheet.columns(),
-      column => sheet.symbol(evidence.room, drawn, column, row),
-    ),
-  )
   var unnumbered = List<Text>()
   for i, footprint in footprints {
     number: Text = "{i + 1}"
@@ -86,19 +92,23 @@ fn ruler(millimetres: Int, columns: Int) -> Text {
   "←{"─".repeat(dashes / 2)}{label}{"─".repeat(dashes - dashes / 2)}→"
 }
 
-fn Sheet.symbol(self, room: Room, footprints: [Footprint], column: Int, row: Int) -> Char {
-  spot = @sample(column, row)
-  if not room.outline.contains(spot) { return @wall_symbol(room, column, row) }
-  if footprints.first_where(footprint => @shows(room, footprint.body, column, row)) is some(item) {
-    is_edge =
-      neighbours.map(((right, down)) => not @shows(room, item.body, column + right, row + down))
-    return box_symbol(is_edge[0], is_edge[1], is_edge[2], is_edge[3])
+// `boxes` are where the items are drawn, and `spaces` are their standing spaces.
+fn Sheet.symbol(self, cell: Cell, boxes: [Rect], spaces: [Rect]) -> Char {
+  if not @is_on_floor(cell) { return @wall_symbol(cell) }
+  if boxes.first_where(box => @shows(cell, box)) is some(box) {
+    return box_symbol(
+      is_left: not @shows(cell.next(:left), box),
+      is_right: not @shows(cell.next(:right), box),
+      is_top: not @shows(cell.next(:up), box),
+      is_bottom: not @shows(cell.next(:down), box),
+    )
   }
 
-  if room.radiators.any(radiator => @radiator_area(radiator).overlaps(spot)) { return '░' }
-  if @has_thin_wall(room, column, row) { return '█' }
-  if room.doors.any(door => door.is_obstructed_by(spot)) { return '/' }
-  if footprints.any(footprint => footprint.is_obstructed_by(spot)) { '·' } else { ' ' }
+  spot = @sample(cell)
+  if @room.radiators.any(radiator => @radiator_area(radiator).overlaps(spot)) { return '░' }
+  if @has_thin_wall(cell) { return '█' }
+  if @room.doors.any(door => door.is_obstructed_by(spot)) { return '/' }
+  if spaces.any(space => space.overlaps(spot)) { '·' } else { ' ' }
 }
 
 // A radiator may be too shallow to reach any character's centre, so it's drawn at least one deep.
@@ -107,38 +117,37 @@ fn Sheet.radiator_area(self, radiator: Radiator) -> Rect {
 }
 
 // An item is drawn a row or a column shorter on each side where it would cover some of a radiator.
-fn Sheet.clear_of_radiators(self, room: Room, body: Rect) -> Rect {
-  var drawn = body
-  for radiator in room.radiators {
+fn Sheet.box_for(self, body: Rect) -> Rect {
+  var box = body
+  for radiator in @room.radiators {
     common = body.intersection(@radiator_area(radiator))
     is_covered = not common.is_empty() and any row in 0..@rows() {
-      any column in 0..@columns() { @shows(room, common, column, row) }
+      any column in 0..@columns() { @shows(Cell { column, row }, common) }
     }
 
     if is_covered {
-      drawn = drawn.intersection(body.moved(radiator.span.frame.facing, @thickness(radiator.span)))
+      box = box.intersection(body.moved(radiator.span.frame.facing, @thickness(radiator.span)))
     }
   }
 
-  drawn
+  box
 }
 
-fn Sheet.shows(self, room: Room, body: Rect, column: Int, row: Int) -> Bool {
-  body.overlaps(@sample(column, row)) and not @has_thin_wall(room, column, row)
+fn Sheet.shows(self, cell: Cell, box: Rect) -> Bool {
+  box.overlaps(@sample(cell)) and not @has_thin_wall(cell)
 }
 
 // For a character whose centre is on the floor: whether a partition crosses it, on the way to a
 // neighbour whose centre is on the floor too.
-fn Sheet.has_thin_wall(self, room: Room, column: Int, row: Int) -> Bool {
-  neighbours.any(((right, down)) => {
-    next = @sample(column + right, row + down)
-    way = @sample(column, row)
-      .including(Point { x: next.left, y: next.bottom })
-      .including(Point { x: next.right, y: next.top })
-    room.outline.contains(next) and not room.outline.contains(way.intersection(@cell(column, row)))
+fn Sheet.has_thin_wall(self, cell: Cell) -> Bool {
+  Direction.all.any(direction => {
+    next = @sample(cell.next(direction))
+    way = @sample(cell).spanning(next).intersection(@extent(cell))
+    @room.outline.contains(next) and not @room.outline.contains(way)
   })
 }
 
+// The character for a part of a box, by which of the box's edges it's on.
 table box_symbol(is_left: Bool, is_right: Bool, is_top: Bool, is_bottom: Bool) -> Char {
   true  | true  | _     | _     => '▒'
   _     | _     | true  | true  => '▒'
@@ -151,16 +160,15 @@ table box_symbol(is_left: Bool, is_right: Bool, is_top: Bool, is_bottom: Bool) -
   _     | _     | _     | _     => '│'
 }
 
-fn Sheet.wall_symbol(self, room: Room, column: Int, row: Int) -> Char {
-  spot = @sample(column, row)
-  if room.doors.any(door => @is_in_wall(door.span, spot)) { return ' ' }
-  if room.windows.first_where(window => @is_in_wall(window.span, spot)) is some(window) {
+fn Sheet.wall_symbol(self, cell: Cell) -> Char {
+  spot = @sample(cell)
+  if @room.doors.any(door => @is_in_wall(door.span, spot)) { return ' ' }
+  if @room.windows.first_where(window => @is_in_wall(window.span, spot)) is some(window) {
     return if window.span.frame.facing.is_horizontal() { '║' } else { '═' }
   }
 
-  is_by_floor = [-1, 0, 1].any(
-    right => [-1, 0, 1].any(down => room.outline.contains(@sample(column + right, row + down)))
-  )
+  is_by_floor =
+    [-1, 0, 1].any(right => [-1, 0, 1].any(down => @is_on_floor(cell.moved(right, down))))
   if is_by_floor { '█' } else { ' ' }
 }
 

@@ -87,7 +87,7 @@ test "in a crowded row, every number is on its own item, and any that's left out
   for _ in 0..50 {
     items = List.filled_by(1 + rng.below(most), _ => crate(1 + rng.below(600)))
     room = bare_room(items.sum(item => item.width) + rng.below(2) * rng.below(5000), 2000)
-    scale = Sheet.fitting(room.outline.bounds()).scale
+    scale = scale_for(room.outline.bounds())
     (picture, some(note)) = sketch_of_row(room, items).cut_text(legend) else panic("it has a key")
     numerals = picture.lines()[1..].flat_map(line => numerals_in(line))
     listed = numerals_in(note).map(numeral => numeral.value)
@@ -138,7 +138,7 @@ test "a partition of any thickness is drawn without a gap, where it stands" {
     }
 
     room = divided_room(width, depth, partition)
-    scale = Sheet.fitting(room.outline.bounds()).scale
+    scale = scale_for(room.outline.bounds())
     rows = sketch_of_row(room, [crate(300)]).lines()[1..].map(line => line.char_list())
     (left, right) = (partition.left / scale + 1, (partition.right - 1) / scale + 1)
     top = (depth - partition.top) / (2 * scale) + 1
@@ -179,33 +179,38 @@ test "an item's box is whole, and has just the characters of its floor that aren
   for _ in 0..100 {
     evidence = crate_by_radiators(edit rng)
     (room, body) = (evidence.room, evidence.footprints()[0].body)
-    sheet = Sheet.fitting(room.outline.bounds())
+    sheet = Sheet(room)
     rows = draw(evidence).lines()[1..].map(line => line.char_list())
-    number = Point {
-      x: body.centre().x / sheet.scale + 1,
-      y: (sheet.bounds.top - body.centre().y) / (2 * sheet.scale) + 1,
+    number = Cell {
+      column: body.centre().x / sheet.scale + 1,
+      row: (sheet.bounds.top - body.centre().y) / (2 * sheet.scale) + 1,
     }
 
-    expect rows[number.y][number.x] == '1'
+    expect rows[number.row][number.column] == '1'
 
-    var own = Set<Point>(), is_shortened = false
-    for y in 0..sheet.rows() {
-      for x in 0..sheet.columns() {
-        is_on_item = body.overlaps(sheet.sample(x, y))
-        if sheet.symbol(room, [], x, y) == '░' {
-          expect rows[y][x] == '░' or Point { x, y } == number
+    var own = Set<Cell>(), is_shortened = false
+    for row in 0..sheet.rows() {
+      for column in 0..sheet.columns() {
+        cell = Cell { column, row }
+        is_on_item = body.overlaps(sheet.sample(cell))
+        if sheet.symbol(cell, [], []) == '░' {
+          expect rows[row][column] == '░' or cell == number
           if is_on_item { is_shortened = true }
         } else if is_on_item {
-          own.add(Point { x, y })
+          own.add(cell)
         }
       }
     }
 
-    for at in own {
-      is_edge =
-        neighbours.map(((right, down)) => not own.has(Point { x: at.x + right, y: at.y + down }))
-      expect at == number
-        or rows[at.y][at.x] == box_symbol(is_edge[0], is_edge[1], is_edge[2], is_edge[3])
+    for cell in own {
+      Cell { column, row } = cell
+      symbol = box_symbol(
+        is_left: not own.has(Cell { column: column - 1, row }),
+        is_right: not own.has(Cell { column: column + 1, row }),
+        is_top: not own.has(Cell { column, row: row - 1 }),
+        is_bottom: not own.has(Cell { column, row: row + 1 }),
+      )
+      expect cell == number or rows[row][column] == symbol
     }
 
     if is_shortened { shortened += 1 }
@@ -348,7 +353,7 @@ test "in random rooms, each character shows what the printed measurements put at
 
     rows = rows_of(report_text)
     bounds = world.bounds()
-    Scene { world, rows, bounds, scale: Sheet.fitting(bounds).scale }.expect_shown_by(sketch)
+    Scene { world, rows, bounds, scale: scale_for(bounds) }.expect_shown_by(sketch)
     if rows.size > 1 { furnished += 1 }
   }
 
