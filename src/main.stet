@@ -64,6 +64,8 @@ fn check_inputs(options: Options, listed: Room, sets: [FurnitureSet]) {
     }
   }
 
+  // The room's other faults are refused as it's read. This one is left until here, since every
+  // other refusal has to come before it, including those of the sets and of --svg.
   partitions.check(listed) catch e {
     fail Failure { exit: :bad_input, message: "{options.room}: {e}" }
   }

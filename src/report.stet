@@ -18,7 +18,7 @@ pub fn write(assessment: Assessment) -> Text {
   sections.join("\n")
 }
 
-// A headline, and then a line for each set that could still change it.
+// A headline, and then a line for each description that an undecided set could still earn instead.
 pub fn verdict(assessment: Assessment) -> List<Text> {
   claim result.size >= 1 and (result.size > 1) == assessment.is_in_doubt()
   claim if assessment.earned() is some(evidence) {
