@@ -5,8 +5,8 @@ import ./budget { Budget, OutOfSteps }
 import ./floor { Floor }
 import ./furniture { Item }
 import ./geometry { Frame, Point }
+import ./proofs/shapes { shape_for, shape_is_served, shape_of }
 import ./rules { is_sound, keeps_route, serves, stands_beside_host }
-import ./shapes { shape_for, shape_is_served, shape_of }
 import ./walker { Walker }
 
 pub fn tidy(found: Arrangement) -> Arrangement {

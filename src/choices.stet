@@ -1,7 +1,7 @@
 // The positions that are still open to one item during a search. They're kept as runs along its
 // tracks, so a fine grid costs little more than a coarse one.
 import ./furniture { Footprint }
-import ./shapes { Shape, shape_of }
+import ./proofs/shapes { Shape, shape_of }
 import ./tracks { Track }
 
 // A track's index, and a position on it.

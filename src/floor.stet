@@ -2,15 +2,15 @@
 import ./budget { Budget }
 import ./furniture { Footprint }
 import ./geometry { Point, Rect }
-import ./regions { Region }
-import ./room { Room }
-import ./rules { is_walk, joins_doors }
-import ./shapes { Area, Shape, area_of, shape_of }
-import ./walker { Walker, visits }
-import ./walks {
+import ./proofs/shapes { Area, Shape, area_of, shape_of }
+import ./proofs/walks {
   covers_square, is_in, keeps_to, keeps_to_one, passes, keeps_within, leads_to, leads_to_goals,
   stays_off, stops_in,
 }
+import ./regions { Region }
+import ./room { Room }
+import ./rules { is_walk, joins_doors }
+import ./walker { Walker, visits }
 
 // The patches and the goals are blocks of the walker's positions, and the first goal is a door.
 // Some patches may be outside the room, but no door leads to those. `solids` counts the walls,

@@ -2,7 +2,7 @@
 // patches, so a large room costs no more than a small one.
 import ./budget { Budget }
 import ./geometry { Point, Rect }
-import ./walks { are_parted, is_in }
+import ./proofs/walks { are_parted, is_in }
 
 // Each patch but the first adjoins an earlier one, whose index is in `came_from`.
 pub type Region { pub readonly patches: List<Rect>, came_from: List<Size> }

@@ -1,4 +1,6 @@
 // A room with its doors, windows and radiators, and the file that lists them.
+part proofs/room
+
 import json { Json }
 import ./geometry { Coordinate, Frame, Gap, Length, Point, Rect }
 import ./lanes { Lane, are_on }
@@ -104,11 +106,6 @@ fn Door.would_need(self, rect: Rect) -> Bool {
   prove door_needs(self, near_x, near_y) == (dx * dx + dy * dy < @span.width * @span.width)
 
   dx * dx + dy * dy < @span.width * @span.width
-}
-
-proof fn is_no_nearer(dx: Int, dy: Int, across: Int, forward: Int) {
-  require (0 <= dx <= across and 0 <= dy <= forward) or (0 <= dx <= forward and 0 <= dy <= across)
-  claim dx * dx + dy * dy <= across * across + forward * forward
 }
 
 // `sill` is a height above the floor, and `clearance` is how far into the room tall items keep off.

@@ -4,9 +4,9 @@ import ./budget { Budget }
 import ./furniture { Footprint, Item }
 import ./geometry { Direction, Frame, Length, Rect }
 import ./outline { Wall }
+import ./proofs/shapes { Shape, shape_for, shape_of }
 import ./room { Room }
 import ./rules { begins, is_on_grid, is_on_grid_of, may_stand, offset }
-import ./shapes { Shape, shape_for, shape_of }
 
 // A row of positions one grid step apart, numbered from 0. `first` and `footprint` are position
 // 0's.

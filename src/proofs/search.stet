@@ -2,6 +2,42 @@
 // tracks, those spots don't clash or spoil its walk, and twins can swap until they're in order.
 part of search
 
+// Each piece has a spot on its tracks, and none clashes with another.
+spec fn is_solution(pieces: [Piece], spots: [Spot]) -> Bool {
+  spots.size == pieces.size and every i, piece in pieces {
+    is_on_tracks(piece.tracks, spots[i]) and every j, other in pieces {
+      i == j
+        or not clashes_at(other.tracks, spots[j], piece.tracks[spots[i].0].shape_at(spots[i].1))
+    }
+  }
+}
+
+// It's a solution in which each twin comes after the one before.
+spec fn is_sought(pieces: [Piece], spots: [Spot]) -> Bool {
+  is_solution(pieces, spots) and every j in 0..pieces.size {
+    every i in 0..j {
+      pieces[i].first_twin != pieces[j].first_twin or spots[i] < spots[j]
+    }
+  }
+}
+
+// If there has to be a route, this walk is one with the pieces at these spots.
+spec fn leaves_way(pieces: [Piece], spots: [Spot], bare: Floor?, walk: [Point]) -> Bool {
+  floor = bare else return true
+  floor.allows(walk) and spots.size == pieces.size and every i, piece in pieces {
+    is_served_at(piece.tracks, spots[i], floor.walker.width, walk)
+  }
+}
+
+spec fn is_served_at(found: [Track], spot: Spot, width: Int, walk: [Point]) -> Bool {
+  opaque
+  spot.0 < found.size and found[spot.0].shape_at(spot.1).is_served(width, walk)
+}
+
+spec fn allows(choices: [Choices], spots: [Spot]) -> Bool {
+  spots.size == choices.size and every i, open in choices { open.has(spots[i]) }
+}
+
 // What `propose` knows of the pieces that it has made so far.
 spec fn stand_for(pieces: [Piece], room: Room, items: [Item], grid: Length) -> Bool {
   pieces.size <= items.size

@@ -1,6 +1,6 @@
 // Walks as the search's claims speak of them: by the positions that the walker passes through.
-import ./geometry { Length, Point, Rect }
-import ./rules { is_walk, sweeps, treads_on }
+import ../geometry { Length, Point, Rect }
+import ../rules { is_walk, sweeps, treads_on }
 
 pub spec fn passes(walk: [Point], x: Int, y: Int) -> Bool { treads_on(1, walk, x, y) }
 

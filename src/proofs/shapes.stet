@@ -1,8 +1,8 @@
 // Footprints as the search's claims speak of them, in exact numbers that can't overflow.
-import ./furniture { Footprint, Item }
-import ./geometry { Direction, Frame, Length, Point, Rect }
-import ./room { Room }
-import ./rules { is_on_grid, keeps_off, nests, serves, treads_on }
+import ../furniture { Footprint, Item }
+import ../geometry { Direction, Frame, Length, Point, Rect }
+import ../room { Room }
+import ../rules { is_on_grid, keeps_off, nests, serves, treads_on }
 
 pub spec data Area { left: Int, bottom: Int, right: Int, top: Int }
 pub spec data Shape { body: Area, front: Area, one_side: Area, other_side: Area }
