@@ -28,7 +28,7 @@ pub spec fn are_on(lanes: [Lane], frame: Frame, x: Int, y: Int) -> Bool {
 
 // The lanes lie side by side, in order from the frame's origin.
 pub fn find(outline: Outline, frame: Frame, width: Length, depth: Length) -> List<Lane> {
-  proved require is_boundary(outline.walls, frame, width) and is_in_range(frame)
+  proved require is_boundary(outline.walls, frame, width) and starts_at_coordinates(frame)
   claim every x: Int, y: Int {
     are_on(result, frame, x, y)
       == (0 <= frame.across_to(x, y) < width
@@ -95,6 +95,6 @@ fn Lane.first_part(self, limits: [Lane]) -> Lane {
   Lane { from: @from, to: nearer.map(limit => limit.from).min() else to, depth: nearest.depth }
 }
 
-spec fn is_in_range(frame: Frame) -> Bool {
+spec fn starts_at_coordinates(frame: Frame) -> Bool {
   Coordinate.of(frame.origin.x) is not none and Coordinate.of(frame.origin.y) is not none
 }

@@ -31,7 +31,7 @@ pub fn Wall.has(self, point: Point) -> Bool {
   line.left <= point.x <= line.right and line.bottom <= point.y <= line.top
 }
 
-fn Wall.is_in_range(self) -> Bool {
+fn Wall.ends_are_coordinates(self) -> Bool {
   [@start.x, @start.y, @end.x, @end.y].all(number => Coordinate.of(number) is not none)
 }
 
@@ -57,7 +57,7 @@ fn Wall.is_left_of(self, x: Int, y: Int) -> Bool {
 }
 
 pub type Outline { pub readonly walls: List<Wall> }
-  where is_loop(walls), walls.all(wall => wall.is_in_range())
+  where is_loop(walls), walls.all(wall => wall.ends_are_coordinates())
   claim every wall in @walls { is_boundary(@walls, wall.frame(), wall.exact_length()) }
 
 // All along this stretch, the room is in front of the frame and isn't behind it.

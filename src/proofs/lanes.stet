@@ -10,7 +10,7 @@ proof fn shelter_is_a_wall(
   x: Int,
   y: Int,
 ) {
-  require is_boundary(outline.walls, frame, width) and is_in_range(frame)
+  require is_boundary(outline.walls, frame, width) and starts_at_coordinates(frame)
   require 0 <= frame.across_to(x, y) < width and 0 <= frame.forward_to(x, y) < depth
   claim is_sheltered(outline, frame, x, y) == any wall in outline.walls {
     lane_up_to(wall, frame) is some(lane)

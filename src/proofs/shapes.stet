@@ -126,7 +126,7 @@ pub proof fn shape_is_served(item: Item, frame: Frame, width: Length, walk: [Poi
 }
 
 // A frame on the grid is near enough to the origin for code to work out the item's footprint.
-pub proof fn is_in_range(room: Room, item: Item, frame: Frame, grid: Length) {
+pub proof fn grid_frame_is_near_origin(room: Room, item: Item, frame: Frame, grid: Length) {
   require is_on_grid(room, item, frame, grid)
   claim frame.origin.x.abs() <= 500_000 + item.width + item.depth
     and frame.origin.y.abs() <= 500_000 + item.width + item.depth
@@ -144,8 +144,8 @@ pub proof fn shapes_are_apart(
   require keeps_off(item, frame, other, other_frame) and keeps_off(other, other_frame, item, frame)
   claim not shape_for(item, frame).clashes_with(shape_for(other, other_frame))
 
-  is_in_range(room, item, frame, grid)
-  is_in_range(room, other, other_frame, grid)
+  grid_frame_is_near_origin(room, item, frame, grid)
+  grid_frame_is_near_origin(room, other, other_frame, grid)
   (footprint, other_footprint) = (item.footprint(frame), other.footprint(other_frame))
   prove shape_of(footprint) == shape_for(item, frame)
   prove shape_of(other_footprint) == shape_for(other, other_frame)
