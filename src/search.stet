@@ -1,6 +1,6 @@
 // Looks for an arrangement of one set. It tries each item at the first of its choices. While some
-// of them clash, it halves the choices of one, and rules out whatever that leaves no room for.
-// It does the same while they leave no route.
+// of them clash, or they leave no route, it halves the choices of one, and rules out whatever that
+// leaves no room for.
 part proofs/search
 
 import ./arrangement { Arrangement }
@@ -39,7 +39,7 @@ pub fn arrange(room: Room, set: FurnitureSet, limits: Limits) -> Outcome {
   )
 }
 
-data Proposal { frames: List<Frame>, walk: List<Point> = [] }
+data Proposal { frames: List<Frame>, walk: List<Point> }
 
 // What stays the same for one item throughout a search. Items that differ only in name are twins.
 // Swapping them changes nothing, so the later twin only tries the spots after the earlier one's.
@@ -48,6 +48,9 @@ data Piece { tracks: List<Track>, demand: Int, first_twin: Size }
 // A part of the search. `narrowed` lists the items whose choices haven't been held against the
 // rest.
 data Branch { choices: List<Choices>, narrowed: List<Size> }
+
+// Whether the set needs a route. If it does, this has the floor with no furniture on it.
+type RouteNeed = no_route | route_over(Floor)
 
 fn propose(room: Room, set: FurnitureSet, grid: Length, edit budget: Budget) -> Proposal? {
   claim fails == (Budget.spend failed _)
@@ -82,31 +85,30 @@ fn propose(room: Room, set: FurnitureSet, grid: Length, edit budget: Budget) -> 
     pieces.push(Piece { tracks: found, demand: item.demand(), first_twin })
   }
 
-  bare: Floor? = if set.route is some(width) {
-    Floor(room, Walker { width }, edit budget)
-  } else {
-    none
+  route: RouteNeed = match set.route {
+    none => :no_route
+    some(width) => :route_over(Floor(room, Walker { width }, edit budget))
   }
 
   prove every frames: List<Frame>, walk: List<Point> {
     if fits_on_grid(room, items, frames, grid) and keeps_route(room, set, frames, walk) {
       any spots: List<Spot> {
-        is_sought(pieces, spots) and leaves_way(pieces, spots, bare, walk)
+        is_sought(pieces, spots) and leaves_way(pieces, spots, route, walk)
       }
     }
   } by {
-    would_be_sought(pieces, room, items, grid, frames, [], bare, walk)
+    would_be_sought(pieces, room, items, grid, frames, [], route, walk)
   }
 
-  explore(pieces, bare, edit budget)
+  explore(pieces, route, edit budget)
 }
 
-// `bare` is the floor with no furniture on it, if there has to be a route.
-fn explore(pieces: [Piece], bare: Floor?, edit budget: Budget) -> Proposal? {
+// Goes depth first, and tries the earlier half of each split before the later one.
+fn explore(pieces: [Piece], route: RouteNeed, edit budget: Budget) -> Proposal? {
   claim fails == (Budget.spend failed _)
   claim if succeeds and result is none {
     every spots: List<Spot>, walk: List<Point> {
-      not (is_sought(pieces, spots) and leaves_way(pieces, spots, bare, walk))
+      not (is_sought(pieces, spots) and leaves_way(pieces, spots, route, walk))
     }
   }
 
@@ -118,37 +120,70 @@ fn explore(pieces: [Piece], bare: Floor?, edit budget: Budget) -> Proposal? {
   ]
   while take pending.pop() is some(popped) {
     invariant every spots: List<Spot>, walk: List<Point> {
-      if is_sought(pieces, spots) and leaves_way(pieces, spots, bare, walk) {
+      if is_sought(pieces, spots) and leaves_way(pieces, spots, route, walk) {
         any branch in pending { allows(branch.choices, spots) }
       }
     }
 
     var branch = popped
-    if not branch.settle(pieces, edit budget) { continue }
-    if bare is some(floor) and branch.is_shut_in(pieces, floor, edit budget) { continue }
-    chosen = branch.item_to_split(pieces, edit budget) else {
-      floor = bare else return Proposal { frames: branch.first_frames(pieces) }
-      if floor.find_walk_round(branch.first_footprints(pieces), edit budget) is some(walk) {
-        return Proposal { frames: branch.first_frames(pieces), walk }
+    match branch.examine(pieces, route, edit budget) {
+      :dead_end => {}
+      :solved(proposal) => return proposal
+      :split(item) => {
+        pending.push(branch.split_off(item))
+        pending.push(branch)
       }
-
-      branch.most_in_doubt(pieces, i => branch.choices[i].size() > 1)
-        else panic("with one choice each, the items either have a route or are shut in")
     }
-
-    var later = Branch { choices: branch.choices, narrowed: [chosen] }
-    later.choices[chosen] = branch.choices[chosen].split_off()
-    branch.narrowed.push(chosen)
-    pending.push(later)
-    pending.push(branch)
   }
 
   none
 }
 
+// A branch has no arrangement, or its first choices are one, or an item's choices need halving.
+type Finding = dead_end | solved(Proposal) | split(Size)
+
+fn Branch.examine(edit self, pieces: [Piece], route: RouteNeed, edit budget: Budget) -> Finding {
+  claim fails == (Budget.spend failed _)
+  claim every spots: List<Spot>, walk: List<Point> {
+    if succeeds
+        and is_sought(pieces, spots)
+        and leaves_way(pieces, spots, route, walk)
+        and allows(old @choices, spots) {
+      result is not :dead_end and allows(@choices, spots)
+    }
+  }
+
+  if not @settle(pieces, edit budget) or @is_shut_in(pieces, route, edit budget) {
+    return :dead_end
+  }
+
+  if @clashing_item(pieces, edit budget) is some(item) { return :split(item) }
+  if @first_walk(pieces, route, edit budget) is some(walk) {
+    return :solved(Proposal { frames: @first_frames(pieces), walk })
+  }
+
+  // Nothing clashes, but there's no way round, so any item that can still move may be to blame.
+  movable = @most_in_doubt(pieces, i => @choices[i].size() > 1)
+    else panic("with one choice each, the items either have a route or are shut in")
+  :split(movable)
+}
+
+// Keeps the earlier half of an item's choices, and returns a branch that has the later half.
+fn Branch.split_off(edit self, item: Size) -> Branch {
+  claim every spots: List<Spot> {
+    if allows(old @choices, spots) { allows(@choices, spots) or allows(result.choices, spots) }
+  }
+
+  var later = Branch { choices: @choices, narrowed: [item] }
+  later.choices[item] = @choices[item].split_off()
+  @narrowed.push(item)
+  later
+}
+
 // Drops the choices that the narrowed items rule out, and those that this rules out in turn.
 // Returns false if an item is left with none.
 fn Branch.settle(edit self, pieces: [Piece], edit budget: Budget) -> Bool {
+  claim fails == (Budget.spend failed _)
   claim every spots: List<Spot> {
     if succeeds and is_sought(pieces, spots) and allows(old @choices, spots) {
       result and allows(@choices, spots)
@@ -185,15 +220,19 @@ fn Branch.settle(edit self, pieces: [Piece], edit budget: Budget) -> Bool {
 }
 
 // Whether what's already certain leaves no route, whichever of their choices the items are given.
-fn Branch.is_shut_in(self, pieces: [Piece], bare: Floor, edit budget: Budget) -> Bool {
+fn Branch.is_shut_in(self, pieces: [Piece], route: RouteNeed, edit budget: Budget) -> Bool {
+  claim fails == (Budget.spend failed _)
   claim every spots: List<Spot>, walk: List<Point> {
-    if succeeds and allows(@choices, spots) and leaves_way(pieces, spots, bare, walk) { not result }
+    if succeeds and allows(@choices, spots) and leaves_way(pieces, spots, route, walk) {
+      not result
+    }
   }
 
+  :route_over(bare) = route else return false
   var floor = copy bare
   for i, choices in @choices {
     invariant floor.walker == bare.walker and every spots: List<Spot>, walk: List<Point> {
-      if allows(@choices, spots) and leaves_way(pieces, spots, bare, walk) { floor.allows(walk) }
+      if allows(@choices, spots) and leaves_way(pieces, spots, route, walk) { floor.allows(walk) }
     }
 
     if choices.ends(pieces[i].tracks) is some((first, last)) { floor.add(first, last, edit budget) }
@@ -205,7 +244,9 @@ fn Branch.is_shut_in(self, pieces: [Piece], bare: Floor, edit budget: Budget) ->
 // Of the items that clash at their first choices, picks the one with the most floor still in doubt.
 // Returns none if nothing clashes. Once a branch has settled, an item with a single choice clashes
 // with nothing, so the one that's picked can be split.
-fn Branch.item_to_split(self, pieces: [Piece], edit budget: Budget) -> Size? {
+fn Branch.clashing_item(self, pieces: [Piece], edit budget: Budget) -> Size? {
+  claim fails == (Budget.spend failed _)
+
   footprints = @first_footprints(pieces)
   var clashes = List.filled(pieces.size, false)
   for i, footprint in footprints {
@@ -226,6 +267,16 @@ fn Branch.most_in_doubt(self, pieces: [Piece], is_suspect: fn(Size) -> Bool) -> 
     certain = @choices[i].certain_footprint(pieces[i].tracks)
     pieces[i].demand - (certain?.area() else 0)
   })
+}
+
+// A walk round the items at their first choices. A set with no route only needs the empty one.
+fn Branch.first_walk(self, pieces: [Piece], route: RouteNeed, edit budget: Budget) -> List<Point>? {
+  claim fails == (Budget.spend failed _)
+
+  match route {
+    :no_route => List<Point>()
+    :route_over(bare) => bare.find_walk_round(@first_footprints(pieces), edit budget)
+  }
 }
 
 fn Branch.first_footprints(self, pieces: [Piece]) -> List<Footprint> {

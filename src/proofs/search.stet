@@ -22,8 +22,8 @@ spec fn is_sought(pieces: [Piece], spots: [Spot]) -> Bool {
 }
 
 // If there has to be a route, this walk is one with the pieces at these spots.
-spec fn leaves_way(pieces: [Piece], spots: [Spot], bare: Floor?, walk: [Point]) -> Bool {
-  floor = bare else return true
+spec fn leaves_way(pieces: [Piece], spots: [Spot], route: RouteNeed, walk: [Point]) -> Bool {
+  :route_over(floor) = route else return true
   floor.allows(walk) and spots.size == pieces.size and every i, piece in pieces {
     is_served_at(piece.tracks, spots[i], floor.walker.width, walk)
   }
@@ -104,12 +104,12 @@ proof fn would_be_sought(
   grid: Length,
   frames: [Frame],
   spots: [Spot],
-  bare: Floor?,
+  route: RouteNeed,
   walk: [Point],
 ) {
   require stand_for(pieces, room, items, grid) and pieces.size == items.size
   require fits_on_grid(room, items, frames, grid)
-  require if bare is some(floor) {
+  require if route is :route_over(floor) {
     floor.allows(walk)
       and every i, item in items { serves(item, frames[i], floor.walker.width, walk) }
   }
@@ -117,7 +117,7 @@ proof fn would_be_sought(
   require spots.size <= items.size and items.size <= 1 << 48
   require every i, spot in spots { is_spot_for(pieces[i].tracks, spot, items[i], frames[i]) }
   claim any sought: List<Spot> {
-    is_sought(pieces, sought) and leaves_way(pieces, sought, bare, walk)
+    is_sought(pieces, sought) and leaves_way(pieces, sought, route, walk)
   }
 
   decreases items.size - spots.size
@@ -127,11 +127,11 @@ proof fn would_be_sought(
     prove every spot: Spot {
       if is_spot_for(pieces[next].tracks, spot, items[next], frames[next]) {
         any sought: List<Spot> {
-          is_sought(pieces, sought) and leaves_way(pieces, sought, bare, walk)
+          is_sought(pieces, sought) and leaves_way(pieces, sought, route, walk)
         }
       }
     } by {
-      would_be_sought(pieces, room, items, grid, frames, spots + [spot], bare, walk)
+      would_be_sought(pieces, room, items, grid, frames, spots + [spot], route, walk)
     }
   } else {
     prove every i in 0..items.size {
@@ -144,7 +144,7 @@ proof fn would_be_sought(
       }
     }
 
-    if bare is some(floor) {
+    if route is :route_over(floor) {
       prove every i, piece in pieces {
         is_served_at(piece.tracks, spots[i], floor.walker.width, walk)
       } by {
@@ -152,14 +152,21 @@ proof fn would_be_sought(
       }
     }
 
-    sort_twins(pieces, spots, 0, 1, bare, walk)
+    sort_twins(pieces, spots, 0, 1, route, walk)
   }
 }
 
 // A selection sort, which has got as far as comparing `i` with `j`.
-proof fn sort_twins(pieces: [Piece], spots: [Spot], i: Int, j: Int, bare: Floor?, walk: [Point]) {
+proof fn sort_twins(
+  pieces: [Piece],
+  spots: [Spot],
+  i: Int,
+  j: Int,
+  route: RouteNeed,
+  walk: [Point],
+) {
   require twins_are_alike(pieces) and is_solution(pieces, spots) and pieces.size <= 1 << 48
-  require leaves_way(pieces, spots, bare, walk)
+  require leaves_way(pieces, spots, route, walk)
   require 0 <= i < j <= pieces.size + 1
   require every b in 0..pieces.size {
     every a in 0..b {
@@ -170,7 +177,7 @@ proof fn sort_twins(pieces: [Piece], spots: [Spot], i: Int, j: Int, bare: Floor?
   }
 
   claim any sought: List<Spot> {
-    is_sought(pieces, sought) and leaves_way(pieces, sought, bare, walk)
+    is_sought(pieces, sought) and leaves_way(pieces, sought, route, walk)
   }
 
   decreases (pieces.size - i, pieces.size + 1 - j)
@@ -179,17 +186,17 @@ proof fn sort_twins(pieces: [Piece], spots: [Spot], i: Int, j: Int, bare: Floor?
     // Every pair has been compared.
     prove is_sought(pieces, spots)
   } else if j >= pieces.size {
-    sort_twins(pieces, spots, i + 1, i + 2, bare, walk)
+    sort_twins(pieces, spots, i + 1, i + 2, route, walk)
   } else if pieces[i].first_twin == pieces[j].first_twin and spots[j] < spots[i] {
     sort_twins(
       pieces,
       spots.with_item_at(i, spots[j]).with_item_at(j, spots[i]),
       i,
       j + 1,
-      bare,
+      route,
       walk,
     )
   } else {
-    sort_twins(pieces, spots, i, j + 1, bare, walk)
+    sort_twins(pieces, spots, i, j + 1, route, walk)
   }
 }
