@@ -139,8 +139,10 @@ fn explore(pieces: [Piece], route: RouteNeed, edit budget: Budget) -> Proposal? 
   none
 }
 
-// A branch has no arrangement, or its first choices are one, or an item's choices need halving.
-type Finding = dead_end | solved(Proposal) | split(Size)
+type Finding =
+  | dead_end          // The branch has no arrangement.
+  | solved(Proposal)  // Its first choices are one.
+  | split(Size)       // It's too soon to say, so this item's choices should be halved.
 
 fn Branch.examine(edit self, pieces: [Piece], route: RouteNeed, edit budget: Budget) -> Finding {
   claim fails == (Budget.spend failed _)
