@@ -45,12 +45,12 @@ pub fn sets_file(world: World) -> Text {
 }
 
 fn thing_json(world: World, index: Size) -> Text {
-  thing = world.things[index]
+  (thing, tile_size) = (world.things[index], world.tile_size)
   beside = optional_field("beside", thing.host.map(host => host + 1))
   """
     \{"name": "Thing {index + 1}", "height": {thing.height}, "sideways": {thing.sideways}{beside},
-     "width": {thing.width * world.tile_size}, "depth": {thing.depth * world.tile_size},
-     "space": \{"front": {thing.front * world.tile_size}, "setback": {thing.setback * world.tile_size},
-       "one_side": {thing.sides.0 * world.tile_size}, "other_side": {thing.sides.1 * world.tile_size}}}
+     "width": {thing.width * tile_size}, "depth": {thing.depth * tile_size},
+     "space": \{"front": {thing.front * tile_size}, "setback": {thing.setback * tile_size},
+       "one_side": {thing.sides.0 * tile_size}, "other_side": {thing.sides.1 * tile_size}}}
     """
 }
