@@ -256,8 +256,9 @@ fn wall_box(page: Page, wall: Wall) -> PixelRect {
 // A request stays unplaced if none of its lines has a clear place for its number.
 fn Clutter.place(edit self, edit requests: List<Request>) {
   // At first, each leaves room for the best lines of those that come after it.
-  for i in 0..requests.size {
-    requests[i].placed = @add_one_of(requests[i].lines, requests[i + 1..])
+  best_lines: List<Measure?> = requests.map(request => request.lines.first())
+  for i, edit request in requests {
+    request.placed = @add_one_of(request.lines, best_lines[i + 1..])
   }
 
   for edit request in requests {
@@ -268,7 +269,7 @@ fn Clutter.place(edit self, edit requests: List<Request>) {
   }
 }
 
-fn Clutter.add_one_of(edit self, lines: [Measure], waiting: [Request]) -> Measure? {
+fn Clutter.add_one_of(edit self, lines: [Measure], waiting: [Measure?]) -> Measure? {
   for line in lines {
     measure = @fit(line, waiting) else continue
     @measures.push(measure)
@@ -279,7 +280,7 @@ fn Clutter.add_one_of(edit self, lines: [Measure], waiting: [Request]) -> Measur
 }
 
 // Finds a place for the number, if the line itself can be drawn.
-fn Clutter.fit(self, line: Measure, waiting: [Request]) -> Measure? {
+fn Clutter.fit(self, line: Measure, waiting: [Measure?]) -> Measure? {
   if line.from == line.to or @measures.any(other => line.crowds(other)) { return none }
   if line.strokes().any(stroke => @labels.any(box => box.overlaps(stroke))) { return none }
 
@@ -291,10 +292,8 @@ fn Clutter.fit(self, line: Measure, waiting: [Request]) -> Measure? {
     if other.number_box().overlaps(range) { taken.push(other.number_box()) }
   }
 
-  for request in waiting {
-    if request.lines.first() is some(best) {
-      taken.extend(overlapping(range, best.boxes_for(line)))
-    }
+  for later in waiting {
+    if later is some(best) { taken.extend(overlapping(range, best.boxes_for(line))) }
   }
 
   line.avoiding(taken + overlapping(range, @route)) else line.avoiding(taken)
